@@ -1,0 +1,83 @@
+// Water with paint in it, counted in whole numbers so that nothing is ever lost to rounding.
+
+pub type Stuff = water | rose | gold | blue
+
+// Water is counted in microliters. Pigment is counted in grains, which take up no room.
+pub data Mix { water: Size = 0, rose: Size = 0, gold: Size = 0, blue: Size = 0 }
+
+pub fn Mix.amount_of(self, stuff: Stuff) -> Size {
+  match stuff {
+    :water => @water
+    :rose => @rose
+    :gold => @gold
+    :blue => @blue
+  }
+}
+
+pub fn Mix.pigment(self) -> Size { @rose + @gold + @blue }
+
+pub fn Mix.add(edit self, other: Mix) {
+  claim every stuff: Stuff {
+    @amount_of(stuff) == (old self).amount_of(stuff) + other.amount_of(stuff)
+  }
+
+  @water += other.water
+  @rose += other.rose
+  @gold += other.gold
+  @blue += other.blue
+}
+
+// Whether `part` has each pigment at the strength that `whole` has it, to the nearest grain.
+pub spec fn is_sample_of(part: Mix, whole: Mix) -> Bool {
+  every stuff: Stuff {
+    error = part.amount_of(stuff) * whole.water - whole.amount_of(stuff) * part.water
+    part.amount_of(stuff) <= whole.amount_of(stuff) and -whole.water <= 2 * error <= whole.water
+  }
+}
+
+// Takes out `wanted` microliters, or all that there is, with the pigment that's in them.
+pub fn Mix.draw_off(edit self, wanted: Size) -> Mix {
+  claim result.water == min(wanted, old @water)
+  claim is_sample_of(result, old self)
+  claim every stuff: Stuff {
+    @amount_of(stuff) + result.amount_of(stuff) == (old self).amount_of(stuff)
+  }
+
+  // Pigment can't leave without water to carry it, or stay behind when all the water has gone.
+  claim if wanted == 0 { result == Mix {} }
+  claim if wanted > 0 and @water == 0 { self == Mix {} }
+
+  if wanted == 0 { return Mix {} }
+  if wanted >= @water { return replace(edit self, Mix {}) }
+  part = Mix {
+    water: wanted,
+    rose: share(@rose, wanted, @water),
+    gold: share(@gold, wanted, @water),
+    blue: share(@blue, wanted, @water),
+  }
+
+  @water -= part.water
+  @rose -= part.rose
+  @gold -= part.gold
+  @blue -= part.blue
+  part
+}
+
+// This rounds to the nearest grain. Rounding down would leave faint paint stuck where it is.
+fn share(grains: Size, part: Size, whole: Size) -> Size {
+  proved require part < whole
+  claim result <= grains
+  claim -whole <= 2 * (result * whole - grains * part) <= whole
+
+  (2 * grains * part + whole) / (2 * whole)
+}
+
+pub fn total(mixes: [Mix]) -> Mix {
+  claim every stuff: Stuff {
+    result.amount_of(stuff) == mixes.sum(mix => mix.amount_of(stuff))
+  }
+
+  var sum = Mix {}
+  for mix in mixes { sum.add(mix) }
+  sum
+}
