@@ -81,3 +81,16 @@ pub fn total(mixes: [Mix]) -> Mix {
   for mix in mixes { sum.add(mix) }
   sum
 }
+
+// Whether the taker gained just what the giver lost, and that was `wanted` microliters (or all that
+// the giver had) of the giver's own mixture. Each pair is a mixture before and after.
+pub spec fn is_poured(giver: (Mix, Mix), taker: (Mix, Mix), wanted: Int) -> Bool {
+  water = min(wanted, giver.0.water)
+  giver.1.water == giver.0.water - water and every stuff: Stuff {
+    lost = giver.0.amount_of(stuff) - giver.1.amount_of(stuff)
+    error = lost * giver.0.water - giver.0.amount_of(stuff) * water
+    lost >= 0
+      and -giver.0.water <= 2 * error <= giver.0.water
+      and taker.1.amount_of(stuff) == taker.0.amount_of(stuff) + lost
+  }
+}

@@ -1,0 +1,180 @@
+// Where every microliter of water and every grain of pigment is. Other modules decide what should
+// flow, but they can only move it through these methods, so the rules here hold whatever they do.
+import ./lattice { PoreId, are_neighbors, is_on_skin, pore_count }
+import ./mix { Mix, Stuff, is_poured }
+
+// `drops` is the loose water, in the basin or falling into it. `patches` is the sheet of paper on
+// the wall, and `old_sheets` is all that earlier sheets took. `supplied` is what the sponge began
+// with, and all that has come from the tap and the paint bottles since.
+pub type Ledger {
+  pub readonly pores: List<Mix>,
+  pub readonly drops: List<Mix> = [],
+  pub readonly patches: List<Mix>,
+  pub readonly old_sheets: Mix = Mix {},
+  pub readonly drain: Mix = Mix {},
+  pub readonly supplied: Mix,
+} where pores.size == pore_count
+  // Everything that was ever supplied is in the sponge, the basin, the drain or the paper.
+  claim every stuff: Stuff {
+    held(@pores, stuff)
+        + held(@drops, stuff)
+        + @drain.amount_of(stuff)
+        + held(@patches, stuff)
+        + @old_sheets.amount_of(stuff)
+      == @supplied.amount_of(stuff)
+  }
+
+spec fn held(mixes: [Mix], stuff: Stuff) -> Int { mixes.sum(mix => mix.amount_of(stuff)) }
+
+// Whether two lists are the same everywhere but at `a` and `b`.
+spec fn differ_only_at(before: [Mix], after: [Mix], a: Int, b: Int) -> Bool {
+  before.size == after.size
+    and every k in 0..before.size { k == a or k == b or before[k] == after[k] }
+}
+
+pub fn Ledger.new(pores: [Mix], patch_count: Size) -> Ledger {
+  require pores.size == pore_count
+
+  Ledger { pores, patches: List.filled(patch_count, Mix {}), supplied: mix.total(pores) }
+}
+
+// ## The sponge
+
+pub fn Ledger.seep(edit self, from: PoreId, to: PoreId, amount: Size) {
+  proved require are_neighbors(from, to)
+  claim is_poured(((old @pores)[from], @pores[from]), ((old @pores)[to], @pores[to]), amount)
+  claim differ_only_at(old @pores, @pores, from, to)
+  claim identical(self, Ledger { ..old self, pores: @pores })
+
+  part = @pores[from].draw_off(amount)
+  @pores[to].add(part)
+}
+
+// Makes a new drop, at the end of the list, from what's in a pore.
+pub fn Ledger.squeeze_out(edit self, pore: PoreId, amount: Size) {
+  proved require is_on_skin(pore)
+  claim @drops.size == old @drops.size + 1 and @drops[..old @drops.size] == old @drops
+  claim is_poured(((old @pores)[pore], @pores[pore]), (Mix {}, @drops[old @drops.size]), amount)
+  claim differ_only_at(old @pores, @pores, pore, pore)
+  claim identical(self, Ledger { ..old self, pores: @pores, drops: @drops })
+
+  part = @pores[pore].draw_off(amount)
+  @drops.push(part)
+}
+
+pub fn Ledger.soak_up(edit self, pore: PoreId, drop: Size, amount: Size) {
+  proved require is_on_skin(pore)
+  require drop < @drops.size
+  claim is_poured(((old @drops)[drop], @drops[drop]), ((old @pores)[pore], @pores[pore]), amount)
+  claim differ_only_at(old @pores, @pores, pore, pore)
+  claim differ_only_at(old @drops, @drops, drop, drop)
+  claim identical(self, Ledger { ..old self, pores: @pores, drops: @drops })
+
+  part = @drops[drop].draw_off(amount)
+  @pores[pore].add(part)
+}
+
+// ## The basin
+
+// Makes a new drop, at the end of the list. This is the only way that anything enters the world.
+pub fn Ledger.supply(edit self, drop: Mix) {
+  claim @drops == old @drops + [drop]
+  claim every stuff: Stuff {
+    @supplied.amount_of(stuff) == (old @supplied).amount_of(stuff) + drop.amount_of(stuff)
+  }
+
+  claim identical(self, Ledger { ..old self, drops: @drops, supplied: @supplied })
+
+  @drops.push(drop)
+  @supplied.add(drop)
+}
+
+pub fn Ledger.mingle(edit self, from: Size, to: Size, amount: Size) {
+  require from < @drops.size and to < @drops.size and from != to
+  claim is_poured(((old @drops)[from], @drops[from]), ((old @drops)[to], @drops[to]), amount)
+  claim differ_only_at(old @drops, @drops, from, to)
+  claim identical(self, Ledger { ..old self, drops: @drops })
+
+  part = @drops[from].draw_off(amount)
+  @drops[to].add(part)
+}
+
+// Sends whatever is in a drop down the drain. The last drop takes its place in the list.
+pub fn Ledger.drain_away(edit self, drop: Size) {
+  require drop < @drops.size
+  claim @drops == (old @drops).swap_removed(drop)
+  claim identical(self, Ledger { ..old self, drops: @drops, drain: @drain })
+
+  gone = @drops.swap_remove(drop)
+  @drain.add(gone)
+}
+
+// ## The paper
+
+pub fn Ledger.blot(edit self, pore: PoreId, patch: Size, amount: Size) {
+  require patch < @patches.size
+  claim is_poured(
+    ((old @pores)[pore], @pores[pore]),
+    ((old @patches)[patch], @patches[patch]),
+    amount,
+  )
+  claim differ_only_at(old @pores, @pores, pore, pore)
+  claim differ_only_at(old @patches, @patches, patch, patch)
+  claim identical(self, Ledger { ..old self, pores: @pores, patches: @patches })
+
+  part = @pores[pore].draw_off(amount)
+  @patches[patch].add(part)
+}
+
+pub fn Ledger.bleed(edit self, from: Size, to: Size, amount: Size) {
+  require from < @patches.size and to < @patches.size and from != to
+  claim is_poured(
+    ((old @patches)[from], @patches[from]),
+    ((old @patches)[to], @patches[to]),
+    amount,
+  )
+  claim differ_only_at(old @patches, @patches, from, to)
+  claim identical(self, Ledger { ..old self, patches: @patches })
+
+  part = @patches[from].draw_off(amount)
+  @patches[to].add(part)
+}
+
+pub fn Ledger.change_sheet(edit self) {
+  claim @patches == List.filled(old @patches.size, Mix {})
+  claim identical(self, Ledger { ..old self, patches: @patches, old_sheets: @old_sheets })
+
+  @old_sheets.add(mix.total(@patches))
+  @patches = List.filled(@patches.size, Mix {})
+}
+
+// ## The count
+
+pub data Tally { sponge: Mix, basin: Mix, drain: Mix, paper: Mix, supplied: Mix }
+
+pub fn Ledger.tally(self) -> Tally {
+  claim every stuff: Stuff {
+    result.sponge.amount_of(stuff) == held(@pores, stuff)
+      and result.basin.amount_of(stuff) == held(@drops, stuff)
+      and result.paper.amount_of(stuff) == held(@patches, stuff) + @old_sheets.amount_of(stuff)
+  }
+
+  claim result.drain == @drain and result.supplied == @supplied
+  claim every stuff: Stuff {
+    result.sponge.amount_of(stuff)
+        + result.basin.amount_of(stuff)
+        + result.drain.amount_of(stuff)
+        + result.paper.amount_of(stuff)
+      == result.supplied.amount_of(stuff)
+  }
+
+  var paper = mix.total(@patches)
+  paper.add(@old_sheets)
+  Tally {
+    sponge: mix.total(@pores),
+    basin: mix.total(@drops),
+    drain: @drain,
+    paper,
+    supplied: @supplied,
+  }
+}
