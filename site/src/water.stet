@@ -1,0 +1,153 @@
+// How the loose water moves. It's made of drops, and the ledger says what's in each of them.
+import ./buckets { Buckets }
+import ./current { Current }
+import ./ledger { Ledger }
+import ./mix { Mix }
+import ./room { Contact, Point, drop_volume, point, step_seconds }
+
+// Drops that are closer than this push each other apart.
+const spacing = 0.7
+
+// Drops stay this far from anything solid.
+pub const clearance = 0.3
+
+const top_speed = 150.0
+
+pub data Drop { at: Point, velocity: Point }
+
+// `drops` is in the same order as the ledger's.
+pub type Water {
+  pub readonly drops: List<Drop> = [],
+  current: Current = Current(),
+  buckets: Buckets = Buckets(),
+  ticks: Int = 0,
+}
+
+pub fn Water.new() -> Water { Water {} }
+
+// Adds a drop from outside the world, such as the tap.
+pub fn Water.supply(edit self, edit ledger: Ledger, drop: Drop, mix: Mix) {
+  ledger.supply(mix)
+  @drops.push(drop)
+}
+
+// Fills the basin with clean water up to `level`, around whatever is in it.
+pub fn Water.fill_to(edit self, edit ledger: Ledger, level: F64, obstacle: fn(Point) -> Contact?) {
+  across = 144
+  gap = point(
+    (room.right - room.left) / F64(across),
+    room.drop_area * F64(across) / (room.right - room.left),
+  )
+  for row in 0..((room.floor - level) / gap.y).to_int_clamped(0, 200) {
+    for column in 0..across {
+      stagger = if row % 2 == 0 { 0.3 } else { 0.7 }
+      at = point(room.left + (F64(column) + stagger) * gap.x, room.floor - (F64(row) + 0.5) * gap.y)
+      if obstacle(at) is none {
+        @supply(edit ledger, Drop { at, velocity: Point.zero() }, Mix { water: drop_volume })
+      }
+    }
+  }
+}
+
+pub fn Water.step(
+  edit self,
+  edit ledger: Ledger,
+  is_unplugged: Bool,
+  obstacle: fn(Point) -> Contact?,
+) {
+  @ticks += 1
+  @flow(ledger.drops, is_unplugged, obstacle)
+  @jostle(edit ledger)
+  for edit drop in @drops {
+    if obstacle(drop.at) is some(contact) { drop.rebound(contact) }
+    drop.stay_in_basin(is_unplugged)
+  }
+
+  @remove_spent(edit ledger)
+}
+
+fn size_of(mix: Mix) -> F64 { F64(mix.water) / F64(drop_volume) }
+
+fn Water.flow(edit self, mixes: [Mix], is_unplugged: Bool, obstacle: fn(Point) -> Contact?) {
+  @current.clear()
+  for k in 0..@drops.size {
+    edit drop = @drops[k]
+    drop.velocity.y += room.gravity * heaviness(mixes[k]) * step_seconds
+    if is_unplugged and drop.at.y > room.rack {
+      // This stands for a floor that slopes, so that the last of the water doesn't linger.
+      downhill = ((room.plughole_x - drop.at.x) * 6.0).clamp(-70.0, 70.0)
+      drop.velocity.x += (downhill - drop.velocity.x) * 0.1
+    }
+
+    @current.lend(drop.at, drop.velocity, size_of(mixes[k]))
+  }
+
+  @current.solve(is_unplugged, obstacle)
+  for edit drop in @drops {
+    (velocity, drift) = @current.motion(drop.at, drop.velocity)
+    drop.velocity = velocity * min(1.0, top_speed / (velocity.length() + 0.001))
+    drop.at += (drop.velocity + drift) * step_seconds
+  }
+}
+
+// Paint is a little heavier than water, so its clouds sink and curl.
+fn heaviness(mix: Mix) -> F64 {
+  1.0 + min(F64(mix.pigment()) / F64(mix.water + 1) * 0.0015, 0.3)
+}
+
+// Neighboring drops keep their distance, and now and then trade some of what they hold.
+fn Water.jostle(edit self, edit ledger: Ledger) {
+  @buckets.clear()
+  for k in 0..@drops.size {
+    var nearest: Size? = none, nearest_distance = spacing * 1.4
+    @buckets.each_near(copy @drops[k].at, spacing, other => {
+      apart = @drops[k].at - @drops[other].at
+      distance = apart.length()
+      if distance < nearest_distance { (nearest, nearest_distance) = (other, distance) }
+      if 0.0 < distance < spacing {
+        push = apart * ((spacing - distance) / distance * 0.4)
+        @drops[k].at += push
+        @drops[other].at -= push
+      }
+    })
+
+    @buckets.add(@drops[k].at)
+    if nearest is some(other) and (k + @ticks) % 4 == 0 { trade(edit ledger, k, other) }
+  }
+}
+
+// A drop that's nearly spent joins its neighbor. Otherwise the two swap a little and even out.
+fn trade(edit ledger: Ledger, a: Size, b: Size) {
+  (small, large) = if ledger.drops[a].water < ledger.drops[b].water { (a, b) } else { (b, a) }
+  (least, most) = (ledger.drops[small].water, ledger.drops[large].water)
+  if least + most < drop_volume * 3 / 2 {
+    ledger.mingle(small, large, least)
+  } else {
+    ledger.mingle(large, small, 6 + (most - least) / 2)
+    ledger.mingle(small, large, 6)
+  }
+}
+
+fn Drop.rebound(edit self, contact: Contact) {
+  @at += contact.outward * contact.depth
+  @velocity += contact.outward * max((contact.velocity - @velocity).dot(contact.outward), 0.0)
+}
+
+fn Drop.stay_in_basin(edit self, is_unplugged: Bool) {
+  x = @at.x.clamp(room.left + clearance, room.right - clearance)
+  is_over_hole = is_unplugged and room.is_over_plughole(@at)
+  y = if is_over_hole { @at.y } else { min(@at.y, room.floor - clearance) }
+  if x != @at.x { @velocity.x = 0.0 }
+  if y != @at.y { @velocity.y = min(@velocity.y, 0.0) }
+  @at = point(x, y)
+}
+
+// Forgets the drops that have gone down the plughole, and those that have nothing left in them.
+fn Water.remove_spent(edit self, edit ledger: Ledger) {
+  for k in reverse 0..@drops.size {
+    if @drops[k].at.y > room.floor + 1.0 or ledger.drops[k].water == 0 {
+      ledger.drain_away(k)
+      _ = @drops.swap_remove(k)
+    }
+  }
+}

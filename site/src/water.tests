@@ -1,0 +1,69 @@
+import ./lattice
+
+type Basin { water: Water, ledger: Ledger }
+
+fn basin_filled_to(level: F64) -> Basin {
+  var basin = Basin { water: Water(), ledger: Ledger(List.filled(lattice.pore_count, Mix {}), 0) }
+  basin.water.fill_to(edit basin.ledger, level, _ => none)
+  basin
+}
+
+fn Basin.run(edit self, steps: Int, is_unplugged: Bool = false) {
+  for _ in 0..steps { @water.step(edit @ledger, is_unplugged, _ => none) }
+}
+
+fn Basin.level(self) -> F64 { @water.drops.map(drop => drop.at.y).sorted_by(y => y)[50] }
+
+test "still water keeps its level, and stays calm" {
+  var basin = basin_filled_to(67.0)
+  basin.run(180)
+  expect basin.level().is_near(67.3, 0.7)
+  expect basin.water.drops.all(drop => drop.velocity.length() < 8.0)
+  expect basin.ledger.drain == Mix {}
+}
+
+test "all of the water goes down an open plughole" {
+  var basin = basin_filled_to(67.0)
+  basin.run(300, is_unplugged: true)
+  expect basin.water.drops.is_empty() and basin.ledger.drops.is_empty()
+  expect basin.ledger.drain == basin.ledger.supplied
+}
+
+test "something that's pushed into the water makes it rise by as much" {
+  var basin = basin_filled_to(67.0)
+  for k in 0..240 {
+    center = point(40.0, min(55.0 + F64(k) * 0.3, 76.0))
+    basin.water.step(edit basin.ledger, false, at => {
+      depth = 10.0 - (at - center).length()
+      velocity = point(0.0, if center.y < 76.0 { 18.0 } else { 0.0 })
+      if depth > 0.0 {
+        Contact { depth, outward: (at - center).normalize_or_zero(), velocity }
+      } else {
+        none
+      }
+    })
+  }
+
+  // The ball covers 314 square units, and the basin is 108 wide.
+  expect basin.level().is_near(67.3 - 2.9, 1.0)
+}
+
+test "paint sinks, and spreads only into the water that it passes" {
+  var basin = basin_filled_to(67.0)
+  for k in 0..20 {
+    drop = Drop {
+      at: point(20.0 + F64(k % 4) * 0.7, 66.0 - F64(k / 4) * 0.7),
+      velocity: Point.zero(),
+    }
+
+    basin.water.supply(edit basin.ledger, drop, Mix { water: 100, blue: 30_000 })
+  }
+
+  basin.run(150)
+  var painted = List<Point>()
+  for k, drop in basin.water.drops {
+    if basin.ledger.drops[k].blue > 0 { painted.push(drop.at) }
+  }
+
+  expect painted.size > 40 and painted.all(at => at.x < 50.0) and painted.any(at => at.y > 78.0)
+}
