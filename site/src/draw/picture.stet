@@ -1,0 +1,36 @@
+// Draws the world, from the wall forward.
+import browser
+import graphics { Frame }
+import shading { Camera2d, Vec2, black, transparent, vec2 }
+import ../room
+import ../world { World }
+import ./backdrop
+import ./liquid
+import ./shapes { View }
+
+// The part of the room that fills a canvas of this shape. It always includes the whole basin.
+pub fn camera_for(width: F64, height: F64) -> Camera2d {
+  scale = max(room.width / max(width, 1.0), room.height / max(height, 1.0))
+  size = vec2(F32(width * scale), F32(height * scale))
+  Camera2d { top_left: (vec2(room.width, room.height) - size) * vec2(0.5, 0.6), size }
+}
+
+pub fn draw(world: World, canvas: HTMLCanvasElement) {
+  var frame = Frame.new(canvas)
+  camera = camera_for(F64(frame.width), F64(frame.height))
+  view = View { camera, pixel: camera.size.y / F32(frame.height), time: F32(world.time) }
+  blots = liquid.gather(edit frame, world.water.drops, world.ledger.drops)
+  behind = frame.render_to_texture(frame.width, frame.height, transparent, (edit pass) => {
+    pass.camera = camera
+    pass.fill(pixel => backdrop.color_at(pixel.position_2d(), view))
+  })
+
+  frame.render_to_screen(black, (edit pass) => {
+    pass.camera = camera
+    pass.fill(pixel => liquid.color_at(pixel.position_2d(), view, blots, behind))
+    pass.fill_with_alpha(
+      :alpha,
+      pixel => backdrop.cut_edge_at(pixel.position_2d(), view) else transparent,
+    )
+  })
+}
