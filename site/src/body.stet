@@ -1,0 +1,169 @@
+// The sponge as a solid thing: where it is, and how it's dented. A place "at rest" is measured from
+// the middle of a sponge that's level and unsqueezed.
+import math
+import ./room { Contact, Point, point, step_seconds }
+
+pub const half_width = 24.75
+pub const half_height = 10.75
+pub const corner_radius = 3.2
+
+// The dents are kept at this many evenly spaced stations along the top and the bottom.
+const stations = 67
+
+// How deep the hardest squeeze goes into each face.
+pub const deepest_dent = 8.1
+
+// The share of its dent that the sponge recovers in each step.
+const recovery = 0.035
+
+// Two fingers press on the top, this far to each side of the thumb that's under it.
+pub const finger_spread = 4.7
+pub const finger_radius = 5.0
+
+// How the sponge is being held. `along` is where the thumb is on it, `goal` is where in the room
+// that spot should be, and `squeeze` runs from 0.0 to 1.0.
+pub data Grip { along: F64, goal: Point, squeeze: F64 = 0.0 }
+
+// `sag` is how far a part that's a whole length away from `held_at` hangs down.
+pub type Body {
+  pub readonly center: Point,
+  pub readonly velocity: Point = Point.zero(),
+  pub readonly angle: F64 = 0.0,
+  facing: Point = point(1.0, 0.0),
+  spin: F64 = 0.0,
+  sag: F64 = 0.0,
+  sag_speed: F64 = 0.0,
+  held_at: F64 = 0.0,
+  top_dents: List<F64> = List.filled(stations, 0.0),
+  bottom_dents: List<F64> = List.filled(stations, 0.0),
+}
+
+pub fn Body.new(center: Point) -> Body { Body { center } }
+
+// ## Its shape
+
+fn dent_at(dents: [F64], x: F64) -> F64 {
+  place = ((x / half_width + 1.0) / 2.0).clamp(0.0, 1.0) * F64(stations - 1)
+  station = place.to_int_clamped(0, stations - 2)
+  dents[station] + (dents[station + 1] - dents[station]) * (place - F64(station))
+}
+
+fn Body.droop_at(self, x: F64) -> F64 { @sag * ((x - @held_at) / (2.0 * half_width)).powi(2) }
+
+// Where a place at rest has been pushed to, before the sponge is turned and moved.
+fn Body.deformed(self, rest: Point) -> Point {
+  (top, bottom) = (dent_at(@top_dents, rest.x), dent_at(@bottom_dents, rest.x))
+  depth = (rest.y / half_height + 1.0) / 2.0
+
+  // Foam collapses next to the fingers first, so a light squeeze hardly reaches its core.
+  unevenness = 0.85 * (1.0 - (top + bottom) / (2.0 * half_height))
+  eased = depth + unevenness * (depth * math.tau).sin() / math.tau
+  point(rest.x, rest.y + top * (1.0 - eased) - bottom * eased + @droop_at(rest.x))
+}
+
+// Where in the room a place at rest is now.
+pub fn Body.place(self, rest: Point) -> Point { @center + @deformed(rest).rotate(@facing) }
+
+// The same for a place that moves and droops with the sponge, but isn't dented with it.
+pub fn Body.carry(self, rest: Point) -> Point {
+  @center + (rest + point(0.0, @droop_at(rest.x))).rotate(@facing)
+}
+
+// A place in the room, as it's measured from the sponge's middle and along its length.
+pub fn Body.relative(self, at: Point) -> Point {
+  (at - @center).rotate(point(@facing.x, -@facing.y))
+}
+
+// How much of its height is left to the foam around a place at rest.
+pub fn Body.stretch_at(self, rest: Point) -> F64 {
+  @deformed(rest + point(0.0, 0.5)).y - @deformed(rest - point(0.0, 0.5)).y
+}
+
+// How far a place in the room is inside the sponge, once that's been padded by `margin`.
+pub fn Body.contact(self, at: Point, margin: F64) -> Contact? {
+  if (at.y - @center.y).abs() > 22.0 or (at.x - @center.x).abs() > 29.0 { return none }
+  local = @relative(at)
+  (top, bottom) = (dent_at(@top_dents, local.x), dent_at(@bottom_dents, local.x))
+  (middle, half) = ((top - bottom) / 2.0 + @droop_at(local.x), half_height - (top + bottom) / 2.0)
+  side = point(local.x.sign(), (local.y - middle).sign())
+  past = point(local.x.abs() - half_width, (local.y - middle).abs() - half) + corner_radius
+  corner = past.max(Point.zero())
+  depth = corner_radius + margin - corner.length() - min(max(past.x, past.y), 0.0)
+  if depth <= 0.0 { return none }
+
+  outward = corner.normalize() else if past.x > past.y { point(1.0, 0.0) } else { point(0.0, 1.0) }
+  Contact { depth, outward: (outward * side).rotate(@facing), velocity: @velocity_at(at) }
+}
+
+pub fn Body.velocity_at(self, at: Point) -> Point {
+  @velocity + (at - @center).perpendicular() * @spin
+}
+
+// How much of the sponge is below this level, from 0.0 to 1.0.
+pub fn Body.share_below(self, level: F64) -> F64 {
+  ((@center.y + half_height - level) / (2.0 * half_height)).clamp(0.0, 1.0)
+}
+
+// ## Moving
+
+// `wetness` is the share of its pores' room that holds water, and `level` is the water's surface.
+pub fn Body.step(edit self, grip: Grip?, wetness: F64, level: F64) {
+  (before, sunk) = (@velocity, @share_below(level))
+
+  // The foam itself is a little denser than water, so it floats only while it holds some air.
+  weight = 1.0 - sunk / (0.3 + 0.85 * wetness)
+  if grip is some(held) { @follow(held, sunk) } else { @drift(weight, sunk) }
+  @center += @velocity * step_seconds
+  @stay_in_basin(is_held: grip is not none)
+  @wobble(grip, max(weight, 0.0) * wetness, (@velocity.y - before.y) / step_seconds)
+  @dent(grip)
+}
+
+fn Body.follow(edit self, grip: Grip, sunk: F64) {
+  wanted = (grip.goal - @carry(point(grip.along, 0.0))) * 9.0
+  top_speed = 110.0 - 72.0 * min(sunk * 3.0, 1.0)
+  @velocity = @velocity.mix(wanted * min(1.0, top_speed / (wanted.length() + 0.001)), 0.25)
+}
+
+fn Body.drift(edit self, weight: F64, sunk: F64) {
+  @velocity.y += room.gravity * max(weight, -0.6) * step_seconds
+  @velocity *= 1.0 - (0.4 + min(sunk * 12.0, 3.5)) * step_seconds
+}
+
+fn Body.stay_in_basin(edit self, is_held: Bool) {
+  // A gap is left at each side for water to get past, and the thumb needs room underneath.
+  reach = point(half_width + 2.5, half_height + @facing.y.abs() * half_width)
+  lowest = room.rack - reach.y - (if is_held { 2.0 } else { 0.0 })
+  inside =
+    point(@center.x.clamp(room.left + reach.x, room.right - reach.x), @center.y.clamp(14.0, lowest))
+  if inside.x != @center.x { @velocity.x = 0.0 }
+  if inside.y != @center.y { @velocity.y = 0.0 }
+  @center = point(inside.x, max(inside.y, @center.y - 0.25))
+}
+
+// A wet sponge that's held by one end tips and droops, and a jolt sets it swinging.
+fn Body.wobble(edit self, grip: Grip?, weight: F64, jolt: F64) {
+  @held_at += ((grip?.along else 0.0) - @held_at) * 0.15
+  hanging = if grip is none { 0.0 } else { weight }
+  lean = @velocity.x * 0.0012 - @held_at * hanging * 0.004
+  @spin += ((lean - @angle) * 50.0 - @spin * 8.0) * step_seconds
+  @angle += @spin * step_seconds
+  @facing = point(@angle.cos(), @angle.sin())
+  @sag_speed += ((hanging * 3.0 - @sag) * 130.0 - @sag_speed * 6.0 - jolt.clamp(-900.0, 900.0))
+    * step_seconds
+  @sag = (@sag + @sag_speed * step_seconds).clamp(-6.0, 6.0)
+}
+
+fn Body.dent(edit self, grip: Grip?) {
+  (along, depth) = (grip?.along else 0.0, (grip?.squeeze else 0.0) * deepest_dent)
+  for station in 0..stations {
+    x = (F64(station) / F64(stations - 1) * 2.0 - 1.0) * half_width - along
+    fingers = imprint(x.abs() - finger_spread, depth)
+    thumb = imprint(max(x.abs() - finger_spread, 0.0), depth)
+    @top_dents[station] = max(@top_dents[station] * (1.0 - recovery), fingers)
+    @bottom_dents[station] = max(@bottom_dents[station] * (1.0 - recovery), thumb)
+  }
+}
+
+// The dent at this distance from the middle of a fingertip. The foam around it is dragged down too.
+fn imprint(distance: F64, depth: F64) -> F64 { depth / (1.0 + (distance / 7.0).powi(2)).powi(2) }
