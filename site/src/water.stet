@@ -1,6 +1,7 @@
 // How the loose water moves. It's made of drops, and the ledger says what's in each of them.
 import ./buckets { Buckets }
 import ./current { Current }
+import ./lattice { PoreId, is_on_skin }
 import ./ledger { Ledger }
 import ./mix { Mix }
 import ./room { Contact, Point, drop_volume, point, step_seconds }
@@ -31,6 +32,22 @@ pub fn Water.supply(edit self, edit ledger: Ledger, drop: Drop, mix: Mix) {
   @drops.push(drop)
 }
 
+// Adds a full drop that comes out of a pore.
+pub fn Water.squeeze_out(edit self, edit ledger: Ledger, pore: PoreId, drop: Drop) {
+  proved require is_on_skin(pore)
+
+  ledger.squeeze_out(pore, drop_volume)
+  @drops.push(drop)
+}
+
+// The drops that are within `reach` of a place, with the nearest first.
+pub fn Water.near(self, at: Point, reach: F64) -> List<Size> {
+  var found = List<Size>()
+  @buckets.each_near(at, reach, k => if (@drops[k].at - at).length() <= reach { found.push(k) })
+  found.sort_by(k => (@drops[k].at - at).length_squared())
+  found
+}
+
 // Fills the basin with clean water up to `level`, around whatever is in it.
 pub fn Water.fill_to(edit self, edit ledger: Ledger, level: F64, obstacle: fn(Point) -> Contact?) {
   across = 144
@@ -57,13 +74,12 @@ pub fn Water.step(
 ) {
   @ticks += 1
   @flow(ledger.drops, is_unplugged, obstacle)
+  @remove_spent(edit ledger)
   @jostle(edit ledger)
   for edit drop in @drops {
     if obstacle(drop.at) is some(contact) { drop.rebound(contact) }
     drop.stay_in_basin(is_unplugged)
   }
-
-  @remove_spent(edit ledger)
 }
 
 fn size_of(mix: Mix) -> F64 { F64(mix.water) / F64(drop_volume) }
