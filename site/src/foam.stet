@@ -1,0 +1,112 @@
+// The shape of one sponge's foam: how large its pores are, and how freely they're joined.
+import random { Rng }
+import ./body { half_height, half_width }
+import ./lattice { PoreId, Throat, columns, is_on_skin, pore_count, rows }
+import ./room { Point, point }
+
+// The distance from one pore to the next, across and down.
+pub const pitch = point(2.0 * half_width / (F64(columns) + 0.5), 2.0 * half_height / F64(rows))
+
+// An average pore holds this many microliters.
+pub const usual_room = 740.0
+
+// `at` is its place at rest, and `room` is what it holds there.
+pub data Pore { at: Point, room: F64 }
+
+// A throat, and how easily liquid passes through it.
+pub data Channel { throat: Throat, ease: F64 }
+
+// Where a pore opens to the outside, at rest.
+pub data Mouth { pore: PoreId, at: Point, outward: Point, ease: F64 } where is_on_skin(pore)
+
+// A channel as it's seen from one of its ends.
+data Link { neighbor: PoreId, ease: F64 }
+
+pub type Foam {
+  pub readonly pores: List<Pore>,
+  pub readonly channels: List<Channel>,
+  pub readonly mouths: List<Mouth>,
+  links: List<List<Link>>,
+}
+
+pub fn Foam.new(edit rng: Rng) -> Foam {
+  // A knot is a clump of small, tight pores. Water goes around one sooner than through it.
+  knots = [-1.0, 1.0].map(side => point(side * (6.0 + rng.float() * 11.0), rng.float() * 7.0 - 3.5))
+  pores = List.filled_by(pore_count, pore => {
+    at = even_place(pore) + point(rng.float() - 0.5, rng.float() - 0.5) * 0.55
+    Pore {
+      at,
+      room: usual_room * (0.62 + rng.float().powi(2) * 1.3) * (1.0 - tightness(knots, at) * 0.55),
+    }
+  })
+
+  channels = lattice.all_throats().map(throat => {
+    tight = tightness(knots, pores[throat.first].at.mix(pores[throat.second].at, 0.5))
+    Channel { throat, ease: (0.2 + rng.float().powi(2) * 2.4) * (1.0 - tight * 0.93) }
+  })
+
+  var mouths = List<Mouth>()
+  for pore in 0..pore_count {
+    if is_on_skin(pore) {
+      mouths.push(mouth_of(pore, 0.25 + rng.float().powi(4) * 9.0))
+    }
+  }
+
+  Foam { pores, channels, mouths, links: links_of(channels) }
+}
+
+fn links_of(channels: [Channel]) -> List<List<Link>> {
+  var links = List.filled(pore_count, List<Link>())
+  for channel in channels {
+    links[channel.throat.first].push(Link { neighbor: channel.throat.second, ease: channel.ease })
+    links[channel.throat.second].push(Link { neighbor: channel.throat.first, ease: channel.ease })
+  }
+
+  links
+}
+
+fn even_place(pore: PoreId) -> Point {
+  steps = point(F64(lattice.half_steps_of(pore)) / 2.0, F64(lattice.row_of(pore))) + 0.5
+  steps * pitch - point(half_width, half_height)
+}
+
+fn tightness(knots: [Point], at: Point) -> F64 {
+  knots.map(knot => (2.2 - (at - knot).length() / 2.6).clamp(0.0, 1.0)).max() else 0.0
+}
+
+fn mouth_of(pore: PoreId, ease: F64) -> Mouth {
+  proved require is_on_skin(pore)
+
+  (at, row) = (even_place(pore), lattice.row_of(pore))
+  if row == 0 or row == rows - 1 {
+    Mouth {
+      pore,
+      at: point(at.x, at.y.sign() * half_height),
+      outward: point(0.0, at.y.sign()),
+      ease,
+    }
+  } else {
+    Mouth {
+      pore,
+      at: point(at.x.sign() * half_width, at.y),
+      outward: point(at.x.sign(), 0.0),
+      ease,
+    }
+  }
+}
+
+// Finds the pressure in each pore that would push its `surplus` out through the channels and the
+// mouths. `leaks` is how easily each pore gives to the outside, where the pressure is zero.
+pub fn Foam.relax(self, edit pressure: [F64], surplus: [F64], leaks: [F64]) {
+  for _ in 0..40 {
+    for pore, links in @links {
+      var push = surplus[pore], ease = leaks[pore]
+      for link in links {
+        push += pressure[link.neighbor] * link.ease
+        ease += link.ease
+      }
+
+      pressure[pore] += (push / ease - pressure[pore]) * 1.7
+    }
+  }
+}
