@@ -3,11 +3,19 @@ import browser
 import gpu
 import graphics
 import ./draw/picture
-import ./room { step_seconds }
+import ./hand { Pointer }
+import ./room { point, step_seconds }
 import ./world { World }
 
 var screen: HTMLCanvasElement? = none
 var has_gpu: Bool? = none
+var pointer: Pointer? = none
+
+fn follow(event: PointerEvent, is_pressed: Bool) {
+  camera = picture.camera_for(event.width, event.height)
+  share = point(event.x / max(event.width, 1.0), event.y / max(event.height, 1.0))
+  @pointer = Pointer { at: camera.top_left.to_f64() + share * camera.size.to_f64(), is_pressed }
+}
 
 // A browser may take its GPU away, as after a long sleep, and then have none for a while.
 task find_gpu {
@@ -25,7 +33,7 @@ task find_gpu {
 task play {
   run while @has_gpu == true and @screen is some(canvas)
 
-  var world = World()
+  var world = World(1)
   var last_frame = await Window.next_frame(), unspent = step_seconds / 4.0
   loop {
     now = await Window.next_frame()
@@ -34,7 +42,7 @@ task play {
     unspent = min(unspent + (now - last_frame) / 1000.0, 4.25 * step_seconds)
     last_frame = now
     while unspent >= step_seconds {
-      world.step()
+      world.step(@pointer)
       unspent -= step_seconds
     }
 
@@ -45,7 +53,16 @@ task play {
 
 view Page() {
   <main>
-    <canvas role="img" aria-label="A basin of water" on.mount={@screen = element}></canvas>
+    <canvas
+      role="img"
+      aria-label="A basin of water"
+      on.mount={@screen = element}
+      on.pointerdown={follow(event, true)}
+      on.pointermove={follow(event, @pointer?.is_pressed == true)}
+      on.pointerup={if event.touch { @pointer = none } else { follow(event, false) }}
+      on.pointercancel={@pointer = none}
+      on.pointerleave={@pointer = none}
+    ></canvas>
     if @has_gpu == false { <p>"This page needs WebGPU."</p> }
   </main>
 }

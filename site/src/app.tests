@@ -18,6 +18,7 @@ fn open_room() -> BrowserTab {
 fn draw(tab: BrowserTab) {
   tab.set_gpu_drawing(true)
   wait(40ms)
+  tab.set_gpu_drawing(false)
 }
 
 fn color_in_room(tab: BrowserTab, x: F64, y: F64) -> TestColor {
@@ -32,11 +33,70 @@ fn is_clean_water(color: TestColor) -> Bool {
 }
 
 test "the basin stands against the wall, with clean water in it" {
+  set_time_limit(2m)
   tab = open_room()
   draw(tab)
   expect is_tile(color_in_room(tab, 2.0, 26.0))
   expect is_white(color_in_room(tab, 100.0, 47.0))
   expect is_clean_water(color_in_room(tab, 100.0, 70.0))
+}
+
+// How many of the places on a fine grid over part of the room have a color that passes a test.
+fn count_colors(
+  tab: BrowserTab,
+  from: (Int, Int),
+  to: (Int, Int),
+  passes: fn(TestColor) -> Bool,
+) -> Int {
+  var count = 0
+  for y in from.1..=to.1 by 2 {
+    for x in from.0..=to.0 by 2 {
+      if passes(color_in_room(tab, F64(x), F64(y))) { count += 1 }
+    }
+  }
+
+  count
+}
+
+fn is_foam(color: TestColor) -> Bool { color.r > 200 and color.g > 140 and color.b < 120 }
+fn is_rose(color: TestColor) -> Bool { color.r > color.g + 60 and color.b > color.g + 15 }
+
+test "the sponge shows yellow foam, clean pores at its edge and paint in its heart" {
+  set_time_limit(2m)
+  tab = open_room()
+  wait(1s)
+  draw(tab)
+  expect count_colors(tab, (40, 61), (80, 63), is_foam) > 3
+  expect count_colors(tab, (40, 62), (80, 62), is_clean_water) > 3
+  expect count_colors(tab, (40, 61), (80, 61), is_rose) == 0
+  expect count_colors(tab, (56, 66), (64, 76), is_rose) > 2
+}
+
+fn point_at(tab: BrowserTab, x: F64, y: F64) { tab.point_at(css("canvas"), x * scale, y * scale) }
+
+fn is_glove(color: TestColor) -> Bool {
+  color.r > 170 and color.r > color.g + 60 and color.g < 150 and color.g > color.b
+}
+
+fn is_indigo(color: TestColor) -> Bool { color.b > color.g + 40 and color.b > color.r + 40 }
+
+test "holding the pointer down brings fingers that flatten the sponge, and a cloud comes out" {
+  set_time_limit(2m)
+  tab = open_room()
+  wait(1s)
+  draw(tab)
+  expect count_colors(tab, (87, 60), (101, 84), is_indigo) == 0
+  expect not is_glove(color_in_room(tab, 72.0, 44.0))
+
+  point_at(tab, 75.0, 70.0)
+  tab.pointer_down()
+  wait(1200ms)
+  draw(tab)
+  expect is_glove(color_in_room(tab, 72.0, 44.0))
+
+  // A finger and the thumb are where there was foam.
+  expect is_glove(color_in_room(tab, 70.0, 62.0)) and is_glove(color_in_room(tab, 75.0, 76.0))
+  expect count_colors(tab, (87, 60), (101, 84), is_indigo) > 5
 }
 
 test "a browser with no WebGPU is told so" {

@@ -14,7 +14,7 @@ const stations = 67
 pub const deepest_dent = 8.1
 
 // The share of its dent that the sponge recovers in each step.
-const recovery = 0.035
+pub const recovery = 0.035
 
 // Two fingers press on the top, this far to each side of the thumb that's under it.
 pub const finger_spread = 4.7
@@ -24,7 +24,8 @@ pub const finger_radius = 5.0
 // that spot should be, and `squeeze` runs from 0.0 to 1.0.
 pub data Grip { along: F64, goal: Point, squeeze: F64 = 0.0 }
 
-// `sag` is how far a part that's a whole length away from `held_at` hangs down.
+// `sag` is how far a part that's a whole length away from `held_at` hangs down. `fingertips` is how
+// much of the dents' depth is taken up by the fingers that made them.
 pub type Body {
   pub readonly center: Point,
   pub readonly velocity: Point = Point.zero(),
@@ -36,6 +37,7 @@ pub type Body {
   held_at: F64 = 0.0,
   top_dents: List<F64> = List.filled(stations, 0.0),
   bottom_dents: List<F64> = List.filled(stations, 0.0),
+  fingertips: List<F64> = List.filled(stations, 0.0),
 }
 
 pub fn Body.new(center: Point) -> Body { Body { center } }
@@ -79,16 +81,21 @@ pub fn Body.stretch_at(self, rest: Point) -> F64 {
   @deformed(rest + point(0.0, 0.5)).y - @deformed(rest - point(0.0, 0.5)).y
 }
 
-// How far a place in the room is inside the sponge, once that's been padded by `margin`.
-pub fn Body.contact(self, at: Point, margin: F64) -> Contact? {
+// Whether there's a finger on the top and the bottom, this far along the sponge.
+pub fn Body.is_covered_at(self, x: F64) -> Bool { dent_at(@fingertips, x) > 0.5 }
+
+// How far a drop is inside the sponge, or inside the fingertips that are sunk in it.
+pub fn Body.contact(self, at: Point) -> Contact? {
   if (at.y - @center.y).abs() > 22.0 or (at.x - @center.x).abs() > 29.0 { return none }
   local = @relative(at)
-  (top, bottom) = (dent_at(@top_dents, local.x), dent_at(@bottom_dents, local.x))
+  filled = dent_at(@fingertips, local.x)
+  top = max(dent_at(@top_dents, local.x) - filled, 0.0)
+  bottom = max(dent_at(@bottom_dents, local.x) - filled, 0.0)
   (middle, half) = ((top - bottom) / 2.0 + @droop_at(local.x), half_height - (top + bottom) / 2.0)
   side = point(local.x.sign(), (local.y - middle).sign())
   past = point(local.x.abs() - half_width, (local.y - middle).abs() - half) + corner_radius
   corner = past.max(Point.zero())
-  depth = corner_radius + margin - corner.length() - min(max(past.x, past.y), 0.0)
+  depth = corner_radius + room.clearance - corner.length() - min(max(past.x, past.y), 0.0)
   if depth <= 0.0 { return none }
 
   outward = corner.normalize() else if past.x > past.y { point(1.0, 0.0) } else { point(0.0, 1.0) }
@@ -121,8 +128,10 @@ pub fn Body.step(edit self, grip: Grip?, wetness: F64, level: F64) {
 
 fn Body.follow(edit self, grip: Grip, sunk: F64) {
   wanted = (grip.goal - @carry(point(grip.along, 0.0))) * 9.0
-  top_speed = 110.0 - 72.0 * min(sunk * 3.0, 1.0)
-  @velocity = @velocity.mix(wanted * min(1.0, top_speed / (wanted.length() + 0.001)), 0.25)
+
+  // Moving it any faster than this, above all upward, would throw the water across the room.
+  limit = point(110.0, 48.0).mix(point(34.0, 24.0), min(sunk * 3.0, 1.0))
+  @velocity = @velocity.mix(wanted.min(limit).max(-limit), 0.22)
 }
 
 fn Body.drift(edit self, weight: F64, sunk: F64) {
@@ -158,8 +167,13 @@ fn Body.dent(edit self, grip: Grip?) {
   (along, depth) = (grip?.along else 0.0, (grip?.squeeze else 0.0) * deepest_dent)
   for station in 0..stations {
     x = (F64(station) / F64(stations - 1) * 2.0 - 1.0) * half_width - along
-    fingers = imprint(x.abs() - finger_spread, depth)
-    thumb = imprint(max(x.abs() - finger_spread, 0.0), depth)
+    past_thumb = max(x.abs() - finger_spread, 0.0)
+    roundness = max(1.0 - (past_thumb / (finger_radius - 0.6)).powi(2), 0.0).sqrt()
+    @fingertips[station] = max(@fingertips[station] * 0.85, depth * roundness)
+    thumb = imprint(past_thumb, depth)
+
+    // A ridge of foam rises between the two fingers.
+    fingers = thumb - depth * 0.24 * (-(x / 2.0).powi(2)).exp()
     @top_dents[station] = max(@top_dents[station] * (1.0 - recovery), fingers)
     @bottom_dents[station] = max(@bottom_dents[station] * (1.0 - recovery), thumb)
   }

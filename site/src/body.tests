@@ -15,8 +15,10 @@ test "a squeeze flattens only the foam near the fingers, and it springs back" {
   run(edit body, Grip { along: -14.0, goal: point(46.0, 60.0), squeeze: 1.0 }, 1.0, 50.0)
   expect body.stretch_at(point(-14.0, -9.0)) < 0.3
   expect body.stretch_at(point(20.0, -9.0)) > 0.95
-  expect body.contact(point(46.0, 52.0), 0.0) is none
-  expect body.contact(point(80.0, 52.0), 0.0)?.outward.y.is_near(-1.0, 0.01) == true
+  expect body.is_covered_at(-14.0) and not body.is_covered_at(0.0)
+  expect body.contact(point(46.0, 52.0)) is not none  // A finger is there.
+  expect body.contact(point(56.0, 50.0)) is none
+  expect body.contact(point(80.0, 52.0))?.outward.y.is_near(-1.0, 0.01) == true
 
   run(edit body, none, 1.0, 50.0)
   expect body.stretch_at(point(-14.0, -9.0)) > 0.99

@@ -10,7 +10,7 @@ test "paint can be followed from a pore to the basin, the drain and the paper" {
   var ledger = one_pink_pore()
   ledger.seep(0, 1, 20)
   ledger.squeeze_out(0, 30)
-  ledger.supply(Mix { water: 70, blue: 7 })
+  ledger.supply(Mix { water: 70, teal: 7 })
   ledger.mingle(0, 1, 10)
   ledger.drain_away(0)
   ledger.blot(1, 2, 60)
@@ -19,10 +19,10 @@ test "paint can be followed from a pore to the basin, the drain and the paper" {
   expect ledger.patches[3] == Mix { water: 30, rose: 50 }
   expect ledger.tally() == Tally {
     sponge: Mix { water: 24_110, rose: 600 },
-    basin: Mix { water: 80, rose: 100, blue: 7 },
+    basin: Mix { water: 80, rose: 100, teal: 7 },
     drain: Mix { water: 20, rose: 200 },
     paper: Mix { water: 60, rose: 100 },
-    supplied: Mix { water: 24_270, rose: 1000, blue: 7 },
+    supplied: Mix { water: 24_270, rose: 1000, teal: 7 },
   }
 }
 

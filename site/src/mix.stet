@@ -1,20 +1,20 @@
 // Water with paint in it, counted in whole numbers so that nothing is ever lost to rounding.
 
-pub type Stuff = water | rose | gold | blue
+pub type Stuff = water | rose | indigo | teal
 
 // Water is counted in microliters. Pigment is counted in grains, which take up no room.
-pub data Mix { water: Size = 0, rose: Size = 0, gold: Size = 0, blue: Size = 0 }
+pub data Mix { water: Size = 0, rose: Size = 0, indigo: Size = 0, teal: Size = 0 }
 
 pub fn Mix.amount_of(self, stuff: Stuff) -> Size {
   match stuff {
     :water => @water
     :rose => @rose
-    :gold => @gold
-    :blue => @blue
+    :indigo => @indigo
+    :teal => @teal
   }
 }
 
-pub fn Mix.pigment(self) -> Size { @rose + @gold + @blue }
+pub fn Mix.pigment(self) -> Size { @rose + @indigo + @teal }
 
 pub fn Mix.add(edit self, other: Mix) {
   claim every stuff: Stuff {
@@ -23,8 +23,8 @@ pub fn Mix.add(edit self, other: Mix) {
 
   @water += other.water
   @rose += other.rose
-  @gold += other.gold
-  @blue += other.blue
+  @indigo += other.indigo
+  @teal += other.teal
 }
 
 // Whether `part` has each pigment at the strength that `whole` has it, to the nearest grain.
@@ -52,14 +52,14 @@ pub fn Mix.draw_off(edit self, wanted: Size) -> Mix {
   part = Mix {
     water: wanted,
     rose: share(@rose, wanted, @water),
-    gold: share(@gold, wanted, @water),
-    blue: share(@blue, wanted, @water),
+    indigo: share(@indigo, wanted, @water),
+    teal: share(@teal, wanted, @water),
   }
 
   @water -= part.water
   @rose -= part.rose
-  @gold -= part.gold
-  @blue -= part.blue
+  @indigo -= part.indigo
+  @teal -= part.teal
   part
 }
 

@@ -1,12 +1,12 @@
 test "a quarter of the water carries a quarter of each pigment" {
-  var mix = Mix { water: 400, rose: 80, gold: 7, blue: 1 }
-  expect mix.draw_off(100) == Mix { water: 100, rose: 20, gold: 2, blue: 0 }
-  expect mix == Mix { water: 300, rose: 60, gold: 5, blue: 1 }
+  var mix = Mix { water: 400, rose: 80, indigo: 7, teal: 1 }
+  expect mix.draw_off(100) == Mix { water: 100, rose: 20, indigo: 2, teal: 0 }
+  expect mix == Mix { water: 300, rose: 60, indigo: 5, teal: 1 }
 }
 
 test "asking for more than there is takes everything" {
-  var mix = Mix { water: 30, blue: 11 }
-  expect mix.draw_off(31) == Mix { water: 30, blue: 11 }
+  var mix = Mix { water: 30, teal: 11 }
+  expect mix.draw_off(31) == Mix { water: 30, teal: 11 }
   expect mix == Mix {}
 }
 

@@ -20,6 +20,9 @@ pub const right = 114.0
 pub const rim = 42.0
 pub const floor = 87.0
 
+// A fresh basin comes up to here, with a full sponge in it.
+pub const fill_line = 50.0
+
 pub const plughole_x = 60.0
 pub const plughole_radius = 7.5
 
@@ -29,6 +32,9 @@ pub const rack = 82.0
 // A full drop holds this many microliters, and covers this much of the picture.
 pub const drop_volume = 100
 pub const drop_area = 0.5
+
+// Drops stay this far from anything solid.
+pub const clearance = 0.3
 
 // Where something solid has been entered: how far, the way out, and how its surface is moving.
 pub data Contact { depth: F64, outward: Point, velocity: Point }

@@ -4,15 +4,15 @@ import ./current { Current }
 import ./lattice { PoreId, is_on_skin }
 import ./ledger { Ledger }
 import ./mix { Mix }
-import ./room { Contact, Point, drop_volume, point, step_seconds }
+import ./room { Contact, Point, clearance, drop_volume, point, step_seconds }
 
 // Drops that are closer than this push each other apart.
 const spacing = 0.7
 
-// Drops stay this far from anything solid.
-pub const clearance = 0.3
-
 const top_speed = 150.0
+
+// Water loses this share of its speed each second, so that the basin soon stops sloshing.
+const drag = 0.35
 
 pub data Drop { at: Point, velocity: Point }
 
@@ -101,7 +101,8 @@ fn Water.flow(edit self, mixes: [Mix], is_unplugged: Bool, obstacle: fn(Point) -
   @current.solve(is_unplugged, obstacle)
   for edit drop in @drops {
     (velocity, drift) = @current.motion(drop.at, drop.velocity)
-    drop.velocity = velocity * min(1.0, top_speed / (velocity.length() + 0.001))
+    drop.velocity =
+      velocity * min(1.0 - drag * step_seconds, top_speed / (velocity.length() + 0.001))
     drop.at += (drop.velocity + drift) * step_seconds
   }
 }

@@ -56,13 +56,13 @@ test "paint sinks, and spreads only into the water that it passes" {
       velocity: Point.zero(),
     }
 
-    basin.water.supply(edit basin.ledger, drop, Mix { water: 100, blue: 30_000 })
+    basin.water.supply(edit basin.ledger, drop, Mix { water: 100, teal: 30_000 })
   }
 
   basin.run(150)
   var painted = List<Point>()
   for k, drop in basin.water.drops {
-    if basin.ledger.drops[k].blue > 0 { painted.push(drop.at) }
+    if basin.ledger.drops[k].teal > 0 { painted.push(drop.at) }
   }
 
   expect painted.size > 40 and painted.all(at => at.x < 50.0) and painted.any(at => at.y > 78.0)

@@ -59,7 +59,7 @@ pub fn color_at(at: Vec2, view: View, blots: Texture, behind: Texture) -> Rgb {
   seen = behind.sample((bent - view.camera.top_left) / view.camera.size).rgb()
 
   // Against the dark wall, water shows by the light that it catches.
-  lit = seen.mix(white, smoothstep(room.rim + 2, room.rim, at.y) * 0.55)
+  lit = seen.mix(rgb(0.8, 1, 1.05), smoothstep(room.rim + 2, room.rim, at.y) * 0.75)
     * (1 + caustics(at, view.time) * 0.2)
   clear = rgb(0.74, 0.93, 0.97).mix(rgb(0.5, 0.82, 0.92), smoothstep(50, 95, at.y))
   meniscus = white.mix(rgb(0.3, 0.58, 0.7), edge.powi(3))
@@ -69,10 +69,19 @@ pub fn color_at(at: Vec2, view: View, blots: Texture, behind: Texture) -> Rgb {
   dry.mix(wet, view.coverage((surface_level - depth) / max(slope.length(), 0.2)))
 }
 
+// Something that's dipped in the water, with the clouds of paint drifting in front of it. The
+// fingertips push the drops aside, so everything well below `level` counts as wet.
+pub fn veiled(color: Rgb, at: Vec2, view: View, blots: Texture, level: F32) -> Rgb {
+  wetness = max(smoothstep(0.7, 1.1, depth_at(blots, at)), smoothstep(level + 1, level + 6, at.y))
+  paint = paint_at(blots, at, view.time) * saturate(depth_at(blots, at) / 3)
+  cloud = rgb(0.55, 0.78, 0.85) * pigments.tint(paint)
+  color.mix(cloud, wetness * (0.1 + 0.7 * saturate((paint.x + paint.y + paint.z) * 1.2)))
+}
+
 // Looking a little to one side, by an amount that wanders, hides the shapes of the single drops.
 fn paint_at(blots: Texture, at: Vec2, time: F32) -> Vec3 {
   blot = blots.sample((at + ripple(at * 3.5, time) * 0.45) / room_size)
-  blot.xyz() * (2.2 / max(blot.a, 0.05))
+  blot.xyz() * (3 / max(blot.a, 0.05))
 }
 
 fn ripple(at: Vec2, time: F32) -> Vec2 {

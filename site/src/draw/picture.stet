@@ -5,6 +5,8 @@ import shading { Camera2d, Vec2, black, transparent, vec2 }
 import ../room
 import ../world { World }
 import ./backdrop
+import ./cutaway
+import ./glove
 import ./liquid
 import ./shapes { View }
 
@@ -23,11 +25,14 @@ pub fn draw(world: World, canvas: HTMLCanvasElement) {
   behind = frame.render_to_texture(frame.width, frame.height, transparent, (edit pass) => {
     pass.camera = camera
     pass.fill(pixel => backdrop.color_at(pixel.position_2d(), view))
+    cutaway.draw_shadow(edit pass, world.sponge.body)
   })
 
   frame.render_to_screen(black, (edit pass) => {
     pass.camera = camera
     pass.fill(pixel => liquid.color_at(pixel.position_2d(), view, blots, behind))
+    glove.draw(edit pass, view, world.hand, world.sponge.body, blots, F32(world.level))
+    cutaway.draw(edit pass, view, world.sponge, world.ledger.pores)
     pass.fill_with_alpha(
       :alpha,
       pixel => backdrop.cut_edge_at(pixel.position_2d(), view) else transparent,

@@ -15,16 +15,25 @@ pub fn box(at: Vec2, top_left: Vec2, bottom_right: Vec2, rounding: F32) -> F32 {
   past.max(Vec2.zero()).length() + min(max(past.x, past.y), 0) - rounding
 }
 
-// A line with round ends, whose radius changes evenly along it.
-pub fn limb(at: Vec2, from: Vec2, to: Vec2, from_radius: F32, to_radius: F32) -> F32 {
-  along = saturate((at - from).dot(to - from) / max((to - from).length_squared(), 0.0001))
-  (at - from.mix(to, along)).length() - from_radius - (to_radius - from_radius) * along
-}
-
 // Joins two shapes with a fillet of about this radius.
 pub fn fuse(a: F32, b: F32, radius: F32) -> F32 {
   overlap = saturate(1 - (a - b).abs() / radius)
   min(a, b) - overlap * overlap * radius / 4
+}
+
+// A rounded thing as it's seen at one place: how far away it is, and which way its surface tilts.
+pub data Solid { distance: F32, tilt: Vec2 }
+
+// A rod with round ends, whose radius changes evenly along it.
+pub fn rod(at: Vec2, from: Vec2, to: Vec2, from_radius: F32, to_radius: F32) -> Solid {
+  along = saturate((at - from).dot(to - from) / max((to - from).length_squared(), 0.0001))
+  (offset, radius) = (at - from.mix(to, along), from_radius + (to_radius - from_radius) * along)
+  Solid { distance: offset.length() - radius, tilt: offset / max(radius, offset.length()) }
+}
+
+pub fn Solid.fused(self, other: Solid, radius: F32) -> Solid {
+  share = smoothstep(-1, 1, (@distance - other.distance) / (radius + 0.5))
+  Solid { distance: fuse(@distance, other.distance, radius), tilt: @tilt.mix(other.tilt, share) }
 }
 
 // Noise at three scales, from 0.0 to 1.0. Turning each one hides the grid that it's made on.

@@ -1,0 +1,98 @@
+// Turns one pointer into a hand. Pressing on the sponge takes hold of it, dragging carries it, and
+// holding still squeezes it.
+import ./body { Body, Grip, half_height, half_width }
+import ./room { Point, point, step_seconds }
+
+// How near to the sponge a press has to be.
+const slack = 4.0
+
+// How near to an end of the sponge the thumb can go.
+const farthest_along = half_width - 6.0
+
+// A press that stays put for this long is a squeeze.
+const pause_seconds = 0.14
+const squeeze_seconds = 0.75
+
+pub data Pointer { at: Point, is_pressed: Bool }
+
+// `offset` goes from the pointer to the grip's goal, so that the sponge doesn't jump when it's
+// taken. The pointer has stayed close to `rested_at` for `rested_seconds`.
+data Hold {
+  grip: Grip,
+  offset: Point,
+  rested_at: Point,
+  rested_seconds: F64 = 0.0,
+  is_letting_go: Bool = false,
+}
+
+// `along` and `presence` are where the hand is seen to be. They follow the pointer smoothly.
+pub type Hand {
+  hold: Hold? = none,
+  was_pressed: Bool = false,
+  pub readonly along: F64 = 0.0,
+  pub readonly presence: F64 = 0.0,
+  pub readonly openness: F64 = 1.0,
+}
+
+pub fn Hand.new() -> Hand { Hand {} }
+
+pub fn Hand.grip(self) -> Grip? { @hold?.grip }
+
+// Where on the sponge a pointer would pinch it, unless it's too far away.
+pub fn pinch_point(body: Body, at: Point) -> F64? {
+  local = body.relative(at)
+  if local.x.abs() > half_width + slack or local.y.abs() > half_height + slack { return none }
+  local.x.clamp(-farthest_along, farthest_along)
+}
+
+pub fn Hand.step(edit self, pointer: Pointer?, body: Body) {
+  is_pressed = pointer?.is_pressed == true
+  aim = if pointer is some(seen) { pinch_point(body, seen.at) } else { none }
+  if is_pressed and not @was_pressed and pointer is some(seen) and aim is some(along) {
+    @take_hold(seen.at, along, body)
+  }
+
+  @was_pressed = is_pressed
+  if edit @hold is some(hold) {
+    if not is_pressed { hold.is_letting_go = true }
+    if not hold.is_letting_go and pointer is some(seen) {
+      hold.press(seen.at)
+    } else {
+      hold.relax()
+    }
+  }
+
+  if @hold is some(hold) and hold.is_letting_go and hold.grip.squeeze < 0.05 { @hold = none }
+  @approach(if @hold is none and is_pressed { none } else { @grip()?.along else aim })
+}
+
+// Pressing again in the same place goes on from however far the last squeeze has eased off.
+fn Hand.take_hold(edit self, at: Point, along: F64, body: Body) {
+  var grip = Grip { along, goal: body.carry(point(along, 0.0)) }
+  if @grip() is some(last) and (last.along - along).abs() < 3.0 { grip = last }
+  @hold = Hold { grip, offset: grip.goal - at, rested_at: at }
+}
+
+fn Hold.press(edit self, at: Point) {
+  @grip.goal = at + @offset
+  if (at - @rested_at).length() > 1.0 { (@rested_at, @rested_seconds) = (at, 0.0) }
+  @rested_seconds += step_seconds
+
+  // A squeeze that's well under way goes on even if the pointer moves. It slows as the foam firms
+  // up.
+  if @rested_seconds > pause_seconds or @grip.squeeze > 0.25 {
+    @grip.squeeze = min(@grip.squeeze + (1.6 - @grip.squeeze) * step_seconds / squeeze_seconds, 1.0)
+  }
+}
+
+// The fingers ride up on the foam as it swells, so the sponge stays where it was released.
+fn Hold.relax(edit self) { @grip.squeeze *= 1.0 - body.recovery }
+
+fn Hand.approach(edit self, along: F64?) {
+  if along is some(wanted) {
+    @along += (wanted - @along) * (if @presence < 0.1 { 1.0 } else { 0.35 })
+  }
+
+  @presence += ((if along is none { 0.0 } else { 1.0 }) - @presence) * 0.2
+  @openness += ((if @hold is none { 1.0 } else { 0.0 }) - @openness) * 0.35
+}

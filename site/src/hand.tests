@@ -1,0 +1,36 @@
+const sponge = Body(point(60.0, 60.0))
+
+fn stay(edit hand: Hand, x: F64, y: F64, is_pressed: Bool, steps: Int) {
+  for _ in 0..steps { hand.step(Pointer { at: point(x, y), is_pressed }, sponge) }
+}
+
+test "holding still on the sponge squeezes it there, and releasing lets go once it has swollen" {
+  var hand = Hand()
+  stay(edit hand, 50.0, 63.0, true, 60)
+  expect hand.grip() == Grip { along: -10.0, goal: point(50.0, 60.0), squeeze: 1.0 }
+  stay(edit hand, 90.0, 20.0, false, 30)
+  expect hand.grip() is some(grip) and grip.squeeze < 0.4 and grip.goal == point(50.0, 60.0)
+  stay(edit hand, 90.0, 20.0, false, 60)
+  expect hand.grip() is none
+}
+
+test "dragging carries the sponge without squeezing it" {
+  var hand = Hand()
+  for k in 0..=60 { stay(edit hand, 60.0, 60.0 - F64(k) * 0.5, true, 1) }
+  expect hand.grip() == Grip { along: 0.0, goal: point(60.0, 30.0), squeeze: 0.0 }
+}
+
+test "a press that begins away from the sponge never takes hold of it" {
+  var hand = Hand()
+  stay(edit hand, 20.0, 60.0, true, 5)
+  stay(edit hand, 60.0, 60.0, true, 30)
+  expect hand.grip() is none and hand.presence == 0.0
+}
+
+test "a press somewhere new starts a new squeeze" {
+  var hand = Hand()
+  stay(edit hand, 50.0, 60.0, true, 60)
+  stay(edit hand, 75.0, 60.0, false, 2)
+  stay(edit hand, 75.0, 60.0, true, 1)
+  expect hand.grip() == Grip { along: 15.0, goal: point(75.0, 60.0), squeeze: 0.0 }
+}

@@ -1,0 +1,202 @@
+// What flows through the sponge. A pore is always full, of liquid and air together. When its room
+// shrinks it has to pass some on, and when its room grows it has to draw some in.
+import random { Rng }
+import ./body { Body, Grip }
+import ./foam { Channel, Foam, Mouth }
+import ./lattice { PoreId, are_neighbors, pore_count }
+import ./ledger { Ledger }
+import ./mix { Mix }
+import ./room { Point, drop_volume, point }
+import ./touch
+import ./water { Drop, Water }
+
+// Each step passes on this share of what a pore holds beyond its room.
+const urgency = 0.5
+
+// Air slips through foam this many times as easily as water does.
+const air_ease = 3.0
+
+// A pore that's in the air drips until no more than this share of it is liquid.
+const retention = 0.9
+
+// The state of one pore, apart from its liquid, which is in the ledger. `welling` is the part of
+// its liquid that has reached its mouth, and is waiting to make up a whole drop. `stream` is the
+// recent flow through it.
+pub data Chamber { room: F64, air: F64 = 0.0, welling: F64 = 0.0, stream: Point = Point.zero() }
+
+pub type Sponge {
+  pub readonly body: Body,
+  pub readonly foam: Foam,
+  pub readonly chambers: List<Chamber>,
+  pressure: List<F64> = List.filled(pore_count, 0.0),
+  rng: Rng,
+}
+
+pub fn Sponge.new(foam: Foam, center: Point) -> Sponge {
+  chambers = foam.pores.map(pore => Chamber { room: pore.room })
+  Sponge { body: Body(center), foam, chambers, rng: random.new(1) }
+}
+
+// The share of the room in its pores that liquid takes up.
+pub fn Sponge.wetness(self) -> F64 {
+  var room_in_all = 0.0, air = 0.0
+  for chamber in @chambers {
+    (room_in_all, air) = (room_in_all + chamber.room, air + chamber.air)
+  }
+
+  (1.0 - air / room_in_all).clamp(0.0, 1.0)
+}
+
+pub fn Sponge.step(edit self, edit ledger: Ledger, edit water: Water, grip: Grip?, level: F64) {
+  @body.step(grip, @wetness(), level)
+  for k, pore in @foam.pores {
+    @chambers[k].room = pore.room * @body.stretch_at(pore.at)
+    @chambers[k].stream *= 0.85
+  }
+
+  var leaks = List.filled(pore_count, 0.0)
+  for mouth in @foam.mouths {
+    if not @is_covered(mouth) { leaks[mouth.pore] = mouth.ease }
+  }
+
+  surplus = List.filled_by(pore_count, pore => @surplus_in(pore, ledger.pores[pore]) * urgency)
+  @foam.relax(edit @pressure, surplus, leaks)
+  for channel in copy @foam.channels { @flow_through(channel, edit ledger) }
+  for mouth in copy @foam.mouths {
+    if not @is_covered(mouth) { @breathe(mouth, edit ledger, edit water) }
+  }
+}
+
+// Nothing gets in or out under a finger that's pressing.
+fn Sponge.is_covered(self, mouth: Mouth) -> Bool {
+  mouth.outward.x == 0.0 and @body.is_covered_at(mouth.at.x)
+}
+
+fn Sponge.surplus_in(self, pore: PoreId, mix: Mix) -> F64 {
+  chamber = @chambers[pore]
+  F64(mix.water) - chamber.welling + chamber.air - chamber.room
+}
+
+// How much of a flow out of a pore is air.
+fn Sponge.air_in_flow(self, pore: PoreId, mix: Mix, flow: F64) -> F64 {
+  air = @chambers[pore].air
+  min(air, flow * air * air_ease / (air * air_ease + F64(mix.water) + 1.0))
+}
+
+fn whole(microliters: F64) -> Size { (microliters + 0.5).to_int_clamped(0, 100_000) }
+
+// ## Between pores
+
+fn Sponge.flow_through(edit self, channel: Channel, edit ledger: Ledger) {
+  (first, second) = (channel.throat.first, channel.throat.second)
+  flow = (@pressure[first] - @pressure[second]) * channel.ease
+  if flow > 0.0 {
+    @drive(first, second, flow, edit ledger)
+  } else {
+    @drive(second, first, -flow, edit ledger)
+  }
+
+  // Foam wicks liquid toward its drier parts, and a little more readily downhill.
+  downhill = if second > first + 1 { 0.05 } else { 0.0 }
+  pull = (@airiness(second) - @airiness(first) + downhill) * channel.ease * 22.0
+  if pull > 0.0 {
+    @wick(first, second, pull, edit ledger)
+  } else {
+    @wick(second, first, -pull, edit ledger)
+  }
+}
+
+fn Sponge.airiness(self, pore: PoreId) -> F64 { @chambers[pore].air / @chambers[pore].room }
+
+fn Sponge.drive(edit self, from: PoreId, to: PoreId, flow: F64, edit ledger: Ledger) {
+  proved require are_neighbors(from, to)
+
+  air = @air_in_flow(from, ledger.pores[from], flow)
+  @chambers[from].air -= air
+  @chambers[to].air += air
+  if flow - air < 0.5 { return }
+  ledger.seep(from, to, whole(flow - air))
+  stream = (@foam.pores[to].at - @foam.pores[from].at) * ((flow - air) * 0.02)
+  @chambers[from].stream += stream
+  @chambers[to].stream += stream
+}
+
+// Liquid changes places with the same amount of air.
+fn Sponge.wick(edit self, from: PoreId, to: PoreId, pull: F64, edit ledger: Ledger) {
+  proved require are_neighbors(from, to)
+
+  amount = min(min(pull, @chambers[to].air).to_int_clamped(0, 100), ledger.pores[from].water)
+  if amount == 0 { return }
+  ledger.seep(from, to, amount)
+  @chambers[from].air += F64(amount)
+  @chambers[to].air -= F64(amount)
+}
+
+// ## Through the skin
+
+fn Sponge.breathe(edit self, mouth: Mouth, edit ledger: Ledger, edit water: Water) {
+  (pore, at) = (mouth.pore, @body.place(mouth.at))
+  touching = water.near(at, touch.reach)
+  flow = @pressure[pore] * mouth.ease
+  if flow > 0.0 {
+    air = @air_in_flow(pore, ledger.pores[pore], flow)
+    @chambers[pore].air -= air
+    @chambers[pore].welling += flow - air
+  } else {
+    @draw_in(mouth, -flow, touching, edit ledger, water.drops)
+  }
+
+  if touching.is_empty() {
+    if mouth.outward.y > 0.0 { @drip(pore) }
+  } else {
+    @soak(mouth, touching, edit ledger, water.drops)
+  }
+
+  @shed_drops(mouth, max(flow, 0.0), edit ledger, edit water)
+}
+
+// A pore first takes back what was welling out of it. It draws air only if no water touches it.
+fn Sponge.draw_in(
+  edit self,
+  mouth: Mouth,
+  flow: F64,
+  touching: [Size],
+  edit ledger: Ledger,
+  drops: [Drop],
+) {
+  edit chamber = @chambers[mouth.pore]
+  wanted = max(flow - chamber.welling, 0.0)
+  chamber.welling = max(chamber.welling - flow, 0.0)
+  if touching.is_empty() {
+    chamber.air += wanted
+  } else {
+    touch.draw_in(edit ledger, mouth.pore, @body.place(mouth.at), drops, touching, whole(wanted))
+  }
+}
+
+// Even with no squeezing, water slowly takes the place of the air in a pore that it touches.
+fn Sponge.soak(edit self, mouth: Mouth, touching: [Size], edit ledger: Ledger, drops: [Drop]) {
+  (pore, had) = (mouth.pore, ledger.pores[mouth.pore].water)
+  wanted = @chambers[pore].air.to_int_clamped(0, 3)
+  touch.draw_in(edit ledger, pore, @body.place(mouth.at), drops, touching, wanted)
+  @chambers[pore].air -= F64(ledger.pores[pore].water - had)
+}
+
+fn Sponge.drip(edit self, pore: PoreId) {
+  amount = max(1.0 - retention - @airiness(pore), 0.0) * 70.0
+  @chambers[pore].welling += amount
+  @chambers[pore].air += amount
+}
+
+// The faster that a pore is emptied, the farther it squirts.
+fn Sponge.shed_drops(edit self, mouth: Mouth, flow: F64, edit ledger: Ledger, edit water: Water) {
+  (pore, volume) = (mouth.pore, F64(drop_volume))
+  @chambers[pore].welling = min(@chambers[pore].welling, F64(ledger.pores[pore].water))
+  while @chambers[pore].welling >= volume {
+    @chambers[pore].welling -= volume
+    aside = mouth.outward.perpendicular() * ((@rng.float() - 0.5) * 1.2)
+    at = @body.place(mouth.at + aside) + mouth.outward * (0.4 + @rng.float() * 0.8)
+    velocity = @body.velocity_at(at) + mouth.outward * min(flow * 0.7, 60.0)
+    water.squeeze_out(edit ledger, pore, Drop { at, velocity })
+  }
+}
