@@ -11,6 +11,9 @@ var screen: HTMLCanvasElement? = none
 var has_gpu: Bool? = none
 var pointer: Pointer? = none
 
+// A tap on a trackpad can be over before the next step, so the press is kept until one has seen it.
+var unseen_press: Pointer? = none
+
 fn follow(event: PointerEvent, is_pressed: Bool) {
   camera = picture.camera_for(event.width, event.height)
   share = point(event.x / max(event.width, 1.0), event.y / max(event.height, 1.0))
@@ -42,7 +45,7 @@ task play {
     unspent = min(unspent + (now - last_frame) / 1000.0, 4.25 * step_seconds)
     last_frame = now
     while unspent >= step_seconds {
-      world.step(@pointer)
+      world.step(@unseen_press.take() else @pointer)
       unspent -= step_seconds
     }
 
@@ -57,7 +60,10 @@ view Page() {
       role="img"
       aria-label="A basin of water"
       on.mount={@screen = element}
-      on.pointerdown={follow(event, true)}
+      on.pointerdown={
+        follow(event, true)
+        @unseen_press = @pointer
+      }
       on.pointermove={follow(event, @pointer?.is_pressed == true)}
       on.pointerup={if event.touch { @pointer = none } else { follow(event, false) }}
       on.pointercancel={@pointer = none}

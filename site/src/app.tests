@@ -99,6 +99,34 @@ test "holding the pointer down brings fingers that flatten the sponge, and a clo
   expect count_colors(tab, (87, 60), (101, 84), is_indigo) > 5
 }
 
+fn click_at(tab: BrowserTab, x: F64, y: F64) {
+  point_at(tab, x, y)
+  tab.pointer_down()
+  tab.pointer_up()
+}
+
+fn is_brass(color: TestColor) -> Bool { color.r > color.g + 15 and color.g > color.b + 40 }
+
+test "the plug pops up and drains the basin into the tank, and the tap fills it again" {
+  set_time_limit(2m)
+  tab = open_room()
+  draw(tab)
+  expect is_brass(color_in_room(tab, 103.0, 22.0)) and is_brass(color_in_room(tab, 56.0, 86.5))
+  expect not is_clean_water(color_in_room(tab, 35.0, 96.2))
+
+  click_at(tab, 60.0, 86.0)
+  wait(6s)
+  draw(tab)
+  expect is_brass(color_in_room(tab, 56.0, 84.0))
+  expect is_white(color_in_room(tab, 100.0, 70.0)) and is_tile(color_in_room(tab, 103.0, 32.0))
+  expect is_clean_water(color_in_room(tab, 35.0, 96.2))
+
+  click_at(tab, 103.0, 20.0)
+  wait(2s)
+  draw(tab)
+  expect is_clean_water(color_in_room(tab, 103.0, 32.0))
+}
+
 test "a browser with no WebGPU is told so" {
   tab = open_blank_tab()
   tab.visit("/")

@@ -150,6 +150,8 @@ pub fn Ledger.change_sheet(edit self) {
 
 // ## The count
 
+pub fn Ledger.loose_water(self) -> Int { @drops.sum(drop => drop.water) }
+
 pub data Tally { sponge: Mix, basin: Mix, drain: Mix, paper: Mix, supplied: Mix }
 
 pub fn Ledger.tally(self) -> Tally {

@@ -4,17 +4,24 @@ import ./body
 import ./foam { Foam }
 import ./hand { Hand, Pointer }
 import ./ledger { Ledger }
-import ./room { point, step_seconds }
+import ./plumbing { Plumbing }
+import ./room { Point, point, step_seconds }
 import ./sponge { Sponge }
 import ./stain
 import ./water { Water }
 
+// What a pointer can be on.
+pub type Target = sponge | tap | plug | nothing
+
+// `pressed` is what the pointer was on when it went down, and `level` is the water's surface.
 pub type World {
   pub readonly ledger: Ledger,
   pub readonly water: Water,
   pub readonly sponge: Sponge,
   pub readonly time: F64 = 0.0,
   pub readonly hand: Hand = Hand(),
+  pub readonly plumbing: Plumbing = Plumbing(),
+  pressed: Target? = none,
   pub readonly level: F64 = room.fill_line,
 }
 
@@ -29,15 +36,35 @@ pub fn World.new(seed: Int) -> World {
 
 pub fn World.step(edit self, pointer: Pointer?) {
   @time += step_seconds
-  @hand.step(pointer, @sponge.body)
-  @water.step(edit @ledger, false, at => @sponge.body.contact(at))
+  @follow(pointer)
+  @plumbing.step(edit @ledger, edit @water)
+  @water.step(edit @ledger, @plumbing.is_unplugged(), at => @sponge.body.contact(at))
   @find_level()
   @sponge.step(edit @ledger, edit @water, @hand.grip(), @level)
 }
 
+pub fn World.target_at(self, at: Point) -> Target {
+  if @sponge.body.contact(at) is not none { return :sponge }
+  if at.x > plumbing.spout.x - 6.0 and at.y < plumbing.spout.y + 2.0 { return :tap }
+  if room.is_over_plughole(at) and at.y > room.rack + 1.0 { return :plug }
+  if hand.pinch_point(@sponge.body, at) is none { :nothing } else { :sponge }
+}
+
+fn World.follow(edit self, pointer: Pointer?) {
+  target = @pressed else pointer.map(seen => @target_at(seen.at))
+  is_pressed = pointer?.is_pressed == true
+  if is_pressed and @pressed is none {
+    if target == :tap { @plumbing.refill() }
+    if target == :plug { @plumbing.toggle_plug() }
+  }
+
+  @pressed = if is_pressed { target } else { none }
+  @hand.step(if target == :sponge { pointer } else { none }, @sponge.body)
+}
+
 // The height that the water would settle at, with the sponge as deep in it as it is now.
 fn World.find_level(edit self) {
-  loose = F64(@ledger.drops.sum(drop => drop.water)) / F64(room.drop_volume) * room.drop_area
+  loose = F64(@ledger.loose_water()) / F64(room.drop_volume) * room.drop_area
   displaced = @sponge.body.share_below(@level) * body.half_width * body.half_height * 4.0
   @level = room.floor - (loose + displaced) / (room.right - room.left)
 }

@@ -6,6 +6,7 @@ import ../room
 import ../world { World }
 import ./backdrop
 import ./cutaway
+import ./fittings
 import ./glove
 import ./liquid
 import ./shapes { View }
@@ -31,11 +32,13 @@ pub fn draw(world: World, canvas: HTMLCanvasElement) {
   frame.render_to_screen(black, (edit pass) => {
     pass.camera = camera
     pass.fill(pixel => liquid.color_at(pixel.position_2d(), view, blots, behind))
+    fittings.draw_tap(edit pass, view, world.plumbing)
     glove.draw(edit pass, view, world.hand, world.sponge.body, blots, F32(world.level))
     cutaway.draw(edit pass, view, world.sponge, world.ledger.pores)
     pass.fill_with_alpha(
       :alpha,
       pixel => backdrop.cut_edge_at(pixel.position_2d(), view) else transparent,
     )
+    fittings.draw_drain(edit pass, view, world.plumbing, world.ledger.drain, world.water.drops.size)
   })
 }

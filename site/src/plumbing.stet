@@ -1,0 +1,71 @@
+// The tap and the plug. The tap runs only for a refill, which always begins by emptying the basin.
+import shading
+import ./ledger { Ledger }
+import ./mix { Mix }
+import ./room { drop_volume, point, step_seconds }
+import ./water { Drop, Water }
+
+// A refill runs until there are this many microliters in the basin.
+pub const basinful = 590_000
+
+pub const spout = point(103.0, 25.0)
+pub const spout_radius = 3.6
+
+// The tap lets out two rows of this many drops in each step, at a speed that packs them like water.
+const drops_across = 11
+const tap_speed = 2.0 * F64(drops_across) * room.drop_area / (2.0 * spout_radius) / step_seconds
+
+pub type Stage = plugged | unplugged | emptying | trickling | filling
+
+// `plug_lift` and `handle_turn` follow the stage smoothly, from 0.0 to 1.0.
+pub type Plumbing {
+  pub readonly stage: Stage = :plugged,
+  pub readonly refills: Size = 0,
+  pub readonly plug_lift: F64 = 0.0,
+  pub readonly handle_turn: F64 = 0.0,
+  steps_in_stage: Size = 0,
+}
+
+pub fn Plumbing.new() -> Plumbing { Plumbing {} }
+
+pub fn Plumbing.is_unplugged(self) -> Bool { @stage is :unplugged | :emptying | :trickling }
+
+pub fn Plumbing.is_refilling(self) -> Bool { @stage is :emptying | :trickling | :filling }
+
+pub fn Plumbing.toggle_plug(edit self) {
+  if not @is_refilling() {
+    @begin(if @stage == :plugged { :unplugged } else { :plugged })
+  }
+}
+
+pub fn Plumbing.refill(edit self) {
+  if @is_refilling() { return }
+  @refills += 1
+  @begin(:emptying)
+}
+
+fn Plumbing.begin(edit self, stage: Stage) { (@stage, @steps_in_stage) = (stage, 0) }
+
+pub fn Plumbing.step(edit self, edit ledger: Ledger, edit water: Water) {
+  @steps_in_stage += 1
+  @plug_lift += ((if @is_unplugged() { 1.0 } else { 0.0 }) - @plug_lift) * 0.25
+  @handle_turn += ((if @stage == :filling { 1.0 } else { 0.0 }) - @handle_turn) * 0.1
+
+  // A dripping sponge never lets the floor get quite dry, so the last trickle has only a moment.
+  match @stage {
+    :emptying if water.drops.count(drop => drop.at.y > room.rack) < 120 => @begin(:trickling)
+    :trickling if @steps_in_stage > 45 => @begin(:filling)
+    :filling if ledger.loose_water() >= basinful => @begin(:plugged)
+    :filling => for k in 0..2 * drops_across {
+      water.supply(edit ledger, drop_from_tap(k, @steps_in_stage), Mix { water: drop_volume })
+    }
+    else => {}
+  }
+}
+
+fn drop_from_tap(k: Int, step: Size) -> Drop {
+  scatter = F64(shading.random(step % 1000 * 32 + k))
+  across = (F64(k % drops_across) + 0.25 + scatter * 0.5) / F64(drops_across) * 2.0 - 1.0
+  down = F64(k / drops_across) * tap_speed * step_seconds / 2.0
+  Drop { at: spout + point(across * spout_radius, down - 2.0), velocity: point(0.0, tap_speed) }
+}

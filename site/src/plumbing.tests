@@ -1,0 +1,43 @@
+import ./lattice
+
+type Sink { plumbing: Plumbing = Plumbing(), ledger: Ledger, water: Water = Water() }
+
+// A basin that's a third full, with one drop of paint in it.
+fn Sink.new() -> Sink {
+  var sink = Sink { ledger: Ledger(List.filled(lattice.pore_count, Mix {}), 0) }
+  sink.water.fill_to(edit sink.ledger, 77.0, _ => none)
+  drop = Drop { at: point(55.0, 76.0), velocity: point(0.0, 0.0) }
+  sink.water.supply(edit sink.ledger, drop, Mix { water: 100, rose: 5000 })
+  sink
+}
+
+fn Sink.run(edit self, steps: Int) {
+  for _ in 0..steps {
+    @plumbing.step(edit @ledger, edit @water)
+    @water.step(edit @ledger, @plumbing.is_unplugged(), _ => none)
+  }
+}
+
+test "a refill trades the dirty water for one basinful of clean, and is counted once" {
+  var sink = Sink()
+  sink.plumbing.refill()
+  sink.run(30)
+  sink.plumbing.refill()
+  sink.plumbing.toggle_plug()
+  sink.run(570)
+
+  tally = sink.ledger.tally()
+  expect sink.plumbing.stage == :plugged and sink.plumbing.refills == 1
+  expect basinful <= tally.basin.water < basinful + 2200
+  expect tally.drain.rose == 5000 and tally.basin.pigment() == 0
+}
+
+test "pulling the plug empties the basin, and brings no water and no refill" {
+  var sink = Sink()
+  sink.plumbing.toggle_plug()
+  sink.run(240)
+  sink.plumbing.toggle_plug()
+  sink.run(10)
+  expect sink.ledger.tally().basin == Mix {}
+  expect sink.plumbing.stage == :plugged and sink.plumbing.refills == 0
+}
