@@ -36,7 +36,7 @@ test "the basin stands against the wall, with clean water in it" {
   set_time_limit(2m)
   tab = open_room()
   draw(tab)
-  expect is_tile(color_in_room(tab, 2.0, 26.0))
+  expect is_tile(color_in_room(tab, 2.0, 30.0))
   expect is_white(color_in_room(tab, 100.0, 47.0))
   expect is_clean_water(color_in_room(tab, 100.0, 70.0))
 }
@@ -125,6 +125,31 @@ test "the plug pops up and drains the basin into the tank, and the tap fills it 
   wait(2s)
   draw(tab)
   expect is_clean_water(color_in_room(tab, 103.0, 32.0))
+}
+
+fn is_teal(color: TestColor) -> Bool {
+  color.g > color.r + 70 and color.b > color.r + 70 and color.g > 150
+}
+
+test "a sponge that's held to the paper leaves a print with its paints in their places" {
+  set_time_limit(2m)
+  tab = open_room()
+  wait(1s)
+  draw(tab)
+  expect count_colors(tab, (16, 22), (52, 22), is_white) == 19
+
+  point_at(tab, 60.0, 70.0)
+  tab.pointer_down()
+  wait(50ms)
+  point_at(tab, 34.0, 21.0)
+  wait(4s)
+  tab.pointer_up()
+  wait(2s)
+  draw(tab)
+  expect count_colors(tab, (17, 20), (23, 22), is_teal) > 2
+  expect count_colors(tab, (31, 20), (37, 22), is_rose) > 2
+  expect count_colors(tab, (45, 20), (51, 22), is_indigo) > 2
+  expect is_white(color_in_room(tab, 34.0, 35.5))
 }
 
 test "a browser with no WebGPU is told so" {

@@ -21,8 +21,9 @@ pub const finger_spread = 4.7
 pub const finger_radius = 5.0
 
 // How the sponge is being held. `along` is where the thumb is on it, `goal` is where in the room
-// that spot should be, and `squeeze` runs from 0.0 to 1.0.
-pub data Grip { along: F64, goal: Point, squeeze: F64 = 0.0 }
+// that spot should be, and `squeeze` runs from 0.0 to 1.0. So does `flatten`, which presses its cut
+// face against the wall.
+pub data Grip { along: F64, goal: Point, squeeze: F64 = 0.0, flatten: F64 = 0.0 }
 
 // `sag` is how far a part that's a whole length away from `held_at` hangs down. `fingertips` is how
 // much of the dents' depth is taken up by the fingers that made them.
@@ -135,8 +136,8 @@ fn Body.follow(edit self, grip: Grip, sunk: F64) {
 }
 
 fn Body.drift(edit self, weight: F64, sunk: F64) {
-  @velocity.y += room.gravity * max(weight, -0.6) * step_seconds
-  @velocity *= 1.0 - (0.4 + min(sunk * 12.0, 3.5)) * step_seconds
+  @velocity.y = min(@velocity.y + room.gravity * max(weight, -0.6) * step_seconds, 60.0)
+  @velocity *= 1.0 - (0.4 + min(sunk * 40.0, 6.0)) * step_seconds
 }
 
 fn Body.stay_in_basin(edit self, is_held: Bool) {
@@ -153,7 +154,7 @@ fn Body.stay_in_basin(edit self, is_held: Bool) {
 // A wet sponge that's held by one end tips and droops, and a jolt sets it swinging.
 fn Body.wobble(edit self, grip: Grip?, weight: F64, jolt: F64) {
   @held_at += ((grip?.along else 0.0) - @held_at) * 0.15
-  hanging = if grip is none { 0.0 } else { weight }
+  hanging = if grip is some(held) { weight * (1.0 - held.flatten) } else { 0.0 }
   lean = @velocity.x * 0.0012 - @held_at * hanging * 0.004
   @spin += ((lean - @angle) * 50.0 - @spin * 8.0) * step_seconds
   @angle += @spin * step_seconds

@@ -8,10 +8,13 @@ import ./room { Point, point }
 pub const pitch = point(2.0 * half_width / (F64(columns) + 0.5), 2.0 * half_height / F64(rows))
 
 // An average pore holds this many microliters.
-pub const usual_room = 740.0
+const usual_room = 740.0
 
 // `at` is its place at rest, and `room` is what it holds there.
 pub data Pore { at: Point, room: F64 }
+
+// How large it looks in the cut face.
+pub fn Pore.radius(self) -> F64 { (@room / usual_room).pow(0.6) * 0.93 }
 
 // A throat, and how easily liquid passes through it.
 pub data Channel { throat: Throat, ease: F64 }

@@ -1,6 +1,7 @@
 // Turns one pointer into a hand. Pressing on the sponge takes hold of it, dragging carries it, and
-// holding still squeezes it.
+// holding still squeezes it, or stamps it if it's over the paper.
 import ./body { Body, Grip, half_height, half_width }
+import ./paper
 import ./room { Point, point, step_seconds }
 
 // How near to the sponge a press has to be.
@@ -12,6 +13,7 @@ const farthest_along = half_width - 6.0
 // A press that stays put for this long is a squeeze.
 const pause_seconds = 0.14
 const squeeze_seconds = 0.75
+const stamp_seconds = 0.9
 
 pub data Pointer { at: Point, is_pressed: Bool }
 
@@ -38,6 +40,9 @@ pub fn Hand.new() -> Hand { Hand {} }
 
 pub fn Hand.grip(self) -> Grip? { @hold?.grip }
 
+// How hard the sponge is being pressed on the paper, from 0.0 to 1.0.
+pub fn Hand.flatten(self) -> F64 { @grip()?.flatten else 0.0 }
+
 // Where on the sponge a pointer would pinch it, unless it's too far away.
 pub fn pinch_point(body: Body, at: Point) -> F64? {
   local = body.relative(at)
@@ -56,7 +61,7 @@ pub fn Hand.step(edit self, pointer: Pointer?, body: Body) {
   if edit @hold is some(hold) {
     if not is_pressed { hold.is_letting_go = true }
     if not hold.is_letting_go and pointer is some(seen) {
-      hold.press(seen.at)
+      hold.press(seen.at, body)
     } else {
       hold.relax()
     }
@@ -73,15 +78,33 @@ fn Hand.take_hold(edit self, at: Point, along: F64, body: Body) {
   @hold = Hold { grip, offset: grip.goal - at, rested_at: at }
 }
 
-fn Hold.press(edit self, at: Point) {
+fn Hold.press(edit self, at: Point, body: Body) {
   @grip.goal = at + @offset
   if (at - @rested_at).length() > 1.0 { (@rested_at, @rested_seconds) = (at, 0.0) }
   @rested_seconds += step_seconds
 
-  // A squeeze that's well under way goes on even if the pointer moves. It slows as the foam firms
-  // up.
-  if @rested_seconds > pause_seconds or @grip.squeeze > 0.25 {
-    @grip.squeeze = min(@grip.squeeze + (1.6 - @grip.squeeze) * step_seconds / squeeze_seconds, 1.0)
+  // A squeeze that's well under way goes on even if the pointer moves, and so does a stamp.
+  is_resting = @rested_seconds > pause_seconds
+  is_on_paper = @grip.squeeze <= 0.25 and paper.is_in_reach(@grip.goal - point(@grip.along, 0.0))
+  if is_on_paper and (is_resting or @grip.flatten > 0.25) {
+    @flatten(body)
+  } else {
+    @grip.flatten = 0.0
+    if is_resting or @grip.squeeze > 0.25 { @squeeze() }
+  }
+}
+
+// It slows as the foam firms up.
+fn Hold.squeeze(edit self) {
+  @grip.squeeze = min(@grip.squeeze + (1.6 - @grip.squeeze) * step_seconds / squeeze_seconds, 1.0)
+}
+
+// The sponge is first lined up with the sheet.
+fn Hold.flatten(edit self, body: Body) {
+  @grip.goal = paper.center + point(@grip.along, 0.0)
+  @grip.squeeze = 0.0
+  if (body.center - paper.center).length() < 2.5 {
+    @grip.flatten = min(@grip.flatten + step_seconds / stamp_seconds, 1.0)
   }
 }
 

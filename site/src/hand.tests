@@ -34,3 +34,15 @@ test "a press somewhere new starts a new squeeze" {
   stay(edit hand, 75.0, 60.0, true, 1)
   expect hand.grip() == Grip { along: 15.0, goal: point(75.0, 60.0), squeeze: 0.0 }
 }
+
+test "holding still over the paper stamps the sponge, and doesn't squeeze it" {
+  var hand = Hand(), held = Body(point(60.0, 60.0))
+  for k in 0..200 {
+    at = if k == 0 { point(70.0, 60.0) } else { paper.center + point(14.0, 3.0) }
+    hand.step(Pointer { at, is_pressed: true }, held)
+    held.step(hand.grip(), 1.0, 87.0)
+  }
+
+  expect hand.flatten() == 1.0 and hand.grip()?.squeeze == 0.0
+  expect (held.center - paper.center).length() < 0.2
+}

@@ -6,6 +6,7 @@ import ./foam { Channel, Foam, Mouth }
 import ./lattice { PoreId, are_neighbors, pore_count }
 import ./ledger { Ledger }
 import ./mix { Mix }
+import ./paper
 import ./room { Point, drop_volume, point }
 import ./touch
 import ./water { Drop, Water }
@@ -18,6 +19,9 @@ const air_ease = 3.0
 
 // A pore that's in the air drips until no more than this share of it is liquid.
 const retention = 0.9
+
+// A stamp takes this many microliters from a full pore for each patch of paper that it covers.
+const stamp_depth = 8.0
 
 // The state of one pore, apart from its liquid, which is in the ledger. `welling` is the part of
 // its liquid that has reached its mouth, and is waiting to make up a whole drop. `stream` is the
@@ -198,5 +202,20 @@ fn Sponge.shed_drops(edit self, mouth: Mouth, flow: F64, edit ledger: Ledger, ed
     at = @body.place(mouth.at + aside) + mouth.outward * (0.4 + @rng.float() * 0.8)
     velocity = @body.velocity_at(at) + mouth.outward * min(flow * 0.7, 60.0)
     water.squeeze_out(edit ledger, pore, Drop { at, velocity })
+  }
+}
+
+// ## Onto the paper
+
+// Each pore of the cut face wets the patches that it lies on, and air takes that liquid's place.
+pub fn Sponge.stamp(edit self, edit ledger: Ledger) {
+  for pore, shape in @foam.pores {
+    had = ledger.pores[pore].water
+    amount = whole(stamp_depth * F64(had) / shape.room)
+    for patch in paper.patches_under(@body.place(shape.at), shape.radius() * 0.8) {
+      ledger.blot(pore, patch, amount)
+    }
+
+    @chambers[pore].air += F64(had - ledger.pores[pore].water)
   }
 }

@@ -4,6 +4,7 @@ import ./body
 import ./foam { Foam }
 import ./hand { Hand, Pointer }
 import ./ledger { Ledger }
+import ./paper { Paper }
 import ./plumbing { Plumbing }
 import ./room { Point, point, step_seconds }
 import ./sponge { Sponge }
@@ -21,6 +22,7 @@ pub type World {
   pub readonly time: F64 = 0.0,
   pub readonly hand: Hand = Hand(),
   pub readonly plumbing: Plumbing = Plumbing(),
+  pub readonly paper: Paper = Paper(),
   pressed: Target? = none,
   pub readonly level: F64 = room.fill_line,
 }
@@ -28,15 +30,19 @@ pub type World {
 pub fn World.new(seed: Int) -> World {
   var rng = random.new(seed)
   foam = Foam(edit rng)
-  sponge = Sponge(foam, point(room.width / 2.0, 68.0))
-  var ledger = Ledger(stain.fill(foam, edit rng), 0), water = Water()
+  sponge = Sponge(foam, point(room.width / 2.0, room.rack - body.half_height))
+  var ledger = Ledger(stain.fill(foam, edit rng), paper.patch_count), water = Water()
   water.fill_to(edit ledger, room.fill_line, at => sponge.body.contact(at))
   World { ledger, water, sponge }
 }
 
 pub fn World.step(edit self, pointer: Pointer?) {
   @time += step_seconds
+  was_flattened = @hand.flatten()
   @follow(pointer)
+  if was_flattened == 0.0 and @hand.flatten() > 0.0 { @paper.make_ready(edit @ledger) }
+  if was_flattened < 1.0 and @hand.flatten() == 1.0 { @stamp() }
+  @paper.step(edit @ledger)
   @plumbing.step(edit @ledger, edit @water)
   @water.step(edit @ledger, @plumbing.is_unplugged(), at => @sponge.body.contact(at))
   @find_level()
@@ -60,6 +66,11 @@ fn World.follow(edit self, pointer: Pointer?) {
 
   @pressed = if is_pressed { target } else { none }
   @hand.step(if target == :sponge { pointer } else { none }, @sponge.body)
+}
+
+fn World.stamp(edit self) {
+  @sponge.stamp(edit @ledger)
+  @paper.mark_stamped()
 }
 
 // The height that the water would settle at, with the sponge as deep in it as it is now.

@@ -65,11 +65,12 @@ inline fn draw_mesh(
 
 fn outline(rest: Vec2) -> F32 { box(rest, -half_size, half_size, body.corner_radius) }
 
-pub fn draw_shadow(edit pass: RenderPass, body: Body) {
+// The shadow closes in as the sponge is flattened against the wall.
+pub fn draw_shadow(edit pass: RenderPass, body: Body, flatten: F32) {
   draw_mesh(
     edit pass,
     mesh(body, 3.0),
-    shadow_offset * 1.3,
+    shadow_offset * (1.3 - flatten * 1.2),
     rest => rgb(0, 0.02, 0.04).with_alpha(smoothstep(3, -2.5, outline(rest)) * 0.4),
   )
 }
@@ -84,7 +85,7 @@ pub fn draw(edit pass: RenderPass, view: View, sponge: Sponge, mixes: [Mix]) {
     (pore, chamber) = (sponge.foam.pores[k], sponge.chambers[k])
     Pore {
       at: pore.at.to_f32(),
-      radius: F32((pore.room / foam.usual_room).pow(0.6) * 0.93),
+      radius: F32(pore.radius()),
       wetness: F32(1.0 - chamber.air / chamber.room),
       paint: pigments.strength(mixes[k]),
       stream: chamber.stream.to_f32(),

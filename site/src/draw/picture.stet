@@ -10,6 +10,7 @@ import ./fittings
 import ./glove
 import ./liquid
 import ./shapes { View }
+import ./sheet
 
 // The part of the room that fills a canvas of this shape. It always includes the whole basin.
 pub fn camera_for(width: F64, height: F64) -> Camera2d {
@@ -26,7 +27,8 @@ pub fn draw(world: World, canvas: HTMLCanvasElement) {
   behind = frame.render_to_texture(frame.width, frame.height, transparent, (edit pass) => {
     pass.camera = camera
     pass.fill(pixel => backdrop.color_at(pixel.position_2d(), view))
-    cutaway.draw_shadow(edit pass, world.sponge.body)
+    sheet.draw(edit pass, view, world.paper, world.ledger.patches)
+    cutaway.draw_shadow(edit pass, world.sponge.body, F32(world.hand.flatten()))
   })
 
   frame.render_to_screen(black, (edit pass) => {

@@ -1,0 +1,76 @@
+// The sheet on the wall. It's divided into small patches, and the ledger says what each has soaked
+// up.
+import shading
+import ./ledger { Ledger }
+import ./room { Point, point, step_seconds }
+
+pub const columns = 116
+pub const rows = 64
+pub const patch_count = columns * rows
+
+const patch_size = 0.5
+pub const size = point(F64(columns), F64(rows)) * patch_size
+pub const center = point(34.0, 21.5)
+pub const top_left = center - size / 2.0
+
+// A patch holds this many microliters fast. Any more creeps into its neighbors while it's fresh.
+const thirst = 4
+const bleeding_seconds = 1.6
+
+// `age` is the time since the sheet was stamped, and is none for a blank one.
+pub type Paper { pub readonly age: F64? = none, ticks: Size = 0 }
+
+pub fn Paper.new() -> Paper { Paper {} }
+
+// Whether a sponge that's held here is meant for the paper.
+pub fn is_in_reach(at: Point) -> Bool { (at - center).abs().max_abs_component() < 9.0 }
+
+// The patches that lie under a round pore.
+pub fn patches_under(at: Point, radius: F64) -> List<Size> {
+  (middle, reach) = ((at - top_left) / patch_size - 0.5, radius / patch_size)
+  var found = List<Size>()
+  for row in (middle.y - reach).to_int_clamped(0, rows)..(middle.y + reach + 1.0).to_int_clamped(
+    0,
+    rows,
+  ) {
+    for column in (middle.x - reach).to_int_clamped(0, columns)..(middle.x
+        + reach
+        + 1.0).to_int_clamped(0, columns) {
+      if (point(F64(column), F64(row)) - middle).length() <= reach {
+        found.push(row * columns + column)
+      }
+    }
+  }
+
+  found
+}
+
+// Puts up a blank sheet, if the last one has been used.
+pub fn Paper.make_ready(edit self, edit ledger: Ledger) {
+  if @age is not none { ledger.change_sheet() }
+  @age = none
+}
+
+pub fn Paper.mark_stamped(edit self) { @age = 0.0 }
+
+pub fn Paper.step(edit self, edit ledger: Ledger) {
+  age = @age else return
+  @age = age + step_seconds
+  if age > bleeding_seconds { return }
+  @ticks += 1
+  for patch in 0..patch_count {
+    if ledger.patches[patch].water > thirst { @bleed_from(patch, edit ledger) }
+  }
+}
+
+// Liquid follows the paper's fibers, which run every way, and only ever into a drier patch.
+fn Paper.bleed_from(self, patch: Size, edit ledger: Ledger) {
+  way = (shading.random(@ticks % 1000 * patch_count + patch) * 60.0).to_int_clamped(0, 60)
+  (across, down) = [(1, 0), (-1, 0), (0, 1), (0, -1)].get(way) else return
+  (column, row) = (patch % columns + across, patch / columns + down)
+  if not (0 <= column < columns and 0 <= row < rows) { return }
+  neighbor = row * columns + column
+  if ledger.patches[neighbor].water + 2 < ledger.patches[patch].water {
+    ledger.bleed(patch, neighbor, 1)
+  }
+}
