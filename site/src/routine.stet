@@ -1,0 +1,98 @@
+// Works the pointer as a person would, for the buttons and for the demonstration. It has no other
+// way to touch the world, so it can do nothing that a player can't.
+import ./body { Body }
+import ./hand { Pointer }
+import ./paper
+import ./plumbing
+import ./room { Point, point, step_seconds }
+
+// The hand takes this long to arrive before it presses.
+const reaching_seconds = 0.25
+const dragging_speed = 34.0
+
+pub type Move =
+  | squeeze(along: F64)
+  | carry(to: Point, along: F64, seconds_there: F64)
+  | click(at: Point)
+  | pause(seconds: F64)
+  | wait_for_tap
+
+// `seconds` is the time spent on the first move. `dragged` is where it has got the pointer to.
+pub type Routine { moves: Deque<Move>, seconds: F64 = 0.0, dragged: Point? = none }
+
+pub fn Routine.new(moves: [Move]) -> Routine {
+  var queue = Deque<Move>()
+  for move in moves { queue.push_back(move) }
+  Routine { moves: queue }
+}
+
+pub fn Routine.is_done(self) -> Bool { @moves.size == 0 }
+
+// Where the pointer is for the next step.
+pub fn Routine.step(edit self, body: Body, is_refilling: Bool) -> Pointer? {
+  move = try @moves.pop_front()
+  @seconds += step_seconds
+  outcome: (Pointer?, Bool) = match move {
+    :squeeze(along) => (@press(body, along, none, 1.0), @seconds > 2.15)
+    :carry(to, along, held) =>
+      (@press(body, along, to, held), @seconds > reaching_seconds + held + 0.1)
+    :click(at) => (Pointer { at, is_pressed: @seconds > 0.05 }, @seconds > 0.1)
+    :pause(seconds) => (none, @seconds > seconds)
+    :wait_for_tap => (none, not is_refilling)
+  }
+
+  (pointer, is_over) = outcome
+  if is_over { (@seconds, @dragged) = (0.0, none) } else { @moves.push_front(move) }
+  pointer
+}
+
+// Takes hold of the sponge, drags its middle to a place, stays for a while and lets go.
+fn Routine.press(edit self, body: Body, along: F64, to: Point?, held: F64) -> Pointer? {
+  at = @dragged else body.carry(point(along, 0.0))
+  if @seconds < reaching_seconds { return Pointer { at, is_pressed: false } }
+  way = if to is some(goal) { goal + point(along, 0.0) - at } else { Point.zero() }
+  stride = dragging_speed * step_seconds
+  @dragged = at + way * min(1.0, stride / (way.length() + 0.001))
+
+  // The time spent dragging doesn't count toward the stay.
+  if way.length() > stride { @seconds = reaching_seconds }
+  Pointer { at, is_pressed: @seconds < reaching_seconds + held }
+}
+
+// ## The routines
+
+const middle_of_basin = point(58.0, 68.0)
+
+pub fn stamp() -> List<Move> {
+  [:carry(paper.center, 6.0, 2.2), :carry(middle_of_basin, 6.0, 0.05), :pause(0.5)]
+}
+
+// Squeezing between the last places flushes the pores that were under the fingers.
+pub fn rinse() -> List<Move> {
+  [0.0, -17.0, 17.0, -8.0, 8.0, -18.0, 0.0, 18.0].map(along => Move.squeeze(along))
+}
+
+// Dirty water that's wrung into the open drain doesn't spoil the next basin.
+pub fn wring_and_refill() -> List<Move> {
+  [
+    :click(point(room.plughole_x, room.floor)),
+    :pause(3.2),
+    :squeeze(-16.0),
+    :squeeze(0.0),
+    :squeeze(16.0),
+    :click(plumbing.spout),
+    :wait_for_tap,
+    :carry(middle_of_basin, 0.0, 0.05),
+  ]
+}
+
+fn wring_in_the_air() -> List<Move> {
+  [:carry(point(72.0, 34.0), 4.0, 2.4), :pause(0.5), :carry(middle_of_basin, 4.0, 0.05)]
+}
+
+// A whole game, with a look at the paper halfway through.
+pub fn demonstration() -> List<Move> {
+  first_basin = rinse() + wring_in_the_air() + wring_and_refill()
+  second_basin = rinse() + stamp() + wring_and_refill()
+  first_basin + second_basin + rinse() + stamp() + [Move.pause(7.0)]
+}

@@ -1,0 +1,43 @@
+import ./world { World }
+
+pub fn perform(edit world: World, moves: [Move]) {
+  var routine = Routine(moves)
+  while not routine.is_done() {
+    world.step(routine.step(world.sponge.body, world.plumbing.is_refilling()))
+  }
+}
+
+fn percent_left(world: World) -> F64 {
+  tally = world.ledger.tally()
+  F64(tally.sponge.pigment()) * 100.0 / F64(tally.supplied.pigment())
+}
+
+test "a rinse leaves about half of the paint, and the foam full of water" {
+  var world = World(1)
+  perform(edit world, rinse())
+  expect 35.0 < percent_left(world) < 55.0 and world.sponge.wetness() > 0.97
+}
+
+test "a corner that was clean takes paint back from its own dirty basin" {
+  var world = World(1)
+  perform(edit world, [:squeeze(17.0), :squeeze(17.0), :squeeze(17.0)])
+  far_corner = copy world.ledger.pores[0]
+  perform(edit world, stamp() + [Move.squeeze(-18.0), Move.squeeze(-18.0)])
+  expect far_corner.indigo == 0 and world.ledger.pores[0].indigo > 0
+}
+
+test "wringing into the open drain leaves less paint than a refill by itself" {
+  var wrung = World(1), unwrung = World(1)
+  perform(edit wrung, wring_and_refill())
+  perform(edit unwrung, [:click(plumbing.spout), :wait_for_tap])
+  expect wrung.plumbing.refills == 1 and unwrung.plumbing.refills == 1
+  expect percent_left(wrung) < 85.0 and percent_left(unwrung) > 97.0
+}
+
+test "a stamp takes paint from the sponge to the paper, and leaves the sponge in the basin" {
+  var world = World(1)
+  perform(edit world, stamp())
+  tally = world.ledger.tally()
+  expect tally.supplied.pigment() / 20 < tally.paper.pigment() < tally.supplied.pigment() / 6
+  expect (world.sponge.body.center - middle_of_basin).length() < 6.0
+}
