@@ -3,7 +3,7 @@
 import ./body { Body }
 import ./hand { Pointer }
 import ./paper
-import ./plumbing
+import ./plumbing { Plumbing }
 import ./room { Point, point, step_seconds }
 
 // The hand takes this long to arrive before it presses.
@@ -18,18 +18,22 @@ pub type Move =
   | wait_for_tap
 
 // `seconds` is the time spent on the first move. `dragged` is where it has got the pointer to.
-pub type Routine { moves: Deque<Move>, seconds: F64 = 0.0, dragged: Point? = none }
+pub type Routine { moves: Deque<Move> = Deque(), seconds: F64 = 0.0, dragged: Point? = none }
 
 pub fn Routine.new(moves: [Move]) -> Routine {
-  var queue = Deque<Move>()
-  for move in moves { queue.push_back(move) }
-  Routine { moves: queue }
+  var routine = Routine {}
+  routine.add(moves)
+  routine
+}
+
+pub fn Routine.add(edit self, moves: [Move]) {
+  for move in moves { @moves.push_back(move) }
 }
 
 pub fn Routine.is_done(self) -> Bool { @moves.size == 0 }
 
 // Where the pointer is for the next step.
-pub fn Routine.step(edit self, body: Body, is_refilling: Bool) -> Pointer? {
+pub fn Routine.step(edit self, body: Body, pipes: Plumbing) -> Pointer? {
   move = try @moves.pop_front()
   @seconds += step_seconds
   outcome: (Pointer?, Bool) = match move {
@@ -38,7 +42,7 @@ pub fn Routine.step(edit self, body: Body, is_refilling: Bool) -> Pointer? {
       (@press(body, along, to, held), @seconds > reaching_seconds + held + 0.1)
     :click(at) => (Pointer { at, is_pressed: @seconds > 0.05 }, @seconds > 0.1)
     :pause(seconds) => (none, @seconds > seconds)
-    :wait_for_tap => (none, not is_refilling)
+    :wait_for_tap => (none, not pipes.is_refilling())
   }
 
   (pointer, is_over) = outcome
@@ -64,7 +68,8 @@ fn Routine.press(edit self, body: Body, along: F64, to: Point?, held: F64) -> Po
 const middle_of_basin = point(58.0, 68.0)
 
 pub fn stamp() -> List<Move> {
-  [:carry(paper.center, 6.0, 2.2), :carry(middle_of_basin, 6.0, 0.05), :pause(0.5)]
+  // The pause lets any squeeze ease off, since a sponge that is being squeezed is never stamped.
+  [:pause(0.5), :carry(paper.center, 6.0, 2.2), :carry(middle_of_basin, 6.0, 0.05), :pause(0.5)]
 }
 
 // Squeezing between the last places flushes the pores that were under the fingers.

@@ -2,9 +2,7 @@ import ./world { World }
 
 pub fn perform(edit world: World, moves: [Move]) {
   var routine = Routine(moves)
-  while not routine.is_done() {
-    world.step(routine.step(world.sponge.body, world.plumbing.is_refilling()))
-  }
+  while not routine.is_done() { world.step(routine.step(world.sponge.body, world.plumbing)) }
 }
 
 fn percent_left(world: World) -> F64 {

@@ -9,20 +9,24 @@ import ./plumbing { Plumbing }
 import ./room { Point, point, step_seconds }
 import ./sponge { Sponge }
 import ./stain
+import ./verdict { Verdict }
 import ./water { Water }
 
 // What a pointer can be on.
 pub type Target = sponge | tap | plug | nothing
 
-// `pressed` is what the pointer was on when it went down, and `level` is the water's surface.
+// `verdict` is on the latest stamp, and `stain` is the grains of pigment that the sponge began
+// with. `pressed` is what the pointer was on when it went down, and `level` is the water's surface.
 pub type World {
   pub readonly ledger: Ledger,
   pub readonly water: Water,
   pub readonly sponge: Sponge,
   pub readonly time: F64 = 0.0,
   pub readonly hand: Hand = Hand(),
-  pub readonly plumbing: Plumbing = Plumbing(),
+  pub plumbing: Plumbing = Plumbing(),
   pub readonly paper: Paper = Paper(),
+  pub readonly verdict: Verdict? = none,
+  stain: Size,
   pressed: Target? = none,
   pub readonly level: F64 = room.fill_line,
 }
@@ -33,7 +37,7 @@ pub fn World.new(seed: Int) -> World {
   sponge = Sponge(foam, point(room.width / 2.0, room.rack - body.half_height))
   var ledger = Ledger(stain.fill(foam, edit rng), paper.patch_count), water = Water()
   water.fill_to(edit ledger, room.fill_line, at => sponge.body.contact(at))
-  World { ledger, water, sponge }
+  World { stain: ledger.supplied.pigment(), ledger, water, sponge }
 }
 
 pub fn World.step(edit self, pointer: Pointer?) {
@@ -69,6 +73,8 @@ fn World.follow(edit self, pointer: Pointer?) {
 }
 
 fn World.stamp(edit self) {
+  left = @ledger.tally().sponge.pigment()
+  @verdict = Verdict { stain: @stain, left, refills: @plumbing.refills }
   @sponge.stamp(edit @ledger)
   @paper.mark_stamped()
 }

@@ -1,0 +1,99 @@
+// One visit: a world, whoever is working the pointer in it, and the best result so far.
+import ./hand { Pointer }
+import ./ledger { Tally }
+import ./routine { Routine }
+import ./verdict { Verdict }
+import ./world { World }
+
+// If nobody has touched anything by this time, the demonstration begins.
+const patience_seconds = 9.0
+
+// What a button or a key asks for.
+pub type Order = squeeze(along: F64) | toggle_plug | refill | stamp | new_sponge | toggle_watching
+
+// `was_helped` says that the demonstration has had a hand in this sponge, so it can't set a record.
+pub type Game {
+  pub readonly world: World,
+  seed: Int,
+  routine: Routine = Routine([]),
+  is_watching: Bool = false,
+  is_untouched: Bool = true,
+  was_helped: Bool = false,
+  fewest_refills: Size? = none,
+}
+
+pub fn Game.new(seed: Int) -> Game { Game { world: World(seed), seed } }
+
+pub fn Game.obey(edit self, order: Order) {
+  was_watching = @is_watching
+  @take_over()
+  match order {
+    :squeeze(along) => @routine.add([:squeeze(along)])
+    :toggle_plug => @world.plumbing.toggle_plug()
+    :refill => @world.plumbing.refill()
+    :stamp => @routine.add(routine.stamp())
+    :new_sponge => @next_sponge()
+    :toggle_watching => if not was_watching { @demonstrate() }
+  }
+}
+
+fn Game.take_over(edit self) {
+  if @is_watching { @routine = Routine([]) }
+  (@is_watching, @is_untouched) = (false, false)
+}
+
+fn Game.next_sponge(edit self) {
+  @seed += 1
+  (@world, @routine, @was_helped) = (World(@seed), Routine([]), false)
+}
+
+// It carries on with the sponge that's there, so that nobody's work is thrown away.
+fn Game.demonstrate(edit self) {
+  @routine = Routine(routine.demonstration())
+  (@is_watching, @is_untouched, @was_helped) = (true, false, true)
+}
+
+pub fn Game.step(edit self, pointer: Pointer?) {
+  if @is_untouched and @world.time > patience_seconds { @demonstrate() }
+  if @is_watching and @routine.is_done() {
+    @next_sponge()
+    @demonstrate()
+  }
+
+  if pointer?.is_pressed == true and not @routine.is_done() {
+    // The routine lets go first, so that the person's press is a new one.
+    @routine = Routine([])
+    @world.step(none)
+  }
+
+  if pointer?.is_pressed == true { @take_over() }
+  @world.step(
+    if @routine.is_done() { pointer } else { @routine.step(@world.sponge.body, @world.plumbing) }
+  )
+  if @world.verdict is some(verdict) and verdict.is_clean() and not @was_helped {
+    @fewest_refills = min(@fewest_refills else verdict.refills, verdict.refills)
+  }
+}
+
+// All that the panel shows.
+pub data Report {
+  tally: Tally,
+  refills: Size,
+  verdict: Verdict?,
+  fewest_refills: Size?,
+  is_unplugged: Bool,
+  is_refilling: Bool,
+  is_watching: Bool,
+}
+
+pub fn Game.report(self) -> Report {
+  Report {
+    tally: @world.ledger.tally(),
+    refills: @world.plumbing.refills,
+    verdict: @world.verdict,
+    fewest_refills: @fewest_refills,
+    is_unplugged: @world.plumbing.is_unplugged(),
+    is_refilling: @world.plumbing.is_refilling(),
+    is_watching: @is_watching,
+  }
+}

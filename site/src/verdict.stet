@@ -1,0 +1,44 @@
+// How a stamp is judged.
+
+// A sponge is clean once it holds no more than this percentage of the paint that it began with.
+pub const clean_percent = 5
+
+// `stain` is the grains of pigment that the sponge began with, and `left` is what it held when it
+// met the paper.
+pub data Verdict { stain: Size, left: Size, refills: Size }
+
+pub fn Verdict.is_clean(self) -> Bool { @left * 100 <= @stain * clean_percent }
+
+// This rounds up, so that a sponge that isn't clean never reads as if it were.
+pub fn Verdict.tenths_of_a_percent(self) -> Int {
+  claim if @stain > 0 { (result <= clean_percent * 10) == @is_clean() }
+
+  (@left * 1000 + max(@stain, 1) - 1) / max(@stain, 1)
+}
+
+pub fn Verdict.headline(self) -> Str {
+  if @is_clean() {
+    return if @refills <= 1 { "Masterful." } else { "Clean!" }
+  }
+
+  if @tenths_of_a_percent() <= 150 { "Nearly there." } else { "Still full of paint." }
+}
+
+pub fn Verdict.detail(self) -> Text {
+  tenths = @tenths_of_a_percent()
+  refills = @refills.with_noun("refill", "refills")
+  "{tenths / 10}.{tenths % 10}% of the paint was left after {refills}."
+}
+
+test "one grain decides whether a sponge is clean" {
+  clean = Verdict { stain: 100_000, left: 5000, refills: 2 }
+  expect clean.headline() == "Clean!"
+  expect clean.detail() == "5.0% of the paint was left after 2 refills."
+
+  dirty = Verdict { stain: 100_000, left: 5001, refills: 1 }
+  expect dirty.headline() == "Nearly there."
+  expect dirty.detail() == "5.1% of the paint was left after 1 refill."
+}
+
+expect Verdict { stain: 100, left: 0, refills: 1 }.headline() == "Masterful."
+expect Verdict { stain: 100, left: 16, refills: 0 }.headline() == "Still full of paint."
