@@ -155,7 +155,9 @@ fn Body.stay_in_basin(edit self, is_held: Bool) {
 fn Body.wobble(edit self, grip: Grip?, weight: F64, jolt: F64) {
   @held_at += ((grip?.along else 0.0) - @held_at) * 0.15
   hanging = if grip is some(held) { weight * (1.0 - held.flatten) } else { 0.0 }
-  lean = @velocity.x * 0.0012 - @held_at * hanging * 0.004
+
+  // It also tips as it's lifted, which spills the water that's on top of it.
+  lean = @velocity.x * 0.0012 - @held_at * hanging * 0.004 - min(@velocity.y, 0.0) * 0.006
   @spin += ((lean - @angle) * 50.0 - @spin * 8.0) * step_seconds
   @angle += @spin * step_seconds
   @facing = point(@angle.cos(), @angle.sin())

@@ -10,10 +10,10 @@ fn percent_left(world: World) -> F64 {
   F64(tally.sponge.pigment()) * 100.0 / F64(tally.supplied.pigment())
 }
 
-test "a rinse leaves about half of the paint, and the foam full of water" {
+test "a rinse leaves about half of the paint, and lets no air into a sponge that's under water" {
   var world = World(1)
   perform(edit world, rinse())
-  expect 35.0 < percent_left(world) < 55.0 and world.sponge.wetness() > 0.97
+  expect 35.0 < percent_left(world) < 55.0 and world.sponge.wetness() == 1.0
 }
 
 test "a corner that was clean takes paint back from its own dirty basin" {

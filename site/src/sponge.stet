@@ -67,7 +67,7 @@ pub fn Sponge.step(edit self, edit ledger: Ledger, edit water: Water, grip: Grip
   @foam.relax(edit @pressure, surplus, leaks)
   for channel in copy @foam.channels { @flow_through(channel, edit ledger) }
   for mouth in copy @foam.mouths {
-    if not @is_covered(mouth) { @breathe(mouth, edit ledger, edit water) }
+    if not @is_covered(mouth) { @breathe(mouth, level, edit ledger, edit water) }
   }
 }
 
@@ -138,44 +138,42 @@ fn Sponge.wick(edit self, from: PoreId, to: PoreId, pull: F64, edit ledger: Ledg
 
 // ## Through the skin
 
-fn Sponge.breathe(edit self, mouth: Mouth, edit ledger: Ledger, edit water: Water) {
+fn Sponge.breathe(edit self, mouth: Mouth, level: F64, edit ledger: Ledger, edit water: Water) {
   (pore, at) = (mouth.pore, @body.place(mouth.at))
   touching = water.near(at, touch.reach)
+
+  // Deep under the surface, a moment's gap between the drops isn't air.
+  is_in_air = touching.is_empty() and at.y < level + 3.0
   flow = @pressure[pore] * mouth.ease
   if flow > 0.0 {
-    air = @air_in_flow(pore, ledger.pores[pore], flow)
-    @chambers[pore].air -= air
-    @chambers[pore].welling += flow - air
+    @give_out(pore, flow, ledger.pores[pore])
+  } else if is_in_air {
+    wanted = @take_back(pore, -flow)
+    @chambers[pore].air += wanted
   } else {
-    @draw_in(mouth, -flow, touching, edit ledger, water.drops)
+    touch.draw_in(edit ledger, pore, at, water.drops, touching, whole(@take_back(pore, -flow)))
   }
 
-  if touching.is_empty() {
-    if mouth.outward.y > 0.0 { @drip(pore) }
-  } else {
+  if not is_in_air {
     @soak(mouth, touching, edit ledger, water.drops)
+  } else if mouth.outward.y > 0.0 {
+    @drip(pore)
   }
 
   @shed_drops(mouth, max(flow, 0.0), edit ledger, edit water)
 }
 
-// A pore first takes back what was welling out of it. It draws air only if no water touches it.
-fn Sponge.draw_in(
-  edit self,
-  mouth: Mouth,
-  flow: F64,
-  touching: [Size],
-  edit ledger: Ledger,
-  drops: [Drop],
-) {
-  edit chamber = @chambers[mouth.pore]
-  wanted = max(flow - chamber.welling, 0.0)
-  chamber.welling = max(chamber.welling - flow, 0.0)
-  if touching.is_empty() {
-    chamber.air += wanted
-  } else {
-    touch.draw_in(edit ledger, mouth.pore, @body.place(mouth.at), drops, touching, whole(wanted))
-  }
+fn Sponge.give_out(edit self, pore: PoreId, flow: F64, mix: Mix) {
+  air = @air_in_flow(pore, mix, flow)
+  @chambers[pore].air -= air
+  @chambers[pore].welling += flow - air
+}
+
+// A swelling pore first takes back what was welling out of it. This returns what it still wants.
+fn Sponge.take_back(edit self, pore: PoreId, wanted: F64) -> F64 {
+  taken = min(wanted, @chambers[pore].welling)
+  @chambers[pore].welling -= taken
+  wanted - taken
 }
 
 // Even with no squeezing, water slowly takes the place of the air in a pore that it touches.

@@ -32,7 +32,7 @@ fn Pose.new(hand: Hand, body: Body) -> Pose {
   middle = body.carry(point(hand.along, 0.0))
 
   // The arm leans away from the basin's right side, so that it doesn't pass through it.
-  turn = ((84.0 - middle.x) / 24.0).clamp(-0.7, 1.0)
+  turn = ((97.0 - middle.x) / 12.0).clamp(-0.8, 1.0)
   lift = point(turn * 0.4, -1.0) * ((1.0 - hand.presence) * 14.0)
   (left, right) = (hand.along - finger_spread, hand.along + finger_spread)
   (up, down) = (lift - point(0.0, gap), lift + point(0.0, gap - 0.3))
