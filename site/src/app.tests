@@ -1,4 +1,4 @@
-import test_tabs { BrowserTab, TestColor, css, open_blank_tab, wait }
+import test_tabs { BrowserTab, TestColor, becomes_true, css, open_blank_tab, wait }
 
 with test_tabs
 
@@ -8,7 +8,7 @@ const scale = 4.0
 fn open_room() -> BrowserTab {
   tab = open_blank_tab()
   tab.add_gpu()
-  tab.resize(480, 396)
+  tab.resize(480, 800)
   tab.visit("/")
   tab.set_gpu_drawing(false)
   tab
@@ -150,6 +150,81 @@ test "a sponge that's held to the paper leaves a print with its paints in their 
   expect count_colors(tab, (31, 20), (37, 22), is_rose) > 2
   expect count_colors(tab, (45, 20), (51, 22), is_indigo) > 2
   expect is_white(color_in_room(tab, 34.0, 35.5))
+}
+
+// The water and the paint in the sponge, the basin, the drain and the paper, and then their supply.
+fn figures(tab: BrowserTab) -> List<(Int, Int)> {
+  numbers = tab.texts(css("tbody td")).filter_map(cell => cell.replace(",", "").to_int())
+  List.filled_by(5, row => (numbers[row * 2], numbers[row * 2 + 1]))
+}
+
+fn is_balanced(rows: [(Int, Int)]) -> Bool {
+  (rows[..4].sum(row => row.0), rows[..4].sum(row => row.1)) == rows[4]
+}
+
+test "the panel counts everything as it's squeezed, drained, refilled and stamped" {
+  set_time_limit(3m)
+  tab = open_room()
+  wait(300ms)
+  start = figures(tab)
+  expect tab.texts(css("tbody td:first-child")) == ["Sponge", "Basin", "Drain", "Paper", "Supplied"]
+  expect start[0].1 == start[4].1 > 0 and start[1].0 > start[0].0 and is_balanced(start)
+  expect tab.texts(css(".score dd")) == ["0", "–"]
+
+  tab.press("3")
+  wait(2500ms)
+  expect figures(tab)[1].1 > start[0].1 / 20 and figures(tab)[2] == (0, 0)
+
+  tab.click("Refill")
+  wait(300ms)
+  expect tab.is_disabled("Refill") and tab.texts(css(".score dd")) == ["1", "–"]
+  expect becomes_true(12s, () => not tab.is_disabled("Refill"))
+  refilled = figures(tab)
+  expect refilled[2].1 > start[0].1 / 20 and refilled[3] == (0, 0) and is_balanced(refilled)
+
+  tab.click("Stamp")
+  wait(5s)
+  expect figures(tab)[3].1 > 0 and is_balanced(figures(tab)) and figures(tab)[4].1 == start[4].1
+  percent = refilled[0].1 * 100 / start[0].1
+  said = tab.texts(css(".verdict"))[0]
+  expect said.starts_with("Still full of paint. {percent}.")
+    and said.ends_with("% of the paint was left after 1 refill.")
+
+  tab.click("New sponge")
+  wait(300ms)
+  expect tab.has_text(css(".verdict"), "Nothing is stamped yet.") and figures(tab)[2] == (0, 0)
+}
+
+test "a finger on the canvas takes over from the demonstration, and a second finger is ignored" {
+  set_time_limit(2m)
+  tab = open_room()
+  wait(100ms)
+  tab.click("Watch")
+  wait(300ms)
+  expect tab.has_text(css(".verdict"), "You're watching")
+  tab.finger_down(css("canvas"), 60.0 * scale, 70.0 * scale)
+  wait(100ms)
+  tab.finger_down(css("canvas"), 103.0 * scale, 20.0 * scale, finger: 2)
+  tab.finger_up(finger: 2)
+  wait(1200ms)
+  draw(tab)
+  expect tab.has_text(css(".verdict"), "Nothing is stamped yet.")
+    and tab.texts(css(".score dd"))[0] == "0"
+  expect is_glove(color_in_room(tab, 60.0, 76.0))
+}
+
+test "the game is still there after the GPU has been lost" {
+  set_time_limit(2m)
+  tab = open_room()
+  wait(100ms)
+  tab.click("Unplug")
+  wait(500ms)
+  drained = figures(tab)[2].0
+  tab.lose_gpu(missing_for: 1s)
+  wait(3s)
+  draw(tab)
+  expect tab.is_visible("Plug") and figures(tab)[2].0 > drained > 0
+  expect is_brass(color_in_room(tab, 103.0, 22.0))
 }
 
 test "a browser with no WebGPU is told so" {

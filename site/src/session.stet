@@ -1,0 +1,91 @@
+// What passes between the page and the game: the pointer and orders go in, and reports come out.
+import browser
+import gpu
+import graphics
+import ./draw/picture
+import ./game { Game, Order, Report }
+import ./hand { Pointer }
+import ./room { point, step_seconds }
+import ./world { Target }
+
+// The numbers would be a blur if they changed on every frame.
+const report_interval_ms = 150.0
+
+pub var has_gpu: Bool? = none
+pub var report: Report? = none
+pub var hovered = Target.nothing
+
+var pointer: Pointer? = none
+var orders: List<Order> = []
+
+// A tap on a trackpad can be over before the next step, so the press is kept until one has seen it.
+var unseen_press: Pointer? = none
+
+// A second finger is ignored while this one is down.
+var pressing_id: Int? = none
+
+pub fn give(order: Order) { @orders.push(order) }
+
+pub fn press(event: PointerEvent) {
+  if event.button != 0 or @pressing_id is not none { return }
+  @pressing_id = event.id
+  move(event)
+  @unseen_press = @pointer
+}
+
+pub fn move(event: PointerEvent) {
+  if is_other_finger(event) { return }
+  camera = picture.camera_for(event.width, event.height)
+  share = point(event.x / max(event.width, 1.0), event.y / max(event.height, 1.0))
+  at = camera.top_left.to_f64() + share * camera.size.to_f64()
+  @pointer = Pointer { at, is_pressed: @pressing_id is not none }
+}
+
+pub fn release(event: PointerEvent) {
+  if is_other_finger(event) { return }
+  @pressing_id = none
+  move(event)
+}
+
+pub fn leave(event: PointerEvent) {
+  if not is_other_finger(event) { (@pointer, @pressing_id) = (none, none) }
+}
+
+fn is_other_finger(event: PointerEvent) -> Bool { @pressing_id is some(id) and id != event.id }
+
+// A browser may take its GPU away, as after a long sleep, and then have none for a while.
+task find_gpu {
+  loop {
+    @has_gpu = await gpu.start()
+    if @has_gpu == true {
+      await gpu.lost()
+      @has_gpu = none
+    }
+
+    await sleep(2s)
+  }
+}
+
+// The game keeps nothing on the GPU, so if that's lost it only pauses.
+pub fn play(canvas: HTMLCanvasElement) {
+  var game = Game(1), unspent = step_seconds / 4.0
+  var last_frame = await Window.next_frame(), last_report = last_frame - report_interval_ms
+  loop {
+    now = await Window.next_frame()
+    gap = (now - replace(edit last_frame, now)) / 1000.0
+    if @has_gpu != true { continue }
+
+    // Steps are all the same length. A slow machine slows the world, and doesn't try to catch up.
+    unspent = min(unspent + gap, 2.25 * step_seconds)
+    for order in replace(edit @orders, []) { game.obey(order) }
+    while unspent >= step_seconds {
+      game.step(@unseen_press.take() else @pointer)
+      unspent -= step_seconds
+    }
+
+    graphics.resize_to_display(canvas, most_pixels: 2_500_000)
+    picture.draw(game.world, canvas)
+    @hovered = if @pointer is some(seen) { game.world.target_at(seen.at) } else { :nothing }
+    if now - last_report >= report_interval_ms { (@report, last_report) = (game.report(), now) }
+  }
+}
