@@ -4,13 +4,13 @@
 :root {
   --font-heading: "Iowan Old Style", "Palatino Linotype", Palatino, Georgia, serif;
   --font-size: 15px;
-  --background: #082a30;
-  --card: #0e3b43;
-  --muted: #0e3b43;
-  --secondary: #164c55;
-  --accent: #164c55;
-  --border: #1c525a;
-  --muted-foreground: #a4c8c9;
+  --background: light-dark(white, #082a30);
+  --card: light-dark(white, #0e3b43);
+  --muted: light-dark(white, #0e3b43);
+  --secondary: light-dark(white, #164c55);
+  --accent: light-dark(white, #164c55);
+  --border: light-dark(#c5dcdc, #1c525a);
+  --muted-foreground: light-dark(#33585c, #a4c8c9);
 }
 
 html, body { height: 100%; margin: 0; }

@@ -1,4 +1,5 @@
 import test_tabs { BrowserTab, TestColor, becomes_true, css, open_blank_tab, wait }
+import ./world { World }
 
 with test_tabs
 
@@ -150,6 +151,32 @@ test "a sponge that's held to the paper leaves a print with its paints in their 
   expect count_colors(tab, (31, 20), (37, 22), is_rose) > 2
   expect count_colors(tab, (45, 20), (51, 22), is_indigo) > 2
   expect is_white(color_in_room(tab, 34.0, 35.5))
+}
+
+fn is_hollow(color: TestColor) -> Bool {
+  color.r < 190 and color.r > color.g + 25 and color.g > color.b + 30
+}
+
+// This looks just above the middle of each pore, since air collects at the top.
+fn count_hollows_at_right_end(tab: BrowserTab) -> Int {
+  sponge = World(1).sponge
+  places =
+    sponge.foam.pores.filter(pore => pore.at.x > 19.0).map(pore => sponge.body.place(pore.at))
+  places.count(at => is_hollow(color_in_room(tab, at.x, at.y - 0.3)))
+}
+
+test "a sponge that's wrung in the empty basin shows hollow pores" {
+  set_time_limit(3m)
+  tab = open_room()
+  draw(tab)
+  expect count_hollows_at_right_end(tab) == 0
+
+  tab.press("p")
+  wait(4s)
+  for key in ["1", "3", "5"] { tab.press(key) }
+  wait(8s)
+  draw(tab)
+  expect count_hollows_at_right_end(tab) > 8
 }
 
 // The water and the paint in the sponge, the basin, the drain and the paper, and then their supply.

@@ -2,6 +2,7 @@
 // shrinks it has to pass some on, and when its room grows it has to draw some in.
 import random { Rng }
 import ./body { Body, Grip }
+import ./bubbles { Bubble }
 import ./foam { Channel, Foam, Mouth }
 import ./lattice { PoreId, are_neighbors, pore_count }
 import ./ledger { Ledger }
@@ -24,14 +25,21 @@ const retention = 0.9
 const stamp_depth = 8.0
 
 // The state of one pore, apart from its liquid, which is in the ledger. `welling` is the part of
-// its liquid that has reached its mouth, and is waiting to make up a whole drop. `stream` is the
-// recent flow through it.
-pub data Chamber { room: F64, air: F64 = 0.0, welling: F64 = 0.0, stream: Point = Point.zero() }
+// that liquid which has reached the pore's mouth and is waiting to make up a drop, and `vented` is
+// the air that's waiting to make up a bubble. `stream` is the recent flow through it.
+pub data Chamber {
+  room: F64,
+  air: F64 = 0.0,
+  welling: F64 = 0.0,
+  vented: F64 = 0.0,
+  stream: Point = Point.zero(),
+}
 
 pub type Sponge {
   pub readonly body: Body,
   pub readonly foam: Foam,
   pub readonly chambers: List<Chamber>,
+  pub readonly bubbles: List<Bubble> = [],
   pressure: List<F64> = List.filled(pore_count, 0.0),
   rng: Rng,
 }
@@ -53,6 +61,7 @@ pub fn Sponge.wetness(self) -> F64 {
 
 pub fn Sponge.step(edit self, edit ledger: Ledger, edit water: Water, grip: Grip?, level: F64) {
   @body.step(grip, @wetness(), level)
+  bubbles.rise(edit @bubbles, water, @body)
   for k, pore in @foam.pores {
     @chambers[k].room = pore.room * @body.stretch_at(pore.at)
     @chambers[k].stream *= 0.85
@@ -160,13 +169,19 @@ fn Sponge.breathe(edit self, mouth: Mouth, level: F64, edit ledger: Ledger, edit
     @drip(pore)
   }
 
+  @shed_bubble(mouth, is_in_air)
   @shed_drops(mouth, max(flow, 0.0), edit ledger, edit water)
 }
 
 fn Sponge.give_out(edit self, pore: PoreId, flow: F64, mix: Mix) {
   air = @air_in_flow(pore, mix, flow)
-  @chambers[pore].air -= air
+  @vent(pore, air)
   @chambers[pore].welling += flow - air
+}
+
+fn Sponge.vent(edit self, pore: PoreId, air: F64) {
+  @chambers[pore].air -= air
+  @chambers[pore].vented += air
 }
 
 // A swelling pore first takes back what was welling out of it. This returns what it still wants.
@@ -181,13 +196,22 @@ fn Sponge.soak(edit self, mouth: Mouth, touching: [Size], edit ledger: Ledger, d
   (pore, had) = (mouth.pore, ledger.pores[mouth.pore].water)
   wanted = @chambers[pore].air.to_int_clamped(0, 3)
   touch.draw_in(edit ledger, pore, @body.place(mouth.at), drops, touching, wanted)
-  @chambers[pore].air -= F64(ledger.pores[pore].water - had)
+  @vent(pore, F64(ledger.pores[pore].water - had))
 }
 
 fn Sponge.drip(edit self, pore: PoreId) {
   amount = max(1.0 - retention - @airiness(pore), 0.0) * 70.0
   @chambers[pore].welling += amount
   @chambers[pore].air += amount
+}
+
+fn Sponge.shed_bubble(edit self, mouth: Mouth, is_in_air: Bool) {
+  vented = @chambers[mouth.pore].vented
+  if vented < 40.0 or (vented < 400.0 and not @rng.chance(0.025)) { return }
+  @chambers[mouth.pore].vented = 0.0
+  if not is_in_air {
+    @bubbles.push(Bubble(@body.place(mouth.at) + mouth.outward * 0.6, vented))
+  }
 }
 
 // The faster that a pore is emptied, the farther it squirts.

@@ -93,3 +93,18 @@ test "however it's squeezed, no pore is left holding much more than its room" (a
     expect bench.sponge.surplus_in(k, bench.ledger.pores[k]).abs() < 15.0 and chamber.air >= 0.0
   }
 }
+
+test "air that was drawn in comes out under water as bubbles, which rise and pop" {
+  var bench = Bench(25.0, 60.0)
+  bench.hold(0.0, 1.0, 120)
+  bench.hold(0.0, 0.0, 120)
+  airy = bench.sponge.wetness()
+  (bench.height, bench.level) = (69.0, 51.0)
+  bench.hold(0.0, 0.0, 150)
+  bench.hold(0.0, 1.0, 30)
+  expect bench.sponge.bubbles.size > 10
+
+  bench.hold(0.0, 0.0, 150)
+  expect bench.sponge.wetness() > airy + 0.1
+  expect bench.sponge.bubbles.all(bubble => bubble.at.y > 44.0)
+}

@@ -7,6 +7,7 @@ import ../world { World }
 import ./backdrop
 import ./cutaway
 import ./fittings
+import ./fizz
 import ./glove
 import ./liquid
 import ./shapes { View }
@@ -36,6 +37,7 @@ pub fn draw(world: World, canvas: HTMLCanvasElement) {
     pass.fill(pixel => liquid.color_at(pixel.position_2d(), view, blots, behind))
     fittings.draw_tap(edit pass, view, world.plumbing)
     glove.draw(edit pass, view, world.hand, world.sponge.body, blots, F32(world.level))
+    fizz.draw(edit pass, view, world.sponge.bubbles)
     cutaway.draw(edit pass, view, world.sponge, world.ledger.pores)
     pass.fill_with_alpha(
       :alpha,
