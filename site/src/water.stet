@@ -74,7 +74,7 @@ pub fn Water.step(
 ) {
   @ticks += 1
   @flow(ledger.drops, is_unplugged, obstacle)
-  @remove_spent(edit ledger)
+  @remove_spent(edit ledger, is_unplugged)
   @jostle(edit ledger)
   for edit drop in @drops {
     if obstacle(drop.at) is some(contact) { drop.rebound(contact) }
@@ -160,9 +160,11 @@ fn Drop.stay_in_basin(edit self, is_unplugged: Bool) {
 }
 
 // Forgets the drops that have gone down the plughole, and those that have nothing left in them.
-fn Water.remove_spent(edit self, edit ledger: Ledger) {
+fn Water.remove_spent(edit self, edit ledger: Ledger, is_unplugged: Bool) {
   for k in reverse 0..@drops.size {
-    if @drops[k].at.y > room.floor + 1.0 or ledger.drops[k].water == 0 {
+    at = @drops[k].at
+    has_fallen_out = is_unplugged and room.is_over_plughole(at) and at.y > room.floor + 1.0
+    if has_fallen_out or ledger.drops[k].water == 0 {
       ledger.drain_away(k)
       _ = @drops.swap_remove(k)
     }

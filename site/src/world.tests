@@ -1,0 +1,27 @@
+import ./mix { Mix }
+
+// Grabs the sponge, throws it to a place anywhere in or near the room, holds it there and lets go.
+fn manhandle(edit world: World, along: F64, to: Point, held_steps: Int) {
+  world.step(Pointer { at: world.sponge.body.carry(point(along, 0.0)), is_pressed: true })
+  for _ in 0..held_steps { world.step(Pointer { at: to, is_pressed: true }) }
+  for _ in 0..40 { world.step(none) }
+}
+
+test "however roughly it's handled, a plugged basin keeps its water and the sponge stays sound" {
+  set_time_limit(3m)
+  seed = each(0..6)
+  var world = World(seed), rng = random.new(seed)
+  supplied = copy world.ledger.supplied
+  for _ in 0..8 {
+    to = point(rng.float() * 160.0 - 20.0, rng.float() * 140.0 - 20.0)
+    manhandle(edit world, rng.float() * 40.0 - 20.0, to, rng.between(10, 160))
+    expect world.ledger.drain == Mix {} and world.ledger.supplied == supplied
+    expect world.water.drops.size == world.ledger.drops.size
+    expect world.water.drops.all(
+      drop => room.left < drop.at.x < room.right and drop.at.y < room.floor
+    )
+    for k, chamber in world.sponge.chambers {
+      expect 0.0 <= chamber.air and F64(world.ledger.pores[k].water) < chamber.room + 200.0
+    }
+  }
+}
