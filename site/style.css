@@ -29,7 +29,7 @@ main {
 .room .alert { position: absolute; inset: 1rem 1rem auto; }
 canvas { position: absolute; width: 100%; height: 100%; touch-action: none; user-select: none; }
 canvas.on-sponge { cursor: grab; }
-canvas.on-tap, canvas.on-plug, canvas.on-bottle { cursor: pointer; }
+canvas.on-tap, canvas.on-plug, canvas.on-dropper { cursor: pointer; }
 
 /* The panel */
 

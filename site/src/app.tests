@@ -179,6 +179,20 @@ test "a sponge that's wrung in the empty basin shows hollow pores" {
   expect count_hollows_at_right_end(tab) > 8
 }
 
+test "each dropper shows its paint, and a held one clouds the water under it" {
+  set_time_limit(2m)
+  tab = open_room()
+  draw(tab)
+  expect is_rose(color_in_room(tab, 71.0, 19.0)) and is_indigo(color_in_room(tab, 79.5, 19.0))
+  expect is_teal(color_in_room(tab, 88.0, 19.0))
+
+  point_at(tab, 71.0, 10.0)
+  tab.pointer_down()
+  wait(2s)
+  draw(tab)
+  expect count_colors(tab, (67, 54), (75, 58), is_rose) > 2
+}
+
 // The water and the paint in the sponge, the basin, the drain and the paper, and then their supply.
 fn figures(tab: BrowserTab) -> List<(Int, Int)> {
   numbers = tab.texts(css("tbody td")).filter_map(cell => cell.replace(",", "").to_int())

@@ -1,6 +1,7 @@
 // The whole world, and the order in which its parts move. Nothing here draws.
 import random
 import ./body
+import ./droppers { Droppers }
 import ./foam { Foam }
 import ./hand { Hand, Pointer }
 import ./ledger { Ledger }
@@ -13,7 +14,7 @@ import ./verdict { Verdict }
 import ./water { Water }
 
 // What a pointer can be on.
-pub type Target = sponge | tap | plug | nothing
+pub type Target = sponge | tap | plug | dropper | nothing
 
 // `verdict` is on the latest stamp, and `stain` is the grains of pigment that the sponge began
 // with. `pressed` is what the pointer was on when it went down, and `level` is the water's surface.
@@ -24,6 +25,7 @@ pub type World {
   pub readonly time: F64 = 0.0,
   pub readonly hand: Hand = Hand(),
   pub plumbing: Plumbing = Plumbing(),
+  pub readonly droppers: Droppers = Droppers(),
   pub readonly paper: Paper = Paper(),
   pub readonly verdict: Verdict? = none,
   stain: Size,
@@ -57,6 +59,7 @@ pub fn World.target_at(self, at: Point) -> Target {
   if @sponge.body.contact(at) is not none { return :sponge }
   if at.x > plumbing.spout.x - 6.0 and at.y < plumbing.spout.y + 2.0 { return :tap }
   if room.is_over_plughole(at) and at.y > room.rack + 1.0 { return :plug }
+  if droppers.dropper_at(at) is not none { return :dropper }
   if hand.pinch_point(@sponge.body, at) is none { :nothing } else { :sponge }
 }
 
@@ -69,6 +72,13 @@ fn World.follow(edit self, pointer: Pointer?) {
   }
 
   @pressed = if is_pressed { target } else { none }
+  pinched = if @pressed == :dropper and pointer is some(seen) {
+    droppers.dropper_at(seen.at)
+  } else {
+    none
+  }
+
+  @droppers.step(pinched, edit @ledger, edit @water)
   @hand.step(if target == :sponge { pointer } else { none }, @sponge.body)
 }
 

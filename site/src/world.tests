@@ -25,3 +25,22 @@ test "however roughly it's handled, a plugged basin keeps its water and the spon
     }
   }
 }
+
+test "a dropper drips its own paint for as long as it's held, until the basin is nearly full" {
+  set_time_limit(2m)
+  var world = World(1)
+  before = copy world.ledger.supplied
+  for _ in 0..20 {
+    world.step(Pointer { at: point(88.0, 10.0), is_pressed: true })
+  }
+
+  expect world.ledger.tally().basin.teal == 2 * 7 * 25_000
+  expect world.ledger.supplied
+    == Mix { ..before, water: before.water + 1400, teal: before.teal + 350_000 }
+
+  for _ in 0..1500 {
+    world.step(Pointer { at: point(71.0, 10.0), is_pressed: true })
+  }
+
+  expect 640_000 <= world.ledger.loose_water() < 641_000 and world.level > room.rim + 3.0
+}

@@ -10,6 +10,7 @@ import ./fittings
 import ./fizz
 import ./glove
 import ./liquid
+import ./pipettes
 import ./shapes { View }
 import ./sheet
 
@@ -36,6 +37,7 @@ pub fn draw(world: World, canvas: HTMLCanvasElement) {
     pass.camera = camera
     pass.fill(pixel => liquid.color_at(pixel.position_2d(), view, blots, behind))
     fittings.draw_tap(edit pass, view, world.plumbing)
+    pipettes.draw(edit pass, view, world.droppers)
     glove.draw(edit pass, view, world.hand, world.sponge.body, blots, F32(world.level))
     fizz.draw(edit pass, view, world.sponge.bubbles)
     cutaway.draw(edit pass, view, world.sponge, world.ledger.pores)
