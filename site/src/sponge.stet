@@ -169,6 +169,11 @@ fn Sponge.breathe(edit self, mouth: Mouth, level: F64, edit ledger: Ledger, edit
     @drip(pore)
   }
 
+  // A real sponge also sheds water off its front, so a puddle on this one is helped to the ends.
+  if mouth.outward.y < 0.0 and at.y < level - 5.0 {
+    water.stir(at, 2.6, @body.velocity_at(at) + point(mouth.at.x.sign() * 20.0, 0.0))
+  }
+
   @shed_bubble(mouth, is_in_air)
   @shed_drops(mouth, max(flow, 0.0), edit ledger, edit water)
 }

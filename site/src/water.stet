@@ -12,7 +12,7 @@ const spacing = 0.7
 const top_speed = 150.0
 
 // Water loses this share of its speed each second, so that the basin soon stops sloshing.
-const drag = 0.35
+const drag = 0.5
 
 pub data Drop { at: Point, velocity: Point }
 
@@ -46,6 +46,11 @@ pub fn Water.near(self, at: Point, reach: F64) -> List<Size> {
   @buckets.each_near(at, reach, k => if (@drops[k].at - at).length() <= reach { found.push(k) })
   found.sort_by(k => (@drops[k].at - at).length_squared())
   found
+}
+
+// Drags the drops that are near a place along with something that's moving there.
+pub fn Water.stir(edit self, at: Point, reach: F64, velocity: Point) {
+  for k in @near(at, reach) { @drops[k].velocity = @drops[k].velocity.mix(velocity, 0.25) }
 }
 
 // Fills the basin with clean water up to `level`, around whatever is in it.

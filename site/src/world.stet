@@ -1,7 +1,7 @@
 // The whole world, and the order in which its parts move. Nothing here draws.
 import random
 import ./body
-import ./droppers { Droppers }
+import ./droppers { Dropper, Droppers }
 import ./foam { Foam }
 import ./hand { Hand, Pointer }
 import ./ledger { Ledger }
@@ -16,8 +16,11 @@ import ./water { Water }
 // What a pointer can be on.
 pub type Target = sponge | tap | plug | dropper | nothing
 
-// `verdict` is on the latest stamp, and `stain` is the grains of pigment that the sponge began
-// with. `pressed` is what the pointer was on when it went down, and `level` is the water's surface.
+// What the pointer was on when it went down, and where it was last seen.
+data Press { target: Target, at: Point }
+
+// `level` is the water's surface, `verdict` is on the latest stamp, and `stain` is the grains of
+// pigment that the sponge began with.
 pub type World {
   pub readonly ledger: Ledger,
   pub readonly water: Water,
@@ -29,7 +32,7 @@ pub type World {
   pub readonly paper: Paper = Paper(),
   pub readonly verdict: Verdict? = none,
   stain: Size,
-  pressed: Target? = none,
+  press: Press? = none,
   pub readonly level: F64 = room.fill_line,
 }
 
@@ -64,22 +67,31 @@ pub fn World.target_at(self, at: Point) -> Target {
 }
 
 fn World.follow(edit self, pointer: Pointer?) {
-  target = @pressed else pointer.map(seen => @target_at(seen.at))
-  is_pressed = pointer?.is_pressed == true
-  if is_pressed and @pressed is none {
-    if target == :tap { @plumbing.refill() }
-    if target == :plug { @plumbing.toggle_plug() }
-  }
+  target = @press?.target else pointer.map(seen => @target_at(seen.at))
+  var pinched: Dropper? = none
+  if pointer is some(seen) and seen.is_pressed and target is some(pressed) {
+    match pressed {
+      :tap => if @press is none { @plumbing.refill() }
+      :plug => if @press is none { @plumbing.toggle_plug() }
+      :dropper => pinched = droppers.dropper_at(seen.at)
+      :nothing => @stir(@press?.at else seen.at, seen.at)
+      :sponge => {}
+    }
 
-  @pressed = if is_pressed { target } else { none }
-  pinched = if @pressed == :dropper and pointer is some(seen) {
-    droppers.dropper_at(seen.at)
+    @press = Press { target: pressed, at: seen.at }
   } else {
-    none
+    @press = none
   }
 
   @droppers.step(pinched, edit @ledger, edit @water)
   @hand.step(if target == :sponge { pointer } else { none }, @sponge.body)
+}
+
+fn World.stir(edit self, from: Point, to: Point) {
+  velocity = (to - from) / step_seconds
+  if from != to {
+    @water.stir(to, 4.0, velocity * min(1.0, 70.0 / velocity.length()))
+  }
 }
 
 fn World.stamp(edit self) {

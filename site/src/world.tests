@@ -44,3 +44,32 @@ test "a dropper drips its own paint for as long as it's held, until the basin is
 
   expect 640_000 <= world.ledger.loose_water() < 641_000 and world.level > room.rim + 3.0
 }
+
+// The sum of the sideways speeds of the drops around a place.
+fn stream_near(world: World, at: Point) -> F64 {
+  var sum = 0.0
+  for k in world.water.near(at, 3.0) { sum += world.water.drops[k].velocity.x }
+  sum
+}
+
+test "dragging through the water stirs it, and hovering doesn't" {
+  var stirred = World(1), hovered = World(1)
+  for k in 0..20 {
+    at = point(10.0 + F64(k) * 0.6, 65.0)
+    stirred.step(Pointer { at, is_pressed: true })
+    hovered.step(Pointer { at, is_pressed: false })
+  }
+
+  expect stream_near(stirred, point(21.0, 65.0)) > 500.0
+  expect stream_near(hovered, point(21.0, 65.0)).abs() < 50.0
+}
+
+test "the water that's lifted on top of the sponge soon runs off" {
+  var world = World(1)
+  world.step(Pointer { at: point(60.0, 70.0), is_pressed: true })
+  for k in 0..240 {
+    world.step(Pointer { at: point(60.0 + F64(k % 2) * 2.0, 25.0), is_pressed: true })
+  }
+
+  expect world.water.drops.count(drop => drop.at.y < 16.0) < 20
+}
