@@ -45,13 +45,11 @@ pub fn patches_under(at: Point, radius: F64) -> List<Size> {
   found
 }
 
-// Puts up a blank sheet, if the last one has been used.
-pub fn Paper.make_ready(edit self, edit ledger: Ledger) {
-  if @age is not none { ledger.change_sheet() }
-  @age = none
+// Each stamp gets a blank sheet. The sponge is in the way, so nobody sees the last one go.
+pub fn Paper.begin_print(edit self, edit ledger: Ledger) {
+  ledger.change_sheet()
+  @age = 0.0
 }
-
-pub fn Paper.mark_stamped(edit self) { @age = 0.0 }
 
 pub fn Paper.step(edit self, edit ledger: Ledger) {
   age = @age else return

@@ -49,7 +49,6 @@ pub fn World.step(edit self, pointer: Pointer?) {
   @time += step_seconds
   was_flattened = @hand.flatten()
   @follow(pointer)
-  if was_flattened == 0.0 and @hand.flatten() > 0.0 { @paper.make_ready(edit @ledger) }
   if was_flattened < 1.0 and @hand.flatten() == 1.0 { @stamp() }
   @paper.step(edit @ledger)
   @plumbing.step(edit @ledger, edit @water)
@@ -97,8 +96,8 @@ fn World.stir(edit self, from: Point, to: Point) {
 fn World.stamp(edit self) {
   left = @ledger.tally().sponge.pigment()
   @verdict = Verdict { stain: @stain, left, refills: @plumbing.refills }
+  @paper.begin_print(edit @ledger)
   @sponge.stamp(edit @ledger)
-  @paper.mark_stamped()
 }
 
 // The height that the water would settle at, with the sponge as deep in it as it is now.
