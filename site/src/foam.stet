@@ -10,8 +10,11 @@ pub const pitch = point(2.0 * half_width / (F64(columns) + 0.5), 2.0 * half_heig
 // An average pore holds this many microliters.
 const usual_room = 740.0
 
-// `at` is its place at rest, and `room` is what it holds there.
-pub data Pore { at: Point, room: F64 }
+// `at` is its place at rest, and `room` is what it holds there. `firmness` is the share of that
+// room which no squeeze can take from it.
+pub data Pore { at: Point, room: F64, firmness: F64 }
+
+pub fn Pore.room_when(self, stretch: F64) -> F64 { @room * (stretch + (1.0 - stretch) * @firmness) }
 
 // How large it looks in the cut face.
 pub fn Pore.radius(self) -> F64 { (@room / usual_room).pow(0.6) * 0.93 }
@@ -33,19 +36,20 @@ pub type Foam {
 }
 
 pub fn Foam.new(edit rng: Rng) -> Foam {
-  // A knot is a clump of small, tight pores. Water goes around one sooner than through it.
+  // A knot is a clump of small, firm pores. Water goes around one sooner than through it.
   knots = [-1.0, 1.0].map(side => point(side * (6.0 + rng.float() * 11.0), rng.float() * 7.0 - 3.5))
   pores = List.filled_by(pore_count, pore => {
     at = even_place(pore) + point(rng.float() - 0.5, rng.float() - 0.5) * 0.55
     Pore {
       at,
       room: usual_room * (0.62 + rng.float().powi(2) * 1.3) * (1.0 - tightness(knots, at) * 0.55),
+      firmness: tightness(knots, at) * 0.88,
     }
   })
 
   channels = lattice.all_throats().map(throat => {
-    tight = tightness(knots, pores[throat.first].at.mix(pores[throat.second].at, 0.5))
-    Channel { throat, ease: (0.2 + rng.float().powi(2) * 2.4) * (1.0 - tight * 0.93) }
+    tight = max(tightness(knots, pores[throat.first].at), tightness(knots, pores[throat.second].at))
+    Channel { throat, ease: (0.2 + rng.float().powi(2) * 2.4) * (1.0 - tight * 0.985) }
   })
 
   var mouths = List<Mouth>()
@@ -74,7 +78,7 @@ fn even_place(pore: PoreId) -> Point {
 }
 
 fn tightness(knots: [Point], at: Point) -> F64 {
-  knots.map(knot => (2.2 - (at - knot).length() / 2.6).clamp(0.0, 1.0)).max() else 0.0
+  knots.map(knot => (3.0 - (at - knot).length() / 1.25).clamp(0.0, 1.0)).max() else 0.0
 }
 
 fn mouth_of(pore: PoreId, ease: F64) -> Mouth {

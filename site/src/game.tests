@@ -21,12 +21,12 @@ test "the demonstration starts by itself, and a press takes over from it" {
   expect not game.report().is_watching and game.world.hand.grip() is none
 }
 
-test "the demonstration cleans the sponge in two refills, sets no record, and goes on to another" {
+test "the demonstration cleans the sponge in three refills, sets no record, and goes on to another" {
   set_time_limit(3m)
   var game = Game(1)
   game.obey(:toggle_watching)
   finish_routine(edit game)
-  expect game.report().verdict is some(verdict) and verdict.is_clean() and verdict.refills == 2
+  expect game.report().verdict is some(verdict) and verdict.is_clean() and verdict.refills == 3
   expect game.report().fewest_refills is none
 
   run(edit game, 1)
@@ -41,9 +41,10 @@ test "a player's clean stamp sets a record, which a dirty one and a new sponge l
   expect game.report().verdict?.tenths_of_a_percent() == 1000
   expect game.report().fewest_refills is none
 
+  // This rinses for longer than the demonstration does, and so needs a refill less.
+  rinse = routine.rinse() + routine.rinse()
   refill = routine.wring_and_refill()
-  game.routine =
-    Routine(routine.rinse() + refill + routine.rinse() + refill + routine.rinse() + routine.stamp())
+  game.routine = Routine(rinse + refill + rinse + refill + routine.rinse() + routine.stamp())
   finish_routine(edit game)
   expect game.report().fewest_refills == 2
   game.obey(:new_sponge)

@@ -82,9 +82,10 @@ pub fn wring_and_refill() -> List<Move> {
   [
     :click(point(room.plughole_x, room.floor)),
     :pause(3.2),
-    :squeeze(-16.0),
-    :squeeze(0.0),
-    :squeeze(16.0),
+    :squeeze(-18.0),
+    :squeeze(-6.0),
+    :squeeze(6.0),
+    :squeeze(18.0),
     :click(plumbing.spout),
     :wait_for_tap,
     :carry(middle_of_basin, 0.0, 0.05),
@@ -95,9 +96,11 @@ fn wring_in_the_air() -> List<Move> {
   [:carry(point(72.0, 34.0), 4.0, 2.4), :pause(0.5), :carry(middle_of_basin, 4.0, 0.05)]
 }
 
-// A whole game, with a look at the paper halfway through.
+// A whole game, with a look at the paper halfway through. It takes three refills, which a patient
+// player can beat.
 pub fn demonstration() -> List<Move> {
   first_basin = rinse() + wring_in_the_air() + wring_and_refill()
   second_basin = rinse() + stamp() + wring_and_refill()
-  first_basin + second_basin + rinse() + stamp() + [Move.pause(7.0)]
+  third_basin = rinse() + wring_and_refill()
+  first_basin + second_basin + third_basin + rinse() + stamp() + [Move.pause(7.0)]
 }

@@ -1,3 +1,4 @@
+import ./mix { Mix }
 import ./world { World }
 
 pub fn perform(edit world: World, moves: [Move]) {
@@ -38,4 +39,21 @@ test "a stamp takes paint from the sponge to the paper, and leaves the sponge in
   tally = world.ledger.tally()
   expect tally.supplied.pigment() / 20 < tally.paper.pigment() < tally.supplied.pigment() / 6
   expect (world.sponge.body.center - middle_of_basin).length() < 6.0
+}
+
+// Grains for each microliter, in the pores that are in a knot or in those that aren't.
+fn strength(world: World, is_in_knot: Bool) -> Int {
+  var sum = Mix {}
+  for k, pore in world.sponge.foam.pores {
+    if (pore.firmness > 0.5) == is_in_knot { sum.add(world.ledger.pores[k]) }
+  }
+
+  sum.pigment() / sum.water
+}
+
+test "the knots hold on to their paint when the rest has been rinsed" {
+  set_time_limit(2m)
+  var world = World(1)
+  perform(edit world, rinse() + wring_and_refill() + rinse())
+  expect strength(world, true) > strength(world, false) * 3
 }

@@ -63,7 +63,7 @@ pub fn Sponge.step(edit self, edit ledger: Ledger, edit water: Water, grip: Grip
   @body.step(grip, @wetness(), level)
   bubbles.rise(edit @bubbles, water, @body)
   for k, pore in @foam.pores {
-    @chambers[k].room = pore.room * @body.stretch_at(pore.at)
+    @chambers[k].room = pore.room_when(@body.stretch_at(pore.at))
     @chambers[k].stream *= 0.85
   }
 
@@ -239,7 +239,7 @@ pub fn Sponge.stamp(edit self, edit ledger: Ledger) {
   for pore, shape in @foam.pores {
     had = ledger.pores[pore].water
     amount = whole(stamp_depth * F64(had) / shape.room)
-    for patch in paper.patches_under(@body.place(shape.at), shape.radius() * 0.8) {
+    for patch in paper.patches_under(@body.place(shape.at), max(shape.radius() * 0.8, 0.75)) {
       ledger.blot(pore, patch, amount)
     }
 

@@ -42,7 +42,7 @@ fn Pose.new(hand: Hand, body: Body) -> Pose {
     second: (body.place(point(right, -half_height)) + up).to_f32(),
     thumb_left: above_floor(body.place(point(left, half_height)) + down),
     thumb_right: above_floor(body.place(point(right, half_height)) + down),
-    palm: point(middle.x + lift.x + turn * 17.0, (first.y + middle.y + lift.y) / 2.0 - 24.0)
+    palm: point(middle.x + lift.x + turn * 17.0, (first.y + middle.y + lift.y) / 2.0 - 22.0)
       .to_f32(),
     turn: F32(turn),
     alpha: F32(hand.presence),
@@ -73,7 +73,7 @@ fn Pose.thumb(self, at: Vec2) -> Solid {
   joint = heel + vec2(@turn * 8, -9)
   rod(at, @thumb_left, @thumb_right, 4.6, 4.6)
     .fused(rod(at, heel, joint, 4.6, 4.8), 0.6)
-    .fused(rod(at, joint, @near_palm(3, 4), 4.8, 6.5), 0.6)
+    .fused(rod(at, joint, @near_palm(3, 4), 4.8, 7.2), 0.6)
 }
 
 fn Pose.solid(self, at: Vec2) -> Solid {

@@ -81,7 +81,10 @@ pub fn veiled(color: Rgb, at: Vec2, view: View, blots: Texture, level: F32) -> R
 // Looking a little to one side, by an amount that wanders, hides the shapes of the single drops.
 fn paint_at(blots: Texture, at: Vec2, time: F32) -> Vec3 {
   blot = blots.sample((at + ripple(at * 3.5, time) * 0.45) / room_size)
-  blot.xyz() * (3 / max(blot.a, 0.05))
+  paint = blot.xyz() * (3 / max(blot.a, 0.05))
+
+  // The basin is deep from front to back, so even a faint cloud shows in it.
+  paint / max(paint.x + paint.y + paint.z, 0.01).pow(0.3)
 }
 
 fn ripple(at: Vec2, time: F32) -> Vec2 {
