@@ -5,10 +5,10 @@
   --font-heading: "Iowan Old Style", "Palatino Linotype", Palatino, Georgia, serif;
   --font-size: 15px;
   --background: light-dark(white, #082a30);
-  --card: light-dark(white, #0e3b43);
-  --muted: light-dark(white, #0e3b43);
-  --secondary: light-dark(white, #164c55);
-  --accent: light-dark(white, #164c55);
+  --card: light-dark(white, #0b333a);
+  --muted: light-dark(white, #0b333a);
+  --secondary: light-dark(white, #12444d);
+  --accent: light-dark(white, #12444d);
   --border: light-dark(#c5dcdc, #1c525a);
   --muted-foreground: light-dark(#33585c, #a4c8c9);
 }

@@ -228,7 +228,7 @@ test "the panel counts everything as it's squeezed, drained, refilled and stampe
   expect figures(tab)[3].1 > 0 and is_balanced(figures(tab)) and figures(tab)[4].1 == start[4].1
   percent = refilled[0].1 * 100 / start[0].1
   said = tab.texts(css(".verdict"))[0]
-  expect said.starts_with("Still full of paint. {percent}.")
+  expect said.starts_with("Not clean yet. {percent}.")
     and said.ends_with("% of the paint was left after 1 refill.")
 
   tab.click("New sponge")

@@ -21,7 +21,7 @@ pub fn Verdict.headline(self) -> Str {
     return if @refills <= 1 { "Masterful." } else { "Clean!" }
   }
 
-  if @tenths_of_a_percent() <= 150 { "Nearly there." } else { "Still full of paint." }
+  if @tenths_of_a_percent() <= 150 { "Nearly there." } else { "Not clean yet." }
 }
 
 pub fn Verdict.detail(self) -> Text {
@@ -41,4 +41,4 @@ test "one grain decides whether a sponge is clean" {
 }
 
 expect Verdict { stain: 100, left: 0, refills: 1 }.headline() == "Masterful."
-expect Verdict { stain: 100, left: 16, refills: 0 }.headline() == "Still full of paint."
+expect Verdict { stain: 100, left: 16, refills: 0 }.headline() == "Not clean yet."

@@ -10,6 +10,7 @@ import ./plumbing { Plumbing }
 import ./room { Point, point, step_seconds }
 import ./sponge { Sponge }
 import ./stain
+import ./touch
 import ./verdict { Verdict }
 import ./water { Water }
 
@@ -46,6 +47,10 @@ pub fn World.new(seed: Int) -> World {
 }
 
 pub fn World.step(edit self, pointer: Pointer?) {
+  // The sponge has no way to drink except by touch, and nothing else can add to the world.
+  claim never uses Ledger.soak_up except [touch.draw_in]
+  claim never uses Ledger.supply except [Plumbing.step, Droppers.step]
+
   @time += step_seconds
   was_flattened = @hand.flatten()
   @follow(pointer)
