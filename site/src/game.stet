@@ -1,7 +1,8 @@
 // One visit: a world, whoever is working the pointer in it, and the best result so far.
 import ./hand { Pointer }
 import ./ledger { Tally }
-import ./routine { Routine }
+import ./room
+import ./routine { Move, Routine }
 import ./verdict { Verdict }
 import ./world { World }
 
@@ -28,13 +29,18 @@ pub fn Game.obey(edit self, order: Order) {
   was_watching = @is_watching
   @take_over()
   match order {
-    :squeeze(along) => @routine.add([:squeeze(along)])
+    :squeeze(along) => @queue([:squeeze(along)])
     :toggle_plug => @world.plumbing.toggle_plug()
     :refill => @world.plumbing.refill()
-    :stamp => @routine.add(routine.stamp())
+    :stamp => @queue(routine.stamp())
     :new_sponge => @next_sponge()
     :toggle_watching => if not was_watching { @demonstrate() }
   }
+}
+
+// A key that's held down repeats, and would otherwise keep the hand busy for minutes.
+fn Game.queue(edit self, moves: [Move]) {
+  if @routine.moves_left() < 5 { @routine.add(moves) }
 }
 
 fn Game.take_over(edit self) {
@@ -47,8 +53,10 @@ fn Game.next_sponge(edit self) {
   (@world, @routine, @was_helped) = (World(@seed), Routine([]), false)
 }
 
-// It carries on with the sponge that's there, so that nobody's work is thrown away.
+// It carries on with the sponge that's there, so that nobody's work is thrown away, but it needs
+// water to do so.
 fn Game.demonstrate(edit self) {
+  if @world.plumbing.is_unplugged() or @world.level > room.rack { @world.plumbing.refill() }
   @routine = Routine(routine.demonstration())
   (@is_watching, @is_untouched, @was_helped) = (true, false, true)
 }
@@ -84,6 +92,7 @@ pub data Report {
   is_unplugged: Bool,
   is_refilling: Bool,
   is_watching: Bool,
+  was_helped: Bool,
 }
 
 pub fn Game.report(self) -> Report {
@@ -95,5 +104,6 @@ pub fn Game.report(self) -> Report {
     is_unplugged: @world.plumbing.is_unplugged(),
     is_refilling: @world.plumbing.is_refilling(),
     is_watching: @is_watching,
+    was_helped: @was_helped,
   }
 }

@@ -1,5 +1,3 @@
-import ./room { point }
-
 fn run(edit game: Game, seconds: Int) {
   for _ in 0..seconds * 60 { game.step(none) }
 }
@@ -15,7 +13,7 @@ test "the demonstration starts by itself, and a press takes over from it" {
   run(edit game, 2)
   expect game.report().is_watching and game.world.hand.grip() is not none
 
-  game.step(Pointer { at: point(103.0, 20.0), is_pressed: true })
+  game.step(Pointer { at: room.point(103.0, 20.0), is_pressed: true })
   expect game.report().refills == 1
   run(edit game, 10)
   expect not game.report().is_watching and game.world.hand.grip() is none
@@ -49,4 +47,20 @@ test "a player's clean stamp sets a record, which a dirty one and a new sponge l
   expect game.report().fewest_refills == 2
   game.obey(:new_sponge)
   expect game.report().refills == 0 and game.report().fewest_refills == 2
+}
+
+test "a key that's held down queues only a few squeezes" {
+  var game = Game(1)
+  for _ in 0..100 { game.obey(:squeeze(0.0)) }
+  expect game.routine.moves_left() == 5
+}
+
+test "the demonstration fills an empty basin before it begins" {
+  var game = Game(1)
+  game.obey(:toggle_plug)
+  run(edit game, 6)
+  game.obey(:toggle_plug)
+  game.obey(:toggle_watching)
+  run(edit game, 7)
+  expect game.report().refills == 1 and game.report().tally.basin.water > 500_000
 }

@@ -94,6 +94,9 @@ view Progress(report: Report) {
   <p role="status" class="verdict" class.clean={report.verdict?.is_clean() == true}>
     if report.verdict is some(verdict) {
       <strong>{verdict.headline()}</strong>" {verdict.detail()}"
+      if verdict.is_clean() and report.was_helped {
+        " The demonstration helped, so it's no record."
+      }
     } else if report.is_watching {
       "You're watching a demonstration. Press anywhere in the room to take over."
     } else {

@@ -30,6 +30,8 @@ pub fn Routine.add(edit self, moves: [Move]) {
   for move in moves { @moves.push_back(move) }
 }
 
+pub fn Routine.moves_left(self) -> Size { @moves.size }
+
 pub fn Routine.is_done(self) -> Bool { @moves.size == 0 }
 
 // Where the pointer is for the next step.
@@ -99,7 +101,7 @@ fn wring_in_the_air() -> List<Move> {
 // A whole game, with a look at the paper halfway through. It takes three refills, which a patient
 // player can beat.
 pub fn demonstration() -> List<Move> {
-  first_basin = rinse() + wring_in_the_air() + wring_and_refill()
+  first_basin = [Move.wait_for_tap] + rinse() + wring_in_the_air() + wring_and_refill()
   second_basin = rinse() + stamp() + wring_and_refill()
   third_basin = rinse() + wring_and_refill()
   first_basin + second_basin + third_basin + rinse() + stamp() + [Move.pause(7.0)]
