@@ -7,8 +7,8 @@
   --background: light-dark(white, #082a30);
   --card: light-dark(white, #0b333a);
   --muted: light-dark(white, #0b333a);
-  --secondary: light-dark(white, #12444d);
-  --accent: light-dark(white, #12444d);
+  --secondary: light-dark(white, #10404a);
+  --accent: light-dark(white, #10404a);
   --border: light-dark(#c5dcdc, #1c525a);
   --muted-foreground: light-dark(#33585c, #a4c8c9);
 }

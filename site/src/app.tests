@@ -40,6 +40,7 @@ test "the basin stands against the wall, with clean water in it" {
   expect is_tile(color_in_room(tab, 2.0, 30.0))
   expect is_white(color_in_room(tab, 100.0, 47.0))
   expect is_clean_water(color_in_room(tab, 100.0, 70.0))
+  expect color_in_room(tab, 100.0, 82.5).g < color_in_room(tab, 100.0, 80.0).g - 20  // The rack.
 }
 
 // How many of the places on a fine grid over part of the room have a color that passes a test.
@@ -157,6 +158,9 @@ fn is_hollow(color: TestColor) -> Bool {
   color.r < 190 and color.r > color.g + 25 and color.g > color.b + 30
 }
 
+// A bubble is paler than the water around it.
+fn is_bubble(color: TestColor) -> Bool { color.r > 215 and color.b > color.r }
+
 // This looks just above the middle of each pore, since air collects at the top.
 fn count_hollows_at_right_end(tab: BrowserTab) -> Int {
   sponge = World(1).sponge
@@ -165,7 +169,7 @@ fn count_hollows_at_right_end(tab: BrowserTab) -> Int {
   places.count(at => is_hollow(color_in_room(tab, at.x, at.y - 0.3)))
 }
 
-test "a sponge that's wrung in the empty basin shows hollow pores" {
+test "a sponge that's wrung in the empty basin shows hollow pores, and bubbles once it's sunk" {
   set_time_limit(3m)
   tab = open_room()
   draw(tab)
@@ -177,6 +181,22 @@ test "a sponge that's wrung in the empty basin shows hollow pores" {
   wait(8s)
   draw(tab)
   expect count_hollows_at_right_end(tab) > 8
+
+  // What was wrung out has colored the tank.
+  tank = color_in_room(tab, 35.0, 96.2)
+  expect tank.b > tank.g + 25
+
+  tab.press("r")
+  wait(6s)
+  point_at(tab, 60.0, 62.0)
+  tab.pointer_down()
+  wait(50ms)
+  point_at(tab, 60.0, 85.0)
+  wait(1100ms)
+  draw(tab)
+  expect count_colors(tab, (34, 53), (48, 59), is_bubble)
+      + count_colors(tab, (76, 53), (88, 59), is_bubble)
+    > 1
 }
 
 test "each dropper shows its paint, and a held one clouds the water under it" {
