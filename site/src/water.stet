@@ -12,7 +12,10 @@ const spacing = 0.7
 const top_speed = 150.0
 
 // Water loses this share of its speed each second, so that the basin soon stops sloshing.
-const drag = 0.5
+const drag = 0.4
+
+// A fast sideways surge is slowed much more, or the tap would send a wave over the rim.
+const surge_drag = 0.0005
 
 pub data Drop { at: Point, velocity: Point }
 
@@ -108,6 +111,7 @@ fn Water.flow(edit self, mixes: [Mix], is_unplugged: Bool, obstacle: fn(Point) -
     (velocity, drift) = @current.motion(drop.at, drop.velocity)
     drop.velocity =
       velocity * min(1.0 - drag * step_seconds, top_speed / (velocity.length() + 0.001))
+    if drop.at.y > room.rim { drop.velocity.x *= 1.0 - drop.velocity.x.abs() * surge_drag }
     drop.at += (drop.velocity + drift) * step_seconds
   }
 }

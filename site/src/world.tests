@@ -73,3 +73,14 @@ test "the water that's lifted on top of the sponge soon runs off" {
 
   expect world.water.drops.count(drop => drop.at.y < 16.0) < 20
 }
+
+test "a refill sends no wave over the far rim" {
+  var world = World(1)
+  world.plumbing.refill()
+  for _ in 0..720 {
+    world.step(none)
+    expect world.water.drops.count(drop => drop.at.x < 15.0 and drop.at.y < room.rim) < 10
+  }
+
+  expect not world.plumbing.is_refilling()
+}
