@@ -10,6 +10,7 @@
   --secondary: light-dark(white, #10404a);
   --accent: light-dark(white, #10404a);
   --border: light-dark(#c5dcdc, #1c525a);
+  --input: light-dark(#33585c, #7fa9ab);
   --muted-foreground: light-dark(#33585c, #a4c8c9);
 }
 

@@ -11,7 +11,8 @@ pub const basinful = 590_000
 pub const spout = point(103.0, 25.0)
 pub const spout_radius = 3.6
 
-// The tap lets out two rows of this many drops in each step, at a speed that packs them like water.
+// The tap lets out two rows of up to this many drops in each step, at a speed that packs them like
+// water.
 const drops_across = 11
 const tap_speed = 2.0 * F64(drops_across) * room.drop_area / (2.0 * spout_radius) / step_seconds
 
@@ -56,16 +57,23 @@ pub fn Plumbing.step(edit self, edit ledger: Ledger, edit water: Water) {
     :emptying if water.drops.count(drop => drop.at.y > room.rack) < 120 => @begin(:trickling)
     :trickling if @steps_in_stage > 45 => @begin(:filling)
     :filling if ledger.loose_water() >= basinful => @begin(:plugged)
-    :filling => for k in 0..2 * drops_across {
-      water.supply(edit ledger, drop_from_tap(k, @steps_in_stage), Mix { water: drop_volume })
-    }
+    :filling => @run_tap(edit ledger, edit water)
     else => {}
   }
 }
 
-fn drop_from_tap(k: Int, step: Size) -> Drop {
+// The stream narrows as the basin fills, or it would heap the water up over the rim.
+fn Plumbing.run_tap(self, edit ledger: Ledger, edit water: Water) {
+  fullness = F64(ledger.loose_water()) / F64(basinful)
+  width = (F64(drops_across) * (1.4 - fullness * 0.95)).to_int_clamped(1, drops_across)
+  for k in 0..2 * width {
+    water.supply(edit ledger, drop_from_tap(k, width, @steps_in_stage), Mix { water: drop_volume })
+  }
+}
+
+fn drop_from_tap(k: Int, width: Int, step: Size) -> Drop {
   scatter = F64(shading.random(step % 1000 * 32 + k))
-  across = (F64(k % drops_across) + 0.25 + scatter * 0.5) / F64(drops_across) * 2.0 - 1.0
-  down = F64(k / drops_across) * tap_speed * step_seconds / 2.0
+  across = (F64(k % width * 2 - width) + 0.5 + scatter) / F64(drops_across)
+  down = F64(k / width) * tap_speed * step_seconds / 2.0
   Drop { at: spout + point(across * spout_radius, down - 2.0), velocity: point(0.0, tap_speed) }
 }

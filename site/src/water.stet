@@ -15,7 +15,7 @@ const top_speed = 150.0
 const drag = 0.4
 
 // A fast sideways surge is slowed much more, or the tap would send a wave over the rim.
-const surge_drag = 0.0005
+const surge_drag = 0.00018
 
 pub data Drop { at: Point, velocity: Point }
 

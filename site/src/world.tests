@@ -74,12 +74,13 @@ test "the water that's lifted on top of the sponge soon runs off" {
   expect world.water.drops.count(drop => drop.at.y < 16.0) < 20
 }
 
-test "a refill sends no wave over the far rim" {
+test "a refill sends no wave over either rim" {
   var world = World(1)
   world.plumbing.refill()
-  for _ in 0..720 {
+  for _ in 0..840 {
     world.step(none)
-    expect world.water.drops.count(drop => drop.at.x < 15.0 and drop.at.y < room.rim) < 10
+    above = world.water.drops.filter(drop => drop.at.y < room.rim)
+    expect above.count(drop => drop.at.x < 15.0 or drop.at.x > 108.0) < 10
   }
 
   expect not world.plumbing.is_refilling()
