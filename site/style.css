@@ -7,10 +7,7 @@
   --background: light-dark(white, #082a30);
   --card: light-dark(white, #0b333a);
   --muted: light-dark(white, #0b333a);
-  --secondary: light-dark(white, #10404a);
-  --accent: light-dark(white, #10404a);
   --border: light-dark(#c5dcdc, #1c525a);
-  --input: light-dark(#33585c, #7fa9ab);
   --muted-foreground: light-dark(#33585c, #a4c8c9);
 }
 
@@ -43,8 +40,8 @@ summary { color: var(--muted-foreground); }
 
 .buttons { display: grid; grid-template-columns: repeat(6, 1fr); gap: 0.4rem; }
 .buttons button { grid-column: span 2; padding-inline: 0.4rem; }
-.buttons button:not(.primary, .ghost), .buttons [aria-pressed="true"] { background: var(--secondary); }
-.buttons button:not(.primary, .ghost):hover { background: #1f616b; }
+.buttons button:not(.primary, .ghost), .buttons [aria-pressed="true"] { background: #164c55; }
+.buttons button:not(.primary):enabled:hover { background: #1f616b; }
 .buttons .ghost { grid-column: span 3; }
 
 .score { display: flex; gap: 1.6rem; }
