@@ -85,7 +85,7 @@ fn Hold.press(edit self, at: Point, body: Body) {
 
   // A squeeze that's well under way goes on even if the pointer moves, and so does a stamp.
   is_resting = @rested_seconds > pause_seconds
-  is_on_paper = @grip.squeeze <= 0.25 and paper.is_in_reach(@grip.goal - point(@grip.along, 0.0))
+  is_on_paper = paper.is_in_reach(@grip.goal - point(@grip.along, 0.0))
   if is_on_paper and (is_resting or @grip.flatten > 0.25) {
     @flatten(body)
   } else {
@@ -99,11 +99,11 @@ fn Hold.squeeze(edit self) {
   @grip.squeeze = min(@grip.squeeze + (1.6 - @grip.squeeze) * step_seconds / squeeze_seconds, 1.0)
 }
 
-// The sponge is first lined up with the sheet.
+// The sponge is first lined up with the sheet, and any squeeze is eased off.
 fn Hold.flatten(edit self, body: Body) {
   @grip.goal = paper.center + point(@grip.along, 0.0)
-  @grip.squeeze = 0.0
-  if (body.center - paper.center).length() < 2.5 {
+  @relax()
+  if @grip.squeeze < 0.05 and (body.center - paper.center).length() < 2.5 {
     @grip.flatten = min(@grip.flatten + step_seconds / stamp_seconds, 1.0)
   }
 }

@@ -35,14 +35,15 @@ test "a press somewhere new starts a new squeeze" {
   expect hand.grip() == Grip { along: 15.0, goal: point(75.0, 60.0), squeeze: 0.0 }
 }
 
-test "holding still over the paper stamps the sponge, and doesn't squeeze it" {
+test "holding still over the paper stamps the sponge, however it was picked up" {
+  (along, hesitation) = (each(-18.0, 10.0, 18.0), each(1, 60))
   var hand = Hand(), held = Body(point(60.0, 60.0))
-  for k in 0..200 {
-    at = if k == 0 { point(70.0, 60.0) } else { paper.center + point(14.0, 3.0) }
-    hand.step(Pointer { at, is_pressed: true }, held)
+  for k in 0..320 {
+    at = if k < hesitation { point(60.0, 60.0) } else { paper.center + point(4.0, 3.0) }
+    hand.step(Pointer { at: at + point(along, 0.0), is_pressed: true }, held)
     held.step(hand.grip(), 1.0, 87.0)
   }
 
-  expect hand.flatten() == 1.0 and hand.grip()?.squeeze == 0.0
+  expect hand.flatten() == 1.0 and hand.grip() is some(grip) and grip.squeeze < 0.01
   expect (held.center - paper.center).length() < 0.2
 }

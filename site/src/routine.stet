@@ -70,8 +70,7 @@ fn Routine.press(edit self, body: Body, along: F64, to: Point?, held: F64) -> Po
 const middle_of_basin = point(58.0, 68.0)
 
 pub fn stamp() -> List<Move> {
-  // The pause lets any squeeze ease off, since a sponge that is being squeezed is never stamped.
-  [:pause(0.5), :carry(paper.center, 6.0, 2.2), :carry(middle_of_basin, 6.0, 0.05), :pause(0.5)]
+  [:carry(paper.center, 6.0, 2.7), :carry(middle_of_basin, 6.0, 0.05), :pause(0.5)]
 }
 
 // Squeezing between the last places flushes the pores that were under the fingers.
