@@ -1,4 +1,5 @@
 import test_tabs { BrowserTab, TestColor, becomes_true, css, open_blank_tab, wait }
+import ./paper
 import ./world { World }
 
 with test_tabs
@@ -152,14 +153,29 @@ test "a sponge that's held to the paper leaves a print with its paints in their 
   expect count_colors(tab, (31, 20), (37, 22), is_rose) > 2
   expect count_colors(tab, (45, 20), (51, 22), is_indigo) > 2
   expect is_white(color_in_room(tab, 34.0, 35.5))
+
+  // Each pore prints where it lay, and never on the bare paper between pores.
+  pores =
+    World(1).sponge.foam.pores.filter(pore => pore.at.y.abs() < 7.0 and pore.at.x.abs() < 18.0)
+  centers = pores.map(pore => paper.center + pore.at)
+  expect centers.all(at => color_in_room(tab, at.x, at.y).g < 225)
 }
 
 fn is_hollow(color: TestColor) -> Bool {
   color.r < 190 and color.r > color.g + 25 and color.g > color.b + 30
 }
 
-// A bubble is paler than the water around it.
-fn is_bubble(color: TestColor) -> Bool { color.r > 215 and color.b > color.r }
+// Bubbles stand out best where they rise in front of the glove.
+fn count_bubbles_on_glove(tab: BrowserTab) -> Int {
+  var count = 0
+  for x in [54, 55, 56, 57, 58, 63, 64, 65, 66, 67, 72, 73, 74, 75, 76] {
+    for y in 54..58 {
+      if color_in_room(tab, F64(x), F64(y)).g > 190 { count += 1 }
+    }
+  }
+
+  count
+}
 
 // This looks just above the middle of each pore, since air collects at the top.
 fn count_hollows_at_right_end(tab: BrowserTab) -> Int {
@@ -192,11 +208,9 @@ test "a sponge that's wrung in the empty basin shows hollow pores, and bubbles o
   tab.pointer_down()
   wait(50ms)
   point_at(tab, 60.0, 85.0)
-  wait(1100ms)
+  wait(800ms)
   draw(tab)
-  expect count_colors(tab, (34, 53), (48, 59), is_bubble)
-      + count_colors(tab, (76, 53), (88, 59), is_bubble)
-    > 1
+  expect count_bubbles_on_glove(tab) > 2
 }
 
 test "each dropper shows its paint, and a held one clouds the water under it" {
@@ -242,6 +256,10 @@ test "the panel counts everything as it's squeezed, drained, refilled and stampe
   expect becomes_true(12s, () => not tab.is_disabled("Refill"))
   refilled = figures(tab)
   expect refilled[2].1 > start[0].1 / 20 and refilled[3] == (0, 0) and is_balanced(refilled)
+
+  bar = tab.bounding_box(css(".shares")).width
+  drain_share = tab.bounding_box(css(".shares span:nth-child(3)")).width / bar
+  expect drain_share.is_near(F64(refilled[2].1) / F64(refilled[4].1), 0.01)
 
   tab.click("Stamp")
   wait(5s)

@@ -108,3 +108,19 @@ test "air that was drawn in comes out under water as bubbles, which rise and pop
   expect bench.sponge.wetness() > airy + 0.1
   expect bench.sponge.bubbles.all(bubble => bubble.at.y > 44.0)
 }
+
+test "a stamp puts one pore's paint on the paper under that pore, and nowhere else" {
+  var rng = random.new(3)
+  var sponge = Sponge(Foam(edit rng), paper.center)
+  painted = 2 * lattice.columns + 17  // This is in the upper right.
+  mixes =
+    List.filled_by(pore_count, k => Mix { water: 700, rose: if k == painted { 7000 } else { 0 } })
+  var ledger = Ledger(mixes, paper.patch_count)
+  sponge.stamp(edit ledger)
+
+  expect ledger.tally().paper.rose > 0
+  for k, patch in ledger.patches {
+    at = paper.top_left + point(F64(k % paper.columns) + 0.5, F64(k / paper.columns) + 0.5) * 0.5
+    expect patch.rose == 0 or (at - paper.center - point(13.8, -5.9)).length() < 1.6
+  }
+}
