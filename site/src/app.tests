@@ -1,5 +1,7 @@
 import test_tabs { BrowserTab, TestColor, becomes_true, css, open_blank_tab, wait }
+import ./lattice
 import ./paper
+import ./room { Point }
 import ./world { World }
 
 with test_tabs
@@ -134,6 +136,20 @@ fn is_teal(color: TestColor) -> Bool {
   color.g > color.r + 70 and color.b > color.r + 70 and color.g > 150
 }
 
+// Where the first sponge's paint is strongest, compared with the same place on its other side.
+fn most_lopsided_pore() -> Point {
+  world = World(1)
+  strengths = world.ledger.pores.map(mix => mix.pigment() / mix.water)
+  var best = 0, best_lead = 0
+  for pore, strength in strengths {
+    mirror = pore + (lattice.rows - 1 - 2 * lattice.row_of(pore)) * lattice.columns
+    lead = strength * 100 / (strengths[mirror] + 10)
+    if lead > best_lead { (best, best_lead) = (pore, lead) }
+  }
+
+  world.sponge.foam.pores[best].at
+}
+
 test "a sponge that's held to the paper leaves a print with its paints in their places" {
   set_time_limit(2m)
   tab = open_room()
@@ -154,11 +170,11 @@ test "a sponge that's held to the paper leaves a print with its paints in their 
   expect count_colors(tab, (45, 20), (51, 22), is_indigo) > 2
   expect is_white(color_in_room(tab, 34.0, 35.5))
 
-  // Each pore prints where it lay, and never on the bare paper between pores.
-  pores =
-    World(1).sponge.foam.pores.filter(pore => pore.at.y.abs() < 7.0 and pore.at.x.abs() < 18.0)
-  centers = pores.map(pore => paper.center + pore.at)
-  expect centers.all(at => color_in_room(tab, at.x, at.y).g < 225)
+  // The print isn't upside down.
+  at = most_lopsided_pore()
+  here = color_in_room(tab, paper.center.x + at.x, paper.center.y + at.y)
+  mirrored = color_in_room(tab, paper.center.x + at.x, paper.center.y - at.y)
+  expect here.r + here.g + here.b < mirrored.r + mirrored.g + mirrored.b - 20
 }
 
 fn is_hollow(color: TestColor) -> Bool {

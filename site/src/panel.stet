@@ -29,7 +29,9 @@ pub view Panel() {
       <p>
         <b>"Hold"</b>" on the sponge to squeeze it, and let go to let it drink. "
         <b>"Drag"</b>
-        " to carry it. Rinse it down to {clean_percent}% of its paint in as few refills as you can, then stamp it on the paper."
+        " to carry it. "
+        "Rinse it down to {clean_percent}% of its paint in as few refills as you can, "
+        "then stamp it on the paper."
       </p>
     </hgroup>
     if session.report is some(report) {
