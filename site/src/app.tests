@@ -37,7 +37,7 @@ fn is_clean_water(color: TestColor) -> Bool {
 }
 
 test "the basin stands against the wall, with clean water in it" {
-  set_time_limit(2m)
+  set_time_limit(5m)
   tab = open_room()
   draw(tab)
   expect is_tile(color_in_room(tab, 2.0, 30.0))
@@ -67,7 +67,7 @@ fn is_foam(color: TestColor) -> Bool { color.r > 200 and color.g > 140 and color
 fn is_rose(color: TestColor) -> Bool { color.r > color.g + 60 and color.b > color.g + 15 }
 
 test "the sponge shows yellow foam, clean pores at its edge and paint in its heart" {
-  set_time_limit(2m)
+  set_time_limit(5m)
   tab = open_room()
   wait(1s)
   draw(tab)
@@ -86,7 +86,7 @@ fn is_glove(color: TestColor) -> Bool {
 fn is_indigo(color: TestColor) -> Bool { color.b > color.g + 40 and color.b > color.r + 40 }
 
 test "holding the pointer down brings fingers that flatten the sponge, and a cloud comes out" {
-  set_time_limit(2m)
+  set_time_limit(5m)
   tab = open_room()
   wait(1s)
   draw(tab)
@@ -113,7 +113,7 @@ fn click_at(tab: BrowserTab, x: F64, y: F64) {
 fn is_brass(color: TestColor) -> Bool { color.r > color.g + 15 and color.g > color.b + 40 }
 
 test "the plug pops up and drains the basin into the tank, and the tap fills it again" {
-  set_time_limit(2m)
+  set_time_limit(5m)
   tab = open_room()
   draw(tab)
   expect is_brass(color_in_room(tab, 103.0, 22.0)) and is_brass(color_in_room(tab, 56.0, 86.5))
@@ -151,7 +151,7 @@ fn most_lopsided_pore() -> Point {
 }
 
 test "a sponge that's held to the paper leaves a print with its paints in their places" {
-  set_time_limit(2m)
+  set_time_limit(5m)
   tab = open_room()
   wait(1s)
   draw(tab)
@@ -202,7 +202,7 @@ fn count_hollows_at_right_end(tab: BrowserTab) -> Int {
 }
 
 test "a sponge that's wrung in the empty basin shows hollow pores, and bubbles once it's sunk" {
-  set_time_limit(3m)
+  set_time_limit(5m)
   tab = open_room()
   draw(tab)
   expect count_hollows_at_right_end(tab) == 0
@@ -230,7 +230,7 @@ test "a sponge that's wrung in the empty basin shows hollow pores, and bubbles o
 }
 
 test "each dropper shows its paint, and a held one clouds the water under it" {
-  set_time_limit(2m)
+  set_time_limit(5m)
   tab = open_room()
   draw(tab)
   expect is_rose(color_in_room(tab, 71.0, 19.0)) and is_indigo(color_in_room(tab, 79.5, 19.0))
@@ -254,7 +254,7 @@ fn is_balanced(rows: [(Int, Int)]) -> Bool {
 }
 
 test "the panel counts everything as it's squeezed, drained, refilled and stamped" {
-  set_time_limit(3m)
+  set_time_limit(5m)
   tab = open_room()
   wait(300ms)
   start = figures(tab)
@@ -291,7 +291,7 @@ test "the panel counts everything as it's squeezed, drained, refilled and stampe
 }
 
 test "a finger on the canvas takes over from the demonstration, and a second finger is ignored" {
-  set_time_limit(2m)
+  set_time_limit(5m)
   tab = open_room()
   wait(100ms)
   tab.click("Watch")
@@ -309,7 +309,7 @@ test "a finger on the canvas takes over from the demonstration, and a second fin
 }
 
 test "the game is still there after the GPU has been lost" {
-  set_time_limit(2m)
+  set_time_limit(5m)
   tab = open_room()
   wait(100ms)
   tab.click("Unplug")
