@@ -1,3 +1,5 @@
+import ./paper
+
 fn run(edit game: Game, seconds: Int) {
   for _ in 0..seconds * 60 { game.step(none) }
 }
@@ -63,4 +65,77 @@ test "the demonstration fills an empty basin before it begins" {
   game.obey(:toggle_watching)
   run(edit game, 7)
   expect game.report().refills == 1 and game.report().tally.basin.water > 500_000
+}
+
+// Presses the keys 1 to 5 in turn, and leaves each squeeze to finish. This returns the least water
+// that the sponge held at any step.
+fn do_rounds(edit game: Game, rounds: Int) -> Int {
+  var least = sponge_water(game)
+  for _ in 0..rounds {
+    for along in [-17.0, -8.0, 0.0, 8.0, 17.0] {
+      game.obey(:squeeze(along))
+      while not game.routine.is_done() {
+        game.step(none)
+        least = min(least, sponge_water(game))
+      }
+    }
+  }
+
+  least
+}
+
+fn sponge_water(game: Game) -> Int { game.world.ledger.pores.sum(mix => mix.water) }
+
+fn stamp(edit game: Game) {
+  game.obey(:stamp)
+  finish_routine(edit game)
+}
+
+fn refill(edit game: Game) {
+  game.obey(:refill)
+  while game.world.plumbing.is_refilling() { game.step(none) }
+}
+
+// How many of the pores outside the knots have left paint on the paper, out of each hundred.
+fn percent_printed(world: World) -> Int {
+  soft = world.sponge.foam.pores.filter(pore => pore.firmness == 0.0)
+  printed = soft.count(pore => {
+    paper.patches_under(paper.center + pore.at, 0.5).any(k => world.ledger.patches[k].pigment() > 0)
+  })
+
+  printed * 100 / soft.size
+}
+
+test "a wrung sponge keeps a third of its water, prints across its face, and drinks again" {
+  set_time_limit(5m)
+  var game = Game(1)
+  expect sponge_water(game) == 186_000
+  game.obey(:toggle_plug)
+  expect do_rounds(edit game, 20) >= 62_000
+  expect sponge_water(game) < 65_000
+
+  stamp(edit game)
+  expect game.report().verdict?.headline() == "Not clean yet."
+  expect game.report().fewest_refills is none
+  expect percent_printed(game.world) > 90
+
+  // The paper has taken it under a third, and so it has no more to give.
+  stamped = sponge_water(game)
+  expect stamped < 62_000
+  expect do_rounds(edit game, 5) == stamped
+
+  refill(edit game)
+  _ = do_rounds(edit game, 2)
+  expect sponge_water(game) > 93_000
+}
+
+test "one basin isn't enough, however well the sponge is wrung afterward" {
+  set_time_limit(5m)
+  var game = Game(1)
+  _ = do_rounds(edit game, 6)
+  game.obey(:toggle_plug)
+  _ = do_rounds(edit game, 6)
+  stamp(edit game)
+  expect game.report().verdict is some(verdict) and not verdict.is_clean()
+  expect game.report().fewest_refills is none
 }
