@@ -5,7 +5,8 @@ import ./mix { Mix, Stuff, is_poured }
 
 // `drops` is the loose water, in the basin or falling into it. `patches` is the sheet of paper on
 // the wall, and `old_sheets` is all that earlier sheets took. `supplied` is what the sponge began
-// with, and all that has come from the tap and the paint bottles since.
+// with, and all that has come from the tap and the paint bottles since. `starting_water` is the
+// microliters that the sponge began with.
 pub type Ledger {
   pub readonly pores: List<Mix>,
   pub readonly drops: List<Mix> = [],
@@ -13,6 +14,7 @@ pub type Ledger {
   pub readonly old_sheets: Mix = Mix {},
   pub readonly drain: Mix = Mix {},
   pub readonly supplied: Mix,
+  starting_water: Size,
 } where pores.size == pore_count
   // Everything that was ever supplied is in the sponge, the basin, the drain or the paper.
   claim every stuff: Stuff {
@@ -24,6 +26,14 @@ pub type Ledger {
       == @supplied.amount_of(stuff)
   }
 
+  // Only the paper can take the sponge below a third of the water that it began with, and nothing
+  // else takes any from a sponge that's already below it.
+  claim every method except [blot] {
+    held(@pores, :water) >= held(old @pores, :water) or 3 * held(@pores, :water) >= @starting_water
+  }
+
+  claim every method { @starting_water == old @starting_water }
+
 spec fn held(mixes: [Mix], stuff: Stuff) -> Int { mixes.sum(mix => mix.amount_of(stuff)) }
 
 // Whether two lists are the same everywhere but at `a` and `b`.
@@ -34,8 +44,15 @@ spec fn differ_only_at(before: [Mix], after: [Mix], a: Int, b: Int) -> Bool {
 
 pub fn Ledger.new(pores: [Mix], patch_count: Size) -> Ledger {
   require pores.size == pore_count
+  claim result.pores == pores and result.starting_water == held(pores, :water)
 
-  Ledger { pores, patches: List.filled(patch_count, Mix {}), supplied: mix.total(pores) }
+  supplied = mix.total(pores)
+  Ledger {
+    pores,
+    patches: List.filled(patch_count, Mix {}),
+    supplied,
+    starting_water: supplied.water,
+  }
 }
 
 // ## The sponge

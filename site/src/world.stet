@@ -51,6 +51,10 @@ pub fn World.step(edit self, pointer: Pointer?) {
   claim never uses Ledger.soak_up except [touch.draw_in]
   claim never uses Ledger.supply except [Plumbing.step, Droppers.step]
 
+  // Blotting is the one way to take the sponge below a third of its water, and only a stamp does
+  // it.
+  claim never uses Ledger.blot except [World.stamp]
+
   @time += step_seconds
   was_flattened = @hand.flatten()
   @follow(pointer)
