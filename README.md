@@ -21,7 +21,9 @@ demonstration takes three refills, which you can beat. Your best lasts until the
 and a sponge that the demonstration has helped with doesn't count.
 
 Nothing gets in or out under a finger, so move along the sponge. Wring it into the open drain before
-a refill. Each sponge has two firm knots, which keep their paint long after the rest is clean.
+a refill: patient wringing gets it down to a third of its starting water, but no lower, and that
+dampness holds paint. Each sponge has two firm knots, which keep their paint long after the rest is
+clean.
 
 ## The rules
 Water is counted in whole microliters, and each pigment in whole grains. All of it is in one
@@ -34,6 +36,9 @@ These are proved:
 - **A pore gives up the mixture that it holds.** Every pour, from a pore, a drop or a patch of
   paper, moves the water that's asked for, or all that there is. It carries each pigment at the
   giver's own strength, to the nearest grain, and changes only the giver and the taker.
+- **A wrung sponge is still damp.** No squeezing or dripping takes it below a third of the water that
+  it began with. Only a stamp can take it lower, and then it loses no more to squeezing or dripping
+  until it has drunk past a third again.
 - **Inside the sponge, liquid passes only between neighbors,** and only the pores on its skin trade
   with the basin.
 - **A pore draws loose water only from drops that touch it,** which means within two units of its
@@ -45,6 +50,8 @@ These are proved:
 These are only tested:
 - How much flows. A squeeze drives liquid out, a release draws it back, and no pore is left holding
   much more than its room.
+- Patient wringing gets close to that third, and leaves every pore damp. A sponge that's wrung out
+  still dents, passes air, drinks when it's sunk and prints across its face.
 - A sponge draws air when it's out of the water, and none when it's under. Air isn't in the ledger.
 - A stamp wets the paper that's under each pore, and a plugged basin loses nothing to the drain.
 - How the water, the sponge and the hand move, the count of refills, and the record.

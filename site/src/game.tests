@@ -139,3 +139,23 @@ test "one basin isn't enough, however well the sponge is wrung afterward" {
   expect game.report().verdict is some(verdict) and not verdict.is_clean()
   expect game.report().fewest_refills is none
 }
+
+// Six rounds in the basin, and three more over the open drain.
+fn rinse_and_wring(edit game: Game) {
+  _ = do_rounds(edit game, 6)
+  game.obey(:toggle_plug)
+  _ = do_rounds(edit game, 3)
+}
+
+test "patient rinsing and wringing clean the sponge in one refill" {
+  set_time_limit(5m)
+  var game = Game(1)
+  rinse_and_wring(edit game)
+  refill(edit game)
+  rinse_and_wring(edit game)
+  stamp(edit game)
+  expect game.report().verdict is some(verdict)
+    and verdict.headline() == "Masterful."
+    and verdict.refills == 1
+  expect game.report().fewest_refills == 1
+}

@@ -67,9 +67,14 @@ pub fn Ledger.seep(edit self, from: PoreId, to: PoreId, amount: Size) {
   @pores[to].add(part)
 }
 
+// Whether the sponge would still have a third of its starting water after losing this much.
+pub fn Ledger.can_spare(self, amount: Size) -> Bool {
+  3 * (@pores.sum(pore => pore.water) - amount) >= @starting_water
+}
+
 // Makes a new drop, at the end of the list, from what's in a pore.
 pub fn Ledger.squeeze_out(edit self, pore: PoreId, amount: Size) {
-  proved require is_on_skin(pore)
+  proved require is_on_skin(pore) and @can_spare(amount)
   claim @drops.size == old @drops.size + 1 and @drops[..old @drops.size] == old @drops
   claim is_poured(((old @pores)[pore], @pores[pore]), (Mix {}, @drops[old @drops.size]), amount)
   claim differ_only_at(old @pores, @pores, pore, pore)

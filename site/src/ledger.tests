@@ -40,3 +40,10 @@ test "a used sheet is still counted as paper" {
   expect ledger.patches[1] == Mix {}
   expect ledger.tally().paper == Mix { water: 50, rose: 500 }
 }
+
+test "a sponge can spare all but a third of its water, and none once the paper has taken it lower" {
+  var ledger = one_pink_pore()
+  expect ledger.can_spare(16_133) and not ledger.can_spare(16_134)
+  for pore in 0..162 { ledger.blot(pore, 0, 100) }
+  expect not ledger.can_spare(1)
+}

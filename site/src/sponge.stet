@@ -21,6 +21,11 @@ const air_ease = 3.0
 // A pore that's in the air drips until no more than this share of it is liquid.
 const retention = 0.9
 
+// This share of a pore's room holds liquid that clings to its walls, which neither the fingers nor
+// air can drive out. It's a little under the third that the whole sponge keeps, since the knots and
+// the lowest rows stay wetter than the rest.
+const clinging = 0.28
+
 // A stamp takes this many microliters from a full pore for each patch of paper that it covers.
 const stamp_depth = 8.0
 
@@ -35,12 +40,14 @@ pub data Chamber {
   stream: Point = Point.zero(),
 }
 
+// `is_wrung` says that it's down to a third of its starting water, and can't spare another drop.
 pub type Sponge {
   pub readonly body: Body,
   pub readonly foam: Foam,
   pub readonly chambers: List<Chamber>,
   pub readonly bubbles: List<Bubble> = [],
   pressure: List<F64> = List.filled(pore_count, 0.0),
+  is_wrung: Bool = false,
   rng: Rng,
 }
 
@@ -63,20 +70,25 @@ pub fn Sponge.step(edit self, edit ledger: Ledger, edit water: Water, grip: Grip
   @body.step(grip, @wetness(), level)
   bubbles.rise(edit @bubbles, water, @body)
   for k, pore in @foam.pores {
-    @chambers[k].room = pore.room_when(@body.stretch_at(pore.at))
+    @chambers[k].room = max(pore.room_when(@body.stretch_at(pore.at)), pore.room * clinging)
     @chambers[k].stream *= 0.85
   }
 
+  @is_wrung = not ledger.can_spare(drop_volume)
   var leaks = List.filled(pore_count, 0.0)
   for mouth in @foam.mouths {
-    if not @is_covered(mouth) { leaks[mouth.pore] = mouth.ease }
+    if not @is_covered(mouth) {
+      leaks[mouth.pore] = @ease_of(mouth, ledger.pores[mouth.pore])
+    }
   }
 
   surplus = List.filled_by(pore_count, pore => @surplus_in(pore, ledger.pores[pore]) * urgency)
   @foam.relax(edit @pressure, surplus, leaks)
   for channel in copy @foam.channels { @flow_through(channel, edit ledger) }
   for mouth in copy @foam.mouths {
-    if not @is_covered(mouth) { @breathe(mouth, level, edit ledger, edit water) }
+    if not @is_covered(mouth) {
+      @breathe(mouth, leaks[mouth.pore], level, edit ledger, edit water)
+    }
   }
 }
 
@@ -85,15 +97,31 @@ fn Sponge.is_covered(self, mouth: Mouth) -> Bool {
   mouth.outward.x == 0.0 and @body.is_covered_at(mouth.at.x)
 }
 
+// Only air can leave a wrung sponge, so a wet pore has to pass its liquid to its neighbors instead.
+fn Sponge.ease_of(self, mouth: Mouth, mix: Mix) -> F64 {
+  is_held_back = @is_wrung and @pressure[mouth.pore] > 0.0
+  mouth.ease * (if is_held_back { @air_share(mouth.pore, mix) } else { 1.0 })
+}
+
 fn Sponge.surplus_in(self, pore: PoreId, mix: Mix) -> F64 {
   chamber = @chambers[pore]
   F64(mix.water) - chamber.welling + chamber.air - chamber.room
 }
 
+// The liquid in a pore that isn't clinging to its walls.
+fn Sponge.free_liquid_in(self, pore: PoreId, mix: Mix) -> F64 {
+  max(F64(mix.water) - @foam.pores[pore].room * clinging, 0.0)
+}
+
+// The share of whatever moves in a pore that's air.
+fn Sponge.air_share(self, pore: PoreId, mix: Mix) -> F64 {
+  air = @chambers[pore].air * air_ease
+  air / (air + @free_liquid_in(pore, mix) + 1.0)
+}
+
 // How much of a flow out of a pore is air.
 fn Sponge.air_in_flow(self, pore: PoreId, mix: Mix, flow: F64) -> F64 {
-  air = @chambers[pore].air
-  min(air, flow * air * air_ease / (air * air_ease + F64(mix.water) + 1.0))
+  min(@chambers[pore].air, flow * @air_share(pore, mix))
 }
 
 fn whole(microliters: F64) -> Size { (microliters + 0.5).to_int_clamped(0, 100_000) }
@@ -138,7 +166,10 @@ fn Sponge.drive(edit self, from: PoreId, to: PoreId, flow: F64, edit ledger: Led
 fn Sponge.wick(edit self, from: PoreId, to: PoreId, pull: F64, edit ledger: Ledger) {
   proved require are_neighbors(from, to)
 
-  amount = min(min(pull, @chambers[to].air).to_int_clamped(0, 100), ledger.pores[from].water)
+  // Clinging liquid moves only into a pore that has been left with less.
+  kept = min(clinging, F64(ledger.pores[to].water) / @foam.pores[to].room)
+  spare = F64(ledger.pores[from].water) - @foam.pores[from].room * kept
+  amount = min(min(pull, @chambers[to].air), spare).to_int_clamped(0, 100)
   if amount == 0 { return }
   ledger.seep(from, to, amount)
   @chambers[from].air += F64(amount)
@@ -147,14 +178,23 @@ fn Sponge.wick(edit self, from: PoreId, to: PoreId, pull: F64, edit ledger: Ledg
 
 // ## Through the skin
 
-fn Sponge.breathe(edit self, mouth: Mouth, level: F64, edit ledger: Ledger, edit water: Water) {
+fn Sponge.breathe(
+  edit self,
+  mouth: Mouth,
+  ease: F64,
+  level: F64,
+  edit ledger: Ledger,
+  edit water: Water,
+) {
   (pore, at) = (mouth.pore, @body.place(mouth.at))
   touching = water.near(at, touch.reach)
 
   // Deep under the surface, a moment's gap between the drops isn't air.
   is_in_air = touching.is_empty() and at.y < level + 3.0
-  flow = @pressure[pore] * mouth.ease
-  if flow > 0.0 {
+  flow = @pressure[pore] * ease
+  if flow > 0.0 and @is_wrung {
+    @vent(pore, min(flow, @chambers[pore].air))
+  } else if flow > 0.0 {
     @give_out(pore, flow, ledger.pores[pore])
   } else if is_in_air {
     wanted = @take_back(pore, -flow)
@@ -165,7 +205,7 @@ fn Sponge.breathe(edit self, mouth: Mouth, level: F64, edit ledger: Ledger, edit
 
   if not is_in_air {
     @soak(mouth, touching, edit ledger, water.drops)
-  } else if mouth.outward.y > 0.0 {
+  } else if mouth.outward.y > 0.0 and not @is_wrung {
     @drip(pore)
   }
 
@@ -223,7 +263,7 @@ fn Sponge.shed_bubble(edit self, mouth: Mouth, is_in_air: Bool) {
 fn Sponge.shed_drops(edit self, mouth: Mouth, flow: F64, edit ledger: Ledger, edit water: Water) {
   (pore, volume) = (mouth.pore, F64(drop_volume))
   @chambers[pore].welling = min(@chambers[pore].welling, F64(ledger.pores[pore].water))
-  while @chambers[pore].welling >= volume {
+  while @chambers[pore].welling >= volume and ledger.can_spare(drop_volume) {
     @chambers[pore].welling -= volume
     aside = mouth.outward.perpendicular() * ((@rng.float() - 0.5) * 1.2)
     at = @body.place(mouth.at + aside) + mouth.outward * (0.4 + @rng.float() * 0.8)

@@ -109,6 +109,28 @@ test "air that was drawn in comes out under water as bubbles, which rise and pop
   expect bench.sponge.bubbles.all(bubble => bubble.at.y > 44.0)
 }
 
+fn Bench.air(self) -> F64 { @sponge.chambers.sum(chamber => chamber.air) }
+
+test "a sponge that's wrung out still dents and passes air, and drinks when it's sunk" {
+  set_time_limit(2m)
+  var bench = Bench(25.0, 60.0)
+  for k in 0..25 {
+    bench.hold(F64(k % 5 - 2) * 8.5, 1.0, 60)
+    bench.hold(0.0, 0.0, 70)
+  }
+
+  expect bench.sponge.is_wrung
+  (water, air) = (bench.held().water, bench.air())
+  bench.hold(0.0, 1.0, 60)
+  expect bench.sponge.body.stretch_at(point(4.0, 0.0)) < 0.5 and bench.air() < air * 0.7
+  bench.hold(0.0, 0.0, 150)
+  expect bench.air() > air * 0.98 and (bench.held().water - water).abs() < drop_volume
+
+  (bench.height, bench.level) = (69.0, 51.0)
+  bench.hold(0.0, 0.0, 300)
+  expect bench.held().water > water * 5 / 4
+}
+
 test "a stamp puts one pore's paint on the paper under that pore, and nowhere else" {
   var rng = random.new(3)
   var sponge = Sponge(Foam(edit rng), paper.center)

@@ -37,7 +37,7 @@ pub fn Water.supply(edit self, edit ledger: Ledger, drop: Drop, mix: Mix) {
 
 // Adds a full drop that comes out of a pore.
 pub fn Water.squeeze_out(edit self, edit ledger: Ledger, pore: PoreId, drop: Drop) {
-  proved require is_on_skin(pore)
+  proved require is_on_skin(pore) and ledger.can_spare(drop_volume)
 
   ledger.squeeze_out(pore, drop_volume)
   @drops.push(drop)

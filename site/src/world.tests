@@ -26,6 +26,31 @@ test "however roughly it's handled, a plugged basin keeps its water and the spon
   }
 }
 
+test "however roughly it's wrung, a sponge gets down to a third, and every pore is left damp" {
+  set_time_limit(3m)
+  seed = each(0..6)
+  var world = World(seed), rng = random.new(seed)
+  start = world.ledger.tally().sponge.water
+  world.plumbing.toggle_plug()
+  for _ in 0..40 {
+    to = point(rng.float() * 160.0 - 20.0, rng.float() * 140.0 - 20.0)
+    along = rng.float() * 40.0 - 20.0
+    if paper.is_in_reach(to - point(along, 0.0)) { continue }
+    manhandle(edit world, along, to, rng.between(10, 160))
+    expect 3 * world.ledger.tally().sponge.water >= start
+    for k, chamber in world.sponge.chambers {
+      expect 0.0 <= chamber.air and F64(world.ledger.pores[k].water) < chamber.room + 200.0
+    }
+  }
+
+  // Air that rushes in can sweep a pore dry for a moment, until its neighbors wet it again.
+  for _ in 0..120 { world.step(none) }
+  expect world.ledger.tally().sponge.water < start * 35 / 100
+  for k, pore in world.sponge.foam.pores {
+    expect F64(world.ledger.pores[k].water) > pore.room * 0.15
+  }
+}
+
 test "a dropper drips its own paint for as long as it's held, until the basin is nearly full" {
   set_time_limit(2m)
   var world = World(1)
