@@ -229,6 +229,35 @@ test "a sponge that's wrung in the empty basin shows hollow pores, and bubbles o
   expect count_bubbles_on_glove(tab) > 2
 }
 
+fn is_sea_green(color: TestColor) -> Bool { color.g > color.r + 10 and color.b > color.r + 10 }
+fn is_purple(color: TestColor) -> Bool { color.b > color.g + 15 and color.r > color.g + 15 }
+
+test "a sponge that's wrung out looks damp in its own colors, and prints across its face" {
+  set_time_limit(5m)
+  tab = open_room()
+  tab.press("p")
+  for _ in 0..4 {
+    for key in ["1", "2", "3", "4", "5"] { tab.press(key) }
+    wait(11s)
+  }
+
+  draw(tab)
+  expect 62_000 <= figures(tab)[0].0 < 65_000
+
+  // These are its top rows, which are the driest.
+  expect count_colors(tab, (36, 61), (46, 67), is_sea_green) > 3
+  expect count_colors(tab, (72, 61), (82, 67), is_purple) > 3
+
+  tab.press("s")
+  wait(9s)
+  draw(tab)
+  expect tab.has_text(css(".verdict"), "Not clean yet.")
+
+  // These are the print's top left and bottom right corners, far from the knots.
+  expect count_colors(tab, (12, 13), (18, 17), is_sea_green) > 5
+  expect count_colors(tab, (50, 27), (56, 31), is_purple) > 5
+}
+
 test "each dropper shows its paint, and a held one clouds the water under it" {
   set_time_limit(5m)
   tab = open_room()

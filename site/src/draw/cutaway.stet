@@ -161,7 +161,8 @@ fn throat(pore: Pore, other: Pore, at: Vec2, view: View) -> F32 {
   view.coverage((at - pore.at).cross(along).abs() - width) * saturate(width * 12)
 }
 
-// Liquid lies in the bottom of a pore, and climbs its sides a little. Above it is a dark hollow.
+// Liquid lies in the bottom of a pore, and clings in a film all around its walls. Within that is a
+// dark hollow.
 fn contents(pore: Pore, at: Vec2, hole: F32, view: View) -> Rgb {
   offset = (at - pore.at) / pore.radius
   surface = 1.1 - pore.wetness * 2.15 - offset.x * offset.x * 0.3
@@ -175,5 +176,7 @@ fn contents(pore: Pore, at: Vec2, hole: F32, view: View) -> Rgb {
   gleam = smoothstep(0.26, 0.08, (offset - vec2(0.28, 0.36)).length()) * 0.4
   wet = liquid(pore.paint) * (white - rgb(0.75, 0.55, 0.42) * recess) * (1 + ripples)
     + white * gleam
-  dry.mix(wet, view.coverage((surface - offset.y) * pore.radius))
+  damp = saturate(pore.wetness * 5)
+  film = view.coverage(-hole - pore.radius * 0.28 * damp) * damp
+  dry.mix(wet, max(view.coverage((surface - offset.y) * pore.radius), film))
 }
