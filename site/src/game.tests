@@ -159,3 +159,30 @@ test "patient rinsing and wringing clean the sponge in one refill" {
     and verdict.refills == 1
   expect game.report().fewest_refills == 1
 }
+
+test "stamping alone is never masterful, and sets no record" {
+  set_time_limit(10m)
+  var game = Game(1)
+  for _ in 0..40 {
+    stamp(edit game)
+    expect game.report().verdict is some(verdict) and verdict.headline() != "Masterful."
+  }
+
+  expect game.report().verdict?.headline() == "Clean!" and game.report().fewest_refills is none
+}
+
+test "a clean third stamp sets a record, and a clean fourth one doesn't" {
+  set_time_limit(5m)
+  (stamps_first, best) = each((2, some(2)), (3, none))
+  var game = Game(1)
+  for _ in 0..stamps_first { stamp(edit game) }
+  rinse = routine.rinse() + routine.rinse()
+  game.routine =
+    Routine(rinse + routine.wring_and_refill() + rinse + routine.wring_and_refill() + rinse)
+  finish_routine(edit game)
+  stamp(edit game)
+  expect game.report().verdict is some(verdict)
+    and verdict.headline() == "Clean!"
+    and verdict.refills == 2
+  expect game.report().fewest_refills == best
+}
