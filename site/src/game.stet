@@ -22,6 +22,24 @@ pub type Game {
   was_helped: Bool = false,
   fewest_refills: Size? = none,
 }
+  // The best changes only for a clean stamp that's among the first three of an unaided sponge, and
+  // only for the better.
+  claim every method {
+    @fewest_refills == old @fewest_refills
+      or (@world.verdict is some(verdict)
+        and verdict.is_clean()
+        and verdict.stamps <= 3
+        and not @was_helped
+        and @fewest_refills == verdict.refills
+        and (old @fewest_refills is not some(best) or verdict.refills < best))
+  }
+
+  // The demonstration's help is always noted, and is forgotten only with a new sponge.
+  claim if @is_watching { @was_helped }
+  claim every method {
+    if old @was_helped and @seed == old @seed { @was_helped }
+  }
+  claim every method { @seed >= old @seed }
 
 pub fn Game.new(seed: Int) -> Game { Game { world: World(seed), seed } }
 
@@ -50,7 +68,8 @@ fn Game.take_over(edit self) {
 
 fn Game.next_sponge(edit self) {
   @seed += 1
-  (@world, @routine, @was_helped) = (World(@seed), Routine([]), false)
+  (@world, @routine) = (World(@seed), Routine([]))
+  (@is_watching, @was_helped) = (false, false)
 }
 
 // It carries on with the sponge that's there, so that nobody's work is thrown away, but it needs

@@ -4,8 +4,8 @@
 pub const clean_percent = 5
 
 // `stain` is the grains of pigment that the sponge began with, and `left` is what it held when it
-// met the paper.
-pub data Verdict { stain: Size, left: Size, refills: Size }
+// met the paper. `stamps` is how many it has had, counting this one.
+pub data Verdict { stain: Size, left: Size, refills: Size, stamps: Size }
 
 pub fn Verdict.is_clean(self) -> Bool { @left * 100 <= @stain * clean_percent }
 
@@ -17,6 +17,8 @@ pub fn Verdict.tenths_of_a_percent(self) -> Int {
 }
 
 pub fn Verdict.headline(self) -> Str {
+  claim if result == "Masterful." { @is_clean() and @stamps <= 3 }
+
   if @is_clean() {
     return if @refills <= 1 { "Masterful." } else { "Clean!" }
   }
@@ -31,14 +33,14 @@ pub fn Verdict.detail(self) -> Text {
 }
 
 test "one grain decides whether a sponge is clean" {
-  clean = Verdict { stain: 100_000, left: 5000, refills: 2 }
+  clean = Verdict { stain: 100_000, left: 5000, refills: 2, stamps: 1 }
   expect clean.headline() == "Clean!"
   expect clean.detail() == "5.0% of the paint was left after 2 refills."
 
-  dirty = Verdict { stain: 100_000, left: 5001, refills: 1 }
+  dirty = Verdict { stain: 100_000, left: 5001, refills: 1, stamps: 1 }
   expect dirty.headline() == "Nearly there."
   expect dirty.detail() == "5.1% of the paint was left after 1 refill."
 }
 
-expect Verdict { stain: 100, left: 0, refills: 1 }.headline() == "Masterful."
-expect Verdict { stain: 100, left: 16, refills: 0 }.headline() == "Not clean yet."
+expect Verdict { stain: 100, left: 0, refills: 1, stamps: 1 }.headline() == "Masterful."
+expect Verdict { stain: 100, left: 16, refills: 0, stamps: 1 }.headline() == "Not clean yet."

@@ -36,6 +36,8 @@ pub type World {
   press: Press? = none,
   pub readonly level: F64 = room.fill_line,
 }
+  // Nothing takes back a stamp.
+  claim every method { (@verdict?.stamps else 0) >= ((old @verdict)?.stamps else 0) }
 
 pub fn World.new(seed: Int) -> World {
   var rng = random.new(seed)
@@ -65,6 +67,9 @@ pub fn World.step(edit self, pointer: Pointer?) {
   @find_level()
   @sponge.step(edit @ledger, edit @water, @hand.grip(), @level)
 }
+
+// How many stamps have landed on the paper.
+pub fn World.stamps(self) -> Size { @verdict?.stamps else 0 }
 
 pub fn World.target_at(self, at: Point) -> Target {
   if @sponge.body.contact(at) is not none { return :sponge }
@@ -103,8 +108,10 @@ fn World.stir(edit self, from: Point, to: Point) {
 }
 
 fn World.stamp(edit self) {
+  claim @stamps() == old @stamps() + 1
+
   left = @ledger.tally().sponge.pigment()
-  @verdict = Verdict { stain: @stain, left, refills: @plumbing.refills }
+  @verdict = Verdict { stain: @stain, left, refills: @plumbing.refills, stamps: @stamps() + 1 }
   @paper.begin_print(edit @ledger)
   @sponge.stamp(edit @ledger)
 }
