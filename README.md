@@ -20,6 +20,10 @@ The panel has buttons and keys for a whole game, and shows where all the water a
 demonstration takes three refills, which you can beat. Your best lasts until the page is reloaded,
 and a sponge that the demonstration has helped with doesn't count.
 
+The paper is for finding out what's left, so only a sponge's first three stamps can set a record or
+be called "Masterful." Later ones still print and are judged. A stamp counts when it lands, and only
+a new sponge starts the count again.
+
 Nothing gets in or out under a finger, so move along the sponge. Wring it into the open drain before
 a refill: patient wringing gets it down to a third of its starting water, but no lower, and that
 dampness holds paint. Each sponge has two firm knots, which keep their paint long after the rest is
@@ -45,6 +49,9 @@ These are proved:
   mouth, where a pore is 2.2 wide. It gets all that it asks for unless the touching drops that it's
   offered run dry. Where the mouth and the drops are, and finding the drops to offer, are only
   tested.
+- **Your best changes only for a clean stamp that's among the first three of a sponge that you rinsed
+  unaided.** Such a stamp always counts, and the best never gets worse. No later stamp is called
+  "Masterful." Every stamp that takes anything from the sponge is counted.
 - The percentage in a verdict is 5.0 or less exactly when the sponge counts as clean.
 
 These are only tested:
@@ -54,7 +61,7 @@ These are only tested:
   still dents, passes air, drinks when it's sunk and prints across its face.
 - A sponge draws air when it's out of the water, and none when it's under. Air isn't in the ledger.
 - A stamp wets the paper that's under each pore, and a plugged basin loses nothing to the drain.
-- How the water, the sponge and the hand move, the count of refills, and the record.
+- How the water, the sponge and the hand move, when a stamp lands, and the count of refills.
 - What's shown. The page's tests read the panel, and look in the picture for the water, the clouds,
   the foam, the pores, the bubbles, the glove, the fittings, the droppers and the print.
 

@@ -81,6 +81,14 @@ fn Game.demonstrate(edit self) {
 }
 
 pub fn Game.step(edit self, pointer: Pointer?) {
+  // A stamp that has earned a record gets it.
+  claim if @world.verdict is some(seen)
+      and seen.is_clean()
+      and seen.stamps <= 3
+      and not @was_helped {
+    @fewest_refills is some(best) and best <= seen.refills
+  }
+
   if @is_untouched and @world.time > patience_seconds { @demonstrate() }
   if @is_watching and @routine.is_done() {
     @next_sponge()
@@ -97,7 +105,10 @@ pub fn Game.step(edit self, pointer: Pointer?) {
   @world.step(
     if @routine.is_done() { pointer } else { @routine.step(@world.sponge.body, @world.plumbing) }
   )
-  if @world.verdict is some(verdict) and verdict.is_clean() and not @was_helped {
+  if @world.verdict is some(verdict)
+      and verdict.is_clean()
+      and not verdict.is_late()
+      and not @was_helped {
     @fewest_refills = min(@fewest_refills else verdict.refills, verdict.refills)
   }
 }

@@ -3,11 +3,16 @@
 // A sponge is clean once it holds no more than this percentage of the paint that it began with.
 pub const clean_percent = 5
 
+// Only this many of a sponge's stamps can set a record, since each one takes some of its paint.
+pub const scoring_stamps = 3
+
 // `stain` is the grains of pigment that the sponge began with, and `left` is what it held when it
 // met the paper. `stamps` is how many it has had, counting this one.
 pub data Verdict { stain: Size, left: Size, refills: Size, stamps: Size }
 
 pub fn Verdict.is_clean(self) -> Bool { @left * 100 <= @stain * clean_percent }
+
+pub fn Verdict.is_late(self) -> Bool { @stamps > scoring_stamps }
 
 // This rounds up, so that a sponge that isn't clean never reads as if it were.
 pub fn Verdict.tenths_of_a_percent(self) -> Int {
@@ -20,7 +25,7 @@ pub fn Verdict.headline(self) -> Str {
   claim if result == "Masterful." { @is_clean() and @stamps <= 3 }
 
   if @is_clean() {
-    return if @refills <= 1 { "Masterful." } else { "Clean!" }
+    return if @refills <= 1 and not @is_late() { "Masterful." } else { "Clean!" }
   }
 
   if @tenths_of_a_percent() <= 150 { "Nearly there." } else { "Not clean yet." }
@@ -44,3 +49,5 @@ test "one grain decides whether a sponge is clean" {
 
 expect Verdict { stain: 100, left: 0, refills: 1, stamps: 1 }.headline() == "Masterful."
 expect Verdict { stain: 100, left: 16, refills: 0, stamps: 1 }.headline() == "Not clean yet."
+expect Verdict { stain: 100, left: 0, refills: 1, stamps: 3 }.headline() == "Masterful."
+expect Verdict { stain: 100, left: 0, refills: 1, stamps: 4 }.headline() == "Clean!"
