@@ -44,13 +44,15 @@ summary { color: var(--muted-foreground); }
 .buttons button:not(.primary):enabled:hover { background: #1f616b; }
 .buttons .ghost { grid-column: span 3; }
 
-.score { display: flex; gap: 1.6rem; }
+.score { display: flex; flex-wrap: wrap; gap: 0.4rem 1.2rem; }
 .score div { display: flex; align-items: baseline; gap: 0.5rem; }
 .score dt { color: var(--muted-foreground); }
 .score dd { margin: 0; font: 1.7rem/1 var(--font-heading); }
 
 .verdict { min-height: 4.3rem; padding: 0.7rem 0.9rem; border-radius: var(--radius); background: var(--card); }
 .verdict.clean { color: #2a2205; background: #ffd75e; }
+.verdict small { display: block; margin-top: 0.4rem; font-size: 0.9rem; color: #ffd75e; }
+.verdict.clean small { color: inherit; }
 
 /* Each place has one color, in the bar and beside its row. */
 

@@ -289,7 +289,7 @@ test "the panel counts everything as it's squeezed, drained, refilled and stampe
   start = figures(tab)
   expect tab.texts(css("tbody td:first-child")) == ["Sponge", "Basin", "Drain", "Paper", "Supplied"]
   expect start[0].1 == start[4].1 > 0 and start[1].0 > start[0].0 and is_balanced(start)
-  expect tab.texts(css(".score dd")) == ["0", "–"]
+  expect tab.texts(css(".score dd")) == ["0", "0", "–"]
 
   tab.press("3")
   wait(2500ms)
@@ -297,7 +297,7 @@ test "the panel counts everything as it's squeezed, drained, refilled and stampe
 
   tab.click("Refill")
   wait(300ms)
-  expect tab.is_disabled("Refill") and tab.texts(css(".score dd")) == ["1", "–"]
+  expect tab.is_disabled("Refill") and tab.texts(css(".score dd")) == ["1", "0", "–"]
   expect becomes_true(12s, () => not tab.is_disabled("Refill"))
   refilled = figures(tab)
   expect refilled[2].1 > start[0].1 / 20 and refilled[3] == (0, 0) and is_balanced(refilled)
@@ -317,6 +317,32 @@ test "the panel counts everything as it's squeezed, drained, refilled and stampe
   tab.click("New sponge")
   wait(300ms)
   expect tab.has_text(css(".verdict"), "Nothing is stamped yet.") and figures(tab)[2] == (0, 0)
+}
+
+test "the panel counts the stamps that land, and says when further ones set no record" {
+  set_time_limit(5m)
+  tab = open_room()
+  wait(300ms)
+  expect tab.texts(css(".score dt")) == ["Refills", "Stamps", "Your best"]
+
+  tab.press("p")
+  for stamps in 1..=3 {
+    expect tab.count(css(".verdict small")) == 0
+    tab.press("s")
+    wait(9s)
+    expect tab.texts(css(".score dd")) == ["0", "{stamps}", "–"]
+  }
+
+  notice = "This sponge has had its 3 stamps, so further ones set no record."
+  expect tab.texts(css(".verdict small")) == [notice]
+
+  tab.press("r")
+  wait(300ms)
+  expect tab.texts(css(".score dd")) == ["1", "3", "–"] and tab.is_visible(notice)
+
+  tab.press("n")
+  wait(300ms)
+  expect tab.texts(css(".score dd")) == ["0", "0", "–"] and not tab.is_visible(notice)
 }
 
 test "a finger on the canvas takes over from the demonstration, and a second finger is ignored" {

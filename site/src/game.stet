@@ -117,6 +117,7 @@ pub fn Game.step(edit self, pointer: Pointer?) {
 pub data Report {
   tally: Tally,
   refills: Size,
+  stamps: Size,
   verdict: Verdict?,
   fewest_refills: Size?,
   is_unplugged: Bool,
@@ -129,6 +130,7 @@ pub fn Game.report(self) -> Report {
   Report {
     tally: @world.ledger.tally(),
     refills: @world.plumbing.refills,
+    stamps: @world.stamps(),
     verdict: @world.verdict,
     fewest_refills: @fewest_refills,
     is_unplugged: @world.plumbing.is_unplugged(),

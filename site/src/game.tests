@@ -168,7 +168,10 @@ test "stamping alone is never masterful, and sets no record" {
     expect game.report().verdict is some(verdict) and verdict.headline() != "Masterful."
   }
 
-  expect game.report().verdict?.headline() == "Clean!" and game.report().fewest_refills is none
+  expect game.report().stamps == 40 and game.report().fewest_refills is none
+  expect game.report().verdict is some(verdict)
+    and verdict.headline() == "Clean!"
+    and verdict.detail().ends_with("It took 40 stamps, so it's no record.")
 }
 
 test "a clean third stamp sets a record, and a clean fourth one doesn't" {
@@ -185,4 +188,27 @@ test "a clean third stamp sets a record, and a clean fourth one doesn't" {
     and verdict.headline() == "Clean!"
     and verdict.refills == 2
   expect game.report().fewest_refills == best
+  expect game.report().verdict?.detail().ends_with("no record.") == (best is none)
+}
+
+test "a stamp isn't counted if it's pulled away or let go just before it lands" {
+  away = each(
+    Pointer { at: room.point(80.0, 30.0), is_pressed: true },
+    Pointer { at: paper.center, is_pressed: false },
+  )
+  var game = Game(1)
+  game.step(Pointer { at: game.world.sponge.body.center, is_pressed: true })
+  while game.world.hand.flatten() < 0.95 {
+    game.step(Pointer { at: paper.center, is_pressed: true })
+  }
+
+  for _ in 0..120 { game.step(away) }
+  expect game.report().stamps == 0 and game.report().tally.paper.water == 0
+}
+
+test "a stamp that's held on the paper is counted once" {
+  var game = Game(1)
+  game.step(Pointer { at: game.world.sponge.body.center, is_pressed: true })
+  for _ in 0..600 { game.step(Pointer { at: paper.center, is_pressed: true }) }
+  expect game.report().stamps == 1
 }

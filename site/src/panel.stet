@@ -7,7 +7,7 @@ import ./game { Order, Report }
 import ./ledger { Tally }
 import ./mix { Mix }
 import ./session
-import ./verdict { clean_percent }
+import ./verdict { clean_percent, scoring_stamps }
 
 pub const commands: List<Command<Order>> = [
   Command { id: :squeeze(-17.0), label: "Squeeze the left end", keys: "1" },
@@ -86,6 +86,7 @@ view Buttons(report: Report) {
 view Progress(report: Report) {
   <dl class="score">
     <div><dt>"Refills"</dt><dd>{report.refills}</dd></div>
+    <div><dt>"Stamps"</dt><dd>{report.stamps}</dd></div>
     <div>
       <dt>"Your best"</dt>
       <dd>
@@ -96,13 +97,18 @@ view Progress(report: Report) {
   <p role="status" class="verdict" class.clean={report.verdict?.is_clean() == true}>
     if report.verdict is some(verdict) {
       <strong>{verdict.headline()}</strong>" {verdict.detail()}"
-      if verdict.is_clean() and report.was_helped {
+      if verdict.is_clean() and not verdict.is_late() and report.was_helped {
         " The demonstration helped, so it's no record."
       }
     } else if report.is_watching {
       "You're watching a demonstration. Press anywhere in the room to take over."
     } else {
       "Nothing is stamped yet. The paper shows paint that the foam hides."
+    }
+    if report.stamps >= scoring_stamps {
+      <small>
+        "This sponge has had its {scoring_stamps} stamps, so further ones set no record."
+      </small>
     }
   </p>
 }

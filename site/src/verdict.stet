@@ -34,7 +34,12 @@ pub fn Verdict.headline(self) -> Str {
 pub fn Verdict.detail(self) -> Text {
   tenths = @tenths_of_a_percent()
   refills = @refills.with_noun("refill", "refills")
-  "{tenths / 10}.{tenths % 10}% of the paint was left after {refills}."
+  found = "{tenths / 10}.{tenths % 10}% of the paint was left after {refills}."
+  if @is_clean() and @is_late() {
+    "{found} It took {@stamps} stamps, so it's no record."
+  } else {
+    found
+  }
 }
 
 test "one grain decides whether a sponge is clean" {
@@ -49,5 +54,17 @@ test "one grain decides whether a sponge is clean" {
 
 expect Verdict { stain: 100, left: 0, refills: 1, stamps: 1 }.headline() == "Masterful."
 expect Verdict { stain: 100, left: 16, refills: 0, stamps: 1 }.headline() == "Not clean yet."
-expect Verdict { stain: 100, left: 0, refills: 1, stamps: 3 }.headline() == "Masterful."
-expect Verdict { stain: 100, left: 0, refills: 1, stamps: 4 }.headline() == "Clean!"
+
+test "a fourth stamp is judged like the others, but a clean one is no record" {
+  third = Verdict { stain: 100, left: 4, refills: 1, stamps: 3 }
+  expect third.headline() == "Masterful."
+  expect third.detail() == "4.0% of the paint was left after 1 refill."
+
+  fourth = Verdict { ..third, stamps: 4 }
+  expect fourth.headline() == "Clean!"
+  expect fourth.detail() == "{third.detail()} It took 4 stamps, so it's no record."
+
+  dirty = Verdict { ..fourth, left: 6 }
+  expect dirty.headline() == "Nearly there."
+  expect dirty.detail() == "6.0% of the paint was left after 1 refill."
+}
