@@ -345,6 +345,23 @@ test "the panel counts the stamps that land, and says when further ones set no r
   expect tab.texts(css(".score dd")) == ["0", "0", "–"] and not tab.is_visible(notice)
 }
 
+const helped_notice = "The demonstration helped, so this sponge can't set a record. A new one can."
+
+test "taking over from the demonstration is told at once that only a new sponge can set a record" {
+  set_time_limit(5m)
+  tab = open_room()
+  wait(11s)
+  expect tab.has_text(css(".verdict"), "You're watching") and not tab.is_visible(helped_notice)
+
+  tab.press("3")
+  wait(200ms)
+  expect tab.is_visible(helped_notice)
+
+  tab.press("n")
+  wait(200ms)
+  expect not tab.is_visible(helped_notice) and tab.texts(css(".score dd")) == ["0", "0", "–"]
+}
+
 test "a finger on the canvas takes over from the demonstration, and a second finger is ignored" {
   set_time_limit(5m)
   tab = open_room()
@@ -360,7 +377,7 @@ test "a finger on the canvas takes over from the demonstration, and a second fin
   draw(tab)
   expect tab.has_text(css(".verdict"), "Nothing is stamped yet.")
     and tab.texts(css(".score dd"))[0] == "0"
-  expect is_glove(color_in_room(tab, 60.0, 76.0))
+  expect is_glove(color_in_room(tab, 60.0, 76.0)) and tab.is_visible(helped_notice)
 }
 
 test "the game is still there after the GPU has been lost" {

@@ -174,15 +174,18 @@ test "stamping alone is never masterful, and sets no record" {
     and verdict.detail().ends_with("It took 40 stamps, so it's no record.")
 }
 
+fn rinse_in_two_refills(edit game: Game) {
+  (rinse, change) = (routine.rinse() + routine.rinse(), routine.wring_and_refill())
+  game.routine = Routine(rinse + change + rinse + change + rinse)
+  finish_routine(edit game)
+}
+
 test "a clean third stamp sets a record, and a clean fourth one doesn't" {
   set_time_limit(5m)
   (stamps_first, best) = each((2, some(2)), (3, none))
   var game = Game(1)
   for _ in 0..stamps_first { stamp(edit game) }
-  rinse = routine.rinse() + routine.rinse()
-  game.routine =
-    Routine(rinse + routine.wring_and_refill() + rinse + routine.wring_and_refill() + rinse)
-  finish_routine(edit game)
+  rinse_in_two_refills(edit game)
   stamp(edit game)
   expect game.report().verdict is some(verdict)
     and verdict.headline() == "Clean!"
@@ -211,4 +214,18 @@ test "a stamp that's held on the paper is counted once" {
   game.step(Pointer { at: game.world.sponge.body.center, is_pressed: true })
   for _ in 0..600 { game.step(Pointer { at: paper.center, is_pressed: true }) }
   expect game.report().stamps == 1
+}
+
+test "a new sponge can set a record, after one that the demonstration helped with" {
+  set_time_limit(5m)
+  var game = Game(1)
+  run(edit game, 11)
+  game.obey(:squeeze(0.0))
+  expect game.report().was_helped and not game.report().is_watching
+
+  game.obey(:new_sponge)
+  expect not game.report().was_helped and game.report().stamps == 0
+  rinse_in_two_refills(edit game)
+  stamp(edit game)
+  expect game.report().stamps == 1 and game.report().fewest_refills == 2
 }

@@ -105,6 +105,9 @@ view Progress(report: Report) {
     } else {
       "Nothing is stamped yet. The paper shows paint that the foam hides."
     }
+    if report.was_helped and not report.is_watching {
+      <small>"The demonstration helped, so this sponge can't set a record. A new one can."</small>
+    }
     if report.stamps >= scoring_stamps {
       <small>
         "This sponge has had its {scoring_stamps} stamps, so further ones set no record."
