@@ -229,6 +229,13 @@ test "a sponge that's wrung in the empty basin shows hollow pores, and bubbles o
   expect count_bubbles_on_glove(tab) > 2
 }
 
+fn do_rounds(tab: BrowserTab, rounds: Int) {
+  for _ in 0..rounds {
+    for key in ["1", "2", "3", "4", "5"] { tab.press(key) }
+    wait(11s)
+  }
+}
+
 fn is_sea_green(color: TestColor) -> Bool { color.g > color.r + 10 and color.b > color.r + 10 }
 fn is_purple(color: TestColor) -> Bool { color.b > color.g + 15 and color.r > color.g + 15 }
 
@@ -236,11 +243,7 @@ test "a sponge that's wrung out looks damp in its own colors, and prints across 
   set_time_limit(5m)
   tab = open_room()
   tab.press("p")
-  for _ in 0..4 {
-    for key in ["1", "2", "3", "4", "5"] { tab.press(key) }
-    wait(11s)
-  }
-
+  do_rounds(tab, 4)
   draw(tab)
   expect 62_000 <= figures(tab)[0].0 < 65_000
 
@@ -360,6 +363,31 @@ test "taking over from the demonstration is told at once that only a new sponge 
   tab.press("n")
   wait(200ms)
   expect not tab.is_visible(helped_notice) and tab.texts(css(".score dd")) == ["0", "0", "–"]
+}
+
+test "the panel shows a record, and doesn't take it back when the demonstration is watched" {
+  set_time_limit(15m)
+  tab = open_room()
+  for basin in 0..2 {
+    if basin > 0 {
+      tab.press("r")
+      wait(8s)
+    }
+
+    do_rounds(tab, 6)
+    tab.press("p")
+    do_rounds(tab, 3)
+  }
+
+  tab.press("s")
+  wait(6s)
+  said = tab.texts(css(".verdict"))[0]
+  expect said.starts_with("Masterful.") and said.ends_with("after 1 refill.")
+  expect tab.texts(css(".score dd")) == ["1", "1", "1"]
+
+  tab.press("w")
+  wait(300ms)
+  expect tab.texts(css(".verdict")) == [said]
 }
 
 test "a finger on the canvas takes over from the demonstration, and a second finger is ignored" {
