@@ -41,6 +41,13 @@ pub type Game {
   }
   claim every method { @seed >= old @seed }
 
+  // Help that comes after a stamp is never held against that stamp.
+  claim every method {
+    if @seed == old @seed and @world.stamps() == (old @world).stamps() {
+      @was_stamp_helped() == (old self).was_stamp_helped()
+    }
+  }
+
 pub fn Game.new(seed: Int) -> Game { Game { world: World(seed), seed } }
 
 pub fn Game.obey(edit self, order: Order) {
@@ -113,6 +120,9 @@ pub fn Game.step(edit self, pointer: Pointer?) {
   }
 }
 
+// Whether the demonstration had a hand in the sponge before its latest stamp.
+fn Game.was_stamp_helped(self) -> Bool { @was_helped }
+
 // All that the panel shows.
 pub data Report {
   tally: Tally,
@@ -124,6 +134,7 @@ pub data Report {
   is_refilling: Bool,
   is_watching: Bool,
   was_helped: Bool,
+  was_stamp_helped: Bool,
 }
 
 pub fn Game.report(self) -> Report {
@@ -137,5 +148,6 @@ pub fn Game.report(self) -> Report {
     is_refilling: @world.plumbing.is_refilling(),
     is_watching: @is_watching,
     was_helped: @was_helped,
+    was_stamp_helped: @was_stamp_helped(),
   }
 }

@@ -97,7 +97,7 @@ view Progress(report: Report) {
   <p role="status" class="verdict" class.clean={report.verdict?.is_clean() == true}>
     if report.verdict is some(verdict) {
       <strong>{verdict.headline()}</strong>" {verdict.detail()}"
-      if verdict.is_clean() and not verdict.is_late() and report.was_helped {
+      if verdict.is_clean() and not verdict.is_late() and report.was_stamp_helped {
         " The demonstration helped, so it's no record."
       }
     } else if report.is_watching {
