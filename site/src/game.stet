@@ -13,6 +13,7 @@ const patience_seconds = 9.0
 pub type Order = squeeze(along: F64) | toggle_plug | refill | stamp | new_sponge | toggle_watching
 
 // `was_helped` says that the demonstration has had a hand in this sponge, so it can't set a record.
+// `unaided_stamps` is how many stamps the sponge had had by then.
 pub type Game {
   pub readonly world: World,
   seed: Int,
@@ -20,6 +21,7 @@ pub type Game {
   is_watching: Bool = false,
   is_untouched: Bool = true,
   was_helped: Bool = false,
+  unaided_stamps: Size = 0,
   fewest_refills: Size? = none,
 }
   // The best changes only for a clean stamp that's among the first three of an unaided sponge, and
@@ -83,6 +85,7 @@ fn Game.next_sponge(edit self) {
 // water to do so.
 fn Game.demonstrate(edit self) {
   if @world.plumbing.is_unplugged() or @world.level > room.rack { @world.plumbing.refill() }
+  if not @was_helped { @unaided_stamps = @world.stamps() }
   @routine = Routine(routine.demonstration())
   (@is_watching, @is_untouched, @was_helped) = (true, false, true)
 }
@@ -121,7 +124,7 @@ pub fn Game.step(edit self, pointer: Pointer?) {
 }
 
 // Whether the demonstration had a hand in the sponge before its latest stamp.
-fn Game.was_stamp_helped(self) -> Bool { @was_helped }
+fn Game.was_stamp_helped(self) -> Bool { @was_helped and @world.stamps() > @unaided_stamps }
 
 // All that the panel shows.
 pub data Report {

@@ -27,7 +27,7 @@ test "the demonstration cleans the sponge in three refills, sets no record, and 
   game.obey(:toggle_watching)
   finish_routine(edit game)
   expect game.report().verdict is some(verdict) and verdict.is_clean() and verdict.refills == 3
-  expect game.report().fewest_refills is none
+  expect game.report().fewest_refills is none and game.report().was_stamp_helped
 
   run(edit game, 1)
   expect game.report().is_watching and game.report().verdict is none and game.seed == 2
