@@ -18,7 +18,8 @@ refills as you can, and stamp it on the paper to see the parts that your fingers
 
 The panel has buttons and keys for a whole game, and shows where all the water and paint are. The
 demonstration takes three refills, which you can beat. Your best lasts until the page is reloaded,
-and a sponge that the demonstration has helped with doesn't count, as the panel says when you take over.
+and a sponge that the demonstration has helped with doesn't count, as the panel says when you take
+over.
 
 The paper is for finding out what's left, so only a sponge's first three stamps can set a record or
 be called "Masterful." Later ones still print and are judged. A stamp counts when it lands, and only
@@ -40,18 +41,20 @@ These are proved:
 - **A pore gives up the mixture that it holds.** Every pour, from a pore, a drop or a patch of
   paper, moves the water that's asked for, or all that there is. It carries each pigment at the
   giver's own strength, to the nearest grain, and changes only the giver and the taker.
-- **A wrung sponge is still damp.** No squeezing or dripping takes it below a third of the water that
-  it began with. Only a stamp can take it lower, and then it loses no more to squeezing or dripping
-  until it has drunk past a third again.
+- **A wrung sponge is still damp.** No squeezing or dripping takes it below a third of the water
+  that it began with. Only a stamp can take it lower, and then it loses no more to squeezing or
+  dripping until it has drunk past a third again.
 - **Inside the sponge, liquid passes only between neighbors,** and only the pores on its skin trade
   with the basin.
 - **A pore draws loose water only from drops that touch it,** which means within two units of its
   mouth, where a pore is 2.2 wide. It gets all that it asks for unless the touching drops that it's
   offered run dry. Where the mouth and the drops are, and finding the drops to offer, are only
   tested.
-- **Your best changes only for a clean stamp that's among the first three of a sponge that you rinsed
-  unaided.** Such a stamp always counts, and the best never gets worse. No later stamp is called
-  "Masterful." Every stamp that takes anything from the sponge is counted.
+- **Your best changes only for a clean stamp that's among the first three of a sponge that you
+  rinsed unaided.** Such a stamp always counts, and the best never gets worse. No later stamp is
+  called "Masterful," and every stamp that takes anything from the sponge is counted. That a verdict
+  is given the right paint and refills, and that the demonstration stops when you take over, are
+  only tested.
 - The percentage in a verdict is 5.0 or less exactly when the sponge counts as clean.
 
 These are only tested:
@@ -63,7 +66,8 @@ These are only tested:
 - A stamp wets the paper that's under each pore, and a plugged basin loses nothing to the drain.
 - How the water, the sponge and the hand move, when a stamp lands, and the count of refills.
 - What's shown. The page's tests read the panel, and look in the picture for the water, the clouds,
-  the foam, the pores, the bubbles, the glove, the fittings, the droppers and the print.
+  the foam, the pores (full, hollow and damp), the bubbles, the glove, the fittings, the droppers
+  and the print.
 
 It's a toy and not a measurement. Gravity is weak, a splash can't leave by the basin's sides, and
 the colors make faint paint easier to see. It has been drawn only on Chromium's software GPU.
