@@ -2,7 +2,7 @@
 import ./ledger { Ledger }
 import ./mix { Mix }
 import ./room { Point, drop_volume, point, step_seconds }
-import ./water { Drop, Water }
+import ./water { Water, is_in_step }
 
 pub table Dropper | x: F64 {
   rose            | 71.0
@@ -38,6 +38,9 @@ pub type Droppers { pub readonly last: Dropper = :rose, pub readonly seconds_sin
 pub fn Droppers.new() -> Droppers { Droppers {} }
 
 pub fn Droppers.step(edit self, pinched: Dropper?, edit ledger: Ledger, edit water: Water) {
+  proved require is_in_step(water.drops, ledger)
+  claim is_in_step(water.drops, ledger)
+
   @seconds_since += step_seconds
   dropper = pinched else return
   is_too_soon = dropper == @last and @seconds_since < seconds_between_drips
@@ -47,7 +50,7 @@ pub fn Droppers.step(edit self, pinched: Dropper?, edit ledger: Ledger, edit wat
   // One drip is a ring of six drops around a seventh.
   for k in 0..7 {
     offset = point(F64(k).cos(), F64(k).sin()) * (if k == 6 { 0.0 } else { 0.7 })
-    drop = Drop { at: point(dropper.x, tip + 0.5) + offset, velocity: point(0.0, 5.0) }
-    water.supply(edit ledger, drop, dropper.paint())
+    at = point(dropper.x, tip + 0.5) + offset
+    water.supply(edit ledger, at, point(0.0, 5.0), dropper.paint())
   }
 }

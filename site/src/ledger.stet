@@ -6,16 +6,24 @@ import ./mix { Mix, Stuff, is_poured }
 // `drops` is the loose water, in the basin or falling into it. `patches` is the sheet of paper on
 // the wall, and `old_sheets` is all that earlier sheets took. `supplied` is what the sponge began
 // with, and all that has come from the tap and the paint bottles since. `starting_water` is the
-// microliters that the sponge began with.
+// microliters that the sponge began with. `serials` has a number for each drop, which stays with
+// it wherever it moves in the list.
 pub type Ledger {
   pub readonly pores: List<Mix>,
   pub readonly drops: List<Mix> = [],
+  pub readonly serials: List<Size> = [],
+  pub readonly drops_made: Size = 0,
   pub readonly patches: List<Mix>,
   pub readonly old_sheets: Mix = Mix {},
   pub readonly drain: Mix = Mix {},
   pub readonly supplied: Mix,
   starting_water: Size,
 } where pores.size == pore_count
+  // Each drop has a serial of its own.
+  claim @serials.size == @drops.size
+  claim @serials.all_distinct(serial => serial)
+  claim every serial in @serials { serial < @drops_made }
+
   // Everything that was ever supplied is in the sponge, the basin, the drain or the paper.
   claim every stuff: Stuff {
     held(@pores, stuff)
@@ -78,10 +86,19 @@ pub fn Ledger.squeeze_out(edit self, pore: PoreId, amount: Size) {
   claim @drops.size == old @drops.size + 1 and @drops[..old @drops.size] == old @drops
   claim is_poured(((old @pores)[pore], @pores[pore]), (Mix {}, @drops[old @drops.size]), amount)
   claim differ_only_at(old @pores, @pores, pore, pore)
-  claim identical(self, Ledger { ..old self, pores: @pores, drops: @drops })
+  claim @serials == old @serials + [old @drops_made]
+  claim identical(self, Ledger {
+    ..old self,
+    pores: @pores,
+    drops: @drops,
+    serials: @serials,
+    drops_made: @drops_made,
+  })
 
   part = @pores[pore].draw_off(amount)
   @drops.push(part)
+  @serials.push(@drops_made)
+  @drops_made += 1
 }
 
 pub fn Ledger.soak_up(edit self, pore: PoreId, drop: Size, amount: Size) {
@@ -100,14 +117,22 @@ pub fn Ledger.soak_up(edit self, pore: PoreId, drop: Size, amount: Size) {
 
 // Makes a new drop, at the end of the list. This is the only way that anything enters the world.
 pub fn Ledger.supply(edit self, drop: Mix) {
-  claim @drops == old @drops + [drop]
+  claim @drops == old @drops + [drop] and @serials == old @serials + [old @drops_made]
   claim every stuff: Stuff {
     @supplied.amount_of(stuff) == (old @supplied).amount_of(stuff) + drop.amount_of(stuff)
   }
 
-  claim identical(self, Ledger { ..old self, drops: @drops, supplied: @supplied })
+  claim identical(self, Ledger {
+    ..old self,
+    drops: @drops,
+    serials: @serials,
+    drops_made: @drops_made,
+    supplied: @supplied,
+  })
 
   @drops.push(drop)
+  @serials.push(@drops_made)
+  @drops_made += 1
   @supplied.add(drop)
 }
 
@@ -124,10 +149,11 @@ pub fn Ledger.mingle(edit self, from: Size, to: Size, amount: Size) {
 // Sends whatever is in a drop down the drain. The last drop takes its place in the list.
 pub fn Ledger.drain_away(edit self, drop: Size) {
   require drop < @drops.size
-  claim @drops == (old @drops).swap_removed(drop)
-  claim identical(self, Ledger { ..old self, drops: @drops, drain: @drain })
+  claim @drops == (old @drops).swap_removed(drop) and @serials == (old @serials).swap_removed(drop)
+  claim identical(self, Ledger { ..old self, drops: @drops, serials: @serials, drain: @drain })
 
   gone = @drops.swap_remove(drop)
+  _ = @serials.swap_remove(drop)
   @drain.add(gone)
 }
 

@@ -2,8 +2,8 @@
 import shading
 import ./ledger { Ledger }
 import ./mix { Mix }
-import ./room { drop_volume, point, step_seconds }
-import ./water { Drop, Water }
+import ./room { Point, drop_volume, point, step_seconds }
+import ./water { Water, is_in_step }
 
 // A refill runs until there are this many microliters in the basin.
 pub const basinful = 590_000
@@ -48,6 +48,9 @@ pub fn Plumbing.refill(edit self) {
 fn Plumbing.begin(edit self, stage: Stage) { (@stage, @steps_in_stage) = (stage, 0) }
 
 pub fn Plumbing.step(edit self, edit ledger: Ledger, edit water: Water) {
+  proved require is_in_step(water.drops, ledger)
+  claim is_in_step(water.drops, ledger)
+
   @steps_in_stage += 1
   @plug_lift += ((if @is_unplugged() { 1.0 } else { 0.0 }) - @plug_lift) * 0.25
   @handle_turn += ((if @stage == :filling { 1.0 } else { 0.0 }) - @handle_turn) * 0.1
@@ -64,16 +67,20 @@ pub fn Plumbing.step(edit self, edit ledger: Ledger, edit water: Water) {
 
 // The stream narrows as the basin fills, or it would heap the water up over the rim.
 fn Plumbing.run_tap(self, edit ledger: Ledger, edit water: Water) {
+  proved require is_in_step(water.drops, ledger)
+  claim is_in_step(water.drops, ledger)
+
   fullness = F64(ledger.loose_water()) / F64(basinful)
   width = (F64(drops_across) * (1.4 - fullness * 0.95)).to_int_clamped(1, drops_across)
   for k in 0..2 * width {
-    water.supply(edit ledger, drop_from_tap(k, width, @steps_in_stage), Mix { water: drop_volume })
+    at = place_in_spout(k, width, @steps_in_stage)
+    water.supply(edit ledger, at, point(0.0, tap_speed), Mix { water: drop_volume })
   }
 }
 
-fn drop_from_tap(k: Int, width: Int, step: Size) -> Drop {
+fn place_in_spout(k: Int, width: Int, step: Size) -> Point {
   scatter = F64(shading.random(step % 1000 * 32 + k))
   across = (F64(k % width * 2 - width) + 0.5 + scatter) / F64(drops_across)
   down = F64(k / width) * tap_speed * step_seconds / 2.0
-  Drop { at: spout + point(across * spout_radius, down - 2.0), velocity: point(0.0, tap_speed) }
+  spout + point(across * spout_radius, down - 2.0)
 }

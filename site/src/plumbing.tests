@@ -6,8 +6,11 @@ type Sink { plumbing: Plumbing = Plumbing(), ledger: Ledger, water: Water = Wate
 fn Sink.new() -> Sink {
   var sink = Sink { ledger: Ledger(List.filled(lattice.pore_count, Mix {}), 0) }
   sink.water.fill_to(edit sink.ledger, 77.0, _ => none)
-  drop = Drop { at: point(55.0, 76.0), velocity: point(0.0, 0.0) }
-  sink.water.supply(edit sink.ledger, drop, Mix { water: 100, rose: 5000 })
+  sink.water.supply(edit sink.ledger, point(55.0, 76.0), Point.zero(), Mix {
+    water: 100,
+    rose: 5000,
+  })
+
   sink
 }
 

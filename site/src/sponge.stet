@@ -10,7 +10,7 @@ import ./mix { Mix }
 import ./paper
 import ./room { Point, drop_volume, point }
 import ./touch
-import ./water { Drop, Water }
+import ./water { Drop, Water, is_in_step }
 
 // Each step passes on this share of what a pore holds beyond its room.
 const urgency = 0.5
@@ -67,6 +67,9 @@ pub fn Sponge.wetness(self) -> F64 {
 }
 
 pub fn Sponge.step(edit self, edit ledger: Ledger, edit water: Water, grip: Grip?, level: F64) {
+  proved require is_in_step(water.drops, ledger)
+  claim is_in_step(water.drops, ledger)
+
   @body.step(grip, @wetness(), level)
   bubbles.rise(edit @bubbles, water, @body)
   for k, pore in @foam.pores {
@@ -186,6 +189,9 @@ fn Sponge.breathe(
   edit ledger: Ledger,
   edit water: Water,
 ) {
+  proved require is_in_step(water.drops, ledger)
+  claim is_in_step(water.drops, ledger)
+
   (pore, at) = (mouth.pore, @body.place(mouth.at))
   touching = water.near(at, touch.reach)
 
@@ -261,6 +267,9 @@ fn Sponge.shed_bubble(edit self, mouth: Mouth, is_in_air: Bool) {
 
 // The faster that a pore is emptied, the farther it squirts.
 fn Sponge.shed_drops(edit self, mouth: Mouth, flow: F64, edit ledger: Ledger, edit water: Water) {
+  proved require is_in_step(water.drops, ledger)
+  claim is_in_step(water.drops, ledger)
+
   (pore, volume) = (mouth.pore, F64(drop_volume))
   @chambers[pore].welling = min(@chambers[pore].welling, F64(ledger.pores[pore].water))
   while @chambers[pore].welling >= volume and ledger.can_spare(drop_volume) {
@@ -268,7 +277,7 @@ fn Sponge.shed_drops(edit self, mouth: Mouth, flow: F64, edit ledger: Ledger, ed
     aside = mouth.outward.perpendicular() * ((@rng.float() - 0.5) * 1.2)
     at = @body.place(mouth.at + aside) + mouth.outward * (0.4 + @rng.float() * 0.8)
     velocity = @body.velocity_at(at) + mouth.outward * min(flow * 0.7, 60.0)
-    water.squeeze_out(edit ledger, pore, Drop { at, velocity })
+    water.squeeze_out(edit ledger, pore, at, velocity)
   }
 }
 

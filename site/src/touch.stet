@@ -25,6 +25,7 @@ pub fn draw_in(
   require drops.size == ledger.drops.size
   spec had = (old ledger).pores[pore].water
 
+  claim ledger.serials == (old ledger).serials
   claim ledger.drops.size == drops.size
   claim every k in 0..drops.size {
     touches(mouth, drops[k]) or ledger.drops[k] == (old ledger).drops[k]

@@ -1,12 +1,12 @@
 import ./mix { Mix }
 import ./room { point }
+import ./water { Water }
 
 test "a pore drinks the drops that touch it, and not one that's a little farther" {
-  var ledger = Ledger(List.filled(pore_count, Mix {}), 0)
-  drops = [10.5, 12.1, 8.1].map(x => Drop { at: point(x, 5.0), velocity: Point.zero() })
-  ledger.supply(Mix { water: 100, rose: 40 })
-  ledger.supply(Mix { water: 100, indigo: 40 })
-  ledger.supply(Mix { water: 100, teal: 40 })
-  draw_in(edit ledger, 3, point(10.0, 5.0), drops, [0, 1, 2], 150)
+  var ledger = Ledger(List.filled(pore_count, Mix {}), 0), water = Water()
+  water.supply(edit ledger, point(10.5, 5.0), Point.zero(), Mix { water: 100, rose: 40 })
+  water.supply(edit ledger, point(12.1, 5.0), Point.zero(), Mix { water: 100, indigo: 40 })
+  water.supply(edit ledger, point(8.1, 5.0), Point.zero(), Mix { water: 100, teal: 40 })
+  draw_in(edit ledger, 3, point(10.0, 5.0), water.drops, [0, 1, 2], 150)
   expect ledger.pores[3] == Mix { water: 150, rose: 40, teal: 20 }
 }

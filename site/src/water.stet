@@ -17,30 +17,50 @@ const drag = 0.4
 // A fast sideways surge is slowed much more, or the tap would send a wave over the rim.
 const surge_drag = 0.00018
 
-pub data Drop { at: Point, velocity: Point }
+// `serial` is the number that the ledger gave to its mixture.
+pub type Drop { pub readonly serial: Size, pub readonly at: Point, pub readonly velocity: Point }
 
-// `drops` is in the same order as the ledger's.
 pub type Water {
   pub readonly drops: List<Drop> = [],
   current: Current = Current(),
   buckets: Buckets = Buckets(),
   ticks: Int = 0,
 }
+  // Only a step moves the drops.
+  claim every pub method except [step] { have_stayed(old @drops, @drops) }
+
+// Whether the drops are in the same order as the ledger's, so that one index finds both a drop's
+// place and its mixture.
+pub spec fn is_in_step(drops: [Drop], ledger: Ledger) -> Bool {
+  drops.size == ledger.serials.size
+    and every k in 0..drops.size { drops[k].serial == ledger.serials[k] }
+}
+
+// Whether each of the drops that were there before still has its place in the list and in the room.
+pub spec fn have_stayed(before: [Drop], after: [Drop]) -> Bool {
+  before.size <= after.size and every k in 0..before.size {
+    after[k].serial == before[k].serial and identical(after[k].at, before[k].at)
+  }
+}
 
 pub fn Water.new() -> Water { Water {} }
 
 // Adds a drop from outside the world, such as the tap.
-pub fn Water.supply(edit self, edit ledger: Ledger, drop: Drop, mix: Mix) {
+pub fn Water.supply(edit self, edit ledger: Ledger, at: Point, velocity: Point, mix: Mix) {
+  proved require is_in_step(@drops, ledger)
+  claim is_in_step(@drops, ledger)
+
+  @drops.push(Drop { serial: ledger.drops_made, at, velocity })
   ledger.supply(mix)
-  @drops.push(drop)
 }
 
 // Adds a full drop that comes out of a pore.
-pub fn Water.squeeze_out(edit self, edit ledger: Ledger, pore: PoreId, drop: Drop) {
-  proved require is_on_skin(pore) and ledger.can_spare(drop_volume)
+pub fn Water.squeeze_out(edit self, edit ledger: Ledger, pore: PoreId, at: Point, velocity: Point) {
+  proved require is_in_step(@drops, ledger) and is_on_skin(pore) and ledger.can_spare(drop_volume)
+  claim is_in_step(@drops, ledger)
 
+  @drops.push(Drop { serial: ledger.drops_made, at, velocity })
   ledger.squeeze_out(pore, drop_volume)
-  @drops.push(drop)
 }
 
 // The drops that are within `reach` of a place, with the nearest first.
@@ -53,11 +73,16 @@ pub fn Water.near(self, at: Point, reach: F64) -> List<Size> {
 
 // Drags the drops that are near a place along with something that's moving there.
 pub fn Water.stir(edit self, at: Point, reach: F64, velocity: Point) {
+  claim @drops.size == old @drops.size
+
   for k in @near(at, reach) { @drops[k].velocity = @drops[k].velocity.mix(velocity, 0.25) }
 }
 
 // Fills the basin with clean water up to `level`, around whatever is in it.
 pub fn Water.fill_to(edit self, edit ledger: Ledger, level: F64, obstacle: fn(Point) -> Contact?) {
+  proved require is_in_step(@drops, ledger)
+  claim is_in_step(@drops, ledger)
+
   across = 144
   gap = point(
     (room.right - room.left) / F64(across),
@@ -68,7 +93,7 @@ pub fn Water.fill_to(edit self, edit ledger: Ledger, level: F64, obstacle: fn(Po
       stagger = if row % 2 == 0 { 0.3 } else { 0.7 }
       at = point(room.left + (F64(column) + stagger) * gap.x, room.floor - (F64(row) + 0.5) * gap.y)
       if obstacle(at) is none {
-        @supply(edit ledger, Drop { at, velocity: Point.zero() }, Mix { water: drop_volume })
+        @supply(edit ledger, at, Point.zero(), Mix { water: drop_volume })
       }
     }
   }
@@ -80,6 +105,9 @@ pub fn Water.step(
   is_unplugged: Bool,
   obstacle: fn(Point) -> Contact?,
 ) {
+  proved require is_in_step(@drops, ledger)
+  claim is_in_step(@drops, ledger)
+
   @ticks += 1
   @flow(ledger.drops, is_unplugged, obstacle)
   @remove_spent(edit ledger, is_unplugged)

@@ -51,12 +51,8 @@ test "something that's pushed into the water makes it rise by as much" {
 test "paint sinks, and spreads only into the water that it passes" {
   var basin = basin_filled_to(67.0)
   for k in 0..20 {
-    drop = Drop {
-      at: point(20.0 + F64(k % 4) * 0.7, 66.0 - F64(k / 4) * 0.7),
-      velocity: Point.zero(),
-    }
-
-    basin.water.supply(edit basin.ledger, drop, Mix { water: 100, teal: 30_000 })
+    at = point(20.0 + F64(k % 4) * 0.7, 66.0 - F64(k / 4) * 0.7)
+    basin.water.supply(edit basin.ledger, at, Point.zero(), Mix { water: 100, teal: 30_000 })
   }
 
   basin.run(150)
@@ -66,4 +62,18 @@ test "paint sinks, and spreads only into the water that it passes" {
   }
 
   expect painted.size > 40 and painted.all(at => at.x < 50.0) and painted.any(at => at.y > 78.0)
+}
+
+test "a drop keeps to its own path, even while others go down the drain" {
+  var basin = basin_filled_to(77.0)
+  for _ in 0..120 {
+    places = Map.of(basin.water.drops, drop => (drop.serial, drop.at))
+    basin.run(1, is_unplugged: true)
+    expect basin.water.drops.map(drop => drop.serial) == basin.ledger.serials
+    for drop in basin.water.drops {
+      expect places.get(drop.serial) is some(was) and (drop.at - was).length() < 3.5
+    }
+  }
+
+  expect basin.ledger.drain.water > basin.ledger.loose_water()
 }

@@ -12,7 +12,7 @@ import ./sponge { Sponge }
 import ./stain
 import ./touch
 import ./verdict { Verdict }
-import ./water { Water }
+import ./water { Water, is_in_step }
 
 // What a pointer can be on.
 pub type Target = sponge | tap | plug | dropper | nothing
@@ -36,6 +36,9 @@ pub type World {
   press: Press? = none,
   pub readonly level: F64 = room.fill_line,
 }
+  // Each drop's place goes with its own mixture.
+  claim is_in_step(@water.drops, @ledger)
+
   // Nothing takes back a stamp.
   claim every method { (@verdict?.stamps else 0) >= ((old @verdict)?.stamps else 0) }
 
