@@ -2,8 +2,13 @@
 import browser
 import widgets/shortcuts
 import widgets/tooltips
+import ./ledger { Ledger }
 import ./panel { Panel }
 import ./session
+import ./water { Water }
+
+// Drops mingle only by trading, which they do only when they're near.
+claim never uses Ledger.mingle except [Water.trade]
 
 view Page() {
   var listener = shortcuts.Listener()

@@ -45,7 +45,7 @@ pub type Ledger {
 spec fn held(mixes: [Mix], stuff: Stuff) -> Int { mixes.sum(mix => mix.amount_of(stuff)) }
 
 // Whether two lists are the same everywhere but at `a` and `b`.
-spec fn differ_only_at(before: [Mix], after: [Mix], a: Int, b: Int) -> Bool {
+pub spec fn differ_only_at(before: [Mix], after: [Mix], a: Int, b: Int) -> Bool {
   before.size == after.size
     and every k in 0..before.size { k == a or k == b or before[k] == after[k] }
 }

@@ -2,12 +2,15 @@
 import ./buckets { Buckets }
 import ./current { Current }
 import ./lattice { PoreId, is_on_skin }
-import ./ledger { Ledger }
+import ./ledger { Ledger, differ_only_at }
 import ./mix { Mix }
 import ./room { Contact, Point, clearance, drop_volume, point, step_seconds }
 
 // Drops that are closer than this push each other apart.
 const spacing = 0.7
+
+// Drops can trade what they hold if they're this near. That's two drops' widths.
+const mingling_reach = 1.4
 
 const top_speed = 150.0
 
@@ -151,6 +154,9 @@ fn heaviness(mix: Mix) -> F64 {
 
 // Neighboring drops keep their distance, and now and then trade some of what they hold.
 fn Water.jostle(edit self, edit ledger: Ledger) {
+  proved require is_in_step(@drops, ledger)
+  claim is_in_step(@drops, ledger)
+
   @buckets.clear()
   for k in 0..@drops.size {
     var nearest: Size? = none, nearest_distance = spacing * 1.4
@@ -166,12 +172,21 @@ fn Water.jostle(edit self, edit ledger: Ledger) {
     })
 
     @buckets.add(@drops[k].at)
-    if nearest is some(other) and (k + @ticks) % 4 == 0 { trade(edit ledger, k, other) }
+    if nearest is some(other) and (k + @ticks) % 4 == 0 { @trade(edit ledger, k, other) }
   }
 }
 
 // A drop that's nearly spent joins its neighbor. Otherwise the two swap a little and even out.
-fn trade(edit ledger: Ledger, a: Size, b: Size) {
+fn Water.trade(self, edit ledger: Ledger, a: Size, b: Size) {
+  proved require is_in_step(@drops, ledger)
+
+  // Nothing passes between drops unless they're near, and no third drop has any part in it.
+  claim are_near(@drops[a], @drops[b]) or identical(ledger, old ledger)
+  claim differ_only_at((old ledger).drops, ledger.drops, a, b)
+  claim is_in_step(@drops, ledger)
+
+  // Other neighbors may have pushed them apart since they were found.
+  if not are_near(@drops[a], @drops[b]) { return }
   (small, large) = if ledger.drops[a].water < ledger.drops[b].water { (a, b) } else { (b, a) }
   (least, most) = (ledger.drops[small].water, ledger.drops[large].water)
   if least + most < drop_volume * 3 / 2 {
@@ -180,6 +195,11 @@ fn trade(edit ledger: Ledger, a: Size, b: Size) {
     ledger.mingle(large, small, 6 + (most - least) / 2)
     ledger.mingle(small, large, 6)
   }
+}
+
+fn are_near(a: Drop, b: Drop) -> Bool {
+  (across, down) = (a.at.x - b.at.x, a.at.y - b.at.y)
+  across * across + down * down <= mingling_reach * mingling_reach
 }
 
 fn Drop.rebound(edit self, contact: Contact) {

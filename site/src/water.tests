@@ -77,3 +77,15 @@ test "a drop keeps to its own path, even while others go down the drain" {
 
   expect basin.ledger.drain.water > basin.ledger.loose_water()
 }
+
+test "two drops trade if they're near, in any direction, and not if they're a little farther" {
+  way = each(point(1.0, 0.0), point(0.0, -1.0), point(-0.6, 0.8))
+  (distance, traded) = each((1.39, 57), (1.41, 0))
+  var basin = basin_filled_to(room.floor)
+  at = point(30.0, 60.0)
+  basin.water.supply(edit basin.ledger, at, Point.zero(), Mix { water: 100, teal: 1000 })
+  basin.water.supply(edit basin.ledger, at + way * distance, Point.zero(), Mix { water: 100 })
+  basin.water.trade(edit basin.ledger, 1, 0)
+  expect basin.ledger.drops
+    == [Mix { water: 100, teal: 1000 - traded }, Mix { water: 100, teal: traded }]
+}
