@@ -5,7 +5,14 @@ import widgets/tooltips
 import ./ledger { Ledger }
 import ./panel { Panel }
 import ./session
+import ./sponge { Sponge }
+import ./touch
 import ./water { Water }
+
+// The sponge drinks only by touch, and trades with the basin only through a mouth that's open.
+claim never uses Ledger.soak_up except [touch.draw_in]
+claim never uses touch.draw_in except [Sponge.breathe]
+claim never uses Ledger.squeeze_out except [Sponge.breathe]
 
 // Drops mingle only by trading, which they do only when they're near.
 claim never uses Ledger.mingle except [Water.trade]

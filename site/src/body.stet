@@ -40,6 +40,9 @@ pub type Body {
   bottom_dents: List<F64> = List.filled(stations, 0.0),
   fingertips: List<F64> = List.filled(stations, 0.0),
 }
+  claim @top_dents.size == stations
+    and @bottom_dents.size == stations
+    and @fingertips.size == stations
 
 pub fn Body.new(center: Point) -> Body { Body { center } }
 
@@ -65,7 +68,11 @@ fn Body.deformed(self, rest: Point) -> Point {
 }
 
 // Where in the room a place at rest is now.
-pub fn Body.place(self, rest: Point) -> Point { @center + @deformed(rest).rotate(@facing) }
+pub fn Body.place(self, rest: Point) -> Point {
+  claim never panics
+
+  @center + @deformed(rest).rotate(@facing)
+}
 
 // The same for a place that moves and droops with the sponge, but isn't dented with it.
 pub fn Body.carry(self, rest: Point) -> Point {

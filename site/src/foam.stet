@@ -23,7 +23,13 @@ pub fn Pore.radius(self) -> F64 { (@room / usual_room).pow(0.6) * 0.93 }
 pub data Channel { throat: Throat, ease: F64 }
 
 // Where a pore opens to the outside, at rest.
-pub data Mouth { pore: PoreId, at: Point, outward: Point, ease: F64 } where is_on_skin(pore)
+pub type Mouth {
+  pub readonly pore: PoreId,
+  pub readonly at: Point,
+  pub readonly outward: Point,
+  pub readonly ease: F64,
+} where is_on_skin(pore)
+  claim identical(@at, mouth_place(@pore))
 
 // A channel as it's seen from one of its ends.
 data Link { neighbor: PoreId, ease: F64 }
@@ -81,25 +87,31 @@ fn tightness(knots: [Point], at: Point) -> F64 {
   knots.map(knot => (3.0 - (at - knot).length() / 1.25).clamp(0.0, 1.0)).max() else 0.0
 }
 
+fn is_on_top_or_bottom(pore: PoreId) -> Bool {
+  lattice.row_of(pore) == 0 or lattice.row_of(pore) == rows - 1
+}
+
+// The place on the sponge's outline, at rest, that's straight out from a pore on its skin.
+pub fn mouth_place(pore: PoreId) -> Point {
+  at = even_place(pore)
+  if is_on_top_or_bottom(pore) {
+    point(at.x, at.y.sign() * half_height)
+  } else {
+    point(at.x.sign() * half_width, at.y)
+  }
+}
+
 fn mouth_of(pore: PoreId, ease: F64) -> Mouth {
   proved require is_on_skin(pore)
 
-  (at, row) = (even_place(pore), lattice.row_of(pore))
-  if row == 0 or row == rows - 1 {
-    Mouth {
-      pore,
-      at: point(at.x, at.y.sign() * half_height),
-      outward: point(0.0, at.y.sign()),
-      ease,
-    }
+  at = mouth_place(pore)
+  outward = if is_on_top_or_bottom(pore) {
+    point(0.0, at.y.sign())
   } else {
-    Mouth {
-      pore,
-      at: point(at.x.sign() * half_width, at.y),
-      outward: point(at.x.sign(), 0.0),
-      ease,
-    }
+    point(at.x.sign(), 0.0)
   }
+
+  Mouth { pore, at, outward, ease }
 }
 
 // Finds the pressure in each pore that would push its `surplus` out through the channels and the

@@ -5,12 +5,12 @@ import ./body { Body, Grip }
 import ./bubbles { Bubble }
 import ./foam { Channel, Foam, Mouth }
 import ./lattice { PoreId, are_neighbors, pore_count }
-import ./ledger { Ledger }
+import ./ledger { Ledger, differ_only_at }
 import ./mix { Mix }
 import ./paper
 import ./room { Point, drop_volume, point }
-import ./touch
-import ./water { Drop, Water, is_in_step }
+import ./touch { touches }
+import ./water { Drop, Water, have_stayed, is_in_step }
 
 // Each step passes on this share of what a pore holds beyond its room.
 const urgency = 0.5
@@ -69,6 +69,14 @@ pub fn Sponge.wetness(self) -> F64 {
 pub fn Sponge.step(edit self, edit ledger: Ledger, edit water: Water, grip: Grip?, level: F64) {
   proved require is_in_step(water.drops, ledger)
   claim is_in_step(water.drops, ledger)
+  claim have_stayed(old water.drops, water.drops)
+
+  // The only drops that it draws from are those that touch an open mouth, where that mouth is now.
+  claim every k in 0..old ledger.drops.size {
+    ledger.drops[k] == (old ledger).drops[k] or any mouth in @foam.mouths {
+      not @is_covered(mouth) and touches(@body, mouth.pore, (old water).drops[k])
+    }
+  }
 
   @body.step(grip, @wetness(), level)
   bubbles.rise(edit @bubbles, water, @body)
@@ -97,6 +105,8 @@ pub fn Sponge.step(edit self, edit ledger: Ledger, edit water: Water, grip: Grip
 
 // Nothing gets in or out under a finger that's pressing.
 fn Sponge.is_covered(self, mouth: Mouth) -> Bool {
+  claim never panics
+
   mouth.outward.x == 0.0 and @body.is_covered_at(mouth.at.x)
 }
 
@@ -189,8 +199,15 @@ fn Sponge.breathe(
   edit ledger: Ledger,
   edit water: Water,
 ) {
-  proved require is_in_step(water.drops, ledger)
-  claim is_in_step(water.drops, ledger)
+  proved require is_in_step(water.drops, ledger) and not @is_covered(mouth)
+  claim is_in_step(water.drops, ledger) and have_stayed(old water.drops, water.drops)
+  claim identical(@body, old @body) and identical(@foam, old @foam)
+
+  // Only this mouth's pore trades, and it draws only from drops that touch it.
+  claim differ_only_at((old ledger).pores, ledger.pores, mouth.pore, mouth.pore)
+  claim every k in 0..old ledger.drops.size {
+    ledger.drops[k] == (old ledger).drops[k] or touches(@body, mouth.pore, (old water).drops[k])
+  }
 
   (pore, at) = (mouth.pore, @body.place(mouth.at))
   touching = water.near(at, touch.reach)
@@ -206,7 +223,8 @@ fn Sponge.breathe(
     wanted = @take_back(pore, -flow)
     @chambers[pore].air += wanted
   } else {
-    touch.draw_in(edit ledger, pore, at, water.drops, touching, whole(@take_back(pore, -flow)))
+    wanted = whole(@take_back(pore, -flow))
+    touch.draw_in(edit ledger, @body, mouth, water.drops, touching, wanted)
   }
 
   if not is_in_air {
@@ -244,9 +262,11 @@ fn Sponge.take_back(edit self, pore: PoreId, wanted: F64) -> F64 {
 
 // Even with no squeezing, water slowly takes the place of the air in a pore that it touches.
 fn Sponge.soak(edit self, mouth: Mouth, touching: [Size], edit ledger: Ledger, drops: [Drop]) {
+  proved require is_in_step(drops, ledger)
+
   (pore, had) = (mouth.pore, ledger.pores[mouth.pore].water)
   wanted = @chambers[pore].air.to_int_clamped(0, 3)
-  touch.draw_in(edit ledger, pore, @body.place(mouth.at), drops, touching, wanted)
+  touch.draw_in(edit ledger, @body, mouth, drops, touching, wanted)
   @vent(pore, F64(ledger.pores[pore].water - had))
 }
 
@@ -269,6 +289,10 @@ fn Sponge.shed_bubble(edit self, mouth: Mouth, is_in_air: Bool) {
 fn Sponge.shed_drops(edit self, mouth: Mouth, flow: F64, edit ledger: Ledger, edit water: Water) {
   proved require is_in_step(water.drops, ledger)
   claim is_in_step(water.drops, ledger)
+  claim have_stayed(old water.drops, water.drops)
+  claim ledger.drops[..old ledger.drops.size] == old ledger.drops
+  claim differ_only_at((old ledger).pores, ledger.pores, mouth.pore, mouth.pore)
+  claim identical(@body, old @body) and identical(@foam, old @foam)
 
   (pore, volume) = (mouth.pore, F64(drop_volume))
   @chambers[pore].welling = min(@chambers[pore].welling, F64(ledger.pores[pore].water))

@@ -109,6 +109,70 @@ test "air that was drawn in comes out under water as bubbles, which rise and pop
   expect bench.sponge.bubbles.all(bubble => bubble.at.y > 44.0)
 }
 
+// How far a place is from the nearest of some others, or a long way if there are none.
+fn distance_to(places: [Point], at: Point) -> F64 {
+  places.map(place => (place - at).length()).min() else 99.0
+}
+
+// This goes by where the pores are drawn, and knows nothing of their mouths.
+test "whatever the sponge drinks or gives out is beside a pore on its skin" {
+  set_time_limit(2m)
+  var bench = Bench(25.0, 60.0), drunk = 0, given = 0
+  for step in 0..600 {
+    // It's wrung in the air, dipped to its middle, squeezed there and sunk.
+    height = if step < 200 { 25.0 } else if step < 480 { 56.0 } else { 69.0 }
+    along = F64(step / 100 % 3 - 1) * 15.0
+    squeeze = if step % 100 < 45 { min(F64(step % 100) / 30.0, 1.0) } else { 0.0 }
+    bench.water.step(edit bench.ledger, false, at => bench.sponge.body.contact(at))
+    before = copy bench.ledger.drops
+    grip = Grip { along, goal: point(60.0 + along, height), squeeze }
+    bench.sponge.step(edit bench.ledger, edit bench.water, grip, 55.0)
+
+    skin = List
+      .filled_by(pore_count, k => k)
+      .filter(lattice.is_on_skin)
+      .map(k => bench.sponge.body.place(bench.sponge.foam.pores[k].at))
+    for k, drop in bench.water.drops {
+      if k >= before.size {
+        given += 1
+        expect distance_to(skin, drop.at) < 3.8
+      } else if bench.ledger.drops[k] != before[k] {
+        drunk += 1
+        expect distance_to(skin, drop.at) < 4.5 and bench.ledger.drops[k].water < before[k].water
+      }
+    }
+  }
+
+  expect drunk > 1000 and given > 500
+}
+
+test "a pore that has air in it slowly soaks up a drop at its mouth, and no other" {
+  var bench = Bench(25.0, 87.0)
+  mouth = copy bench.sponge.foam.mouths[each(5, 22, 23, 55)]
+  at = point(60.0, 25.0) + mouth.at
+  for distance in [-6.0, 6.0, 2.1, 1.9] {
+    place = at + mouth.outward * distance
+    bench.water.supply(edit bench.ledger, place, Point.zero(), Mix { water: 100, teal: 100 })
+  }
+
+  bench.sponge.chambers[mouth.pore].air = 50.0
+  bench.sponge.soak(mouth, [0, 1, 2, 3], edit bench.ledger, bench.water.drops)
+  expect bench.ledger.drops.map(mix => mix.water) == [100, 100, 100, 97]
+  expect bench.sponge.chambers[mouth.pore].air == 47.0
+}
+
+test "the mouths under the fingers are shut, and the rest are open" {
+  var bench = Bench(25.0, 87.0)
+  along = each(-18.0, 3.0)
+  expect not bench.sponge.foam.mouths.any(mouth => bench.sponge.is_covered(mouth))
+  bench.hold(along, 1.0, 40)
+  for mouth in bench.sponge.foam.mouths {
+    (distance, is_on_end) = ((mouth.at.x - along).abs(), mouth.outward.y == 0.0)
+    if distance < 8.5 and not is_on_end { expect bench.sponge.is_covered(mouth) }
+    if distance > 10.0 or is_on_end { expect not bench.sponge.is_covered(mouth) }
+  }
+}
+
 fn Bench.air(self) -> F64 { @sponge.chambers.sum(chamber => chamber.air) }
 
 test "a sponge that's wrung out still dents and passes air, and drinks when it's sunk" {

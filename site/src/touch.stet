@@ -1,34 +1,40 @@
 // The rule that a sponge draws only from what's touching it.
-import ./lattice { PoreId, is_on_skin, pore_count }
+import ./body { Body }
+import ./foam { Mouth }
+import ./lattice { PoreId, pore_count }
 import ./ledger { Ledger }
 import ./room { Point }
-import ./water { Drop }
+import ./water { Drop, is_in_step }
 
 // A drop touches a pore if it's this near to the pore's mouth. That's less than one pore's width.
 pub const reach = 2.0
 
-pub fn touches(mouth: Point, drop: Drop) -> Bool {
-  (across, down) = (drop.at.x - mouth.x, drop.at.y - mouth.y)
+// Whether a drop touches a pore of a sponge that's placed and dented as `body` is.
+pub spec fn touches(body: Body, pore: PoreId, drop: Drop) -> Bool {
+  is_in_reach(body.place(foam.mouth_place(pore)), drop.at)
+}
+
+fn is_in_reach(mouth: Point, at: Point) -> Bool {
+  (across, down) = (at.x - mouth.x, at.y - mouth.y)
   across * across + down * down <= reach * reach
 }
 
-// Draws up to `wanted` microliters into a pore, trying the `offered` drops in order.
+// Draws up to `wanted` microliters through a mouth, trying the `offered` drops in order.
 pub fn draw_in(
   edit ledger: Ledger,
-  pore: PoreId,
-  mouth: Point,
+  body: Body,
+  mouth: Mouth,
   drops: [Drop],
   offered: [Size],
   wanted: Size,
 ) {
-  proved require is_on_skin(pore)
-  require drops.size == ledger.drops.size
+  proved require is_in_step(drops, ledger)
+  spec pore = mouth.pore
   spec had = (old ledger).pores[pore].water
 
-  claim ledger.serials == (old ledger).serials
-  claim ledger.drops.size == drops.size
+  claim is_in_step(drops, ledger)
   claim every k in 0..drops.size {
-    touches(mouth, drops[k]) or ledger.drops[k] == (old ledger).drops[k]
+    touches(body, pore, drops[k]) or ledger.drops[k] == (old ledger).drops[k]
   }
 
   claim every other in 0..pore_count {
@@ -40,19 +46,21 @@ pub fn draw_in(
 
   // It gets all that it wants, unless the offered drops that touch it run dry.
   claim had <= ledger.pores[pore].water <= had + wanted
-  claim ledger.pores[pore].water == had + wanted
-    or every k in offered { not touches(mouth, drops[k]) or ledger.drops[k].water == 0 }
+  claim ledger.pores[pore].water == had + wanted or every k in offered {
+    not touches(body, pore, drops[k]) or ledger.drops[k].water == 0
+  }
 
+  at = body.place(mouth.at)
   var missing = wanted
   for turn, k in offered {
     invariant ledger.pores[pore].water + missing == had + wanted
     invariant missing == 0 or every tried in offered[..turn] {
-      not touches(mouth, drops[tried]) or ledger.drops[tried].water == 0
+      not touches(body, pore, drops[tried]) or ledger.drops[tried].water == 0
     }
 
-    if not touches(mouth, drops[k]) { continue }
+    if not is_in_reach(at, drops[k].at) { continue }
     sip = min(missing, ledger.drops[k].water)
-    ledger.soak_up(pore, k, sip)
+    ledger.soak_up(mouth.pore, k, sip)
     missing -= sip
   }
 }

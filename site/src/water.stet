@@ -61,6 +61,8 @@ pub fn Water.supply(edit self, edit ledger: Ledger, at: Point, velocity: Point, 
 pub fn Water.squeeze_out(edit self, edit ledger: Ledger, pore: PoreId, at: Point, velocity: Point) {
   proved require is_in_step(@drops, ledger) and is_on_skin(pore) and ledger.can_spare(drop_volume)
   claim is_in_step(@drops, ledger)
+  claim ledger.drops[..old ledger.drops.size] == old ledger.drops
+  claim differ_only_at((old ledger).pores, ledger.pores, pore, pore)
 
   @drops.push(Drop { serial: ledger.drops_made, at, velocity })
   ledger.squeeze_out(pore, drop_volume)

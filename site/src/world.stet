@@ -10,7 +10,6 @@ import ./plumbing { Plumbing }
 import ./room { Point, point, step_seconds }
 import ./sponge { Sponge }
 import ./stain
-import ./touch
 import ./verdict { Verdict }
 import ./water { Water, is_in_step }
 
@@ -52,8 +51,7 @@ pub fn World.new(seed: Int) -> World {
 }
 
 pub fn World.step(edit self, pointer: Pointer?) {
-  // The sponge has no way to drink except by touch, and nothing else can add to the world.
-  claim never uses Ledger.soak_up except [touch.draw_in]
+  // Nothing else can add to the world.
   claim never uses Ledger.supply except [Plumbing.step, Droppers.step]
 
   // Blotting is the one way to take the sponge below a third of its water, and only a stamp does
