@@ -17,6 +17,10 @@ claim never uses Ledger.squeeze_out except [Sponge.breathe]
 // Drops mingle only by trading, which they do only when they're near.
 claim never uses Ledger.mingle except [Water.trade]
 
+// Nothing reaches the drain but by the plughole.
+claim never uses Ledger.drain_away except [Water.remove]
+claim never uses Water.remove except [Water.remove_spent]
+
 view Page() {
   var listener = shortcuts.Listener()
 

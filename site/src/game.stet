@@ -57,8 +57,8 @@ pub fn Game.obey(edit self, order: Order) {
   @take_over()
   match order {
     :squeeze(along) => @queue([:squeeze(along)])
-    :toggle_plug => @world.plumbing.toggle_plug()
-    :refill => @world.plumbing.refill()
+    :toggle_plug => @world.toggle_plug()
+    :refill => @world.refill()
     :stamp => @queue(routine.stamp())
     :new_sponge => @next_sponge()
     :toggle_watching => if not was_watching { @demonstrate() }
@@ -84,7 +84,7 @@ fn Game.next_sponge(edit self) {
 // It carries on with the sponge that's there, so that nobody's work is thrown away, but it needs
 // water to do so.
 fn Game.demonstrate(edit self) {
-  if @world.plumbing.is_unplugged() or @world.level > room.rack { @world.plumbing.refill() }
+  if @world.plumbing.is_unplugged() or @world.level > room.rack { @world.refill() }
   if not @was_helped { @unaided_stamps = @world.stamps() }
   @routine = Routine(routine.demonstration())
   (@is_watching, @is_untouched, @was_helped) = (true, false, true)

@@ -34,6 +34,10 @@ pub type Ledger {
       == @supplied.amount_of(stuff)
   }
 
+  // There's no pigment in the sponge or the basin without water to carry it.
+  claim every pore in @pores { pore.is_wet_or_empty() }
+  claim every drop in @drops { drop.is_wet_or_empty() }
+
   // Only the paper can take the sponge below a third of the water that it began with, and nothing
   // else takes any from a sponge that's already below it.
   claim every method except [blot] {
@@ -41,6 +45,18 @@ pub type Ledger {
   }
 
   claim every method { @starting_water == old @starting_water }
+
+  // These are all the ways for each place to change, so a method that's added later can't be
+  // another.
+  claim every method except [seep, squeeze_out, soak_up, blot] { @pores == old @pores }
+  claim every method except [squeeze_out, soak_up, supply, mingle, drain_away] {
+    @drops == old @drops and @serials == old @serials
+  }
+  claim every method except [blot, bleed, change_sheet] {
+    @patches == old @patches and @old_sheets == old @old_sheets
+  }
+  claim every method except [drain_away] { @drain == old @drain }
+  claim every method except [supply] { @supplied == old @supplied }
 
 spec fn held(mixes: [Mix], stuff: Stuff) -> Int { mixes.sum(mix => mix.amount_of(stuff)) }
 
@@ -52,6 +68,7 @@ pub spec fn differ_only_at(before: [Mix], after: [Mix], a: Int, b: Int) -> Bool 
 
 pub fn Ledger.new(pores: [Mix], patch_count: Size) -> Ledger {
   require pores.size == pore_count
+  proved require every pore in pores { pore.is_wet_or_empty() }
   claim result.pores == pores and result.starting_water == held(pores, :water)
 
   supplied = mix.total(pores)
@@ -117,6 +134,7 @@ pub fn Ledger.soak_up(edit self, pore: PoreId, drop: Size, amount: Size) {
 
 // Makes a new drop, at the end of the list. This is the only way that anything enters the world.
 pub fn Ledger.supply(edit self, drop: Mix) {
+  proved require drop.is_wet_or_empty()
   claim @drops == old @drops + [drop] and @serials == old @serials + [old @drops_made]
   claim every stuff: Stuff {
     @supplied.amount_of(stuff) == (old @supplied).amount_of(stuff) + drop.amount_of(stuff)
@@ -149,6 +167,10 @@ pub fn Ledger.mingle(edit self, from: Size, to: Size, amount: Size) {
 // Sends whatever is in a drop down the drain. The last drop takes its place in the list.
 pub fn Ledger.drain_away(edit self, drop: Size) {
   require drop < @drops.size
+  claim every stuff: Stuff {
+    @drain.amount_of(stuff) == (old @drain).amount_of(stuff) + (old @drops)[drop].amount_of(stuff)
+  }
+
   claim @drops == (old @drops).swap_removed(drop) and @serials == (old @serials).swap_removed(drop)
   claim identical(self, Ledger { ..old self, drops: @drops, serials: @serials, drain: @drain })
 

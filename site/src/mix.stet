@@ -16,6 +16,8 @@ pub fn Mix.amount_of(self, stuff: Stuff) -> Size {
 
 pub fn Mix.pigment(self) -> Size { @rose + @indigo + @teal }
 
+pub spec fn Mix.is_wet_or_empty(self) -> Bool { @water > 0 or self == Mix {} }
+
 pub fn Mix.add(edit self, other: Mix) {
   claim every stuff: Stuff {
     @amount_of(stuff) == (old self).amount_of(stuff) + other.amount_of(stuff)

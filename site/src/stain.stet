@@ -10,6 +10,8 @@ const strongest = 130.0
 
 // What's in each pore of a sponge that's full of water.
 pub fn fill(foam: Foam, edit rng: Rng) -> List<Mix> {
+  claim every mix in result { mix.water > 0 }
+
   // One blotch of each pigment lies along the sponge, in any order.
   var blotches =
     [-14.0, 0.0, 14.0].map(x => point(x + rng.float() * 4.0 - 2.0, rng.float() * 5.0 - 2.5))
@@ -19,7 +21,7 @@ pub fn fill(foam: Foam, edit rng: Rng) -> List<Mix> {
     grains =
       pore.room * strongest * ((depth - 1.6) / 3.0).clamp(0.0, 1.0) * (0.7 + rng.float() * 0.3)
     Mix {
-      water: (pore.room + 0.5).to_int_clamped(0, 10_000),
+      water: (pore.room + 0.5).to_int_clamped(1, 10_000),
       rose: soaked(grains, pore.at - blotches[0]),
       indigo: soaked(grains, pore.at - blotches[1]),
       teal: soaked(grains, pore.at - blotches[2]),

@@ -50,7 +50,7 @@ pub fn Water.new() -> Water { Water {} }
 
 // Adds a drop from outside the world, such as the tap.
 pub fn Water.supply(edit self, edit ledger: Ledger, at: Point, velocity: Point, mix: Mix) {
-  proved require is_in_step(@drops, ledger)
+  proved require is_in_step(@drops, ledger) and mix.water > 0
   claim is_in_step(@drops, ledger)
 
   @drops.push(Drop { serial: ledger.drops_made, at, velocity })
@@ -112,6 +112,9 @@ pub fn Water.step(
 ) {
   proved require is_in_step(@drops, ledger)
   claim is_in_step(@drops, ledger)
+
+  // A plugged basin loses nothing to the drain.
+  claim is_unplugged or ledger.drain == (old ledger).drain
 
   @ticks += 1
   @flow(ledger.drops, is_unplugged, obstacle)
@@ -220,12 +223,24 @@ fn Drop.stay_in_basin(edit self, is_unplugged: Bool) {
 
 // Forgets the drops that have gone down the plughole, and those that have nothing left in them.
 fn Water.remove_spent(edit self, edit ledger: Ledger, is_unplugged: Bool) {
+  proved require is_in_step(@drops, ledger)
+  claim is_in_step(@drops, ledger)
+  claim is_unplugged or ledger.drain == (old ledger).drain
+
   for k in reverse 0..@drops.size {
     at = @drops[k].at
     has_fallen_out = is_unplugged and room.is_over_plughole(at) and at.y > room.floor + 1.0
-    if has_fallen_out or ledger.drops[k].water == 0 {
-      ledger.drain_away(k)
-      _ = @drops.swap_remove(k)
-    }
+    if has_fallen_out or ledger.drops[k].water == 0 { @remove(edit ledger, k) }
   }
 }
+
+fn Water.remove(edit self, edit ledger: Ledger, k: Size) {
+  // Only a drop that has fallen through the plughole takes anything to the drain.
+  proved require k < @drops.size and is_in_step(@drops, ledger)
+  proved require ledger.drops[k] == Mix {} or is_below_plughole(@drops[k].at)
+
+  ledger.drain_away(k)
+  _ = @drops.swap_remove(k)
+}
+
+spec fn is_below_plughole(at: Point) -> Bool { room.is_over_plughole(at) and at.y > room.floor }

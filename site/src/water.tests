@@ -105,3 +105,22 @@ test "the drops near a place are found, with the nearest first" {
     }
   }
 }
+
+test "the drain gets just the drops that were at the plughole" {
+  var basin = basin_filled_to(77.0)
+  for _ in 0..120 {
+    before = copy basin
+    basin.run(1, is_unplugged: true)
+    left = Set.of(basin.ledger.serials)
+    var gone = Mix {}
+    for k, drop in before.water.drops {
+      if left.has(drop.serial) { continue }
+      gone.add(before.ledger.drops[k])
+      expect before.ledger.drops[k] == Mix {} or (50.0 < drop.at.x < 70.0 and drop.at.y > 85.0)
+    }
+
+    expect basin.ledger.drain.water == before.ledger.drain.water + gone.water
+  }
+
+  expect basin.ledger.drain.water > 100_000
+}

@@ -27,7 +27,7 @@ pub type World {
   pub readonly sponge: Sponge,
   pub readonly time: F64 = 0.0,
   pub readonly hand: Hand = Hand(),
-  pub plumbing: Plumbing = Plumbing(),
+  pub readonly plumbing: Plumbing = Plumbing(),
   pub readonly droppers: Droppers = Droppers(),
   pub readonly paper: Paper = Paper(),
   pub readonly verdict: Verdict? = none,
@@ -37,6 +37,11 @@ pub type World {
 }
   // Each drop's place goes with its own mixture.
   claim is_in_step(@water.drops, @ledger)
+
+  // A plugged basin loses nothing to the drain.
+  claim every method {
+    @plumbing.is_unplugged() or @ledger.drain == (old @ledger).drain
+  }
 
   // Nothing takes back a stamp.
   claim every method { (@verdict?.stamps else 0) >= ((old @verdict)?.stamps else 0) }
@@ -68,6 +73,10 @@ pub fn World.step(edit self, pointer: Pointer?) {
   @find_level()
   @sponge.step(edit @ledger, edit @water, @hand.grip(), @level)
 }
+
+pub fn World.toggle_plug(edit self) { @plumbing.toggle_plug() }
+
+pub fn World.refill(edit self) { @plumbing.refill() }
 
 // How many stamps have landed on the paper.
 pub fn World.stamps(self) -> Size { @verdict?.stamps else 0 }
