@@ -2,12 +2,21 @@
 import browser
 import widgets/shortcuts
 import widgets/tooltips
+import ./droppers { Droppers }
 import ./ledger { Ledger }
 import ./panel { Panel }
+import ./plumbing { Plumbing }
 import ./session
 import ./sponge { Sponge }
 import ./touch
 import ./water { Water }
+import ./world { World }
+
+// Once a sponge is set up, only the tap and the droppers add anything.
+claim never uses Ledger.supply except [World.new, Plumbing.step, Droppers.step]
+
+// Blotting is the one way to take the sponge below a third of its water, and only a stamp does it.
+claim never uses Ledger.blot except [World.stamp]
 
 // The sponge drinks only by touch, and trades with the basin only through a mouth that's open.
 claim never uses Ledger.soak_up except [touch.draw_in]

@@ -40,6 +40,11 @@ pub fn Droppers.new() -> Droppers { Droppers {} }
 pub fn Droppers.step(edit self, pinched: Dropper?, edit ledger: Ledger, edit water: Water) {
   proved require is_in_step(water.drops, ledger)
   claim is_in_step(water.drops, ledger)
+  claim pinched is not none or identical(ledger, old ledger)
+
+  // A dropper is no way to get clean water without a refill.
+  claim ledger.supplied.grains() - (old ledger).supplied.grains()
+    == 250 * (ledger.supplied.water - (old ledger).supplied.water)
 
   @seconds_since += step_seconds
   dropper = pinched else return

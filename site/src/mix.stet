@@ -14,7 +14,14 @@ pub fn Mix.amount_of(self, stuff: Stuff) -> Size {
   }
 }
 
-pub fn Mix.pigment(self) -> Size { @rose + @indigo + @teal }
+// A claim counts pigment with this, since it can't overflow.
+pub spec fn Mix.grains(self) -> Int { @rose + @indigo + @teal }
+
+pub fn Mix.pigment(self) -> Size {
+  claim result == @grains()
+
+  @rose + @indigo + @teal
+}
 
 pub spec fn Mix.is_wet_or_empty(self) -> Bool { @water > 0 or self == Mix {} }
 

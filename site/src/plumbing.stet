@@ -26,6 +26,23 @@ pub type Plumbing {
   pub readonly handle_turn: F64 = 0.0,
   steps_in_stage: Size = 0,
 }
+  // Each refill is counted once, as it begins, and nothing else changes the count.
+  claim every pub method {
+    @refills
+      == old @refills + (if @is_refilling() and not (old self).is_refilling() { 1 } else { 0 })
+  }
+
+  // A refill goes through its stages in order, so the plug has been out before the tap runs.
+  claim every pub method { @stage == old @stage or can_follow(old @stage, @stage) }
+
+table can_follow(before: Stage, after: Stage) -> Bool {
+  :plugged   | :unplugged or :emptying => true
+  :unplugged | :plugged or :emptying   => true
+  :emptying  | :trickling              => true
+  :trickling | :filling                => true
+  :filling   | :plugged                => true
+  _          | _                       => false
+}
 
 pub fn Plumbing.new() -> Plumbing { Plumbing {} }
 
@@ -40,6 +57,8 @@ pub fn Plumbing.toggle_plug(edit self) {
 }
 
 pub fn Plumbing.refill(edit self) {
+  claim @is_refilling()
+
   if @is_refilling() { return }
   @refills += 1
   @begin(:emptying)
@@ -50,6 +69,10 @@ fn Plumbing.begin(edit self, stage: Stage) { (@stage, @steps_in_stage) = (stage,
 pub fn Plumbing.step(edit self, edit ledger: Ledger, edit water: Water) {
   proved require is_in_step(water.drops, ledger)
   claim is_in_step(water.drops, ledger)
+
+  // The tap runs only in the last stage of a refill, and gives only clean water.
+  claim old @stage == :filling or identical(ledger, old ledger)
+  claim ledger.supplied.grains() == (old ledger).supplied.grains()
 
   @steps_in_stage += 1
   @plug_lift += ((if @is_unplugged() { 1.0 } else { 0.0 }) - @plug_lift) * 0.25
@@ -69,6 +92,7 @@ pub fn Plumbing.step(edit self, edit ledger: Ledger, edit water: Water) {
 fn Plumbing.run_tap(self, edit ledger: Ledger, edit water: Water) {
   proved require is_in_step(water.drops, ledger)
   claim is_in_step(water.drops, ledger)
+  claim ledger.supplied.grains() == (old ledger).supplied.grains()
 
   fullness = F64(ledger.loose_water()) / F64(basinful)
   width = (F64(drops_across) * (1.4 - fullness * 0.95)).to_int_clamped(1, drops_across)

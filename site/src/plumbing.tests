@@ -2,10 +2,10 @@ import ./lattice
 
 type Sink { plumbing: Plumbing = Plumbing(), ledger: Ledger, water: Water = Water() }
 
-// A basin that's a third full, with one drop of paint in it.
-fn Sink.new() -> Sink {
+// A basin that's a third full unless it's told otherwise, with one drop of paint in it.
+fn Sink.new(level: F64 = 77.0) -> Sink {
   var sink = Sink { ledger: Ledger(List.filled(lattice.pore_count, Mix {}), 0) }
-  sink.water.fill_to(edit sink.ledger, 77.0, _ => none)
+  sink.water.fill_to(edit sink.ledger, level, _ => none)
   sink.water.supply(edit sink.ledger, point(55.0, 76.0), Point.zero(), Mix {
     water: 100,
     rose: 5000,
@@ -43,4 +43,12 @@ test "pulling the plug empties the basin, and brings no water and no refill" {
   sink.run(10)
   expect sink.ledger.tally().basin == Mix {}
   expect sink.plumbing.stage == :plugged and sink.plumbing.refills == 0
+}
+
+test "the tap waits until the basin is empty, however full it was" {
+  var sink = Sink(level: 52.0)
+  expect sink.ledger.loose_water() > 700_000
+  sink.plumbing.refill()
+  while sink.plumbing.stage != :filling { sink.run(1) }
+  expect sink.ledger.loose_water() < 1000
 }

@@ -52,6 +52,8 @@ pub fn Water.new() -> Water { Water {} }
 pub fn Water.supply(edit self, edit ledger: Ledger, at: Point, velocity: Point, mix: Mix) {
   proved require is_in_step(@drops, ledger) and mix.water > 0
   claim is_in_step(@drops, ledger)
+  claim ledger.supplied.water == (old ledger).supplied.water + mix.water
+  claim ledger.supplied.grains() == (old ledger).supplied.grains() + mix.grains()
 
   @drops.push(Drop { serial: ledger.drops_made, at, velocity })
   ledger.supply(mix)

@@ -43,6 +43,21 @@ pub type World {
     @plumbing.is_unplugged() or @ledger.drain == (old @ledger).drain
   }
 
+  // Nothing comes into the world unless the tap is running or a dropper is held, and only a dropper
+  // brings paint.
+  claim every pub method {
+    @press?.target == :dropper
+      or (@ledger.supplied.grains() == (old @ledger).supplied.grains()
+        and ((old @plumbing).stage == :filling or @ledger.supplied == (old @ledger).supplied))
+  }
+
+  // Each refill is counted once.
+  claim every pub method {
+    @plumbing.refills
+      == (old @plumbing).refills
+        + (if @plumbing.is_refilling() and not (old @plumbing).is_refilling() { 1 } else { 0 })
+  }
+
   // Nothing takes back a stamp.
   claim every method { (@verdict?.stamps else 0) >= ((old @verdict)?.stamps else 0) }
 
@@ -56,13 +71,6 @@ pub fn World.new(seed: Int) -> World {
 }
 
 pub fn World.step(edit self, pointer: Pointer?) {
-  // Nothing else can add to the world.
-  claim never uses Ledger.supply except [Plumbing.step, Droppers.step]
-
-  // Blotting is the one way to take the sponge below a third of its water, and only a stamp does
-  // it.
-  claim never uses Ledger.blot except [World.stamp]
-
   @time += step_seconds
   was_flattened = @hand.flatten()
   @follow(pointer)
