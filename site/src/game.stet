@@ -16,7 +16,6 @@ pub type Order = squeeze(along: F64) | toggle_plug | refill | stamp | new_sponge
 // `unaided_stamps` is how many stamps the sponge had had by then.
 pub type Game {
   pub readonly world: World,
-  seed: Int,
   routine: Routine = Routine([]),
   is_watching: Bool = false,
   is_untouched: Bool = true,
@@ -39,18 +38,26 @@ pub type Game {
   // The demonstration's help is always noted, and is forgotten only with a new sponge.
   claim if @is_watching { @was_helped }
   claim every method {
-    if old @was_helped and @seed == old @seed { @was_helped }
+    if old @was_helped and @world.seed == (old @world).seed { @was_helped }
   }
-  claim every method { @seed >= old @seed }
+  claim every method { @world.seed >= (old @world).seed }
+
+  // Only a new sponge starts the counts again.
+  claim every method {
+    if @world.seed == (old @world).seed {
+      @world.stamps() >= (old @world).stamps()
+        and @world.plumbing.refills >= (old @world).plumbing.refills
+    }
+  }
 
   // Help that comes after a stamp is never held against that stamp.
   claim every method {
-    if @seed == old @seed and @world.stamps() == (old @world).stamps() {
+    if @world.seed == (old @world).seed and @world.stamps() == (old @world).stamps() {
       @was_stamp_helped() == (old self).was_stamp_helped()
     }
   }
 
-pub fn Game.new(seed: Int) -> Game { Game { world: World(seed), seed } }
+pub fn Game.new(seed: Int) -> Game { Game { world: World(seed) } }
 
 pub fn Game.obey(edit self, order: Order) {
   was_watching = @is_watching
@@ -76,8 +83,7 @@ fn Game.take_over(edit self) {
 }
 
 fn Game.next_sponge(edit self) {
-  @seed += 1
-  (@world, @routine) = (World(@seed), Routine([]))
+  (@world, @routine) = (World(@world.seed + 1), Routine([]))
   (@is_watching, @was_helped) = (false, false)
 }
 
@@ -141,6 +147,10 @@ pub data Report {
 }
 
 pub fn Game.report(self) -> Report {
+  claim result.tally == @world.ledger.tally() and result.verdict == @world.verdict
+  claim result.refills == @world.plumbing.refills and result.stamps == @world.stamps()
+  claim result.fewest_refills == @fewest_refills and result.was_helped == @was_helped
+
   Report {
     tally: @world.ledger.tally(),
     refills: @world.plumbing.refills,

@@ -30,7 +30,7 @@ test "the demonstration cleans the sponge in three refills, sets no record, and 
   expect game.report().fewest_refills is none and game.report().was_stamp_helped
 
   run(edit game, 1)
-  expect game.report().is_watching and game.report().verdict is none and game.seed == 2
+  expect game.report().is_watching and game.report().verdict is none and game.world.seed == 2
 }
 
 test "a player's clean stamp sets a record, which a dirty one and a new sponge leave alone" {

@@ -60,6 +60,11 @@ pub type Ledger {
 
 spec fn held(mixes: [Mix], stuff: Stuff) -> Int { mixes.sum(mix => mix.amount_of(stuff)) }
 
+// The grains of all three pigments that are in the sponge.
+pub spec fn Ledger.paint_in_sponge(self) -> Int {
+  held(@pores, :rose) + held(@pores, :indigo) + held(@pores, :teal)
+}
+
 // Whether two lists are the same everywhere but at `a` and `b`.
 pub spec fn differ_only_at(before: [Mix], after: [Mix], a: Int, b: Int) -> Bool {
   before.size == after.size

@@ -10,19 +10,25 @@ pub const scoring_stamps = 3
 // met the paper. `stamps` is how many it has had, counting this one.
 pub data Verdict { stain: Size, left: Size, refills: Size, stamps: Size }
 
-pub fn Verdict.is_clean(self) -> Bool { @left * 100 <= @stain * clean_percent }
+pub fn Verdict.is_clean(self) -> Bool {
+  claim result == (20 * @left <= @stain)
+
+  @left * 100 <= @stain * clean_percent
+}
 
 pub fn Verdict.is_late(self) -> Bool { @stamps > scoring_stamps }
 
 // This rounds up, so that a sponge that isn't clean never reads as if it were.
 pub fn Verdict.tenths_of_a_percent(self) -> Int {
   claim if @stain > 0 { (result <= clean_percent * 10) == @is_clean() }
+  claim if @stain > 0 { (result - 1) * @stain < @left * 1000 <= result * @stain }
 
   (@left * 1000 + max(@stain, 1) - 1) / max(@stain, 1)
 }
 
 pub fn Verdict.headline(self) -> Str {
-  claim if result == "Masterful." { @is_clean() and @stamps <= 3 }
+  claim if result == "Masterful." { @is_clean() and @stamps <= 3 and @refills <= 1 }
+  claim (result == "Masterful." or result == "Clean!") == @is_clean()
 
   if @is_clean() {
     return if @refills <= 1 and not @is_late() { "Masterful." } else { "Clean!" }

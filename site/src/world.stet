@@ -22,6 +22,7 @@ data Press { target: Target, at: Point }
 // `level` is the water's surface, `verdict` is on the latest stamp, and `stain` is the grains of
 // pigment that the sponge began with.
 pub type World {
+  pub readonly seed: Int,
   pub readonly ledger: Ledger,
   pub readonly water: Water,
   pub readonly sponge: Sponge,
@@ -31,7 +32,7 @@ pub type World {
   pub readonly droppers: Droppers = Droppers(),
   pub readonly paper: Paper = Paper(),
   pub readonly verdict: Verdict? = none,
-  stain: Size,
+  pub readonly stain: Size,
   press: Press? = none,
   pub readonly level: F64 = room.fill_line,
 }
@@ -58,16 +59,33 @@ pub type World {
         + (if @plumbing.is_refilling() and not (old @plumbing).is_refilling() { 1 } else { 0 })
   }
 
+  // It's the same sponge for as long as the world lasts.
+  claim every method { @seed == old @seed and @stain == old @stain }
+
+  // The verdict changes only with a new stamp, and is given the paint that the sponge held as it
+  // met the paper, and the refills so far.
+  claim every pub method {
+    @verdict == old @verdict
+      or (@verdict is some(verdict)
+        and verdict.stamps == (old self).stamps() + 1
+        and verdict.stain == @stain
+        and verdict.left == (old @ledger).paint_in_sponge()
+        and verdict.refills == @plumbing.refills)
+  }
+
   // Nothing takes back a stamp.
   claim every method { (@verdict?.stamps else 0) >= ((old @verdict)?.stamps else 0) }
 
 pub fn World.new(seed: Int) -> World {
+  claim result.seed == seed and result.stain == result.ledger.paint_in_sponge()
+  claim result.verdict is none and result.plumbing.refills == 0
+
   var rng = random.new(seed)
   foam = Foam(edit rng)
   sponge = Sponge(foam, point(room.width / 2.0, room.rack - body.half_height))
   var ledger = Ledger(stain.fill(foam, edit rng), paper.patch_count), water = Water()
   water.fill_to(edit ledger, room.fill_line, at => sponge.body.contact(at))
-  World { stain: ledger.supplied.pigment(), ledger, water, sponge }
+  World { seed, stain: ledger.tally().sponge.pigment(), ledger, water, sponge }
 }
 
 pub fn World.step(edit self, pointer: Pointer?) {
