@@ -3,9 +3,11 @@ import browser
 import widgets/shortcuts
 import widgets/tooltips
 import ./droppers { Droppers }
+import ./game { Game }
 import ./ledger { Ledger }
 import ./panel { Panel }
 import ./plumbing { Plumbing }
+import ./routine
 import ./session
 import ./sponge { Sponge }
 import ./touch
@@ -29,6 +31,9 @@ claim never uses Ledger.mingle except [Water.trade]
 // Nothing reaches the drain but by the plughole.
 claim never uses Ledger.drain_away except [Water.remove]
 claim never uses Water.remove except [Water.remove_spent]
+
+// The demonstration can't help without being noted.
+claim never uses routine.demonstration except [Game.demonstrate]
 
 view Page() {
   var listener = shortcuts.Listener()

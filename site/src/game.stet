@@ -40,6 +40,9 @@ pub type Game {
   claim every method {
     if old @was_helped and @world.seed == (old @world).seed { @was_helped }
   }
+  claim every method {
+    if old @was_helped and not @was_helped { @routine.is_done() }
+  }
   claim every method { @world.seed >= (old @world).seed }
 
   // Only a new sponge starts the counts again.
@@ -60,6 +63,16 @@ pub type Game {
 pub fn Game.new(seed: Int) -> Game { Game { world: World(seed) } }
 
 pub fn Game.obey(edit self, order: Order) {
+  // Any order stops the demonstration, and leaves none of its moves to be made.
+  claim @is_watching == (order is :toggle_watching and not old @is_watching) and not @is_untouched
+  claim if old @is_watching {
+    @routine.moves_left() == match order {
+      :squeeze(_) => 1
+      :stamp => routine.stamp().size
+      else => 0
+    }
+  }
+
   was_watching = @is_watching
   @take_over()
   match order {
@@ -90,6 +103,8 @@ fn Game.next_sponge(edit self) {
 // It carries on with the sponge that's there, so that nobody's work is thrown away, but it needs
 // water to do so.
 fn Game.demonstrate(edit self) {
+  claim @is_watching
+
   if @world.plumbing.is_unplugged() or @world.level > room.rack { @world.refill() }
   if not @was_helped { @unaided_stamps = @world.stamps() }
   @routine = Routine(routine.demonstration())
@@ -103,6 +118,19 @@ pub fn Game.step(edit self, pointer: Pointer?) {
       and seen.stamps <= 3
       and not @was_helped {
     @fewest_refills is some(best) and best <= seen.refills
+  }
+
+  // A press takes over, and the demonstration never starts by itself once anything has been
+  // touched.
+  claim if pointer?.is_pressed == true {
+    not @is_watching and not @is_untouched and @routine.is_done()
+  }
+
+  claim if not old @is_untouched and not old @is_watching {
+    not @is_watching
+      and not @is_untouched
+      and @was_helped == old @was_helped
+      and @world.seed == (old @world).seed
   }
 
   if @is_untouched and @world.time > patience_seconds { @demonstrate() }
