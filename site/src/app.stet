@@ -6,6 +6,7 @@ import ./droppers { Droppers }
 import ./game { Game }
 import ./ledger { Ledger }
 import ./panel { Panel }
+import ./paper { Paper }
 import ./plumbing { Plumbing }
 import ./routine
 import ./session
@@ -19,6 +20,11 @@ claim never uses Ledger.supply except [World.new, Plumbing.step, Droppers.step]
 
 // Blotting is the one way to take the sponge below a third of its water, and only a stamp does it.
 claim never uses Ledger.blot except [World.stamp]
+claim never uses Ledger.blot except [Sponge.stamp]
+
+// A print changes only by bleeding, until the next stamp.
+claim never uses Ledger.bleed except [Paper.step]
+claim never uses Ledger.change_sheet except [World.stamp]
 
 // The sponge drinks only by touch, and trades with the basin only through a mouth that's open.
 claim never uses Ledger.soak_up except [touch.draw_in]

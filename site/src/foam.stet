@@ -19,6 +19,9 @@ pub fn Pore.room_when(self, stretch: F64) -> F64 { @room * (stretch + (1.0 - str
 // How large it looks in the cut face.
 pub fn Pore.radius(self) -> F64 { (@room / usual_room).pow(0.6) * 0.93 }
 
+// How far from its middle it wets the paper. Even the smallest pore leaves a mark.
+pub fn Pore.print_radius(self) -> F64 { max(@radius() * 0.8, 0.75) }
+
 // A throat, and how easily liquid passes through it.
 pub data Channel { throat: Throat, ease: F64 }
 

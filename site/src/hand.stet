@@ -51,6 +51,9 @@ pub fn pinch_point(body: Body, at: Point) -> F64? {
 }
 
 pub fn Hand.step(edit self, pointer: Pointer?, body: Body) {
+  // The sponge is pressed flat only where the paper is.
+  claim if @flatten() == 1.0 and (old self).flatten() < 1.0 { is_lined_up(body) }
+
   is_pressed = pointer?.is_pressed == true
   aim = if pointer is some(seen) { pinch_point(body, seen.at) } else { none }
   if is_pressed and not @was_pressed and pointer is some(seen) and aim is some(along) {
@@ -99,11 +102,13 @@ fn Hold.squeeze(edit self) {
   @grip.squeeze = min(@grip.squeeze + (1.6 - @grip.squeeze) * step_seconds / squeeze_seconds, 1.0)
 }
 
+pub fn is_lined_up(body: Body) -> Bool { (body.center - paper.center).length() < 2.5 }
+
 // The sponge is first lined up with the sheet, and any squeeze is eased off.
 fn Hold.flatten(edit self, body: Body) {
   @grip.goal = paper.center + point(@grip.along, 0.0)
   @relax()
-  if @grip.squeeze < 0.05 and (body.center - paper.center).length() < 2.5 {
+  if @grip.squeeze < 0.05 and is_lined_up(body) {
     @grip.flatten = min(@grip.flatten + step_seconds / stamp_seconds, 1.0)
   }
 }

@@ -25,24 +25,32 @@ pub fn Paper.new() -> Paper { Paper {} }
 // Whether a sponge that's held here is meant for the paper.
 pub fn is_in_reach(at: Point) -> Bool { (at - center).abs().max_abs_component() < 9.0 }
 
-// The patches that lie under a round pore.
+// A place in the room, as it's measured in patches from the middle of the first one.
+fn on_sheet(at: Point) -> Point { (at - top_left) / patch_size - 0.5 }
+
+// Whether the middle of a patch is covered by a round pore.
+pub fn is_under(patch: Size, at: Point, radius: F64) -> Bool {
+  (point(F64(patch % columns), F64(patch / columns)) - on_sheet(at)).length() <= radius / patch_size
+}
+
 pub fn patches_under(at: Point, radius: F64) -> List<Size> {
-  (middle, reach) = ((at - top_left) / patch_size - 0.5, radius / patch_size)
+  claim every patch in result { is_under(patch, at, radius) }
+
+  (middle, reach) = (on_sheet(at), radius / patch_size)
+  (first, past) = (middle - reach, middle + reach + 1.0)
   var found = List<Size>()
-  for row in (middle.y - reach).to_int_clamped(0, rows)..(middle.y + reach + 1.0).to_int_clamped(
-    0,
-    rows,
-  ) {
-    for column in (middle.x - reach).to_int_clamped(0, columns)..(middle.x
-        + reach
-        + 1.0).to_int_clamped(0, columns) {
-      if (point(F64(column), F64(row)) - middle).length() <= reach {
-        found.push(row * columns + column)
-      }
+  for row in first.y.to_int_clamped(0, rows)..past.y.to_int_clamped(0, rows) {
+    for column in first.x.to_int_clamped(0, columns)..past.x.to_int_clamped(0, columns) {
+      patch = row * columns + column
+      if is_under(patch, at, radius) { found.push(patch) }
     }
   }
 
   found
+}
+
+spec fn are_side_by_side(a: Int, b: Int) -> Bool {
+  (a % columns - b % columns).abs() + (a / columns - b / columns).abs() == 1
 }
 
 // Each stamp gets a blank sheet. The sponge is in the way, so nobody sees the last one go.
@@ -52,6 +60,8 @@ pub fn Paper.begin_print(edit self, edit ledger: Ledger) {
 }
 
 pub fn Paper.step(edit self, edit ledger: Ledger) {
+  claim before Ledger.bleed(_, from, to, _) { are_side_by_side(from, to) }
+
   age = @age else return
   @age = age + step_seconds
   if age > bleeding_seconds { return }

@@ -307,12 +307,19 @@ fn Sponge.shed_drops(edit self, mouth: Mouth, flow: F64, edit ledger: Ledger, ed
 
 // ## Onto the paper
 
+spec fn Sponge.lies_on(self, pore: PoreId, patch: Size) -> Bool {
+  pore < @foam.pores.size
+    and paper.is_under(patch, @body.place(@foam.pores[pore].at), @foam.pores[pore].print_radius())
+}
+
 // Each pore of the cut face wets the patches that it lies on, and air takes that liquid's place.
 pub fn Sponge.stamp(edit self, edit ledger: Ledger) {
+  claim before Ledger.blot(_, pore, patch, _) { (old self).lies_on(pore, patch) }
+
   for pore, shape in @foam.pores {
     had = ledger.pores[pore].water
     amount = whole(stamp_depth * F64(had) / shape.room)
-    for patch in paper.patches_under(@body.place(shape.at), max(shape.radius() * 0.8, 0.75)) {
+    for patch in paper.patches_under(@body.place(shape.at), shape.print_radius()) {
       ledger.blot(pore, patch, amount)
     }
 

@@ -198,7 +198,15 @@ test "a sponge that's wrung out still dents and passes air, and drinks when it's
 test "a stamp puts one pore's paint on the paper under that pore, and nowhere else" {
   var rng = random.new(3)
   var sponge = Sponge(Foam(edit rng), paper.center)
-  painted = 2 * lattice.columns + 17  // This is in the upper right.
+
+  // These are in the upper right, two corners and the middle.
+  (row, column, place) = each(
+    (2, 17, point(13.8, -5.9)),
+    (0, 0, point(-23.65, -9.8)),
+    (10, 21, point(22.55, 9.8)),
+    (5, 10, point(-0.55, 0.0)),
+  )
+  painted = row * lattice.columns + column
   mixes =
     List.filled_by(pore_count, k => Mix { water: 700, rose: if k == painted { 7000 } else { 0 } })
   var ledger = Ledger(mixes, paper.patch_count)
@@ -207,6 +215,6 @@ test "a stamp puts one pore's paint on the paper under that pore, and nowhere el
   expect ledger.tally().paper.rose > 0
   for k, patch in ledger.patches {
     at = paper.top_left + point(F64(k % paper.columns) + 0.5, F64(k / paper.columns) + 0.5) * 0.5
-    expect patch.rose == 0 or (at - paper.center - point(13.8, -5.9)).length() < 1.6
+    expect patch.rose == 0 or (at - paper.center - place).length() < 1.6
   }
 }

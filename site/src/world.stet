@@ -89,6 +89,9 @@ pub fn World.new(seed: Int) -> World {
 }
 
 pub fn World.step(edit self, pointer: Pointer?) {
+  // A stamp lands only when the sponge is at the paper.
+  claim @stamps() == (old self).stamps() or hand.is_lined_up((old @sponge).body)
+
   @time += step_seconds
   was_flattened = @hand.flatten()
   @follow(pointer)
