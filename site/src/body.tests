@@ -39,3 +39,18 @@ test "it can't be carried out of the basin's sides or through the rack" (x: i16,
   expect room.left + half_width < body.center.x < room.right - half_width
   expect half_height < body.center.y < room.rack - half_height
 }
+
+// A pore's mouth is placed by `place`, and the water is kept out by `contact`.
+test "the outline is where the water meets it, however it's tipped and dented" {
+  (along, squeeze) = (each(-18.0, 0.0, 18.0), each(0.0, 1.0))
+  var body = Body(point(60.0, 30.0))
+  run(edit body, Grip { along, goal: point(60.0 + along, 30.0), squeeze }, 1.0, 87.0)
+  expect along == 0.0 or body.angle.abs() > 0.05
+  for x in -21..=21 {
+    if body.is_covered_at(F64(x)) { continue }
+    for side in [-1.0, 1.0] {
+      edge = body.place(point(F64(x), side * half_height))
+      expect body.contact(edge)?.depth.is_near(room.clearance, 0.55) == true
+    }
+  }
+}

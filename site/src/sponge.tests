@@ -161,6 +161,67 @@ test "a pore that has air in it slowly soaks up a drop at its mouth, and no othe
   expect bench.sponge.chambers[mouth.pore].air == 47.0
 }
 
+// A mouth on the underside of a sponge in an empty basin, whose pore is drawing in 50 microliters.
+fn Bench.suck(edit self, level: F64) -> PoreId {
+  mouth = copy @sponge.foam.mouths[50]
+  @sponge.pressure[mouth.pore] = -50.0
+  @sponge.breathe(mouth, 1.0, level, edit @ledger, edit @water)
+  mouth.pore
+}
+
+test "a swelling pore draws water if any touches it, and otherwise air, unless it's deep under" {
+  (distance, level, water, air) =
+    each((1.9, 87.0, 50, 0.0), (2.1, 87.0, 0, 50.0), (2.1, 35.0, 0, 50.0), (2.1, 31.0, 0, 0.0))
+  var bench = Bench(25.0, 87.0)
+  at = point(60.0, 25.0) + bench.sponge.foam.mouths[50].at + point(0.6, 0.8) * distance
+  bench.water.supply(edit bench.ledger, at, Point.zero(), Mix { water: 100 })
+
+  // A drop can't be found until the water has had a step.
+  bench.water.step(edit bench.ledger, false, _ => none)
+  full = bench.held().water
+  pore = bench.suck(level)
+  expect bench.held().water == full + water
+
+  // A pore in the air may drip too, which lets in as much air as it starts to give out.
+  chamber = bench.sponge.chambers[pore]
+  expect (chamber.air - chamber.welling).is_near(air, 0.001)
+}
+
+test "a drop comes out at its own pore's mouth, however the sponge is tipped and dented" {
+  var bench = Bench(25.0, 87.0)
+  bench.hold(each(-18.0, 12.0), 1.0, 25)
+  open = bench.sponge.foam.mouths.filter(mouth => not bench.sponge.is_covered(mouth))
+  for mouth in copy open {
+    first = bench.water.drops.size
+    bench.sponge.pressure[mouth.pore] = 150.0
+    bench.sponge.breathe(mouth, 1.0, 87.0, edit bench.ledger, edit bench.water)
+    expect bench.water.drops.size > first
+    for drop in bench.water.drops[first..] {
+      way = drop.at - bench.sponge.body.place(mouth.at)
+      expect way.length() < 1.7 and way.dot(mouth.outward) > 0.0
+    }
+  }
+}
+
+test "a full sponge that's held in the air drips a little, and its lower rows stay the wetter" {
+  var bench = Bench(25.0, 87.0)
+  full = bench.held().water
+  bench.hold(0.0, 0.0, 600)
+  expect full * 85 / 100 < bench.held().water < full * 95 / 100
+  air_in = List.filled_by(pore_count, pore => bench.sponge.airiness(pore))
+  expect air_in[..44].sum() > air_in[198..].sum() * 1.3
+}
+
+test "air takes the place of what a stamp takes" {
+  var rng = random.new(3)
+  var sponge = Sponge(Foam(edit rng), paper.center)
+  var ledger = Ledger(stain.fill(sponge.foam, edit rng), paper.patch_count)
+  sponge.stamp(edit ledger)
+  for pore, mix in ledger.pores {
+    expect sponge.chambers[pore].air > 0.0 and sponge.surplus_in(pore, mix).abs() <= 0.5
+  }
+}
+
 test "the mouths under the fingers are shut, and the rest are open" {
   var bench = Bench(25.0, 87.0)
   along = each(-18.0, 3.0)
