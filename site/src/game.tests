@@ -10,9 +10,9 @@ fn finish_routine(edit game: Game) {
 
 test "the demonstration starts by itself, and a press takes over from it" {
   var game = Game(1)
-  run(edit game, 8)
+  for _ in 0..9 * 60 - 1 { game.step(none) }
   expect not game.report().is_watching
-  run(edit game, 2)
+  run(edit game, 1)
   expect game.report().is_watching and game.world.hand.grip() is not none
 
   game.step(Pointer { at: room.point(103.0, 20.0), is_pressed: true })

@@ -61,6 +61,11 @@ pub fn Paper.begin_print(edit self, edit ledger: Ledger) {
 
 pub fn Paper.step(edit self, edit ledger: Ledger) {
   claim before Ledger.bleed(_, from, to, _) { are_side_by_side(from, to) }
+  claim before Ledger.bleed(sheet, from, to, _) {
+    from < sheet.patches.size
+      and to < sheet.patches.size
+      and sheet.patches[to].water < sheet.patches[from].water
+  }
 
   age = @age else return
   @age = age + step_seconds

@@ -59,6 +59,8 @@ test "one grain decides whether a sponge is clean" {
 }
 
 expect Verdict { stain: 100, left: 0, refills: 1, stamps: 1 }.headline() == "Masterful."
+expect Verdict { stain: 100, left: 5, refills: 0, stamps: 1 }.headline() == "Masterful."
+expect Verdict { stain: 100, left: 15, refills: 0, stamps: 1 }.headline() == "Nearly there."
 expect Verdict { stain: 100, left: 16, refills: 0, stamps: 1 }.headline() == "Not clean yet."
 
 test "a fourth stamp is judged like the others, but a clean one is no record" {

@@ -110,3 +110,91 @@ test "a refill sends no wave over either rim" {
 
   expect not world.plumbing.is_refilling()
 }
+
+fn hold_at(edit world: World, at: Point, steps: Int) {
+  for _ in 0..steps { world.step(Pointer { at, is_pressed: true }) }
+}
+
+test "no drop jumps or gets inside the sponge, while it's squeezed, lifted, drained and refilled" {
+  set_time_limit(2m)
+  var world = World(2), longest = 0.0, deepest = 0.0
+  for step in 0..900 {
+    places = Map.of(world.water.drops, drop => (drop.serial, drop.at))
+    shape = copy world.sponge.body
+    if step == 300 { world.refill() }
+    at = point(60.0, if step % 450 < 150 { 70.0 } else { 35.0 })
+    world.step(Pointer { at, is_pressed: step % 450 < 350 })
+    for drop in world.water.drops {
+      was = places.get(drop.serial) else continue
+      longest = max(longest, (drop.at - was).length())
+      deepest = max(deepest, shape.contact(drop.at)?.depth else 0.0)
+    }
+  }
+
+  expect longest < 4.0 and deepest < 0.5
+}
+
+test "the level is where the water's surface is, with the sponge in it or lifted out" {
+  var world = World(1)
+  hold_at(edit world, point(60.0, 70.0), 1)
+  hold_at(edit world, point(60.0, each(70.0, 20.0)), 420)
+  heights = world.water.drops.filter(drop => drop.at.x < 25.0).map(drop => drop.at.y)
+  expect world.level.is_near(heights.sorted_by(y => y)[10], 1.5)
+}
+
+test "holding the tap is one refill, and holding the plug is one pull" {
+  set_time_limit(2m)
+  var world = World(1)
+  hold_at(edit world, point(103.0, 20.0), 900)
+  expect world.plumbing.refills == 1 and world.plumbing.stage == :plugged
+
+  world.step(none)
+  for _ in 0..10 {
+    hold_at(edit world, point(60.0, 86.5), 1)
+    expect world.plumbing.stage == :unplugged
+  }
+}
+
+test "a press that begins in the water works nothing that it's dragged over" {
+  var world = World(1)
+  supplied = copy world.ledger.supplied
+  hold_at(edit world, point(12.0, 65.0), 2)
+  for at in [point(71.0, 10.0), point(103.0, 20.0), point(60.0, 86.5), point(60.0, 70.0)] {
+    hold_at(edit world, at, 2)
+    expect world.hand.grip() is none
+  }
+
+  expect world.ledger.supplied == supplied and world.plumbing.stage == :plugged
+}
+
+test "each dropper gives its own paint" {
+  (x, paint) = each(
+    (71.0, Mix { water: 700, rose: 175_000 }),
+    (79.5, Mix { water: 700, indigo: 175_000 }),
+    (88.0, Mix { water: 700, teal: 175_000 }),
+  )
+  var world = World(1)
+  var expected = world.ledger.tally().basin
+  expected.add(paint)
+  hold_at(edit world, point(x, 10.0), 1)
+  expect world.ledger.tally().basin == expected
+}
+
+test "each stamp gets a fresh sheet, on which it bleeds" {
+  var world = World(1)
+  for _ in 0..2 {
+    (used, stamps) = (world.ledger.tally().paper, world.stamps())
+    hold_at(edit world, world.sponge.body.center, 1)
+    while world.stamps() == stamps { hold_at(edit world, paper.center, 1) }
+    expect world.ledger.old_sheets == used
+
+    fresh = world.ledger.patches.count(patch => patch.water > 0)
+    for _ in 0..200 { world.step(none) }
+    expect world.ledger.patches.count(patch => patch.water > 0) > fresh > 2000
+  }
+}
+
+test "a sponge depends on its seed, and on nothing else" {
+  expect World(4).ledger.pores == World(4).ledger.pores
+  expect World(4).ledger.pores != World(5).ledger.pores
+}
