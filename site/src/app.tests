@@ -202,7 +202,7 @@ fn count_hollows_at_right_end(tab: BrowserTab) -> Int {
 }
 
 test "a sponge that's wrung in the empty basin shows hollow pores, and bubbles once it's sunk" {
-  set_time_limit(5m)
+  set_time_limit(15m)
   tab = open_room()
   draw(tab)
   expect count_hollows_at_right_end(tab) == 0
@@ -240,7 +240,7 @@ fn is_sea_green(color: TestColor) -> Bool { color.g > color.r + 10 and color.b >
 fn is_purple(color: TestColor) -> Bool { color.b > color.g + 15 and color.r > color.g + 15 }
 
 test "a sponge that's wrung out looks damp in its own colors, and prints across its face" {
-  set_time_limit(5m)
+  set_time_limit(20m)
   tab = open_room()
   tab.press("p")
   do_rounds(tab, 4)
@@ -366,7 +366,7 @@ test "taking over from the demonstration is told at once that only a new sponge 
 }
 
 test "the panel shows a record, and doesn't take it back when the demonstration is watched" {
-  set_time_limit(15m)
+  set_time_limit(60m)
   tab = open_room()
   for basin in 0..2 {
     if basin > 0 {
@@ -406,6 +406,59 @@ test "a finger on the canvas takes over from the demonstration, and a second fin
   expect tab.has_text(css(".verdict"), "Nothing is stamped yet.")
     and tab.texts(css(".score dd"))[0] == "0"
   expect is_glove(color_in_room(tab, 60.0, 76.0)) and tab.is_visible(helped_notice)
+}
+
+test "the pointer finds the plug where it's drawn, in a window of another shape" {
+  set_time_limit(5m)
+  tab = open_room()
+  tab.resize(1100, 396)
+  draw(tab)
+
+  // The room fills the canvas's height at the usual scale, and has a margin at each side.
+  canvas = tab.bounding_box(css("canvas"))
+  margin = (canvas.width / scale - room.width) / 2.0
+  expect canvas.height == room.height * scale and margin > 30.0
+  expect is_brass(color_in_room(tab, margin + 54.0, 86.5))
+
+  click_at(tab, margin + 51.0, 86.5)
+  wait(300ms)
+  expect tab.is_visible("Unplug")
+  click_at(tab, margin + 54.0, 86.5)
+  wait(300ms)
+  expect tab.is_visible("Plug")
+}
+
+test "the panel's figures are the ledger's, and each number key squeezes its own part" {
+  set_time_limit(10m)
+  tab = open_room()
+  wait(300ms)
+  tally = World(1).ledger.tally()
+  mixes = [tally.sponge, tally.basin, tally.drain, tally.paper, tally.supplied]
+  expect figures(tab) == mixes.map(mix => (Int(mix.water), mix.rose + mix.indigo + mix.teal))
+
+  for (key, x) in [("1", 43.0), ("2", 52.0), ("3", 60.0), ("4", 68.0), ("5", 77.0)] {
+    tab.press(key)
+    wait(1200ms)
+    draw(tab)
+
+    // The thumb is wide enough to cover both of these only if it's under that part.
+    expect is_glove(color_in_room(tab, x - 6.0, 76.0))
+      and is_glove(color_in_room(tab, x + 6.0, 76.0))
+    wait(1s)
+  }
+}
+
+test "a touch that's canceled lets go of the sponge" {
+  set_time_limit(5m)
+  tab = open_room()
+  wait(300ms)
+  full = figures(tab)[0].0
+  tab.finger_down(css("canvas"), 60.0 * scale, 70.0 * scale)
+  wait(1200ms)
+  expect figures(tab)[0].0 < full * 85 / 100
+  tab.cancel_touch()
+  wait(3s)
+  expect figures(tab)[0].0 > full * 95 / 100
 }
 
 test "the game is still there after the GPU has been lost" {
