@@ -15,6 +15,8 @@ import ./touch
 import ./water { Water }
 import ./world { World }
 
+// These list all the code that may move liquid outside the sponge. That code's own claims say when.
+
 // Once a sponge is set up, only the tap and the droppers add anything.
 claim never uses Ledger.supply except [World.new, Plumbing.step, Droppers.step]
 

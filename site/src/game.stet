@@ -40,10 +40,12 @@ pub type Game {
   claim every method {
     if old @was_helped and @world.seed == (old @world).seed { @was_helped }
   }
+  claim every method { @world.seed >= (old @world).seed }
+
+  // None of its moves are left over for a sponge that counts as unaided.
   claim every method {
     if old @was_helped and not @was_helped { @routine.is_done() }
   }
-  claim every method { @world.seed >= (old @world).seed }
 
   // Only a new sponge starts the counts again.
   claim every method {

@@ -240,6 +240,8 @@ fn Water.remove(edit self, edit ledger: Ledger, k: Size) {
   // Only a drop that has fallen through the plughole takes anything to the drain.
   proved require k < @drops.size and is_in_step(@drops, ledger)
   proved require ledger.drops[k] == Mix {} or is_below_plughole(@drops[k].at)
+  claim is_in_step(@drops, ledger) and ledger.drops == (old ledger).drops.swap_removed(k)
+  claim (old ledger).drops[k] != Mix {} or ledger.drain == (old ledger).drain
 
   ledger.drain_away(k)
   _ = @drops.swap_remove(k)
