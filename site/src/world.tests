@@ -137,9 +137,19 @@ test "no drop jumps or gets inside the sponge, while it's squeezed, lifted, drai
 test "the level is where the water's surface is, with the sponge in it or lifted out" {
   var world = World(1)
   hold_at(edit world, point(60.0, 70.0), 1)
-  hold_at(edit world, point(60.0, each(70.0, 20.0)), 420)
-  heights = world.water.drops.filter(drop => drop.at.x < 25.0).map(drop => drop.at.y)
-  expect world.level.is_near(heights.sorted_by(y => y)[10], 1.5)
+  to = point(60.0, each(70.0, 20.0))
+  hold_at(edit world, to, 300)
+
+  // The water sloshes, so this is an average over time, and over both sides of the sponge.
+  var gap = 0.0
+  for _ in 0..120 {
+    hold_at(edit world, to, 1)
+    beside = world.water.drops.filter(drop => (drop.at.x - 60.0).abs() > 30.0)
+    middle = beside.sum(drop => drop.at.y) / F64(beside.size)
+    gap += (2.0 * middle - room.floor - world.level) / 120.0
+  }
+
+  expect gap.abs() < 1.5
 }
 
 test "holding the tap is one refill, and holding the plug is one pull" {
