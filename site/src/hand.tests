@@ -47,3 +47,14 @@ test "holding still over the paper stamps the sponge, however it was picked up" 
   expect hand.flatten() == 1.0 and hand.grip() is some(grip) and grip.squeeze < 0.01
   expect (held.center - paper.center).length() < 0.2
 }
+
+test "a sponge is pressed on the paper only once it's lined up with the sheet" {
+  (gap, flatten) = each((2.4, 1.0), (2.6, 0.0))
+  held = Body(paper.center + point(0.6, 0.8) * gap)
+  var hand = Hand()
+  for _ in 0..120 {
+    hand.step(Pointer { at: held.center, is_pressed: true }, held)
+  }
+
+  expect hand.flatten() == flatten
+}

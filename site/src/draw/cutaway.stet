@@ -80,8 +80,8 @@ pub fn draw_shadow(edit pass: RenderPass, body: Body, flatten: F32) {
 // `wetness` is the share of a pore's room that's liquid.
 data Pore { at: Vec2, radius: F32, wetness: F32, paint: Vec3, stream: Vec2 }
 
-pub fn draw(edit pass: RenderPass, view: View, sponge: Sponge, mixes: [Mix]) {
-  pores = gpu.Buffer.of(List.filled_by(mixes.size, k => {
+fn pores_of(sponge: Sponge, mixes: [Mix]) -> List<Pore> {
+  List.filled_by(mixes.size, k => {
     (pore, chamber) = (sponge.foam.pores[k], sponge.chambers[k])
     Pore {
       at: pore.at.to_f32(),
@@ -90,8 +90,11 @@ pub fn draw(edit pass: RenderPass, view: View, sponge: Sponge, mixes: [Mix]) {
       paint: pigments.strength(mixes[k]),
       stream: chamber.stream.to_f32(),
     }
-  }))
+  })
+}
 
+pub fn draw(edit pass: RenderPass, view: View, sponge: Sponge, mixes: [Mix]) {
+  pores = gpu.Buffer.of(pores_of(sponge, mixes))
   draw_mesh(edit pass, mesh(sponge.body, 1.0), Vec2.zero(), rest => color_at(rest, view, pores))
 }
 

@@ -19,14 +19,17 @@ const surface_level: F32 = 0.8
 
 data Blot { at: Vec2, size: F32, paint: Vec3 }
 
-// Alpha is how much water there is at each place in the room, and the colors are its pigments.
-pub fn gather(edit frame: Frame, drops: [Drop], mixes: [Mix]) -> Texture {
-  blots = gpu.Buffer.of(List.filled_by(drops.size, k => Blot {
+fn blots_of(drops: [Drop], mixes: [Mix]) -> List<Blot> {
+  List.filled_by(drops.size, k => Blot {
     at: drops[k].at.to_f32(),
     size: F32(F64(mixes[k].water) / F64(room.drop_volume)),
     paint: pigments.strength(mixes[k]),
-  }))
+  })
+}
 
+// Alpha is how much water there is at each place in the room, and the colors are its pigments.
+pub fn gather(edit frame: Frame, drops: [Drop], mixes: [Mix]) -> Texture {
+  blots = gpu.Buffer.of(blots_of(drops, mixes))
   frame.render_to_texture(600, 495, transparent, (edit pass) => {
     pass.camera = Camera2d { top_left: Vec2.zero(), size: room_size }
     pass.draw_quads(
