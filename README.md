@@ -37,34 +37,61 @@ Water is counted in whole microliters, and each pigment in whole grains. All of 
 These are proved:
 - **Nothing is made or lost.** For water and for each pigment, what's in the sponge, the basin, the
   drain and the paper always adds up to what was supplied. So do the totals that are given to the
-  panel. Once a sponge is set up, only the tap and the droppers can add to the supply.
+  panel.
+- **Clean water comes only from a counted refill.** Once a sponge is set up, nothing is supplied
+  unless the tap is running or a dropper is pressed. The tap gives only clean water, and a dropper's
+  is always 250 grains to the microliter. The tap runs only in a refill, after the plug has been
+  out, and each refill is counted once. That the basin empties first, and how far it's filled, are
+  only tested.
 - **A pore gives up the mixture that it holds.** Every pour, from a pore, a drop or a patch of
   paper, moves the water that's asked for, or all that there is. It carries each pigment at the
-  giver's own strength, to the nearest grain, and changes only the giver and the taker.
+  giver's own strength, to the nearest grain, and changes only the giver and the taker. No pore or
+  drop holds pigment without water.
 - **A wrung sponge is still damp.** No squeezing or dripping takes it below a third of the water
   that it began with. Only a stamp can take it lower, and then it loses no more to squeezing or
   dripping until it has drunk past a third again.
 - **Inside the sponge, liquid passes only between neighbors,** and only the pores on its skin trade
-  with the basin.
+  with the basin, through a mouth that no finger covers. That neighbors lie side by side, and which
+  mouths a finger covers, are only tested.
 - **A pore draws loose water only from drops that touch it,** which means within two units of its
-  mouth, where a pore is 2.2 wide. It gets all that it asks for unless the touching drops that it's
-  offered run dry. Where the mouth and the drops are, and finding the drops to offer, are only
+  own mouth, wherever the sponge has been carried, tipped and dented to. A pore is 2.2 wide. It gets
+  all that it asks for unless the touching drops that it's offered run dry. That a mouth is on the
+  sponge's outline beside its pore, the measuring of those two units, and finding the drops to
+  offer, are only tested.
+- **A drop's place goes with its own mixture.** Each drop has a serial, and the list of places and
+  the ledger's list always have the same serials in the same order. Only the water's own step moves
+  a drop. That it never jumps in that step, and that it comes out at its own pore's mouth, are only
   tested.
+- **Drops mingle only when they're near,** which means within 1.4 units. That's checked on every
+  trade, and it's proved that there's no other way for them to mingle.
+- **A plugged basin loses nothing to the drain,** and an open one loses only the drops that have
+  fallen through the plughole.
+- **A stamp lands only when the sponge is at the paper.** Each pore wets only the patches that are
+  under it, and a print bleeds only into a drier patch next door. The measuring of "at" and "under",
+  and that each stamp gets a fresh sheet, are only tested.
+- **A verdict is about the stamp that it's for.** It's given the paint that the sponge began with,
+  the paint that it held as it met the paper, and the refills so far. It says "Clean!" or
+  "Masterful." exactly when no more than 5% is left, and its percentage is rounded up to the next
+  tenth. Putting that figure into words is only tested.
 - **Your best changes only for a clean stamp that's among the first three of a sponge that you
   rinsed unaided.** Such a stamp always counts, and the best never gets worse. No later stamp is
-  called "Masterful," and every stamp that takes anything from the sponge is counted. That a verdict
-  is given the right paint and refills, and that the demonstration stops when you take over, are
-  only tested.
-- The percentage in a verdict is 5.0 or less exactly when the sponge counts as clean.
+  called "Masterful," and every stamp that takes anything from the sponge is counted. Only a new
+  sponge starts the count of stamps or refills again.
+- **The demonstration stops when you take over,** by a press or by an order, and doesn't start by
+  itself after that. That the page passes your presses and orders on is only tested.
+
+The proofs say nothing about a step that panics, and they stop at the report that's given to the
+panel and the world that's given to draw/.
 
 These are only tested:
 - How much flows. A squeeze drives liquid out, a release draws it back, and no pore is left holding
   much more than its room.
 - Patient wringing gets close to that third, and leaves every pore damp. A sponge that's wrung out
   still dents, passes air, drinks when it's sunk and prints across its face.
-- A sponge draws air when it's out of the water, and none when it's under. Air isn't in the ledger.
-- A stamp wets the paper that's under each pore, and a plugged basin loses nothing to the drain.
-- How the water, the sponge and the hand move, when a stamp lands, and the count of refills.
+- A pore draws air when no water touches it, and none when it's well under. Air isn't in the ledger.
+- How the water, the sponge and the hand move, that water stays out of the sponge's outline, and
+  how long a stamp takes to land.
+- What a press or a key works, and which paint each dropper has.
 - What's shown. The page's tests read the panel, and look in the picture for the water, the clouds,
   the foam, the pores (full, hollow and damp), the bubbles, the glove, the fittings, the droppers
   and the print.
@@ -75,7 +102,8 @@ the colors make faint paint easier to see. It has been drawn only on Chromium's 
 ## The code
 It's in site/src, and all of it runs on the CPU except for draw/.
 
-- **The rules** are mix, ledger, lattice and touch.
+- **The rules** are mix, ledger, lattice and touch. The claims at the top of app say which code may
+  move liquid outside the sponge.
 - **The water** is about 6,000 drops, in water, which a grid keeps from being squashed, in current.
 - **The sponge** has a shape in body, 242 pores in foam, and their flow in sponge.
 - **world** puts those together with the hand, the plumbing, the droppers and the paper. **game**
