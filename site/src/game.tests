@@ -1,4 +1,6 @@
 import ./paper
+import ./plumbing
+import ./room { Point, point }
 
 fn run(edit game: Game, seconds: Int) {
   for _ in 0..seconds * 60 { game.step(none) }
@@ -228,4 +230,41 @@ test "a new sponge can set a record, after one that the demonstration helped wit
   rinse_in_two_refills(edit game)
   stamp(edit game)
   expect game.report().stamps == 1 and game.report().fewest_refills == 2
+}
+
+// ## Orders that are given while the pointer is down
+
+fn hold_at(edit game: Game, at: Point, steps: Int) {
+  for _ in 0..steps { game.step(Pointer { at, is_pressed: true }) }
+}
+
+test "a key doesn't turn a press that was dragged over the tap into a refill" {
+  var game = Game(1)
+  hold_at(edit game, point(100.0, 60.0), 2)
+  hold_at(edit game, plumbing.spout, 2)
+  game.obey(each(Order.squeeze(0.0), :stamp, :toggle_watching, :new_sponge))
+  hold_at(edit game, plumbing.spout, 2)
+  expect game.report().refills == 0
+
+  game.step(none)
+  hold_at(edit game, plumbing.spout, 1)
+  expect game.report().refills == 1
+}
+
+test "a key doesn't make a sponge that's held on the paper stamp again" {
+  var game = Game(1)
+  hold_at(edit game, game.world.sponge.body.center, 1)
+  while game.report().stamps == 0 { hold_at(edit game, paper.center, 1) }
+  game.obey(:stamp)
+  hold_at(edit game, paper.center, 120)
+  expect game.report().stamps == 1
+}
+
+test "a demonstration that can't get the hand doesn't cost the sponge its record" {
+  var game = Game(1)
+  game.obey(:toggle_plug)
+  hold_at(edit game, point(60.0, 70.0), 2)
+  game.obey(:toggle_watching)
+  hold_at(edit game, point(60.0, 70.0), 2)
+  expect not game.report().was_helped and game.report().refills == 0
 }
