@@ -19,6 +19,7 @@ pub type Game {
   routine: Routine = Routine([]),
   is_watching: Bool = false,
   is_untouched: Bool = true,
+  is_pointer_down: Bool = false,
   was_helped: Bool = false,
   unaided_stamps: Size = 0,
   fewest_refills: Size? = none,
@@ -41,6 +42,11 @@ pub type Game {
     if old @was_helped and @world.seed == (old @world).seed { @was_helped }
   }
   claim every method { @world.seed >= (old @world).seed }
+
+  // The hand is the player's alone for as long as their press lasts.
+  claim if @is_pointer_down {
+    @routine.is_done() and not @is_watching and not @is_untouched
+  }
 
   // None of its moves are left over for a sponge that counts as unaided.
   claim every method {
@@ -105,6 +111,7 @@ fn Game.next_sponge(edit self) {
 // It carries on with the sponge that's there, so that nobody's work is thrown away, but it needs
 // water to do so.
 fn Game.demonstrate(edit self) {
+  proved require not @is_pointer_down
   claim @is_watching
 
   if @world.plumbing.is_unplugged() or @world.level > room.rack { @world.refill() }
@@ -135,6 +142,10 @@ pub fn Game.step(edit self, pointer: Pointer?) {
       and @world.seed == (old @world).seed
   }
 
+  // A press works the tap or the plug only as it goes down, whatever orders are given meanwhile.
+  claim @is_pointer_down == (pointer?.is_pressed == true)
+  claim if old @is_pointer_down { @world.plumbing.is_left_alone((old @world).plumbing) }
+
   if @is_untouched and @world.time > patience_seconds { @demonstrate() }
   if @is_watching and @routine.is_done() {
     @next_sponge()
@@ -148,6 +159,7 @@ pub fn Game.step(edit self, pointer: Pointer?) {
   }
 
   if pointer?.is_pressed == true { @take_over() }
+  @is_pointer_down = pointer?.is_pressed == true
   @world.step(
     if @routine.is_done() { pointer } else { @routine.step(@world.sponge.body, @world.plumbing) }
   )

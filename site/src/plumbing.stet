@@ -50,6 +50,12 @@ pub fn Plumbing.is_unplugged(self) -> Bool { @stage is :unplugged | :emptying | 
 
 pub fn Plumbing.is_refilling(self) -> Bool { @stage is :emptying | :trickling | :filling }
 
+// Whether nobody has worked the tap or the plug since `before`. A refill may have gone on by
+// itself.
+pub spec fn Plumbing.is_left_alone(self, before: Plumbing) -> Bool {
+  @refills == before.refills and (before.is_refilling() or @stage == before.stage)
+}
+
 pub fn Plumbing.toggle_plug(edit self) {
   if not @is_refilling() {
     @begin(if @stage == :plugged { :unplugged } else { :plugged })

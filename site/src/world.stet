@@ -92,6 +92,10 @@ pub fn World.step(edit self, pointer: Pointer?) {
   // A stamp lands only when the sponge is at the paper.
   claim @stamps() == (old self).stamps() or hand.is_lined_up((old @sponge).body)
 
+  // Only a new press works the tap or the plug, however long it's held.
+  claim @is_pressed() == (pointer?.is_pressed == true)
+  claim (@is_pressed() and not (old self).is_pressed()) or @plumbing.is_left_alone(old @plumbing)
+
   @time += step_seconds
   was_flattened = @hand.flatten()
   @follow(pointer)
@@ -106,6 +110,8 @@ pub fn World.step(edit self, pointer: Pointer?) {
 pub fn World.toggle_plug(edit self) { @plumbing.toggle_plug() }
 
 pub fn World.refill(edit self) { @plumbing.refill() }
+
+pub fn World.is_pressed(self) -> Bool { @press is not none }
 
 // How many stamps have landed on the paper.
 pub fn World.stamps(self) -> Size { @verdict?.stamps else 0 }
