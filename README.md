@@ -19,7 +19,8 @@ refills as you can, and stamp it on the paper to see the parts that your fingers
 The panel has buttons and keys for a whole game, and shows where all the water and paint are. The
 demonstration takes three refills, which you can beat. Your best lasts until the page is reloaded,
 and a sponge that the demonstration has helped with doesn't count, as the panel says when you take
-over.
+over. While you hold the pointer down the hand is yours, so the buttons and keys that need it do
+nothing.
 
 The paper is for finding out what's left, so only a sponge's first three stamps can set a record or
 be called "Masterful." Later ones still print and are judged. A stamp counts when it lands, and only

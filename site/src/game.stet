@@ -72,7 +72,9 @@ pub fn Game.new(seed: Int) -> Game { Game { world: World(seed) } }
 
 pub fn Game.obey(edit self, order: Order) {
   // Any order stops the demonstration, and leaves none of its moves to be made.
-  claim @is_watching == (order is :toggle_watching and not old @is_watching) and not @is_untouched
+  claim @is_watching
+    == (order is :toggle_watching and not old @is_watching and not @is_pointer_down)
+  claim not @is_untouched and @is_pointer_down == old @is_pointer_down
   claim if old @is_watching {
     @routine.moves_left() == match order {
       :squeeze(_) => 1
@@ -89,12 +91,14 @@ pub fn Game.obey(edit self, order: Order) {
     :refill => @world.refill()
     :stamp => @queue(routine.stamp())
     :new_sponge => @next_sponge()
-    :toggle_watching => if not was_watching { @demonstrate() }
+    :toggle_watching => if not was_watching and not @is_pointer_down { @demonstrate() }
   }
 }
 
-// A key that's held down repeats, and would otherwise keep the hand busy for minutes.
 fn Game.queue(edit self, moves: [Move]) {
+  if @is_pointer_down { return }
+
+  // A key that's held down repeats, and would otherwise keep the hand busy for minutes.
   if @routine.moves_left() < 5 { @routine.add(moves) }
 }
 
@@ -152,16 +156,19 @@ pub fn Game.step(edit self, pointer: Pointer?) {
     @demonstrate()
   }
 
-  if pointer?.is_pressed == true and not @routine.is_done() {
+  is_pressed = pointer?.is_pressed == true
+  if is_pressed and not @routine.is_done() {
     // The routine lets go first, so that the person's press is a new one.
     @routine = Routine([])
     @world.step(none)
   }
 
-  if pointer?.is_pressed == true { @take_over() }
-  @is_pointer_down = pointer?.is_pressed == true
+  // A press that's left over from the last sponge does nothing to this one.
+  heeded = if is_pressed and @is_pointer_down and not @world.is_pressed() { none } else { pointer }
+  if is_pressed { @take_over() }
+  @is_pointer_down = is_pressed
   @world.step(
-    if @routine.is_done() { pointer } else { @routine.step(@world.sponge.body, @world.plumbing) }
+    if @routine.is_done() { heeded } else { @routine.step(@world.sponge.body, @world.plumbing) }
   )
   if @world.verdict is some(verdict)
       and verdict.is_clean()
