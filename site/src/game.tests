@@ -268,3 +268,14 @@ test "a demonstration that can't get the hand doesn't cost the sponge its record
   hold_at(edit game, point(60.0, 70.0), 2)
   expect not game.report().was_helped and game.report().refills == 0
 }
+
+// ## Orders in a row
+
+test "Stamp lands straight after the sponge has been pushed down hard and let go" {
+  var game = Game(1)
+  hold_at(edit game, point(66.0, 70.0), 1)
+  hold_at(edit game, point(66.0, 90.0), 80)
+  game.step(none)
+  stamp(edit game)
+  expect game.report().stamps == 1
+}
