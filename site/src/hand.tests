@@ -58,3 +58,26 @@ test "a sponge is pressed on the paper only once it's lined up with the sheet" {
 
   expect hand.flatten() == flatten
 }
+
+// A press on the sponge, a drag to anywhere, and a pause after letting go.
+data Gesture { along: i8, to: (i8, i8), held_steps: u8, released_steps: u8 }
+
+test "whatever came before, a press takes the sponge where it is, and a drag moves it as far" (
+  gestures: List<Gesture>,
+) {
+  var hand = Hand()
+  for gesture in gestures {
+    from = sponge.center + point(F64(gesture.along) / 5.0, 0.0)
+    drag = point(F64(gesture.to.0), F64(gesture.to.1))
+    stay(edit hand, from.x, from.y, true, 1)
+    expect hand.grip() is some(grip)
+      and (grip.goal - sponge.carry(point(grip.along, 0.0))).length() < 0.001
+
+    // The paper takes the sponge to its own middle.
+    stay(edit hand, from.x + drag.x, from.y + drag.y, true, 1 + Int(gesture.held_steps))
+    expect hand.grip() is some(grip)
+      and (paper.is_in_reach(sponge.center + drag)
+        or (grip.goal - sponge.carry(point(grip.along, 0.0)) - drag).length() < 0.001)
+    stay(edit hand, from.x, from.y, false, 1 + Int(gesture.released_steps))
+  }
+}
