@@ -76,8 +76,13 @@ pub fn Hand.step(edit self, pointer: Pointer?, body: Body) {
 
 // Pressing again in the same place goes on from however far the last squeeze has eased off.
 fn Hand.take_hold(edit self, at: Point, along: F64, body: Body) {
-  var grip = Grip { along, goal: body.carry(point(along, 0.0)) }
-  if @grip() is some(last) and (last.along - along).abs() < 3.0 { grip = last }
+  (spot, squeeze) = if @grip() is some(last) and (last.along - along).abs() < 3.0 {
+    (last.along, last.squeeze)
+  } else {
+    (along, 0.0)
+  }
+
+  grip = Grip { along: spot, goal: body.carry(point(spot, 0.0)), squeeze }
   @hold = Hold { grip, offset: grip.goal - at, rested_at: at }
 }
 
