@@ -480,3 +480,16 @@ test "a browser with no WebGPU is told so" {
   tab.visit("/")
   expect tab.is_visible("This page needs WebGPU.")
 }
+
+test "a press on the tap is a refill, even if the sponge was let go in the same frame" {
+  set_time_limit(5m)
+  tab = open_room()
+  wait(100ms)
+  point_at(tab, 60.0, 70.0)
+  tab.pointer_down()
+  wait(100ms)
+  tab.pointer_up()
+  click_at(tab, 103.0, 20.0)
+  wait(300ms)
+  expect tab.texts(css(".score dd")) == ["1", "0", "–"]
+}
