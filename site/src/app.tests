@@ -493,3 +493,25 @@ test "a press on the tap is a refill, even if the sponge was let go in the same 
   wait(300ms)
   expect tab.texts(css(".score dd")) == ["1", "0", "–"]
 }
+
+test "every click on the plug counts once, however the clicks fall between the frames" {
+  set_time_limit(10m)
+  tab = open_room()
+  wait(100ms)
+  point_at(tab, 60.0, 86.5)
+  var is_unplugged = false
+
+  // Each bit of `waits` says whether a frame passes after one of the presses or the releases.
+  for clicks in 1..=2 {
+    for waits in 0..(1 << (2 * clicks - 1)) {
+      for turn in 0..2 * clicks {
+        if turn % 2 == 0 { tab.pointer_down() } else { tab.pointer_up() }
+        if (waits >> turn) % 2 == 1 { wait(17ms) }
+      }
+
+      wait(300ms)
+      if clicks == 1 { is_unplugged = not is_unplugged }
+      expect tab.is_visible(if is_unplugged { "Plug" } else { "Unplug" })
+    }
+  }
+}
