@@ -18,8 +18,8 @@ pub var hovered = Target.nothing
 var pointer: Pointer? = none
 var orders: List<Order> = []
 
-// A tap on a trackpad can be over before the next step, so the press is kept until one has seen it.
-var unseen_press: Pointer? = none
+// A press or a release can be over before the next step, so each is kept until a step has seen it.
+var unseen: Deque<Pointer?> = Deque()
 
 // A second finger is ignored while this one is down.
 var pressing_id: Int? = none
@@ -30,7 +30,7 @@ pub fn press(event: PointerEvent) {
   if event.button != 0 or @pressing_id is not none { return }
   @pressing_id = event.id
   move(event)
-  @unseen_press = @pointer
+  @unseen.push_back(@pointer)
 }
 
 pub fn move(event: PointerEvent) {
@@ -45,10 +45,13 @@ pub fn release(event: PointerEvent) {
   if is_other_finger(event) { return }
   @pressing_id = none
   move(event)
+  @unseen.push_back(@pointer)
 }
 
 pub fn leave(event: PointerEvent) {
-  if not is_other_finger(event) { (@pointer, @pressing_id) = (none, none) }
+  if is_other_finger(event) { return }
+  if @pressing_id is not none { @unseen.push_back(none) }
+  (@pointer, @pressing_id) = (none, none)
 }
 
 fn is_other_finger(event: PointerEvent) -> Bool { @pressing_id is some(id) and id != event.id }
@@ -79,7 +82,7 @@ pub fn play(canvas: HTMLCanvasElement) {
     unspent = min(unspent + gap, 2.25 * step_seconds)
     for order in replace(edit @orders, []) { game.obey(order) }
     while unspent >= step_seconds {
-      game.step(@unseen_press.take() else @pointer)
+      game.step(@unseen.pop_front() else @pointer)
       unspent -= step_seconds
     }
 
