@@ -515,3 +515,15 @@ test "every click on the plug counts once, however the clicks fall between the f
     }
   }
 }
+
+test "holding S down uses one stamp" {
+  set_time_limit(5m)
+  tab = open_room()
+  wait(100ms)
+  tab.key_down("s")
+  wait(500ms)
+  tab.key_repeat("s")
+  tab.key_up("s")
+  wait(13s)
+  expect tab.texts(css(".score dd")) == ["0", "1", "–"]
+}
