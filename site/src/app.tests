@@ -527,3 +527,26 @@ test "holding S down uses one stamp" {
   wait(13s)
   expect tab.texts(css(".score dd")) == ["0", "1", "–"]
 }
+
+// Whether a key that's held down does anything more, on a sponge that came after it went down.
+fn does_repeat(tab: BrowserTab, key: Str) -> Bool {
+  wait(50ms)
+  tab.key_down(key)
+  wait(50ms)
+  tab.press("n")
+  wait(300ms)
+  before = tab.screen()
+  tab.key_repeat(key)
+  tab.key_up(key)
+  wait(2s)
+  tab.screen() != before
+}
+
+test "a key that's held down gives its order once, unless it's a squeeze" {
+  set_time_limit(10m)
+  tab = open_room()
+  for command in panel.commands {
+    expect (command.keys, does_repeat(tab, command.keys))
+      == (command.keys, command.id is :squeeze(_))
+  }
+}
