@@ -46,10 +46,13 @@ claim never uses routine.demonstration except [Game.demonstrate]
 view Page() {
   var listener = shortcuts.Listener()
 
-  <main
-    class="dark"
-    on.keydown={if @listener.press(event, panel.commands) is some(order) { session.give(order) }}
-  >
+  // A key that's held down goes on squeezing, but gives any other order only once.
+  fn hear(key: KeyEvent) {
+    order = @listener.press(key, panel.commands) else return
+    if not key.repeat or order is :squeeze(_) { session.give(order) }
+  }
+
+  <main class="dark" on.keydown={hear(event)}>
     <div class="room">
       <canvas
         role="img"

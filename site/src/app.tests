@@ -533,7 +533,7 @@ fn does_repeat(tab: BrowserTab, key: Str) -> Bool {
   wait(50ms)
   tab.key_down(key)
   wait(50ms)
-  tab.press("n")
+  tab.click("New sponge")
   wait(300ms)
   before = tab.screen()
   tab.key_repeat(key)
@@ -546,7 +546,7 @@ test "a key that's held down gives its order once, unless it's a squeeze" {
   set_time_limit(10m)
   tab = open_room()
   for command in panel.commands {
-    expect (command.keys, does_repeat(tab, command.keys))
-      == (command.keys, command.id is :squeeze(_))
+    expect "{command.keys} {does_repeat(tab, command.keys)}"
+      == "{command.keys} {command.id is :squeeze(_)}"
   }
 }
