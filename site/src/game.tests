@@ -279,3 +279,10 @@ test "Stamp lands straight after the sponge has been pushed down hard and let go
   stamp(edit game)
   expect game.report().stamps == 1
 }
+
+test "a stamp that's ordered behind a round of squeezes is made after them" {
+  var game = Game(1)
+  for along in [-17.0, -8.0, 0.0, 8.0, 17.0] { game.obey(:squeeze(along)) }
+  stamp(edit game)
+  expect game.report().verdict is some(verdict) and verdict.tenths_of_a_percent() < 800
+}
