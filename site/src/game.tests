@@ -286,3 +286,17 @@ test "a stamp that's ordered behind a round of squeezes is made after them" {
   stamp(edit game)
   expect game.report().verdict is some(verdict) and verdict.tenths_of_a_percent() < 800
 }
+
+type Key = one | two | three | four | five | s
+
+test "whatever is waiting already, an order is left waiting too, and the wait stays short" (
+  keys: List<Key>,
+) {
+  var game = Game(1)
+  for key in keys {
+    along = F64(Int(key) * 8 - 16)
+    game.obey(if key == :s { :stamp } else { :squeeze(along) })
+    expect game.routine.will_make(if key == :s { routine.stamp()[0] } else { :squeeze(along) })
+    expect game.routine.moves_left() <= 12
+  }
+}

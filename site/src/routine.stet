@@ -32,6 +32,8 @@ pub fn Routine.add(edit self, moves: [Move]) {
 
 pub fn Routine.moves_left(self) -> Size { @moves.size }
 
+pub fn Routine.will_make(self, move: Move) -> Bool { @moves.any(waiting => waiting == move) }
+
 pub fn Routine.is_done(self) -> Bool { @moves.size == 0 }
 
 // Where the pointer is for the next step.
