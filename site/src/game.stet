@@ -99,7 +99,8 @@ fn Game.queue(edit self, moves: [Move]) {
   if @is_pointer_down { return }
 
   // A key that's held down repeats, and would otherwise keep the hand busy for minutes.
-  if @routine.moves_left() < 5 { @routine.add(moves) }
+  is_repeat = moves.all(move => @routine.will_make(move))
+  if @routine.moves_left() < 5 or not is_repeat { @routine.add(moves) }
 }
 
 fn Game.take_over(edit self) {
