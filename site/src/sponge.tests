@@ -187,6 +187,19 @@ test "a swelling pore draws water if any touches it, and otherwise air, unless i
   expect (chamber.air - chamber.welling).is_near(air, 0.001)
 }
 
+test "a swelling pore draws water from a drop that has just been pushed within its reach" {
+  var bench = Bench(25.0, 87.0)
+  mouth = point(60.0, 25.0) + bench.sponge.foam.mouths[50].at
+  bench.water.supply(edit bench.ledger, mouth + point(0.0, 2.6), Point.zero(), Mix { water: 100 })
+  push = room.Contact { depth: 0.8, outward: point(0.0, -1.0), velocity: Point.zero() }
+  bench.water.step(edit bench.ledger, false, at => if at.y > mouth.y + 2.0 { push } else { none })
+  expect (bench.water.drops[0].at - mouth).length() < touch.reach
+
+  full = bench.held().water
+  _ = bench.suck(87.0)
+  expect bench.held().water == full + 50
+}
+
 test "a drop comes out at its own pore's mouth, however the sponge is tipped and dented" {
   var bench = Bench(25.0, 87.0)
   bench.hold(each(-18.0, 12.0), 1.0, 25)
