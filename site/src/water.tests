@@ -90,7 +90,6 @@ test "two drops trade if they're near, in any direction, and not if they're a li
     == [Mix { water: 100, teal: 1000 - traded }, Mix { water: 100, teal: traded }]
 }
 
-// The drops are sorted into buckets while they're being jostled, so one at the rim may be missed.
 test "the drops near a place are found, with the nearest first" {
   var basin = basin_filled_to(77.0)
   basin.run(40, is_unplugged: true)
@@ -100,7 +99,7 @@ test "the drops near a place are found, with the nearest first" {
     found = basin.water.near(at, 2.0)
     expect found.map(k => distances[k]) == found.map(k => distances[k]).sorted_by(d => d)
     for k, distance in distances {
-      if distance < 1.7 { expect found.count(other => other == k) == 1 }
+      if distance <= 2.0 { expect found.count(other => other == k) == 1 }
       if distance > 2.0 { expect not found.has(k) }
     }
   }

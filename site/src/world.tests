@@ -134,6 +134,26 @@ test "no drop jumps or gets inside the sponge, while it's squeezed, lifted, drai
   expect longest < 4.0 and deepest < 0.5
 }
 
+test "just the drops that touch a mouth are found, as it's squeezed, lifted, drained and refilled" {
+  set_time_limit(2m)
+  var world = World(2)
+  for step in 0..900 {
+    if step == 300 { world.refill() }
+    at = point(60.0, if step % 450 < 150 { 70.0 } else { 35.0 })
+    world.step(Pointer { at, is_pressed: step % 450 < 350 })
+    if step % 5 != 0 { continue }
+    for mouth in world.sponge.foam.mouths {
+      place = world.sponge.body.place(mouth.at)
+      var touching = List<Size>()
+      for k, drop in world.water.drops {
+        if (drop.at - place).length() <= 2.0 { touching.push(k) }
+      }
+
+      expect world.water.near(place, 2.0).sorted() == touching
+    }
+  }
+}
+
 test "the level is where the water's surface is, with the sponge in it or lifted out" {
   var world = World(1)
   hold_at(edit world, point(60.0, 70.0), 1)
