@@ -57,8 +57,8 @@ These are proved:
 - **A pore draws loose water only from drops that touch it,** which means within two units of its
   own mouth, wherever the sponge has been carried, tipped and dented to. A pore is 2.2 wide. It gets
   all that it asks for unless the touching drops that it's offered run dry. That a mouth is on the
-  sponge's outline beside its pore, the measuring of those two units, and finding the drops to
-  offer, are only tested.
+  sponge's outline beside its pore, the measuring of those two units, and that every touching drop
+  is offered, are only tested.
 - **A drop's place goes with its own mixture.** Each drop has a serial, and the list of places and
   the ledger's list always have the same serials in the same order. Only the water's own step moves
   a drop. That it never jumps in that step, and that it comes out at its own pore's mouth, are only

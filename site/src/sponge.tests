@@ -175,9 +175,6 @@ test "a swelling pore draws water if any touches it, and otherwise air, unless i
   var bench = Bench(25.0, 87.0)
   at = point(60.0, 25.0) + bench.sponge.foam.mouths[50].at + point(0.6, 0.8) * distance
   bench.water.supply(edit bench.ledger, at, Point.zero(), Mix { water: 100 })
-
-  // A drop can't be found until the water has had a step.
-  bench.water.step(edit bench.ledger, false, _ => none)
   full = bench.held().water
   pore = bench.suck(level)
   expect bench.held().water == full + water

@@ -56,6 +56,7 @@ pub fn Water.supply(edit self, edit ledger: Ledger, at: Point, velocity: Point, 
   claim ledger.supplied.grains() == (old ledger).supplied.grains() + mix.grains()
 
   @drops.push(Drop { serial: ledger.drops_made, at, velocity })
+  @buckets.add(at)
   ledger.supply(mix)
 }
 
@@ -67,6 +68,7 @@ pub fn Water.squeeze_out(edit self, edit ledger: Ledger, pore: PoreId, at: Point
   claim differ_only_at((old ledger).pores, ledger.pores, pore, pore)
 
   @drops.push(Drop { serial: ledger.drops_made, at, velocity })
+  @buckets.add(at)
   ledger.squeeze_out(pore, drop_volume)
 }
 
@@ -126,6 +128,10 @@ pub fn Water.step(
     if obstacle(drop.at) is some(contact) { drop.rebound(contact) }
     drop.stay_in_basin(is_unplugged)
   }
+
+  // `near` has to find each drop where it has ended up.
+  @buckets.clear()
+  for drop in @drops { @buckets.add(drop.at) }
 }
 
 fn size_of(mix: Mix) -> F64 { F64(mix.water) / F64(drop_volume) }
