@@ -16,11 +16,14 @@ refills as you can, and stamp it on the paper to see the parts that your fingers
 - Hold a **dropper** to add paint, and drag through the water to stir it.
 - Press **Watch**, or touch nothing for nine seconds, and the hand plays by itself.
 
-The panel has buttons and keys for a whole game, and shows where all the water and paint are. The
-demonstration takes three refills, which you can beat. Your best lasts until the page is reloaded,
-and a sponge that the demonstration has helped with doesn't count, as the panel says when you take
-over. While you hold the pointer down the hand is yours, so the buttons and keys that need it do
-nothing.
+The panel shows where all the water and paint are. The demonstration takes three refills, which you
+can beat. Your best lasts until the page is reloaded, and a sponge that the demonstration has helped
+with doesn't count, as the panel says when you take over.
+
+There's a key for each of those things, which the panel lists, and buttons for the main ones. Orders
+for the hand wait their turn, and once five moves are waiting, a repeat of one of them is dropped.
+The plug and the tap act at once. A key that's held down repeats only if it's a squeeze. While you
+hold the pointer down the hand is yours, so Watch and the orders that need it do nothing.
 
 The paper is for finding out what's left, so only a sponge's first three stamps can set a record or
 be called "Masterful." Later ones still print and are judged. A stamp counts when it lands, and only

@@ -1,4 +1,5 @@
 // One visit: a world, whoever is working the pointer in it, and the best result so far.
+import ./droppers { Dropper }
 import ./hand { Pointer }
 import ./ledger { Tally }
 import ./room
@@ -10,7 +11,30 @@ import ./world { World }
 const patience_seconds = 9.0
 
 // What a button or a key asks for.
-pub type Order = squeeze(along: F64) | toggle_plug | refill | stamp | new_sponge | toggle_watching
+pub type Order =
+  | squeeze(along: F64)
+  | lift
+  | dunk
+  | stir
+  | drip(dropper: Dropper)
+  | stamp
+  | toggle_plug
+  | refill
+  | new_sponge
+  | toggle_watching
+
+// What the hand does to carry it out, if it needs the hand.
+fn Order.moves(self) -> List<Move> {
+  match self {
+    :squeeze(along) => [:squeeze(along)]
+    :lift => routine.wring_in_the_air()
+    :dunk => routine.dunk()
+    :stir => routine.stir()
+    :drip(dropper) => routine.drip(dropper)
+    :stamp => routine.stamp()
+    :toggle_plug | :refill | :new_sponge | :toggle_watching => []
+  }
+}
 
 // `was_helped` says that the demonstration has had a hand in this sponge, so it can't set a record.
 // `unaided_stamps` is how many stamps the sponge had had by then.
@@ -75,21 +99,14 @@ pub fn Game.obey(edit self, order: Order) {
   claim @is_watching
     == (order is :toggle_watching and not old @is_watching and not @is_pointer_down)
   claim not @is_untouched and @is_pointer_down == old @is_pointer_down
-  claim if old @is_watching {
-    @routine.moves_left() == match order {
-      :squeeze(_) => 1
-      :stamp => routine.stamp().size
-      else => 0
-    }
-  }
+  claim if old @is_watching { @routine.moves_left() == order.moves().size }
 
   was_watching = @is_watching
   @take_over()
   match order {
-    :squeeze(along) => @queue([:squeeze(along)])
+    :squeeze(_) | :lift | :dunk | :stir | :drip(_) | :stamp => @queue(order.moves())
     :toggle_plug => @world.toggle_plug()
     :refill => @world.refill()
-    :stamp => @queue(routine.stamp())
     :new_sponge => @next_sponge()
     :toggle_watching => if not was_watching and not @is_pointer_down { @demonstrate() }
   }

@@ -300,3 +300,11 @@ test "whatever is waiting already, an order is left waiting too, and the wait st
     expect game.routine.moves_left() <= 12
   }
 }
+
+test "each order for a drip gives one, even straight after another" {
+  var game = Game(1)
+  for dropper in [Dropper.rose, :rose, :teal] { game.obey(:drip(dropper)) }
+  finish_routine(edit game)
+  basin = game.report().tally.basin
+  expect (basin.rose, basin.indigo, basin.teal) == (350_000, 0, 175_000)
+}

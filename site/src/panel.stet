@@ -15,6 +15,12 @@ pub const commands: List<Command<Order>> = [
   Command { id: :squeeze(0.0), label: "Squeeze the middle", keys: "3" },
   Command { id: :squeeze(8.0), label: "Squeeze right of the middle", keys: "4" },
   Command { id: :squeeze(17.0), label: "Squeeze the right end", keys: "5" },
+  Command { id: :lift, label: "Lift it out and wring it", keys: "l" },
+  Command { id: :dunk, label: "Dunk it and squeeze", keys: "d" },
+  Command { id: :stir, label: "Stir the water", keys: "x" },
+  Command { id: :drip(:rose), label: "Drip rose paint", keys: "7" },
+  Command { id: :drip(:indigo), label: "Drip indigo paint", keys: "8" },
+  Command { id: :drip(:teal), label: "Drip teal paint", keys: "9" },
   Command { id: :toggle_plug, label: "Pull the plug, or put it back", keys: "p" },
   Command { id: :refill, label: "Refill", keys: "r" },
   Command { id: :stamp, label: "Stamp", keys: "s" },

@@ -1,6 +1,7 @@
 // Works the pointer as a person would, for the buttons and for the demonstration. It has no other
 // way to touch the world, so it can do nothing that a player can't.
 import ./body { Body }
+import ./droppers { Dropper }
 import ./hand { Pointer }
 import ./paper
 import ./plumbing { Plumbing }
@@ -14,6 +15,7 @@ pub type Move =
   | squeeze(along: F64)
   | carry(to: Point, along: F64, seconds_there: F64)
   | click(at: Point)
+  | sweep(from: Point, to: Point)
   | pause(seconds: F64)
   | wait_for_tap
 
@@ -45,6 +47,10 @@ pub fn Routine.step(edit self, body: Body, pipes: Plumbing) -> Pointer? {
     :carry(to, along, held) =>
       (@press(body, along, to, held), @seconds > reaching_seconds + held + 0.1)
     :click(at) => (Pointer { at, is_pressed: @seconds > 0.05 }, @seconds > 0.1)
+    :sweep(from, to) => {
+      share = max(@seconds - reaching_seconds, 0.0) * dragging_speed / (to - from).length()
+      (Pointer { at: from.mix(to, share), is_pressed: 0.0 < share < 1.0 }, share >= 1.0)
+    }
     :pause(seconds) => (none, @seconds > seconds)
     :wait_for_tap => (none, not pipes.is_refilling())
   }
@@ -95,8 +101,19 @@ pub fn wring_and_refill() -> List<Move> {
   ]
 }
 
-fn wring_in_the_air() -> List<Move> {
+pub fn wring_in_the_air() -> List<Move> {
   [:carry(point(72.0, 34.0), 4.0, 2.4), :pause(0.5), :carry(middle_of_basin, 4.0, 0.05)]
+}
+
+// The fingers keep it under while it swells.
+pub fn dunk() -> List<Move> { [:carry(middle_of_basin, 0.0, 1.2), :pause(1.0)] }
+
+// It begins under the rack, where the sponge can't be in the way.
+pub fn stir() -> List<Move> { [:sweep(point(8.0, room.floor), point(112.0, 55.0))] }
+
+// The pause lets the dropper get its next drip ready.
+pub fn drip(dropper: Dropper) -> List<Move> {
+  [:click(point(dropper.x, droppers.top + 2.0)), :pause(0.2)]
 }
 
 // A whole game, with a look at the paper halfway through. It takes three refills, which a patient
