@@ -301,6 +301,10 @@ test "the panel counts everything as it's squeezed, drained, refilled and stampe
   tab.click("Refill")
   wait(300ms)
   expect tab.is_disabled("Refill") and tab.texts(css(".score dd")) == ["1", "0", "–"]
+
+  // The plug is out while the basin empties, and back in while it fills.
+  expect tab.is_disabled("Plug")
+  expect becomes_true(8s, () => tab.is_visible("Unplug")) and tab.is_disabled("Unplug")
   expect becomes_true(12s, () => not tab.is_disabled("Refill"))
   refilled = figures(tab)
   expect refilled[2].1 > start[0].1 / 20 and refilled[3] == (0, 0) and is_balanced(refilled)
@@ -388,6 +392,12 @@ test "the panel shows a record, and doesn't take it back when the demonstration 
   tab.press("w")
   wait(300ms)
   expect tab.texts(css(".verdict")) == [said]
+
+  // A stamp that comes after its help is another matter.
+  tab.press("s")
+  wait(6s)
+  expect tab.has_text(css(".verdict"), "refills. The demonstration helped, so it's no record.")
+  expect tab.texts(css(".score dd")) == ["2", "2", "1"]
 }
 
 test "a finger on the canvas takes over from the demonstration, and a second finger is ignored" {
