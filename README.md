@@ -9,6 +9,21 @@ refills as you can, and stamp it on the paper to see the parts that your fingers
     stet prove   # proves the claims
     stet test    # runs the tests, some of them in Chromium
 
+## Open questions
+The spec doesn't settle these. Each says what the page does today.
+- **Should your best outlast a reload?** It doesn't, and nor does the sponge. The browser could keep
+  the best.
+- **Should New sponge and Watch ask first?** One press of N throws away a half-rinsed sponge, and
+  one of W costs it its record. When the demonstration has finished with it, it takes a new one.
+- **Should the sponge be kept out of the tap?** It can be held over the spout. The tap's water then
+  starts inside it, and is put out at the nearest edge, up to 9 units away and often on top.
+- **Should water spill?** A splash stops at the basin's sides even above the rim, as if at glass.
+  Spilling would need a fifth place in the count.
+- **Should the bare wall by the tap start a refill?** All of the wall above the spout and to its
+  right counts as the tap, which is easy to hit but costs a refill for a stray press.
+- **Is two units close enough to count as touching?** That's about 4 mm, so a pore can drink a drop
+  across a small gap.
+
 ## What you can do
 - **Hold** the pointer still on the sponge to squeeze it there, and **drag** to carry it.
 - Hold it over the **paper** to stamp it. Each stamp gets a fresh sheet and a verdict.
@@ -64,12 +79,15 @@ These are proved:
   is offered, are only tested.
 - **A drop's place goes with its own mixture.** Each drop has a serial, and the list of places and
   the ledger's list always have the same serials in the same order. Only the water's own step moves
-  a drop. That it never jumps in that step, and that it comes out at its own pore's mouth, are only
-  tested.
+  a drop. That it never jumps in that step, unless it began inside the sponge, and that it comes out
+  at its own pore's mouth, are only tested.
 - **Drops mingle only when they're near,** which means within 1.4 units. That's checked on every
-  trade, and it's proved that there's no other way for them to mingle.
+  trade, and it's proved that there's no other way for them to mingle. The measuring is only tested.
 - **A plugged basin loses nothing to the drain,** and an open one loses only the drops that have
-  fallen through the plughole.
+  fallen through the plughole. The plughole's place is only tested.
+- **A press works the tap or the plug only as it goes down,** however long it's held, wherever it's
+  dragged, and whatever orders are given meanwhile. No order takes the hand from it. That a new
+  press does work them, and that the page passes on each press and release, are only tested.
 - **A stamp lands only when the sponge is at the paper.** Each pore wets only the patches that are
   under it, and a print bleeds only into a drier patch next door. The measuring of "at" and "under",
   and that each stamp gets a fresh sheet, are only tested.
@@ -95,7 +113,8 @@ These are only tested:
 - A pore draws air when no water touches it, and none when it's well under. Air isn't in the ledger.
 - How the water, the sponge and the hand move, that water stays out of the sponge's outline, and
   how long a stamp takes to land.
-- What a press or a key works, and which paint each dropper has.
+- What a press or a key works, and which paint each dropper has. A press takes the sponge where it
+  is, an order waits its turn, and there's a key for whatever the pointer can work.
 - What's shown. The page's tests read the panel, and look in the picture for the water, the clouds,
   the foam, the pores (full, hollow and damp), the bubbles, the glove, the fittings, the droppers
   and the print.
