@@ -86,8 +86,9 @@ These are proved:
 - **A plugged basin loses nothing to the drain,** and an open one loses only the drops that have
   fallen through the plughole. The plughole's place is only tested.
 - **A press works the tap or the plug only as it goes down,** however long it's held, wherever it's
-  dragged, and whatever orders are given meanwhile. No order takes the hand from it. That a new
-  press does work them, and that the page passes on each press and release, are only tested.
+  dragged, and whatever orders are given meanwhile. Until it ends, no order or demonstration moves
+  the hand. That a new press does work them, and that the page passes on each press and release, are
+  only tested.
 - **A stamp lands only when the sponge is at the paper.** Each pore wets only the patches that are
   under it, and a print bleeds only into a drier patch next door. The measuring of "at" and "under",
   and that each stamp gets a fresh sheet, are only tested.
