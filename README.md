@@ -9,21 +9,6 @@ refills as you can, and stamp it on the paper to see the parts that your fingers
     stet prove   # proves the claims
     stet test    # runs the tests, some of them in Chromium
 
-## Open questions
-The spec doesn't settle these. Each says what the page does today.
-- **Should your best outlast a reload?** It doesn't, and nor does the sponge. The browser could keep
-  the best.
-- **Should New sponge and Watch ask first?** One press of N throws away a half-rinsed sponge, and
-  one of W costs it its record. When the demonstration has finished with it, it takes a new one.
-- **Should the sponge be kept out of the tap?** It can be held over the spout. The tap's water then
-  starts inside it, and is put out at the nearest edge, up to 9 units away and often on top.
-- **Should water spill?** A splash stops at the basin's sides even above the rim, as if at glass.
-  Spilling would need a fifth place in the count.
-- **Should the bare wall by the tap start a refill?** All of the wall above the spout and to its
-  right counts as the tap, which is easy to hit but costs a refill for a stray press.
-- **Is two units close enough to count as touching?** That's about 4 mm, so a pore can drink a drop
-  across a small gap.
-
 ## What you can do
 - **Hold** the pointer still on the sponge to squeeze it there, and **drag** to carry it.
 - Hold it over the **paper** to stamp it. Each stamp gets a fresh sheet and a verdict.
@@ -32,8 +17,8 @@ The spec doesn't settle these. Each says what the page does today.
 - Press **Watch**, or touch nothing for nine seconds, and the hand plays by itself.
 
 The panel shows where all the water and paint are. The demonstration takes three refills, which you
-can beat. Your best lasts until the page is reloaded, and a sponge that the demonstration has helped
-with doesn't count, as the panel says when you take over.
+can beat. A sponge that the demonstration has helped with doesn't count for your best, as the panel
+says when you take over.
 
 There's a key for each of those things, which the panel lists, and buttons for the main ones. Orders
 for the hand wait their turn, and once five moves are waiting, a repeat of one of them is dropped.
@@ -51,7 +36,20 @@ clean.
 
 ## The rules
 Water is counted in whole microliters, and each pigment in whole grains. All of it is in one
-`Ledger`, which only its own methods can change.
+`Ledger`, which only its own methods can change. Lengths are in units of about 2 mm.
+
+- **The sponge can't be carried into the tap.** It stops beside or below it, and can be held in the
+  stream, which runs off it. A dropper whose tip it covers doesn't drip.
+- **Water never spills.** Above the rim, clear glass stops it at both sides.
+- **A press works the tap only on its brass,** pipe included, or within two units of that. The
+  cursor shows the same area.
+- **Two units count as touching,** and drops mingle within 1.4.
+- **The best and the sponge last only until a reload.**
+- **New sponge and Watch ask first if the sponge is at stake.** It's at stake once you've taken hold
+  of it or begun a refill, unless the demonstration has helped with it, it has had three stamps, or
+  its latest stamp was clean. The panel says what would be lost, and play goes on. The same order
+  again within four seconds is carried out. Any other order, a press in the room or the end of those
+  seconds withdraws the question, and a key that's held down doesn't answer it.
 
 These are proved:
 - **Nothing is made or lost.** For water and for each pigment, what's in the sponge, the basin, the
