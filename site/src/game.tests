@@ -1,6 +1,6 @@
 import ./paper
-import ./plumbing
 import ./room { Point, point }
+import ./tap
 
 fn run(edit game: Game, seconds: Int) {
   for _ in 0..seconds * 60 { game.step(none) }
@@ -241,13 +241,13 @@ fn hold_at(edit game: Game, at: Point, steps: Int) {
 test "a key doesn't turn a press that was dragged over the tap into a refill" {
   var game = Game(1)
   hold_at(edit game, point(100.0, 60.0), 2)
-  hold_at(edit game, plumbing.spout, 2)
+  hold_at(edit game, tap.spout, 2)
   game.obey(each(Order.squeeze(0.0), :stamp, :toggle_watching, :new_sponge))
-  hold_at(edit game, plumbing.spout, 2)
+  hold_at(edit game, tap.spout, 2)
   expect game.report().refills == 0
 
   game.step(none)
-  hold_at(edit game, plumbing.spout, 1)
+  hold_at(edit game, tap.spout, 1)
   expect game.report().refills == 1
 }
 

@@ -3,12 +3,12 @@ import shading
 import ./ledger { Ledger }
 import ./mix { Mix }
 import ./room { Point, drop_volume, point, step_seconds }
+import ./tap { spout }
 import ./water { Water, is_in_step }
 
 // A refill runs until there are this many microliters in the basin.
 pub const basinful = 590_000
 
-pub const spout = point(103.0, 25.0)
 pub const spout_radius = 3.6
 
 // The tap lets out two rows of up to this many drops in each step, at a speed that packs them like

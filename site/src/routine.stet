@@ -6,6 +6,7 @@ import ./hand { Pointer }
 import ./paper
 import ./plumbing { Plumbing }
 import ./room { Point, point, step_seconds }
+import ./tap
 
 // The hand takes this long to arrive before it presses.
 const reaching_seconds = 0.25
@@ -95,7 +96,7 @@ pub fn wring_and_refill() -> List<Move> {
     :squeeze(-6.0),
     :squeeze(6.0),
     :squeeze(18.0),
-    :click(plumbing.spout),
+    :click(tap.spout),
     :wait_for_tap,
     :carry(middle_of_basin, 0.0, 0.05),
   ]

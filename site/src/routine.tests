@@ -28,7 +28,7 @@ test "a corner that was clean takes paint back from its own dirty basin" {
 test "wringing into the open drain leaves less paint than a refill by itself" {
   var wrung = World(1), unwrung = World(1)
   perform(edit wrung, wring_and_refill())
-  perform(edit unwrung, [:click(plumbing.spout), :wait_for_tap])
+  perform(edit unwrung, [:click(tap.spout), :wait_for_tap])
   expect wrung.plumbing.refills == 1 and unwrung.plumbing.refills == 1
   expect percent_left(wrung) < 85.0 and percent_left(unwrung) > 97.0
 }

@@ -2,16 +2,17 @@
 import gpu
 import graphics { RenderPass }
 import shading {
-  Quad, Rgb, Rgba, Vec2, Vec3, cos, exp, modulo, noise, rgb, saturate, sin, smoothstep, srgb, vec2,
+  Quad, Rgb, Rgba, Vec2, Vec3, exp, modulo, noise, rgb, saturate, sin, smoothstep, srgb, vec2,
   white,
 }
 import ../mix { Mix }
 import ../plumbing { Plumbing }
 import ../room
+import ../tap
 import ./pigments
 import ./shapes { Solid, View, box, glossy, over_shadow, rod, shadow_offset }
 
-const spout = plumbing.spout.to_f32()
+const spout = tap.spout.to_f32()
 
 // Metal mostly shows what's around it: the bright window above, and the dark bench below.
 pub fn brass(tilt: Vec2) -> Rgb {
@@ -22,33 +23,16 @@ pub fn brass(tilt: Vec2) -> Rgb {
 
 // ## The tap
 
-fn tap(at: Vec2, turn: F32) -> Solid {
-  // The neck is a quarter of a ring, from the pipe down to the spout.
-  bend = spout + vec2(7, -4)
-  around = (at - bend).min(vec2(-0.001, -0.001)).normalize_or_zero() * 7 + bend
-  neck = rod(at, around, around, 3.3, 3.3)
-  pipe = rod(at, bend - vec2(0, 7), bend + vec2(300, -7), 3.3, 3.3)
-  nozzle = rod(at, spout - vec2(0, 4), spout + vec2(0, 3), 3.3, 4.8)
-  valve = rod(at, bend + vec2(3, -7), bend + vec2(3, -12), 4.4, 2.4)
-
-  // The handle is seen from the side, so it looks shorter as it turns.
-  (hub, arm) = (bend + vec2(3, -16.5), vec2(1.8 + 2.8 * cos(turn * 7.5).abs(), 0))
-  handle = rod(at, hub - arm, hub + arm, 0.9, 0.9)
-    .fused(rod(at, hub - arm, hub - arm, 1.5, 1.5), 0.4)
-    .fused(rod(at, hub + arm, hub + arm, 1.5, 1.5), 0.4)
-    .fused(rod(at, hub, hub + vec2(0, 4), 1.6, 1), 0.4)
-  whole = neck.fused(pipe, 0.01).fused(nozzle, 0.01).fused(valve, 0.8).fused(handle, 0.3)
-  Solid { distance: max(whole.distance, at.y - spout.y), tilt: whole.tilt }
-}
-
 pub fn draw_tap(edit pass: RenderPass, view: View, pipes: Plumbing) {
   pass.draw_quads(
     gpu.Buffer.of([F32(pipes.handle_turn)]),
     :alpha,
     _ => Quad { center: spout + vec2(140, -10), across: vec2(150, 0), down: vec2(0, 16) },
     (pixel, turn) => {
-      (solid, shade) =
-        (tap(pixel.position_2d(), turn), tap(pixel.position_2d() - shadow_offset * 1.5, turn))
+      (solid, shade) = (
+        tap.solid(pixel.position_2d(), turn),
+        tap.solid(pixel.position_2d() - shadow_offset * 1.5, turn),
+      )
       over_shadow(
         brass(solid.tilt),
         view.coverage(solid.distance),

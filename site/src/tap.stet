@@ -1,0 +1,29 @@
+// The tap's shape.
+import shading { Vec2, cos, vec2 }
+import ./draw/shapes { Solid, rod }
+import ./room { point }
+
+// The middle of its mouth.
+pub const spout = point(103.0, 25.0)
+
+// `turn` is how far the handle is open, from 0.0 to 1.0.
+pub fn solid(at: Vec2, turn: F32) -> Solid {
+  mouth = spout.to_f32()
+
+  // The neck is a quarter of a ring, from the pipe down to the spout.
+  bend = mouth + vec2(7, -4)
+  around = (at - bend).min(vec2(-0.001, -0.001)).normalize_or_zero() * 7 + bend
+  neck = rod(at, around, around, 3.3, 3.3)
+  pipe = rod(at, bend - vec2(0, 7), bend + vec2(300, -7), 3.3, 3.3)
+  nozzle = rod(at, mouth - vec2(0, 4), mouth + vec2(0, 3), 3.3, 4.8)
+  valve = rod(at, bend + vec2(3, -7), bend + vec2(3, -12), 4.4, 2.4)
+
+  // The handle is seen from the side, so it looks shorter as it turns.
+  (hub, arm) = (bend + vec2(3, -16.5), vec2(1.8 + 2.8 * cos(turn * 7.5).abs(), 0))
+  handle = rod(at, hub - arm, hub + arm, 0.9, 0.9)
+    .fused(rod(at, hub - arm, hub - arm, 1.5, 1.5), 0.4)
+    .fused(rod(at, hub + arm, hub + arm, 1.5, 1.5), 0.4)
+    .fused(rod(at, hub, hub + vec2(0, 4), 1.6, 1), 0.4)
+  whole = neck.fused(pipe, 0.01).fused(nozzle, 0.01).fused(valve, 0.8).fused(handle, 0.3)
+  Solid { distance: max(whole.distance, at.y - mouth.y), tilt: whole.tilt }
+}
