@@ -228,3 +228,19 @@ test "a sponge depends on its seed, and on nothing else" {
   expect World(4).ledger.pores == World(4).ledger.pores
   expect World(4).ledger.pores != World(5).ledger.pores
 }
+
+// ## The tap
+
+test "a press on the tap's spout, handle or pipe is a refill, and one on the wall by it isn't" {
+  (at, refills) = each(
+    (point(98.0, 3.0), 0),
+    (point(118.0, 25.0), 0),
+    (point(128.0, 3.0), 0),
+    (point(103.0, 23.0), 1),
+    (point(113.0, 4.5), 1),
+    (point(128.0, 14.0), 1),
+  )
+  var world = World(1)
+  hold_at(edit world, at, 2)
+  expect world.plumbing.refills == refills and world.plumbing.is_unplugged() == (refills == 1)
+}
