@@ -40,6 +40,10 @@ claim never uses Ledger.mingle except [Water.trade]
 claim never uses Ledger.drain_away except [Water.remove]
 claim never uses Water.remove except [Water.remove_spent]
 
+// Only a press on the tap, Refill or the demonstration starts a refill.
+claim never uses Plumbing.refill except [World.step, World.refill]
+claim never uses World.refill except [Game.obey, Game.demonstrate]
+
 // The demonstration can't help without being noted.
 claim never uses routine.demonstration except [Game.demonstrate]
 

@@ -438,6 +438,37 @@ test "the pointer finds the plug where it's drawn, in a window of another shape"
   expect tab.is_visible("Plug")
 }
 
+// Unlike the tiles, even the brass's darkest side is more red than green.
+fn is_warm(color: TestColor) -> Bool { color.r > color.g }
+
+fn shows_tap_cursor(tab: BrowserTab, at: Point) -> Bool {
+  point_at(tab, at.x, at.y)
+  wait(40ms)
+  tab.count(css("canvas.on-tap")) == 1
+}
+
+test "the cursor shows the tap up to two units from its brass as it's drawn, pipe included" {
+  set_time_limit(5m)
+  tab = open_room()
+  tab.resize(1100, 396)
+  draw(tab)
+  margin = room.point((tab.bounding_box(css("canvas")).width / scale - room.width) / 2.0, 0.0)
+
+  // Each of these goes from bare wall straight at the spout, the neck, the handle or the pipe.
+  for (from, way) in [
+    (room.point(103.0, 31.0), room.point(0.0, -1.0)),
+    (room.point(94.0, 20.5), room.point(1.0, 0.0)),
+    (room.point(98.0, 9.0), room.point(0.7, 0.7)),
+    (room.point(125.0, 4.5), room.point(-1.0, 0.0)),
+    (room.point(128.0, 3.0), room.point(0.0, 1.0)),
+    (room.point(145.0, 25.0), room.point(0.0, -1.0)),
+  ] {
+    var edge = margin + from
+    while not is_warm(color_in_room(tab, edge.x, edge.y)) { edge += way / scale }
+    expect shows_tap_cursor(tab, edge - way * 1.6) and not shows_tap_cursor(tab, edge - way * 2.5)
+  }
+}
+
 test "the panel's figures are the ledger's, and each number key squeezes its own part" {
   set_time_limit(10m)
   tab = open_room()

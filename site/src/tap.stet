@@ -1,10 +1,14 @@
-// The tap's shape.
+// The tap's shape, which is the same for the picture and for the pointer.
+import math
 import shading { Vec2, cos, vec2 }
 import ./draw/shapes { Solid, rod }
-import ./room { point }
+import ./room { Point, point }
 
 // The middle of its mouth.
 pub const spout = point(103.0, 25.0)
+
+// How near to the brass a press has to be.
+const slack = 2.0
 
 // `turn` is how far the handle is open, from 0.0 to 1.0.
 pub fn solid(at: Vec2, turn: F32) -> Solid {
@@ -26,4 +30,17 @@ pub fn solid(at: Vec2, turn: F32) -> Solid {
     .fused(rod(at, hub, hub + vec2(0, 4), 1.6, 1), 0.4)
   whole = neck.fused(pipe, 0.01).fused(nozzle, 0.01).fused(valve, 0.8).fused(handle, 0.3)
   Solid { distance: max(whole.distance, at.y - mouth.y), tilt: whole.tilt }
+}
+
+pub fn is_brass(at: Point, turn: F64) -> Bool { solid(at.to_f32(), F32(turn)).distance <= 0 }
+
+// Whether there's brass at a place or within `slack` of it. A Solid's distance is too rough for
+// that at the spout's lip, so this looks all around the place.
+pub fn is_in_reach(at: Point, turn: F64) -> Bool {
+  for k in 0..64 {
+    angle = F64(k) / 64.0 * math.tau
+    if is_brass(at + point(angle.cos(), angle.sin()) * slack, turn) { return true }
+  }
+
+  is_brass(at, turn)
 }

@@ -97,6 +97,10 @@ pub fn World.step(edit self, pointer: Pointer?) {
   claim @is_pressed() == (pointer?.is_pressed == true)
   claim (@is_pressed() and not (old self).is_pressed()) or @plumbing.is_left_alone(old @plumbing)
 
+  // A press starts a refill only on the tap itself.
+  claim @plumbing.refills == (old @plumbing).refills
+    or (pointer is some(seen) and tap.is_in_reach(seen.at, (old @plumbing).handle_turn))
+
   @time += step_seconds
   was_flattened = @hand.flatten()
   @follow(pointer)

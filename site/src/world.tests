@@ -244,3 +244,34 @@ test "a press on the tap's spout, handle or pipe is a refill, and one on the wal
   hold_at(edit world, at, 2)
   expect world.plumbing.refills == refills and world.plumbing.is_unplugged() == (refills == 1)
 }
+
+// Places all over the brass, a tenth of a unit apart, as far as the pipe goes in a wide window.
+fn brass_places(turn: F64) -> List<Point> {
+  var places = List<Point>()
+  for x in 900..1400 {
+    for y in 0..300 {
+      at = point(F64(x), F64(y)) / 10.0
+      if tap.is_brass(at, turn) { places.push(at) }
+    }
+  }
+
+  places
+}
+
+test "the tap is what's within two units of its brass, whether its handle is shut or turned" {
+  set_time_limit(2m)
+  var world = World(1)
+  if each(false, true) {
+    world.refill()
+    while world.plumbing.handle_turn < 0.15 { world.step(none) }
+  }
+
+  brass = brass_places(world.plumbing.handle_turn)
+  for x in 120..=190 {
+    for y in -15..=45 {
+      at = point(F64(x), F64(y)) * 0.7
+      gap = brass.map(place => (place - at).length()).min() else panic("there's no brass")
+      expect if world.target_at(at) == :tap { gap < 2.15 } else { gap > 1.85 }
+    }
+  }
+}
