@@ -27,7 +27,7 @@ pub fn draw_tap(edit pass: RenderPass, view: View, pipes: Plumbing) {
   pass.draw_quads(
     gpu.Buffer.of([F32(pipes.handle_turn)]),
     :alpha,
-    _ => Quad { center: spout + vec2(140, -10), across: vec2(150, 0), down: vec2(0, 16) },
+    _ => Quad { center: spout + vec2(152, -10), across: vec2(162, 0), down: vec2(0, 16) },
     (pixel, turn) => {
       (solid, shade) = (
         tap.solid(pixel.position_2d(), turn),
