@@ -245,12 +245,12 @@ test "a press on the tap's spout, handle or pipe is a refill, and one on the wal
   expect world.plumbing.refills == refills and world.plumbing.is_unplugged() == (refills == 1)
 }
 
-// Places all over the brass, a tenth of a unit apart, as far as the pipe goes in a wide window.
-fn brass_places(turn: F64) -> List<Point> {
+// Places all over the brass, as far as the pipe goes in a wide window.
+fn brass_places(turn: F64, in_a_unit: Int) -> List<Point> {
   var places = List<Point>()
-  for x in 900..1400 {
-    for y in 0..300 {
-      at = point(F64(x), F64(y)) / 10.0
+  for x in 90 * in_a_unit..140 * in_a_unit {
+    for y in 0..30 * in_a_unit {
+      at = point(F64(x), F64(y)) / F64(in_a_unit)
       if tap.is_brass(at, turn) { places.push(at) }
     }
   }
@@ -266,7 +266,7 @@ test "the tap is what's within two units of its brass, whether its handle is shu
     while world.plumbing.handle_turn < 0.15 { world.step(none) }
   }
 
-  brass = brass_places(world.plumbing.handle_turn)
+  brass = brass_places(world.plumbing.handle_turn, 10)
   for x in 120..=190 {
     for y in -15..=45 {
       at = point(F64(x), F64(y)) * 0.7
@@ -274,4 +274,79 @@ test "the tap is what's within two units of its brass, whether its handle is shu
       expect if world.target_at(at) == :tap { gap < 2.15 } else { gap > 1.85 }
     }
   }
+}
+
+const shut_tap = brass_places(0.0, 2)
+
+pub fn overlaps_tap(sponge: body.Body) -> Bool {
+  shut_tap.any(at => sponge.contact(at) is not none)
+}
+
+// Takes a step in which the sponge has to stay out of the tap, and no drop may move four units.
+fn step_smoothly(edit world: World, pointer: Pointer?) {
+  places = Map.of(world.water.drops, drop => (drop.serial, drop.at))
+  world.step(pointer)
+  expect not overlaps_tap(world.sponge.body)
+  for drop in world.water.drops {
+    if places.get(drop.serial) is some(was) { expect (drop.at - was).length() < 4.0 }
+  }
+}
+
+// Takes hold of the sponge, drags that part of it to a place in a second, and holds it for two
+// more.
+fn carry(edit world: World, along: F64, to: Point) {
+  from = world.sponge.body.carry(point(along, 0.0))
+  for k in 0..180 {
+    step_smoothly(edit world, Pointer {
+      at: from.mix(to, min(F64(k) / 60.0, 1.0)),
+      is_pressed: true,
+    })
+  }
+}
+
+fn is_landing(drop: water.Drop, sponge: body.Body) -> Bool {
+  (drop.at.x - tap.spout.x).abs() < 2.0
+    and sponge.contact(drop.at + point(0.0, 0.5))?.outward.y.is_near(-1.0, 0.1) == true
+}
+
+// Holds the pointer still for a whole refill, which has to go as any other does. This returns the
+// number of steps in which the stream was landing on the sponge.
+fn refill_while_holding(edit world: World, at: Point) -> Int {
+  var landings = 0
+  deadline = world.time + 30.0
+  world.refill()
+  while world.plumbing.is_refilling() {
+    step_smoothly(edit world, Pointer { at, is_pressed: true })
+    expect world.time < deadline and world.water.drops.count(drop => drop.at.y < 22.0) <= 50
+    if world.water.drops.any(drop => is_landing(drop, world.sponge.body)) { landings += 1 }
+  }
+
+  expect world.plumbing.refills == 1 and world.ledger.loose_water() >= 589_000
+  landings
+}
+
+test "a sponge that's held at the tap stays out of it, and the stream lands on it and runs off" {
+  set_time_limit(5m)
+  at = point(100.0, each(25.0, 14.0, 33.0, 40.0, 48.0))
+  var world = World(1)
+  carry(edit world, 0.0, at)
+  landings = refill_while_holding(edit world, at)
+  expect at.y < 40.0 or landings > 240
+
+  for _ in 0..240 { step_smoothly(edit world, none) }
+  expect world.sponge.body.center.y > room.rim + 5.0
+}
+
+test "a dropper doesn't drip while the sponge covers its tip, and does once the sponge has fallen" {
+  var world = World(1)
+  carry(edit world, 0.0, point(68.0, 24.0))
+  world.step(none)
+  before = copy world.ledger.supplied
+  hold_at(edit world, point(79.5, 6.0), 1)
+  expect world.sponge.body.contact(point(79.5, droppers.tip)) is not none
+  expect world.ledger.supplied == before
+
+  for _ in 0..240 { world.step(none) }
+  hold_at(edit world, point(79.5, 6.0), 1)
+  expect world.ledger.supplied.indigo == before.indigo + 175_000
 }
