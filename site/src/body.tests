@@ -1,3 +1,5 @@
+import ./tap
+
 fn run(edit body: Body, grip: Grip?, wetness: F64, level: F64) {
   for _ in 0..400 { body.step(grip, wetness, level) }
 }
@@ -53,4 +55,59 @@ test "the outline is where the water meets it, however it's tipped and dented" {
       expect body.contact(edge)?.depth.is_near(room.clearance, 0.55) == true
     }
   }
+}
+
+// A pull on some part of the sponge, toward a place that's at most 64 units from the spout.
+data Tug { along: i8, to: (i8, i8), steps: u8, is_squeezing: Bool, is_wet: Bool }
+
+fn Tug.grip(self) -> Grip {
+  Grip {
+    along: F64(@along) / 128.0 * 18.75,
+    goal: tap.spout + point(F64(@to.0), F64(@to.1)) / 2.0,
+    squeeze: if @is_squeezing { 1.0 } else { 0.0 },
+  }
+}
+
+// The hand's top speed is two units in a step.
+fn step_past_tap(edit body: Body, grip: Grip?, wetness: F64) {
+  before = copy body.center
+  body.step(grip, wetness, room.floor)
+  expect not tap.overlaps(body) and (body.center - before).length() < 2.1
+}
+
+test "however it's pulled about, it stays out of the tap, doesn't jump, and comes away again" (
+  tugs: List<Tug>,
+  is_dropped: Bool,
+) {
+  set_time_limit(2m)
+  var body = Body(point(60.0, 60.0))
+  for tug in tugs {
+    for _ in 0..tug.steps {
+      step_past_tap(edit body, tug.grip(), if tug.is_wet { 1.0 } else { 0.3 })
+    }
+  }
+
+  away = Grip { along: 0.0, goal: point(70.0, 14.0) }
+  for _ in 0..120 {
+    step_past_tap(edit body, if is_dropped { none } else { away }, 1.0)
+  }
+
+  expect if is_dropped { body.center.y > 70.0 } else { (body.center - away.goal).length() < 0.1 }
+}
+
+test "it comes to rest close beside the tap or below it, and slides from there into the stream" {
+  (start, rest) =
+    each((point(60.0, 20.0), point(73.8, 20.0)), (point(82.0, 60.0), point(82.0, 39.5)))
+  var body = Body(start)
+  run(edit body, Grip { along: 0.0, goal: point(82.0, 20.0) }, 1.0, room.floor)
+  for _ in 0..60 {
+    step_past_tap(edit body, Grip { along: 0.0, goal: point(82.0, 20.0) }, 1.0)
+    expect (body.center - rest).length() < 0.3 and body.velocity.length() < 0.1
+  }
+
+  for _ in 0..60 {
+    step_past_tap(edit body, Grip { along: 0.0, goal: point(82.0, 40.0) }, 1.0)
+  }
+
+  expect (body.center - point(82.0, 40.0)).length() < 0.1
 }

@@ -101,6 +101,9 @@ pub fn World.step(edit self, pointer: Pointer?) {
   claim @plumbing.refills == (old @plumbing).refills
     or (pointer is some(seen) and tap.is_in_reach(seen.at, (old @plumbing).handle_turn))
 
+  // Water from the tap or a dropper never starts inside the sponge.
+  claim before Water.supply(_, _, at, _, _) { (old self).sponge.body.contact(at) is none }
+
   @time += step_seconds
   was_flattened = @hand.flatten()
   @follow(pointer)

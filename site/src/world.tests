@@ -245,19 +245,6 @@ test "a press on the tap's spout, handle or pipe is a refill, and one on the wal
   expect world.plumbing.refills == refills and world.plumbing.is_unplugged() == (refills == 1)
 }
 
-// Places all over the brass, as far as the pipe goes in a wide window.
-fn brass_places(turn: F64, in_a_unit: Int) -> List<Point> {
-  var places = List<Point>()
-  for x in 90 * in_a_unit..140 * in_a_unit {
-    for y in 0..30 * in_a_unit {
-      at = point(F64(x), F64(y)) / F64(in_a_unit)
-      if tap.is_brass(at, turn) { places.push(at) }
-    }
-  }
-
-  places
-}
-
 test "the tap is what's within two units of its brass, whether its handle is shut or turned" {
   set_time_limit(2m)
   var world = World(1)
@@ -266,7 +253,7 @@ test "the tap is what's within two units of its brass, whether its handle is shu
     while world.plumbing.handle_turn < 0.15 { world.step(none) }
   }
 
-  brass = brass_places(world.plumbing.handle_turn, 10)
+  brass = tap.brass_places(world.plumbing.handle_turn, 10, 140)
   for x in 120..=190 {
     for y in -15..=45 {
       at = point(F64(x), F64(y)) * 0.7
@@ -276,17 +263,11 @@ test "the tap is what's within two units of its brass, whether its handle is shu
   }
 }
 
-const shut_tap = brass_places(0.0, 2)
-
-pub fn overlaps_tap(sponge: body.Body) -> Bool {
-  shut_tap.any(at => sponge.contact(at) is not none)
-}
-
 // Takes a step in which the sponge has to stay out of the tap, and no drop may move four units.
 fn step_smoothly(edit world: World, pointer: Pointer?) {
   places = Map.of(world.water.drops, drop => (drop.serial, drop.at))
   world.step(pointer)
-  expect not overlaps_tap(world.sponge.body)
+  expect not tap.overlaps(world.sponge.body)
   for drop in world.water.drops {
     if places.get(drop.serial) is some(was) { expect (drop.at - was).length() < 4.0 }
   }
@@ -335,6 +316,44 @@ test "a sponge that's held at the tap stays out of it, and the stream lands on i
 
   for _ in 0..240 { step_smoothly(edit world, none) }
   expect world.sponge.body.center.y > room.rim + 5.0
+}
+
+test "wherever it's held in the stream, and by whichever part, the water doesn't heap up" {
+  set_time_limit(10m)
+  along = each(-18.0, 18.0)
+  middle = each(point(76.0, 34.0), point(80.0, 34.0), point(100.0, 14.0), point(100.0, 60.0))
+  var world = World(2)
+  carry(edit world, along, middle + point(along, 0.0))
+  _ = refill_while_holding(edit world, middle + point(along, 0.0))
+}
+
+test "a refill ends in time, even if a wrung sponge drinks from the stream" {
+  set_time_limit(5m)
+  var world = World(1)
+  world.toggle_plug()
+  for _ in 0..3 {
+    for along in [-17.0, 0.0, 17.0, -8.0, 8.0] {
+      manhandle(edit world, along, point(60.0 + along, 69.0), 70)
+    }
+  }
+
+  expect world.ledger.tally().sponge.water < 70_000
+  carry(edit world, 0.0, point(100.0, 64.0))
+  _ = refill_while_holding(edit world, point(100.0, 64.0))
+}
+
+test "with the sponge out of the stream, the tap fills the basin in six seconds" {
+  set_time_limit(5m)
+  at = each(point(60.0, 70.0), point(73.0, 42.0), point(73.0, 25.0))
+  var world = World(1), steps = 0
+  carry(edit world, 0.0, at)
+  world.refill()
+  while world.plumbing.is_refilling() {
+    hold_at(edit world, at, 1)
+    if world.plumbing.stage == :filling { steps += 1 }
+  }
+
+  expect 345 < steps < 360
 }
 
 test "a dropper doesn't drip while the sponge covers its tip, and does once the sponge has fallen" {
