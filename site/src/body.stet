@@ -2,6 +2,7 @@
 // the middle of a sponge that's level and unsqueezed.
 import math
 import ./room { Contact, Point, point, step_seconds }
+import ./tap
 
 pub const half_width = 24.75
 pub const half_height = 10.75
@@ -130,7 +131,11 @@ pub fn Body.step(edit self, grip: Grip?, wetness: F64, level: F64) {
   if grip is some(held) { @follow(held, sunk) } else { @drift(weight, sunk) }
   @center += @velocity * step_seconds
   @stay_in_basin(is_held: grip is not none)
+  @stay_out_of_tap()
   @wobble(grip, max(weight, 0.0) * wetness, (@velocity.y - before.y) / step_seconds)
+
+  // Its end may have swung back toward the tap.
+  @stay_out_of_tap()
   @dent(grip)
 }
 
@@ -156,6 +161,20 @@ fn Body.stay_in_basin(edit self, is_held: Bool) {
   if inside.x != @center.x { @velocity.x = 0.0 }
   if inside.y != @center.y { @velocity.y = 0.0 }
   @center = point(inside.x, max(inside.y, @center.y - 0.25))
+}
+
+// Its outline is `corner_radius` outside a square-cornered core. What comes nearest to the tap is
+// one of the core's two right corners, or else the part that's under the spout. It's stopped only
+// in that direction, so it slides along.
+fn Body.stay_out_of_tap(edit self) {
+  core = point(half_width, half_height) - corner_radius
+  local = @relative(tap.corner)
+  by_spout = (local - point(0.0, @droop_at(local.x))).min(core).max(-core)
+  for rest in [by_spout, point(core.x, -core.y), core] {
+    contact = tap.contact(@carry(rest), corner_radius) else continue
+    @center += contact.outward * contact.depth
+    @velocity -= contact.outward * min(@velocity.dot(contact.outward), 0.0)
+  }
 }
 
 // A wet sponge that's held by one end tips and droops, and a jolt sets it swinging.

@@ -1,5 +1,3 @@
-import ./tap
-
 fn run(edit body: Body, grip: Grip?, wetness: F64, level: F64) {
   for _ in 0..400 { body.step(grip, wetness, level) }
 }

@@ -1,14 +1,20 @@
-// The tap's shape, which is the same for the picture and for the pointer.
+// The tap's shape, which is the same for the picture and the pointer, and the space around it that
+// the sponge is kept out of.
 import math
 import shading { Vec2, cos, vec2 }
 import ./draw/shapes { Solid, rod }
-import ./room { Point, point }
+import ./room { Contact, Point, point }
 
 // The middle of its mouth.
 pub const spout = point(103.0, 25.0)
 
 // How near to the brass a press has to be.
 const slack = 2.0
+
+// The sponge stays `berth` away from `corner`, and from all that's above it and to its right. That
+// just clears the spout's lip, and leaves room under it for the stream to spread.
+pub const corner = spout - point(0.0, 0.5)
+const berth = 4.5
 
 // `turn` is how far the handle is open, from 0.0 to 1.0.
 pub fn solid(at: Vec2, turn: F32) -> Solid {
@@ -43,4 +49,12 @@ pub fn is_in_reach(at: Point, turn: F64) -> Bool {
   }
 
   is_brass(at, turn)
+}
+
+// How far a ball has come into the space around the tap.
+pub fn contact(center: Point, radius: F64) -> Contact? {
+  apart = point(min(center.x - corner.x, 0.0), max(center.y - corner.y, 0.0))
+  depth = berth + radius - apart.length()
+  if depth <= 0.0 { return none }
+  Contact { depth, outward: apart.normalize_or_zero(), velocity: Point.zero() }
 }
