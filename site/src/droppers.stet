@@ -1,4 +1,5 @@
 // Three droppers of paint on the wall, for dirtying the water or the sponge again.
+import ./body { Body }
 import ./ledger { Ledger }
 import ./mix { Mix }
 import ./room { Point, drop_volume, point, step_seconds }
@@ -37,7 +38,13 @@ pub type Droppers { pub readonly last: Dropper = :rose, pub readonly seconds_sin
 
 pub fn Droppers.new() -> Droppers { Droppers {} }
 
-pub fn Droppers.step(edit self, pinched: Dropper?, edit ledger: Ledger, edit water: Water) {
+pub fn Droppers.step(
+  edit self,
+  pinched: Dropper?,
+  sponge: Body,
+  edit ledger: Ledger,
+  edit water: Water,
+) {
   proved require is_in_step(water.drops, ledger)
   claim is_in_step(water.drops, ledger)
   claim pinched is not none or identical(ledger, old ledger)
@@ -50,12 +57,18 @@ pub fn Droppers.step(edit self, pinched: Dropper?, edit ledger: Ledger, edit wat
   dropper = pinched else return
   is_too_soon = dropper == @last and @seconds_since < seconds_between_drips
   if is_too_soon or ledger.loose_water() >= fullest_basin { return }
+  places = dropper.drip_places()
+  if places.any(at => sponge.contact(at) is not none) { return }
   (@last, @seconds_since) = (dropper, 0.0)
-
-  // One drip is a ring of six drops around a seventh.
-  for k in 0..7 {
-    offset = point(F64(k).cos(), F64(k).sin()) * (if k == 6 { 0.0 } else { 0.7 })
-    at = point(dropper.x, tip + 0.5) + offset
+  for at in places {
     water.supply(edit ledger, at, point(0.0, 5.0), dropper.paint())
   }
+}
+
+// One drip is a ring of six drops around a seventh, which hangs from the tip.
+fn Dropper.drip_places(self) -> List<Point> {
+  List.filled_by(7, k => {
+    offset = point(F64(k).cos(), F64(k).sin()) * (if k == 6 { 0.0 } else { 0.7 })
+    point(@x, tip + 0.5) + offset
+  })
 }

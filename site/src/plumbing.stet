@@ -1,5 +1,6 @@
 // The tap and the plug. The tap runs only for a refill, which always begins by emptying the basin.
 import shading
+import ./body { Body }
 import ./ledger { Ledger }
 import ./mix { Mix }
 import ./room { Point, drop_volume, point, step_seconds }
@@ -72,7 +73,7 @@ pub fn Plumbing.refill(edit self) {
 
 fn Plumbing.begin(edit self, stage: Stage) { (@stage, @steps_in_stage) = (stage, 0) }
 
-pub fn Plumbing.step(edit self, edit ledger: Ledger, edit water: Water) {
+pub fn Plumbing.step(edit self, sponge: Body, edit ledger: Ledger, edit water: Water) {
   proved require is_in_step(water.drops, ledger)
   claim is_in_step(water.drops, ledger)
 
@@ -89,13 +90,13 @@ pub fn Plumbing.step(edit self, edit ledger: Ledger, edit water: Water) {
     :emptying if water.drops.count(drop => drop.at.y > room.rack) < 120 => @begin(:trickling)
     :trickling if @steps_in_stage > 45 => @begin(:filling)
     :filling if ledger.loose_water() >= basinful => @begin(:plugged)
-    :filling => @run_tap(edit ledger, edit water)
+    :filling => @run_tap(sponge, edit ledger, edit water)
     else => {}
   }
 }
 
 // The stream narrows as the basin fills, or it would heap the water up over the rim.
-fn Plumbing.run_tap(self, edit ledger: Ledger, edit water: Water) {
+fn Plumbing.run_tap(self, sponge: Body, edit ledger: Ledger, edit water: Water) {
   proved require is_in_step(water.drops, ledger)
   claim is_in_step(water.drops, ledger)
   claim ledger.supplied.grains() == (old ledger).supplied.grains()
@@ -104,6 +105,9 @@ fn Plumbing.run_tap(self, edit ledger: Ledger, edit water: Water) {
   width = (F64(drops_across) * (1.4 - fullness * 0.95)).to_int_clamped(1, drops_across)
   for k in 0..2 * width {
     at = place_in_spout(k, width, @steps_in_stage)
+
+    // The sponge is kept well clear of here. That's only tested, so the proof rests on this check.
+    if sponge.contact(at) is not none { continue }
     water.supply(edit ledger, at, point(0.0, tap_speed), Mix { water: drop_volume })
   }
 }

@@ -1,5 +1,7 @@
 import ./lattice
 
+const lifted_sponge = Body(point(60.0, 20.0))
+
 type Sink { plumbing: Plumbing = Plumbing(), ledger: Ledger, water: Water = Water() }
 
 // A basin that's a third full unless it's told otherwise, with one drop of paint in it.
@@ -16,7 +18,7 @@ fn Sink.new(level: F64 = 77.0) -> Sink {
 
 fn Sink.run(edit self, steps: Int) {
   for _ in 0..steps {
-    @plumbing.step(edit @ledger, edit @water)
+    @plumbing.step(lifted_sponge, edit @ledger, edit @water)
     @water.step(edit @ledger, @plumbing.is_unplugged(), _ => none)
   }
 }

@@ -109,7 +109,7 @@ pub fn World.step(edit self, pointer: Pointer?) {
   @follow(pointer)
   if was_flattened < 1.0 and @hand.flatten() == 1.0 { @stamp() }
   @paper.step(edit @ledger)
-  @plumbing.step(edit @ledger, edit @water)
+  @plumbing.step(@sponge.body, edit @ledger, edit @water)
   @water.step(edit @ledger, @plumbing.is_unplugged(), at => @sponge.body.contact(at))
   @find_level()
   @sponge.step(edit @ledger, edit @water, @hand.grip(), @level)
@@ -149,7 +149,7 @@ fn World.follow(edit self, pointer: Pointer?) {
     @press = none
   }
 
-  @droppers.step(pinched, edit @ledger, edit @water)
+  @droppers.step(pinched, @sponge.body, edit @ledger, edit @water)
   @hand.step(if target == :sponge { pointer } else { none }, @sponge.body)
 }
 
