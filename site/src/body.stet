@@ -156,8 +156,10 @@ fn Body.stay_in_basin(edit self, is_held: Bool) {
   // A gap is left at each side for water to get past, and the thumb needs room underneath.
   reach = point(half_width + 2.5, half_height + @facing.y.abs() * half_width)
   lowest = room.rack - reach.y - (if is_held { 2.0 } else { 0.0 })
-  inside =
-    point(@center.x.clamp(room.left + reach.x, room.right - reach.x), @center.y.clamp(14.0, lowest))
+
+  // Up by the tap, the gap on the right widens, for the stream to run off through.
+  rightmost = room.right - reach.x - ((54.0 - @center.y) * 0.3).clamp(0.0, 4.0)
+  inside = point(@center.x.clamp(room.left + reach.x, rightmost), @center.y.clamp(14.0, lowest))
   if inside.x != @center.x { @velocity.x = 0.0 }
   if inside.y != @center.y { @velocity.y = 0.0 }
   @center = point(inside.x, max(inside.y, @center.y - 0.25))

@@ -17,6 +17,10 @@ pub const spout_radius = 3.6
 const drops_across = 11
 const tap_speed = 2.0 * F64(drops_across) * room.drop_area / (2.0 * spout_radius) / step_seconds
 
+// With the sponge in its stream, it eases off to one row of this many, which is all that can run
+// off.
+const eased_width = 6
+
 pub type Stage = plugged | unplugged | emptying | trickling | filling
 
 // `plug_lift` and `handle_turn` follow the stage smoothly, from 0.0 to 1.0.
@@ -102,14 +106,28 @@ fn Plumbing.run_tap(self, sponge: Body, edit ledger: Ledger, edit water: Water) 
   claim ledger.supplied.grains() == (old ledger).supplied.grains()
 
   fullness = F64(ledger.loose_water()) / F64(basinful)
-  width = (F64(drops_across) * (1.4 - fullness * 0.95)).to_int_clamped(1, drops_across)
-  for k in 0..2 * width {
+  usual = (F64(drops_across) * (1.4 - fullness * 0.95)).to_int_clamped(1, drops_across)
+  (rows, width) = if is_in_stream(sponge, usual) {
+    (1, min(usual, eased_width))
+  } else {
+    (2, usual)
+  }
+
+  velocity = point(0.0, tap_speed * F64(rows) / 2.0)
+  for k in 0..rows * width {
     at = place_in_spout(k, width, @steps_in_stage)
 
     // The sponge is kept well clear of here. That's only tested, so the proof rests on this check.
     if sponge.contact(at) is not none { continue }
-    water.supply(edit ledger, at, point(0.0, tap_speed), Mix { water: drop_volume })
+    water.supply(edit ledger, at, velocity, Mix { water: drop_volume })
   }
+}
+
+// The sponge can only come into the stream from the left. Once it's deep in the basin, the water
+// has room to pool on it.
+fn is_in_stream(sponge: Body, width: Int) -> Bool {
+  left_edge = spout.x - spout_radius * F64(width) / F64(drops_across)
+  [30.0, 35.0, 40.0, 45.0, 50.0, 55.0].any(y => sponge.contact(point(left_edge, y)) is not none)
 }
 
 fn place_in_spout(k: Int, width: Int, step: Size) -> Point {
