@@ -273,6 +273,22 @@ fn step_smoothly(edit world: World, pointer: Pointer?) {
   }
 }
 
+test "a drop that's beside a fingertip doesn't jump as the sponge is thrown about by the tap" {
+  set_time_limit(2m)
+  var world = World(23), rng = random.new(23)
+  for _ in 0..4 {
+    to = point(50.0 + rng.float() * 80.0, rng.float() * 70.0)
+    from = world.sponge.body.carry(point(rng.float() * 40.0 - 20.0, 0.0))
+    if rng.chance(0.3) { world.refill() }
+    (held_steps, free_steps) = (rng.between(10, 160), rng.between(1, 40))
+    for k in 0..held_steps {
+      step_smoothly(edit world, Pointer { at: if k == 0 { from } else { to }, is_pressed: true })
+    }
+
+    for _ in 0..free_steps { step_smoothly(edit world, none) }
+  }
+}
+
 // Takes hold of the sponge, drags that part of it to a place in a second, and holds it for two
 // more.
 fn carry(edit world: World, along: F64, to: Point) {
