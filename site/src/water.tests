@@ -123,3 +123,28 @@ test "the drain gets just the drops that were at the plughole" {
 
   expect basin.ledger.drain.water > 100_000
 }
+
+test "however fast a drop is and however deep in something, it comes out without a jump" (
+  velocity: (i16, i16),
+  surface: i8,
+  turn: u8,
+) {
+  var basin = basin_filled_to(room.floor)
+  start = point(60.0, 50.0)
+  speed = point(F64(velocity.0), F64(velocity.1))
+  basin.water.supply(edit basin.ledger, start, speed, Mix { water: drop_volume })
+  outward = point(F64(turn).cos(), F64(turn).sin())
+  for step in 0..5 {
+    was = copy basin.water.drops[0].at
+    basin.water.step(edit basin.ledger, false, at => {
+      depth = F64(surface) / 10.0 - (at - start).dot(outward)
+      if depth > 0.0 { Contact { depth, outward, velocity: Point.zero() } } else { none }
+    })
+
+    at = basin.water.drops[0].at
+    expect (at - was).length() < 4.0
+    if step == 4 {
+      expect (at - start).dot(outward) > F64(surface) / 10.0 - 0.01
+    }
+  }
+}
