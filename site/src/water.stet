@@ -14,14 +14,23 @@ const mingling_reach = 1.4
 
 const top_speed = 150.0
 
+// A drop goes no farther than this in one step, even if it's pushed too. Any more would be a jump.
+const longest_stride = 3.9
+
 // Water loses this share of its speed each second, so that the basin soon stops sloshing.
 const drag = 0.4
 
 // A fast sideways surge is slowed much more, or the tap would send a wave over the rim.
 const surge_drag = 0.00018
 
-// `serial` is the number that the ledger gave to its mixture.
-pub type Drop { pub readonly serial: Size, pub readonly at: Point, pub readonly velocity: Point }
+// `serial` is the number that the ledger gave to its mixture, and `came_from` is where its latest
+// step began.
+pub type Drop {
+  pub readonly serial: Size,
+  pub readonly at: Point,
+  pub readonly velocity: Point,
+  came_from: Point,
+}
 
 pub type Water {
   pub readonly drops: List<Drop> = [],
@@ -55,7 +64,7 @@ pub fn Water.supply(edit self, edit ledger: Ledger, at: Point, velocity: Point, 
   claim ledger.supplied.water == (old ledger).supplied.water + mix.water
   claim ledger.supplied.grains() == (old ledger).supplied.grains() + mix.grains()
 
-  @drops.push(Drop { serial: ledger.drops_made, at, velocity })
+  @drops.push(Drop { serial: ledger.drops_made, at, velocity, came_from: at })
   @buckets.add(at)
   ledger.supply(mix)
 }
@@ -67,7 +76,7 @@ pub fn Water.squeeze_out(edit self, edit ledger: Ledger, pore: PoreId, at: Point
   claim ledger.drops[..old ledger.drops.size] == old ledger.drops
   claim differ_only_at((old ledger).pores, ledger.pores, pore, pore)
 
-  @drops.push(Drop { serial: ledger.drops_made, at, velocity })
+  @drops.push(Drop { serial: ledger.drops_made, at, velocity, came_from: at })
   @buckets.add(at)
   ledger.squeeze_out(pore, drop_volume)
 }
@@ -127,6 +136,7 @@ pub fn Water.step(
   for edit drop in @drops {
     if obstacle(drop.at) is some(contact) { drop.rebound(contact) }
     drop.stay_in_basin(is_unplugged)
+    drop.keep_from_jumping()
   }
 
   // `near` has to find each drop where it has ended up.
@@ -156,6 +166,7 @@ fn Water.flow(edit self, mixes: [Mix], is_unplugged: Bool, obstacle: fn(Point) -
     drop.velocity =
       velocity * min(1.0 - drag * step_seconds, top_speed / (velocity.length() + 0.001))
     if drop.at.y > room.rim { drop.velocity.x *= 1.0 - drop.velocity.x.abs() * surge_drag }
+    drop.came_from = drop.at
     drop.at += (drop.velocity + drift) * step_seconds
   }
 }
@@ -227,6 +238,14 @@ fn Drop.stay_in_basin(edit self, is_unplugged: Bool) {
   if x != @at.x { @velocity.x = 0.0 }
   if y != @at.y { @velocity.y = min(@velocity.y, 0.0) }
   @at = point(x, y)
+}
+
+// One that's deep in the side of a fingertip takes a second step to come out.
+fn Drop.keep_from_jumping(edit self) {
+  stride = @at - @came_from
+  if stride.length_squared() > longest_stride * longest_stride {
+    @at = @came_from + stride * (longest_stride / stride.length())
+  }
 }
 
 // Forgets the drops that have gone down the plughole, and those that have nothing left in them.
