@@ -46,6 +46,21 @@ test "the basin stands against the wall, with clean water in it" {
   expect color_in_room(tab, 100.0, 82.5).g < color_in_room(tab, 100.0, 80.0).g - 20  // The rack.
 }
 
+fn is_glass(color: TestColor) -> Bool { 75 < color.r < 200 and color.g > color.r + 15 }
+
+test "clear glass stands on both of the basin's sides, up to the top of the window" {
+  set_time_limit(5m)
+  tab = open_room()
+  draw(tab)
+  for y in [1.0, 39.0] {
+    expect is_glass(color_in_room(tab, 5.2, y)) and is_tile(color_in_room(tab, 2.5, y))
+  }
+
+  for y in [1.0, 24.0, 39.0] {
+    expect is_glass(color_in_room(tab, 114.8, y)) and is_tile(color_in_room(tab, 111.0, y))
+  }
+}
+
 // How many of the places on a fine grid over part of the room have a color that passes a test.
 fn count_colors(
   tab: BrowserTab,

@@ -8,6 +8,7 @@ import ./backdrop
 import ./cutaway
 import ./fittings
 import ./fizz
+import ./glass
 import ./glove
 import ./liquid
 import ./pipettes
@@ -36,6 +37,7 @@ pub fn draw(world: World, canvas: HTMLCanvasElement) {
   frame.render_to_screen(black, (edit pass) => {
     pass.camera = camera
     pass.fill(pixel => liquid.color_at(pixel.position_2d(), view, blots, behind))
+    glass.draw(edit pass, view)
     fittings.draw_tap(edit pass, view, world.plumbing)
     pipettes.draw(edit pass, view, world.droppers)
     glove.draw(edit pass, view, world.hand, world.sponge.body, blots, F32(world.level))
