@@ -147,6 +147,24 @@ test "the plug pops up and drains the basin into the tank, and the tap fills it 
   expect is_clean_water(color_in_room(tab, 103.0, 32.0))
 }
 
+test "a sponge that's held at the running tap is seen below it, with water running down the glass" {
+  set_time_limit(10m)
+  tab = open_room()
+  wait(100ms)
+  point_at(tab, 60.0, 71.0)
+  tab.pointer_down()
+  wait(50ms)
+  point_at(tab, 100.0, 25.0)
+  wait(3s)
+  tab.press("r")
+  wait(9s)
+  draw(tab)
+  expect is_brass(color_in_room(tab, 103.0, 22.0)) and not is_glove(color_in_room(tab, 103.0, 22.0))
+  expect count_colors(tab, (96, 32), (106, 46), is_foam) > 3
+  expect count_colors(tab, (113, 32), (113, 40), is_clean_water) > 2
+  expect count_colors(tab, (112, 20), (112, 22), is_clean_water) == 0
+}
+
 fn is_teal(color: TestColor) -> Bool {
   color.g > color.r + 70 and color.b > color.r + 70 and color.g > 150
 }

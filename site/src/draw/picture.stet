@@ -38,9 +38,9 @@ pub fn draw(world: World, canvas: HTMLCanvasElement) {
     pass.camera = camera
     pass.fill(pixel => liquid.color_at(pixel.position_2d(), view, blots, behind))
     glass.draw(edit pass, view)
-    fittings.draw_tap(edit pass, view, world.plumbing)
     pipettes.draw(edit pass, view, world.droppers)
     glove.draw(edit pass, view, world.hand, world.sponge.body, blots, F32(world.level))
+    fittings.draw_tap(edit pass, view, world.plumbing)
     fizz.draw(edit pass, view, world.sponge.bubbles)
     cutaway.draw(edit pass, view, world.sponge, world.ledger.pores)
     pass.fill_with_alpha(
