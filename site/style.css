@@ -43,6 +43,7 @@ summary { color: var(--muted-foreground); }
 .buttons button:not(.primary, .ghost), .buttons [aria-pressed="true"] { background: #164c55; }
 .buttons button:not(.primary):enabled:hover { background: #1f616b; }
 .buttons .ghost { grid-column: span 3; }
+.question { grid-column: 1 / -1; margin: 0; padding: 0.7rem 0.9rem; border-radius: var(--radius); color: #2a1205; background: #ffb59e; }
 
 .score { display: flex; flex-wrap: wrap; gap: 0.4rem 1.2rem; }
 .score div { display: flex; align-items: baseline; gap: 0.5rem; }

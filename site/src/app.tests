@@ -355,6 +355,7 @@ test "the panel counts everything as it's squeezed, drained, refilled and stampe
     and said.ends_with("% of the paint was left after 1 refill.")
 
   tab.click("New sponge")
+  tab.click("New sponge")
   wait(300ms)
   expect tab.has_text(css(".verdict"), "Nothing is stamped yet.") and figures(tab)[2] == (0, 0)
 }
@@ -609,6 +610,8 @@ fn does_repeat(tab: BrowserTab, key: Str) -> Bool {
   wait(50ms)
   tab.click("New sponge")
   wait(300ms)
+  if tab.is_visible(sponge_question) { tab.click("New sponge") }
+  wait(300ms)
   before = tab.screen()
   tab.key_repeat(key)
   tab.key_up(key)
@@ -623,4 +626,104 @@ test "a key that's held down gives its order once, unless it's a squeeze" {
     expect "{command.keys} {does_repeat(tab, command.keys)}"
       == "{command.keys} {command.id is :squeeze(_)}"
   }
+}
+
+// ## Asking first
+
+const sponge_question =
+  "You'd lose this sponge and your work on it. Press New sponge or N again to go on."
+
+const watch_question =
+  "This sponge would lose its chance of a record. Press Watch or W again to go on."
+
+fn questions(tab: BrowserTab) -> List<Text> { tab.texts(css(".question")) }
+
+// Each sponge begins with its own amount of paint.
+fn has_first_sponge(tab: BrowserTab) -> Bool { figures(tab)[4].1 == World(1).stain }
+
+fn is_watching(tab: BrowserTab) -> Bool { tab.has_text(css(".verdict"), "You're watching") }
+
+fn open_squeezed() -> BrowserTab {
+  tab = open_room()
+  wait(100ms)
+  tab.press("3")
+  wait(2500ms)
+  tab
+}
+
+test "Watch asks first, and starts if it's pressed again in two seconds but not in five" {
+  set_time_limit(5m)
+  (pause, is_in_time) = each((2s, true), (5s, false))
+  tab = open_squeezed()
+  tab.press("w")
+  wait(200ms)
+  expect questions(tab) == [watch_question] and not is_watching(tab)
+  expect not tab.is_visible(helped_notice)
+
+  wait(pause - 200ms)
+  expect questions(tab).is_empty() == not is_in_time
+  tab.press("w")
+  wait(200ms)
+  expect is_watching(tab) == is_in_time and questions(tab).is_empty() == is_in_time
+}
+
+test "an order between two presses of N keeps the sponge, and one more press replaces it" {
+  set_time_limit(5m)
+  tab = open_room()
+  wait(100ms)
+  for key in ["r", "n", "3", "n"] {
+    tab.press(key)
+    wait(400ms)
+  }
+
+  wait(400ms)
+  expect has_first_sponge(tab) and tab.texts(css(".score dd"))[0] == "1"
+  expect questions(tab) == [sponge_question] and figures(tab)[0].0 < 160_000
+
+  tab.press("n")
+  wait(200ms)
+  expect not has_first_sponge(tab) and tab.texts(css(".score dd"))[0] == "0"
+  expect questions(tab).is_empty()
+}
+
+test "holding N down doesn't answer, and W then asks a question of its own" {
+  set_time_limit(5m)
+  tab = open_squeezed()
+  tab.key_down("n")
+  for _ in 0..20 {
+    wait(100ms)
+    tab.key_repeat("n")
+  }
+
+  expect questions(tab) == [sponge_question] and has_first_sponge(tab)
+  tab.key_up("n")
+  tab.press("w")
+  wait(200ms)
+  expect questions(tab) == [watch_question] and has_first_sponge(tab) and not is_watching(tab)
+}
+
+test "one N gives a new sponge on a fresh page, and during the demonstration" {
+  set_time_limit(5m)
+  idle = each(200ms, 11s)
+  tab = open_room()
+  wait(idle)
+  expect has_first_sponge(tab) and is_watching(tab) == (idle == 11s)
+  tab.press("n")
+  wait(200ms)
+  expect not has_first_sponge(tab) and questions(tab).is_empty()
+}
+
+test "the buttons ask too, and stay where they are for the second press" {
+  set_time_limit(5m)
+  (button, question) = each(("New sponge", sponge_question), ("Watch", watch_question))
+  tab = open_squeezed()
+  place = tab.bounding_box(button)
+  tab.click(button)
+  wait(200ms)
+  expect questions(tab) == [question] and has_first_sponge(tab) and not is_watching(tab)
+  expect tab.bounding_box(button) == place
+
+  tab.click(button)
+  wait(200ms)
+  expect if button == "Watch" { is_watching(tab) } else { not has_first_sponge(tab) }
 }

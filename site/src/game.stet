@@ -2,13 +2,16 @@
 import ./droppers { Dropper }
 import ./hand { Pointer }
 import ./ledger { Tally }
-import ./room
+import ./room { step_seconds }
 import ./routine { Move, Routine }
-import ./verdict { Verdict }
+import ./verdict { Verdict, scoring_stamps }
 import ./world { World }
 
 // If nobody has touched anything by this time, the demonstration begins.
 const patience_seconds = 9.0
+
+// A question is withdrawn if it hasn't been answered in this time.
+const answer_seconds = 4.0
 
 // What a button or a key asks for.
 pub type Order =
@@ -36,6 +39,19 @@ fn Order.moves(self) -> List<Move> {
   }
 }
 
+// What an order would cost a player whose sponge is at stake: the sponge, or its chance of a
+// record.
+pub type Loss = sponge | record
+
+table Order.loss(self) -> Loss? {
+  :new_sponge      => :sponge
+  :toggle_watching => :record
+  else             => none
+}
+
+// The panel has been asking about this loss for `seconds`.
+data Question { loss: Loss, seconds: F64 = 0.0 }
+
 // `was_helped` says that the demonstration has had a hand in this sponge, so it can't set a record.
 // `unaided_stamps` is how many stamps the sponge had had by then.
 pub type Game {
@@ -47,6 +63,7 @@ pub type Game {
   was_helped: Bool = false,
   unaided_stamps: Size = 0,
   fewest_refills: Size? = none,
+  question: Question? = none,
 }
   // The best changes only for a clean stamp that's among the first three of an unaided sponge, and
   // only for the better.
@@ -94,21 +111,42 @@ pub type Game {
 
 pub fn Game.new(seed: Int) -> Game { Game { world: World(seed) } }
 
+// Whether the player has put work into a sponge that could still set a record.
+fn Game.is_at_stake(self) -> Bool {
+  (@world.hand.has_held or @world.plumbing.refills > 0)
+    and not @was_helped
+    and @world.stamps() < scoring_stamps
+    and @world.verdict?.is_clean() != true
+}
+
 pub fn Game.obey(edit self, order: Order) {
+  spec is_unconfirmed =
+    (old self).is_at_stake() and order.loss() is not none and (old @question)?.loss != order.loss()
+
   // Any order stops the demonstration, and leaves none of its moves to be made.
   claim @is_watching
-    == (order is :toggle_watching and not old @is_watching and not @is_pointer_down)
+    == (order is :toggle_watching
+      and not old @is_watching
+      and not @is_pointer_down
+      and not is_unconfirmed)
   claim not @is_untouched and @is_pointer_down == old @is_pointer_down
   claim if old @is_watching { @routine.moves_left() == order.moves().size }
 
   was_watching = @is_watching
   @take_over()
+  asked = @question.take()?.loss
+  if order is :toggle_watching and @is_pointer_down { return }
+  if order.loss() is some(loss) and asked != loss and @is_at_stake() {
+    @question = Question { loss }
+    return
+  }
+
   match order {
     :squeeze(_) | :lift | :dunk | :stir | :drip(_) | :stamp => @queue(order.moves())
     :toggle_plug => @world.toggle_plug()
     :refill => @world.refill()
     :new_sponge => @next_sponge()
-    :toggle_watching => if not was_watching and not @is_pointer_down { @demonstrate() }
+    :toggle_watching => if not was_watching { @demonstrate() }
   }
 }
 
@@ -140,6 +178,13 @@ fn Game.demonstrate(edit self) {
   if not @was_helped { @unaided_stamps = @world.stamps() }
   @routine = Routine(routine.demonstration())
   (@is_watching, @is_untouched, @was_helped) = (true, false, true)
+}
+
+// Counts time against the question, whether or not the world moves on in it.
+pub fn Game.wait(edit self, seconds: F64) {
+  question = @question.take() else return
+  age = question.seconds + seconds
+  if age < answer_seconds { @question = Question { ..question, seconds: age } }
 }
 
 pub fn Game.step(edit self, pointer: Pointer?) {
@@ -184,6 +229,8 @@ pub fn Game.step(edit self, pointer: Pointer?) {
   // A press that's left over from the last sponge does nothing to this one.
   heeded = if is_pressed and @is_pointer_down and not @world.is_pressed() { none } else { pointer }
   if is_pressed { @take_over() }
+  if is_pressed and not @is_pointer_down { @question = none }
+  @wait(step_seconds)
   @is_pointer_down = is_pressed
   @world.step(
     if @routine.is_done() { heeded } else { @routine.step(@world.sponge.body, @world.plumbing) }
@@ -211,6 +258,7 @@ pub data Report {
   is_watching: Bool,
   was_helped: Bool,
   was_stamp_helped: Bool,
+  question: Loss?,
 }
 
 pub fn Game.report(self) -> Report {
@@ -229,5 +277,6 @@ pub fn Game.report(self) -> Report {
     is_watching: @is_watching,
     was_helped: @was_helped,
     was_stamp_helped: @was_stamp_helped(),
+    question: @question?.loss,
   }
 }

@@ -1,3 +1,4 @@
+import ./panel
 import ./paper
 import ./room { Point, point }
 import ./tap
@@ -307,4 +308,115 @@ test "each order for a drip gives one, even straight after another" {
   finish_routine(edit game)
   basin = game.report().tally.basin
   expect (basin.rose, basin.indigo, basin.teal) == (350_000, 0, 175_000)
+}
+
+// ## Asking first
+
+fn squeezed_game() -> Game {
+  var game = Game(1)
+  game.obey(:squeeze(0.0))
+  finish_routine(edit game)
+  game
+}
+
+fn has_lost_nothing(game: Game) -> Bool { game.world.seed == 1 and not game.report().was_helped }
+
+test "a question can be answered for four seconds, and after that is only asked again" {
+  (order, loss) = each((Order.new_sponge, Loss.sponge), (:toggle_watching, :record))
+  (steps, is_in_time) = each((0, true), (239, true), (241, false))
+  var game = squeezed_game()
+  game.obey(order)
+  for _ in 0..steps { game.step(none) }
+  expect has_lost_nothing(game) and (game.report().question == loss) == is_in_time
+
+  game.obey(order)
+  expect has_lost_nothing(game) == not is_in_time and (game.report().question is none) == is_in_time
+}
+
+test "a sponge is at stake once it has been held or refilled, and not for anything else" {
+  set_time_limit(2m)
+  command = each(panel.commands.filter(command => command.id.loss() is none))
+  var game = Game(1)
+  game.obey(command.id)
+  run(edit game, 1)
+  game.obey(:new_sponge)
+  expect has_lost_nothing(game) == (command.id is :squeeze(_) | :lift | :dunk | :stamp | :refill)
+}
+
+test "one click on the sponge or the tap puts it at stake, and one elsewhere doesn't" {
+  (at, is_at_stake) = each(
+    (point(60.0, 70.0), true),
+    (tap.spout, true),
+    (point(60.0, 86.5), false),
+    (point(79.5, 6.0), false),
+    (point(12.0, 65.0), false),
+  )
+  var game = Game(1)
+  hold_at(edit game, at, 1)
+  run(edit game, 1)
+  game.obey(:toggle_watching)
+  expect has_lost_nothing(game) == is_at_stake
+}
+
+test "a sponge is at stake after two dirty stamps, and not after a third" {
+  set_time_limit(2m)
+  var game = Game(1)
+  for stamps in 1..=3 {
+    stamp(edit game)
+    game.obey(:new_sponge)
+    expect has_lost_nothing(game) == (stamps < 3)
+  }
+}
+
+test "a clean stamp ends the stake, until a dirty one follows it" {
+  set_time_limit(5m)
+  var game = squeezed_game()
+  rinse_in_two_refills(edit game)
+  stamp(edit game)
+  expect game.report().verdict?.is_clean() == true and game.report().stamps == 1
+  var replaced = copy game
+  replaced.obey(:new_sponge)
+  expect replaced.world.seed == 2
+
+  hold_at(edit game, point(71.0, 10.0), 600)
+  game.step(none)
+  _ = do_rounds(edit game, 2)
+  stamp(edit game)
+  expect game.report().verdict?.is_clean() == false and game.report().stamps == 2
+  game.obey(:new_sponge)
+  expect has_lost_nothing(game)
+}
+
+test "waiting orders go on under a question, and their presses don't withdraw it" {
+  var game = squeezed_game()
+  game.obey(:squeeze(8.0))
+  game.obey(:drip(:teal))
+  game.obey(:new_sponge)
+  supplied = game.report().tally.supplied.teal
+  finish_routine(edit game)
+  expect game.report().tally.supplied.teal == supplied + 175_000
+  expect game.report().question == :sponge
+}
+
+test "a new press withdraws a question, and one that was already down doesn't" {
+  var game = Game(1)
+  hold_at(edit game, point(60.0, 70.0), 5)
+  game.obey(:new_sponge)
+  hold_at(edit game, point(60.0, 70.0), 5)
+  game.step(Pointer { at: point(20.0, 20.0), is_pressed: false })
+  expect game.report().question == :sponge
+
+  hold_at(edit game, point(20.0, 20.0), 1)
+  expect game.report().question is none
+}
+
+test "Watch doesn't even ask while the pointer is down" {
+  var game = Game(1)
+  hold_at(edit game, point(60.0, 70.0), 5)
+  game.obey(:toggle_watching)
+  expect game.report().question is none
+
+  game.step(none)
+  game.obey(:toggle_watching)
+  expect game.report().question == :record and has_lost_nothing(game)
 }

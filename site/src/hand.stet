@@ -28,9 +28,11 @@ data Hold {
 }
 
 // `along` and `presence` are where the hand is seen to be. They follow the pointer smoothly.
+// `has_held` says that it has taken hold of the sponge at some time.
 pub type Hand {
   hold: Hold? = none,
   was_pressed: Bool = false,
+  pub readonly has_held: Bool = false,
   pub readonly along: F64 = 0.0,
   pub readonly presence: F64 = 0.0,
   pub readonly openness: F64 = 1.0,
@@ -84,6 +86,7 @@ fn Hand.take_hold(edit self, at: Point, along: F64, body: Body) {
 
   grip = Grip { along: spot, goal: body.carry(point(spot, 0.0)), squeeze }
   @hold = Hold { grip, offset: grip.goal - at, rested_at: at }
+  @has_held = true
 }
 
 fn Hold.press(edit self, at: Point, body: Body) {

@@ -3,7 +3,7 @@ import fields { Fields }
 import icons { Icon }
 import extra/data_table
 import widgets/shortcuts { Command }
-import ./game { Order, Report }
+import ./game { Loss, Order, Report }
 import ./ledger { Tally }
 import ./mix { Mix }
 import ./session
@@ -86,7 +86,17 @@ view Buttons(report: Report) {
     >
       <Icon name={icons.eye}/>"Watch"
     </button>
+
+    // It's under the buttons, so that they stay where they are for the second press.
+    if report.question is some(loss) { <p role="alert" class="question">{warning(loss)}</p> }
   </div>
+}
+
+fn warning(loss: Loss) -> Str {
+  match loss {
+    :sponge => "You'd lose this sponge and your work on it. Press New sponge or N again to go on."
+    :record => "This sponge would lose its chance of a record. Press Watch or W again to go on."
+  }
 }
 
 view Progress(report: Report) {
