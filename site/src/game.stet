@@ -109,6 +109,24 @@ pub type Game {
     }
   }
 
+  // One press never throws away a sponge that's at stake, or its chance of a record.
+  claim every pub method {
+    if (old self).is_at_stake() and old @question is none {
+      @world.seed == (old @world).seed and not @was_helped
+    }
+  }
+
+  // Only an order asks a question, and none stands for as long as four seconds.
+  claim every pub method except [obey] {
+    @question is none or @question?.loss == (old @question)?.loss
+  }
+  claim if @question is some(question) { question.seconds < 4.0 }
+
+  // Nothing is at stake when the demonstration starts by itself.
+  claim if @is_untouched {
+    @routine.is_done() and not @world.hand.has_held and @world.plumbing.refills == 0
+  }
+
 pub fn Game.new(seed: Int) -> Game { Game { world: World(seed) } }
 
 // Whether the player has put work into a sponge that could still set a record.
@@ -132,6 +150,23 @@ pub fn Game.obey(edit self, order: Order) {
   claim not @is_untouched and @is_pointer_down == old @is_pointer_down
   claim if old @is_watching { @routine.moves_left() == order.moves().size }
 
+  // New sponge is carried out unless it has to ask. Asking changes nothing else, and any other
+  // order withdraws the question.
+  claim @world.seed
+    == (old @world).seed + (if order is :new_sponge and not is_unconfirmed { 1 } else { 0 })
+  claim if is_unconfirmed {
+    identical(@world, old @world) and identical(@routine, old @routine)
+  }
+
+  claim if is_unconfirmed and not (order is :toggle_watching and @is_pointer_down) {
+    @question?.loss == order.loss()
+  } else {
+    @question is none
+  }
+
+  // The only orders that start a refill are Refill and a Watch that starts the demonstration.
+  claim @world.plumbing.refills <= (old @world).plumbing.refills or order is :refill or @is_watching
+
   was_watching = @is_watching
   @take_over()
   asked = @question.take()?.loss
@@ -151,6 +186,8 @@ pub fn Game.obey(edit self, order: Order) {
 }
 
 fn Game.queue(edit self, moves: [Move]) {
+  proved require not @is_untouched
+
   if @is_pointer_down { return }
 
   // A key that's held down repeats, and would otherwise keep the hand busy for minutes.
@@ -213,6 +250,9 @@ pub fn Game.step(edit self, pointer: Pointer?) {
   claim @is_pointer_down == (pointer?.is_pressed == true)
   claim if old @is_pointer_down { @world.plumbing.is_left_alone((old @world).plumbing) }
 
+  // A new press withdraws the question.
+  claim if @is_pointer_down and not old @is_pointer_down { @question is none }
+
   if @is_untouched and @world.time > patience_seconds { @demonstrate() }
   if @is_watching and @routine.is_done() {
     @next_sponge()
@@ -265,6 +305,7 @@ pub fn Game.report(self) -> Report {
   claim result.tally == @world.ledger.tally() and result.verdict == @world.verdict
   claim result.refills == @world.plumbing.refills and result.stamps == @world.stamps()
   claim result.fewest_refills == @fewest_refills and result.was_helped == @was_helped
+  claim result.question == @question?.loss
 
   Report {
     tally: @world.ledger.tally(),

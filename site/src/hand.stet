@@ -37,6 +37,11 @@ pub type Hand {
   pub readonly presence: F64 = 0.0,
   pub readonly openness: F64 = 1.0,
 }
+  // Taking hold is always noted, and is never forgotten.
+  claim if @hold is not none { @has_held }
+  claim every method {
+    if old @has_held { @has_held }
+  }
 
 pub fn Hand.new() -> Hand { Hand {} }
 
@@ -55,6 +60,7 @@ pub fn pinch_point(body: Body, at: Point) -> F64? {
 pub fn Hand.step(edit self, pointer: Pointer?, body: Body) {
   // The sponge is pressed flat only where the paper is.
   claim if @flatten() == 1.0 and (old self).flatten() < 1.0 { is_lined_up(body) }
+  claim @has_held == old @has_held or pointer?.is_pressed == true
 
   is_pressed = pointer?.is_pressed == true
   aim = if pointer is some(seen) { pinch_point(body, seen.at) } else { none }

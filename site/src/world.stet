@@ -79,7 +79,7 @@ pub type World {
 
 pub fn World.new(seed: Int) -> World {
   claim result.seed == seed and result.stain == result.ledger.paint_in_sponge()
-  claim result.verdict is none and result.plumbing.refills == 0
+  claim result.verdict is none and result.plumbing.refills == 0 and not result.hand.has_held
 
   var rng = random.new(seed)
   foam = Foam(edit rng)
@@ -96,6 +96,9 @@ pub fn World.step(edit self, pointer: Pointer?) {
   // Only a new press works the tap or the plug, however long it's held.
   claim @is_pressed() == (pointer?.is_pressed == true)
   claim (@is_pressed() and not (old self).is_pressed()) or @plumbing.is_left_alone(old @plumbing)
+
+  // Only a press takes hold of the sponge.
+  claim @is_pressed() or @hand.has_held == (old @hand).has_held
 
   // A press starts a refill only on the tap itself.
   claim @plumbing.refills == (old @plumbing).refills
