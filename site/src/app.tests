@@ -727,3 +727,24 @@ test "the buttons ask too, and stay where they are for the second press" {
   wait(200ms)
   expect if button == "Watch" { is_watching(tab) } else { not has_first_sponge(tab) }
 }
+
+test "a press in the room withdraws the question, even in the same frame as the next N" {
+  set_time_limit(5m)
+  tab = open_squeezed()
+  tab.press("n")
+  wait(200ms)
+  click_at(tab, 20.0, 20.0)
+  tab.press("n")
+  wait(200ms)
+  expect has_first_sponge(tab) and questions(tab) == [sponge_question]
+}
+
+test "a press on the tap puts the sponge at stake, even for an N in the same frame" {
+  set_time_limit(5m)
+  tab = open_room()
+  wait(100ms)
+  click_at(tab, 103.0, 23.0)
+  tab.press("n")
+  wait(200ms)
+  expect has_first_sponge(tab) and questions(tab) == [sponge_question]
+}

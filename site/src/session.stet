@@ -16,21 +16,23 @@ pub var report: Report? = none
 pub var hovered = Target.nothing
 
 var pointer: Pointer? = none
-var orders: List<Order> = []
+
+type Input = order(Order) | pointer(Pointer?)
 
 // A press or a release can be over before the next step, so each is kept until a step has seen it.
-var unseen: Deque<Pointer?> = Deque()
+// Orders wait in the same line, since what one does depends on the presses before it.
+var unseen: Deque<Input> = Deque()
 
 // A second finger is ignored while this one is down.
 var pressing_id: Int? = none
 
-pub fn give(order: Order) { @orders.push(order) }
+pub fn give(order: Order) { @unseen.push_back(:order(order)) }
 
 pub fn press(event: PointerEvent) {
   if event.button != 0 or @pressing_id is not none { return }
   @pressing_id = event.id
   move(event)
-  @unseen.push_back(@pointer)
+  @unseen.push_back(:pointer(@pointer))
 }
 
 pub fn move(event: PointerEvent) {
@@ -45,12 +47,12 @@ pub fn release(event: PointerEvent) {
   if is_other_finger(event) { return }
   @pressing_id = none
   move(event)
-  @unseen.push_back(@pointer)
+  @unseen.push_back(:pointer(@pointer))
 }
 
 pub fn leave(event: PointerEvent) {
   if is_other_finger(event) { return }
-  if @pressing_id is not none { @unseen.push_back(none) }
+  if @pressing_id is not none { @unseen.push_back(:pointer(none)) }
   (@pointer, @pressing_id) = (none, none)
 }
 
@@ -69,6 +71,14 @@ task find_gpu {
   }
 }
 
+// It stops at the first press or release, which needs a step.
+fn pass_on_orders(edit game: Game) {
+  while @unseen.first() is some(:order(order)) {
+    game.obey(order)
+    _ = @unseen.pop_front()
+  }
+}
+
 // The game keeps nothing on the GPU, so if that's lost it only pauses.
 pub fn play(canvas: HTMLCanvasElement) {
   var game = Game(1), unspent = step_seconds / 4.0
@@ -80,9 +90,10 @@ pub fn play(canvas: HTMLCanvasElement) {
 
     // Steps are all the same length. A slow machine slows the world, and doesn't try to catch up.
     unspent = min(unspent + gap, 2.25 * step_seconds)
-    for order in replace(edit @orders, []) { game.obey(order) }
+    pass_on_orders(edit game)
     while unspent >= step_seconds {
-      game.step(@unseen.pop_front() else @pointer)
+      game.step(if @unseen.pop_front() is some(:pointer(kept)) { kept } else { @pointer })
+      pass_on_orders(edit game)
       unspent -= step_seconds
     }
 
