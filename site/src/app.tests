@@ -748,3 +748,43 @@ test "a press on the tap puts the sponge at stake, even for an N in the same fra
   wait(200ms)
   expect has_first_sponge(tab) and questions(tab) == [sponge_question]
 }
+
+type Stall = slow_machine | hidden_tab | lost_gpu
+
+test "the four seconds are the player's own, however the world is held up" {
+  set_time_limit(5m)
+  stall = each(Stall.all)
+  tab = open_squeezed()
+  tab.press("n")
+  wait(200ms)
+  match stall {
+    :slow_machine => tab.set_frame_rate(10)
+    :hidden_tab => tab.hide()
+    :lost_gpu => tab.lose_gpu(missing_for: 4s)
+  }
+
+  wait(4100ms)
+  if stall == :hidden_tab { tab.show() }
+  tab.press("n")
+  wait(3s)
+  expect has_first_sponge(tab) and questions(tab) == [sponge_question]
+}
+
+test "holding Enter down on a button doesn't answer, and pressing it again does" {
+  set_time_limit(5m)
+  tab = open_squeezed()
+  tab.focus("New sponge")
+  tab.key_down("enter")
+  for _ in 0..5 {
+    wait(100ms)
+    tab.key_repeat("enter")
+  }
+
+  tab.key_up("enter")
+  wait(200ms)
+  expect has_first_sponge(tab) and questions(tab) == [sponge_question]
+
+  tab.press("enter")
+  wait(200ms)
+  expect not has_first_sponge(tab)
+}

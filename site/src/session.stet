@@ -86,11 +86,15 @@ pub fn play(canvas: HTMLCanvasElement) {
   loop {
     now = await Window.next_frame()
     gap = (now - replace(edit last_frame, now)) / 1000.0
+
+    // Steps are all the same length. A slow machine slows the world, and doesn't try to catch up,
+    // but the time that it skips still counts against a question.
+    played = if @has_gpu == true { min(gap, 2.25 * step_seconds - unspent) } else { 0.0 }
+    unspent += played
+    game.wait(gap - played)
+    pass_on_orders(edit game)
     if @has_gpu != true { continue }
 
-    // Steps are all the same length. A slow machine slows the world, and doesn't try to catch up.
-    unspent = min(unspent + gap, 2.25 * step_seconds)
-    pass_on_orders(edit game)
     while unspent >= step_seconds {
       game.step(if @unseen.pop_front() is some(:pointer(kept)) { kept } else { @pointer })
       pass_on_orders(edit game)
