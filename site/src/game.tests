@@ -310,6 +310,19 @@ test "each order for a drip gives one, even straight after another" {
   expect (basin.rose, basin.indigo, basin.teal) == (350_000, 0, 175_000)
 }
 
+test "the hand's moves never press the tap, even with the sponge right up against it" {
+  set_time_limit(5m)
+  order = each(panel.commands.map(command => command.id).filter(id => not id.moves().is_empty()))
+  var game = Game(1)
+  hold_at(edit game, point(60.0, 70.0), 1)
+  hold_at(edit game, point(70.0, 14.0), 100)
+  hold_at(edit game, point(100.0, 20.0), 60)
+  game.step(none)
+  game.obey(order)
+  finish_routine(edit game)
+  expect game.report().refills == 0
+}
+
 // ## Asking first
 
 fn squeezed_game() -> Game {
