@@ -39,7 +39,9 @@ Water is counted in whole microliters, and each pigment in whole grains. All of 
 `Ledger`, which only its own methods can change. Lengths are in units of about 2 mm.
 
 - **The sponge can't be carried into the tap.** It stops beside or below it, and can be held in the
-  stream, which runs off it. A dropper whose tip it covers doesn't drip.
+  stream, which runs off it. The tap eases off meanwhile, so that refill takes about 22 seconds and
+  not 11. A dropper whose tip the sponge covers doesn't drip.
+- **A drop never jumps.** It moves less than four units in a step.
 - **Water never spills.** Above the rim, clear glass stops it at both sides.
 - **A press works the tap only on its brass,** pipe included, or within two units of that. The
   cursor shows the same area.
@@ -49,7 +51,9 @@ Water is counted in whole microliters, and each pigment in whole grains. All of 
   of it or begun a refill, unless the demonstration has helped with it, it has had three stamps, or
   its latest stamp was clean. The panel says what would be lost, and play goes on. The same order
   again within four seconds is carried out. Any other order, a press in the room or the end of those
-  seconds withdraws the question, and a key that's held down doesn't answer it.
+  seconds withdraws the question, and a key that's held down doesn't answer it. They're real
+  seconds, even if the world is running slowly. A key takes hold only once the hand gets there, and
+  an order that does nothing because the pointer is down still withdraws the question.
 
 These are proved:
 - **Nothing is made or lost.** For water and for each pigment, what's in the sponge, the basin, the
@@ -60,6 +64,17 @@ These are proved:
   is always 250 grains to the microliter. The tap runs only in a refill, after the plug has been
   out, and each refill is counted once. That the basin empties first, and how far it's filled, are
   only tested.
+- **Water from the tap or a dropper never starts inside the sponge.** That's checked for every drop,
+  and it's proved that there's no other way for them to add one. The measuring of "inside" is only
+  tested.
+- **A press starts a refill only on the tap,** and the only orders that start one are Refill and a
+  Watch that starts the demonstration. The measuring of the two units, and that the hand's moves for
+  other orders never press the tap, are only tested.
+- **One press never throws away a sponge that's at stake, or hands it to the demonstration.** That
+  takes the same order twice, with no other order or new press between, and asking changes nothing
+  in the room or the waiting orders. The second order is carried out, as the first is with nothing
+  at stake. Deciding what's at stake, timing the four seconds and ignoring a held key are only
+  tested. Stamp doesn't ask, even for a third stamp.
 - **A pore gives up the mixture that it holds.** Every pour, from a pore, a drop or a patch of
   paper, moves the water that's asked for, or all that there is. It carries each pigment at the
   giver's own strength, to the nearest grain, and changes only the giver and the taker. No pore or
@@ -77,8 +92,8 @@ These are proved:
   is offered, are only tested.
 - **A drop's place goes with its own mixture.** Each drop has a serial, and the list of places and
   the ledger's list always have the same serials in the same order. Only the water's own step moves
-  a drop. That it never jumps in that step, unless it began inside the sponge, and that it comes out
-  at its own pore's mouth, are only tested.
+  a drop. That it never jumps in that step, and that it comes out at its own pore's mouth, are only
+  tested.
 - **Drops mingle only when they're near,** which means within 1.4 units. That's checked on every
   trade, and it's proved that there's no other way for them to mingle. The measuring is only tested.
 - **A plugged basin loses nothing to the drain,** and an open one loses only the drops that have
@@ -112,14 +127,18 @@ These are only tested:
 - A pore draws air when no water touches it, and none when it's well under. Air isn't in the ledger.
 - How the water, the sponge and the hand move, that water stays out of the sponge's outline, and
   how long a stamp takes to land.
+- The sponge stays out of the tap, and slides around it without sticking or jumping. While it's held
+  in the stream, no more than 50 drops are above height 22, and the refill ends within 30 seconds. A
+  quick lift throws more of the basin's water than that into the air, there as anywhere, and it soon
+  falls back.
 - What a press or a key works, and which paint each dropper has. A press takes the sponge where it
   is, an order waits its turn, and there's a key for whatever the pointer can work.
 - What's shown. The page's tests read the panel, and look in the picture for the water, the clouds,
-  the foam, the pores (full, hollow and damp), the bubbles, the glove, the fittings, the droppers
-  and the print.
+  the foam, the pores (full, hollow and damp), the bubbles, the glove, the fittings, the glass, the
+  droppers and the print.
 
-It's a toy and not a measurement. Gravity is weak, a splash can't leave by the basin's sides, and
-the colors make faint paint easier to see. It has been drawn only on Chromium's software GPU.
+It's a toy and not a measurement. Gravity is weak, and the colors make faint paint easier to see.
+It has been drawn only on Chromium's software GPU.
 
 ## The code
 It's in site/src, and all of it runs on the CPU except for draw/.
@@ -128,9 +147,11 @@ It's in site/src, and all of it runs on the CPU except for draw/.
   move liquid outside the sponge.
 - **The water** is about 6,000 drops, in water, which a grid keeps from being squashed, in current.
 - **The sponge** has a shape in body, 242 pores in foam, and their flow in sponge.
+- **tap** has the one shape of the brass that's drawn and pressed, and the space kept clear of it.
 - **world** puts those together with the hand, the plumbing, the droppers and the paper. **game**
   adds the buttons' orders and the demonstration, which works the pointer through **routine**.
 - **The page** is app, panel and session. **draw/picture** draws the room, with no images.
 
 The panel uses Stet's look, icons, data table, tooltips and shortcuts. It has no dialog or toast,
-since a verdict should stay beside the print without covering it.
+since a verdict should stay beside the print without covering it. Nor do those suit the question: a
+dialog would stop play, and a toast would be far from the button that has to be pressed again.
