@@ -32,12 +32,25 @@ a new sponge starts the count again.
 Nothing gets in or out under a finger, so move along the sponge. Wring it into the open drain before
 a refill: patient wringing gets it down to a third of its starting water, but no lower, and that
 dampness holds paint. Each sponge has two firm knots, which keep their paint long after the rest is
-clean.
+clean. It also hides two spots of dried paint, which only the paper shows and only kneading frees.
+So stamp it once it's rinsed, and squeeze again and again where the print is darkest.
 
 ## The rules
 Water is counted in whole microliters, and each pigment in whole grains. All of it is in one
 `Ledger`, which only its own methods can change. Lengths are in units of about 2 mm.
 
+- **Every sponge has two dried spots.** Each is 900,000 grains of one pigment, shared evenly by a
+  clump of five to nine neighboring pores, none of them on the skin or in a knot. The two have
+  different pigments, and their middles are at least 24 units apart along the sponge. The same
+  sponge always has the same ones. Neither the cutaway nor the panel shows where they are.
+- **Only kneading frees dried paint.** A pore is being kneaded in a step when it holds water, has
+  under 70% of its resting room, and has less room than in the step before. What comes loose is wet
+  paint in that pore's own water, and never dries again. For each spot, one of the keys 1 to 5 frees
+  8 to 20% with the first squeeze, and at least 80% with twenty.
+- **A stamp takes a tenth of the dried paint** in each pore that holds water, to the nearest grain,
+  besides the liquid. Dried paint never travels with a pour, so it doesn't bleed on the paper.
+- **Dried paint counts as paint in the sponge,** in the table, the 5% and the record. A verdict that
+  isn't clean names it, if it was over 1% of the starting paint as the sponge met the paper.
 - **The sponge can't be carried into the tap.** It stops beside or below it, and can be held in the
   stream, which runs off it. The tap eases off meanwhile, so that refill takes about 22 seconds and
   not 11. A dropper whose tip the sponge covers doesn't drip.
