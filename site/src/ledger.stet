@@ -1,24 +1,33 @@
 // Where every microliter of water and every grain of pigment is. Other modules decide what should
 // flow, but they can only move it through these methods, so the rules here hold whatever they do.
 import ./lattice { PoreId, are_neighbors, is_on_skin, pore_count }
-import ./mix { Mix, Stuff, is_poured }
+import ./mix { Mix, Stuff, is_poured, is_share_of }
+
+// Dried paint comes loose in millionths of what's left.
+pub const million = 1_000_000
+
+const nothing_dried: List<Mix> = List.filled(pore_count, Mix {})
 
 // `drops` is the loose water, in the basin or falling into it. `patches` is the sheet of paper on
 // the wall, and `old_sheets` is all that earlier sheets took. `supplied` is what the sponge began
 // with, and all that has come from the tap and the paint bottles since. `starting_water` is the
 // microliters that the sponge began with. `serials` has a number for each drop, which stays with
-// it wherever it moves in the list.
+// it wherever it moves in the list. `dried` is the paint on each pore's walls, and `marks` is what
+// a stamp has left of that on each patch. They're kept apart from the mixtures, so no pour moves
+// them.
 pub type Ledger {
   pub readonly pores: List<Mix>,
+  pub readonly dried: List<Mix>,
   pub readonly drops: List<Mix> = [],
   pub readonly serials: List<Size> = [],
   pub readonly drops_made: Size = 0,
   pub readonly patches: List<Mix>,
+  pub readonly marks: List<Mix>,
   pub readonly old_sheets: Mix = Mix {},
   pub readonly drain: Mix = Mix {},
   pub readonly supplied: Mix,
   starting_water: Size,
-} where pores.size == pore_count
+} where pores.size == pore_count and dried.size == pore_count and marks.size == patches.size
   // Each drop has a serial of its own.
   claim @serials.size == @drops.size
   claim @serials.all_distinct(serial => serial)
@@ -27,16 +36,28 @@ pub type Ledger {
   // Everything that was ever supplied is in the sponge, the basin, the drain or the paper.
   claim every stuff: Stuff {
     held(@pores, stuff)
+        + held(@dried, stuff)
         + held(@drops, stuff)
         + @drain.amount_of(stuff)
         + held(@patches, stuff)
+        + held(@marks, stuff)
         + @old_sheets.amount_of(stuff)
       == @supplied.amount_of(stuff)
   }
 
-  // There's no pigment in the sponge or the basin without water to carry it.
+  // There's no wet pigment in the sponge or the basin without water to carry it.
   claim every pore in @pores { pore.is_wet_or_empty() }
   claim every drop in @drops { drop.is_wet_or_empty() }
+
+  // Dried paint has no water in it, and never grows in any pore.
+  claim every paint in @dried { paint.water == 0 }
+  claim every method {
+    every pore in 0..pore_count {
+      every stuff: Stuff {
+        @dried[pore].amount_of(stuff) <= (old @dried)[pore].amount_of(stuff)
+      }
+    }
+  }
 
   // Only the paper can take the sponge below a third of the water that it began with, and nothing
   // else takes any from a sponge that's already below it.
@@ -48,22 +69,28 @@ pub type Ledger {
 
   // These are all the ways for each place to change, so a method that's added later can't be
   // another.
-  claim every method except [seep, squeeze_out, soak_up, blot] { @pores == old @pores }
+  claim every method except [seep, squeeze_out, soak_up, loosen, blot] { @pores == old @pores }
+  claim every method except [loosen, rub_off] { @dried == old @dried }
   claim every method except [squeeze_out, soak_up, supply, mingle, drain_away] {
     @drops == old @drops and @serials == old @serials
   }
   claim every method except [blot, bleed, change_sheet] {
     @patches == old @patches and @old_sheets == old @old_sheets
   }
+  claim every method except [rub_off, change_sheet] { @marks == old @marks }
   claim every method except [drain_away] { @drain == old @drain }
   claim every method except [supply] { @supplied == old @supplied }
 
 spec fn held(mixes: [Mix], stuff: Stuff) -> Int { mixes.sum(mix => mix.amount_of(stuff)) }
 
-// The grains of all three pigments that are in the sponge.
-pub spec fn Ledger.paint_in_sponge(self) -> Int {
-  held(@pores, :rose) + held(@pores, :indigo) + held(@pores, :teal)
+spec fn grains_in(mixes: [Mix]) -> Int {
+  held(mixes, :rose) + held(mixes, :indigo) + held(mixes, :teal)
 }
+
+// The grains of all three pigments that are in the sponge, wet or dried.
+pub spec fn Ledger.paint_in_sponge(self) -> Int { grains_in(@pores) + grains_in(@dried) }
+
+pub spec fn Ledger.dried_in_sponge(self) -> Int { grains_in(@dried) }
 
 // Whether two lists are the same everywhere but at `a` and `b`.
 pub spec fn differ_only_at(before: [Mix], after: [Mix], a: Int, b: Int) -> Bool {
@@ -71,15 +98,20 @@ pub spec fn differ_only_at(before: [Mix], after: [Mix], a: Int, b: Int) -> Bool 
     and every k in 0..before.size { k == a or k == b or before[k] == after[k] }
 }
 
-pub fn Ledger.new(pores: [Mix], patch_count: Size) -> Ledger {
-  require pores.size == pore_count
+pub fn Ledger.new(pores: [Mix], patch_count: Size, dried: [Mix] = nothing_dried) -> Ledger {
+  require pores.size == pore_count and dried.size == pore_count
   proved require every pore in pores { pore.is_wet_or_empty() }
+  proved require every paint in dried { paint.water == 0 }
   claim result.pores == pores and result.starting_water == held(pores, :water)
+  claim result.dried == dried
 
-  supplied = mix.total(pores)
+  var supplied = mix.total(pores)
+  supplied.add(mix.total(dried))
   Ledger {
     pores,
+    dried,
     patches: List.filled(patch_count, Mix {}),
+    marks: List.filled(patch_count, Mix {}),
     supplied,
     starting_water: supplied.water,
   }
@@ -132,6 +164,24 @@ pub fn Ledger.soak_up(edit self, pore: PoreId, drop: Size, amount: Size) {
   claim identical(self, Ledger { ..old self, pores: @pores, drops: @drops })
 
   part = @drops[drop].draw_off(amount)
+  @pores[pore].add(part)
+}
+
+// Turns some of a pore's dried paint into wet paint, in that pore's own water.
+pub fn Ledger.loosen(edit self, pore: PoreId, millionths: Size) {
+  proved require @pores[pore].water > 0 and millionths <= million
+  claim every stuff: Stuff {
+    had = (old @dried)[pore].amount_of(stuff)
+    freed = had - @dried[pore].amount_of(stuff)
+    is_share_of(freed, had, millionths, million)
+      and @pores[pore].amount_of(stuff) == (old @pores)[pore].amount_of(stuff) + freed
+  }
+
+  claim differ_only_at(old @pores, @pores, pore, pore)
+  claim differ_only_at(old @dried, @dried, pore, pore)
+  claim identical(self, Ledger { ..old self, pores: @pores, dried: @dried })
+
+  part = @dried[pore].scrape_off(millionths, million)
   @pores[pore].add(part)
 }
 
@@ -201,6 +251,23 @@ pub fn Ledger.blot(edit self, pore: PoreId, patch: Size, amount: Size) {
   @patches[patch].add(part)
 }
 
+// Shares a tenth of a pore's dried paint among the patches that are `under` it.
+pub fn Ledger.rub_off(edit self, pore: PoreId, under: [Size]) {
+  proved require @pores[pore].water > 0 and under.size > 0
+  claim every stuff: Stuff {
+    had = (old @dried)[pore].amount_of(stuff)
+    taken = had - @dried[pore].amount_of(stuff)
+    is_share_of(taken, had, 1, 10) and held(@marks, stuff) == held(old @marks, stuff) + taken
+  }
+
+  claim differ_only_at(old @dried, @dried, pore, pore)
+  claim every patch in 0..@marks.size { under.has(patch) or @marks[patch] == (old @marks)[patch] }
+  claim identical(self, Ledger { ..old self, dried: @dried, marks: @marks })
+
+  part = @dried[pore].scrape_off(1, 10)
+  mix.spread(part, under, edit @marks)
+}
+
 pub fn Ledger.bleed(edit self, from: Size, to: Size, amount: Size) {
   require from < @patches.size and to < @patches.size and from != to
   claim is_poured(
@@ -216,24 +283,38 @@ pub fn Ledger.bleed(edit self, from: Size, to: Size, amount: Size) {
 }
 
 pub fn Ledger.change_sheet(edit self) {
-  claim @patches == List.filled(old @patches.size, Mix {})
-  claim identical(self, Ledger { ..old self, patches: @patches, old_sheets: @old_sheets })
+  claim @patches == List.filled(old @patches.size, Mix {}) and @marks == @patches
+  claim identical(self, Ledger {
+    ..old self,
+    patches: @patches,
+    marks: @marks,
+    old_sheets: @old_sheets,
+  })
 
   @old_sheets.add(mix.total(@patches))
+  @old_sheets.add(mix.total(@marks))
   @patches = List.filled(@patches.size, Mix {})
+  @marks = List.filled(@marks.size, Mix {})
 }
 
 // ## The count
 
 pub fn Ledger.loose_water(self) -> Int { @drops.sum(drop => drop.water) }
 
+pub fn Ledger.dried_grains(self) -> Size {
+  claim result == @dried_in_sponge()
+
+  mix.total(@dried).pigment()
+}
+
 pub data Tally { sponge: Mix, basin: Mix, drain: Mix, paper: Mix, supplied: Mix }
 
 pub fn Ledger.tally(self) -> Tally {
   claim every stuff: Stuff {
-    result.sponge.amount_of(stuff) == held(@pores, stuff)
+    result.sponge.amount_of(stuff) == held(@pores, stuff) + held(@dried, stuff)
       and result.basin.amount_of(stuff) == held(@drops, stuff)
-      and result.paper.amount_of(stuff) == held(@patches, stuff) + @old_sheets.amount_of(stuff)
+      and result.paper.amount_of(stuff)
+        == held(@patches, stuff) + held(@marks, stuff) + @old_sheets.amount_of(stuff)
   }
 
   claim result.drain == @drain and result.supplied == @supplied
@@ -245,13 +326,9 @@ pub fn Ledger.tally(self) -> Tally {
       == result.supplied.amount_of(stuff)
   }
 
-  var paper = mix.total(@patches)
+  var sponge = mix.total(@pores), paper = mix.total(@patches)
+  sponge.add(mix.total(@dried))
+  paper.add(mix.total(@marks))
   paper.add(@old_sheets)
-  Tally {
-    sponge: mix.total(@pores),
-    basin: mix.total(@drops),
-    drain: @drain,
-    paper,
-    supplied: @supplied,
-  }
+  Tally { sponge, basin: mix.total(@drops), drain: @drain, paper, supplied: @supplied }
 }

@@ -72,13 +72,54 @@ pub fn Mix.draw_off(edit self, wanted: Size) -> Mix {
   part
 }
 
+// Whether `taken` is `part` in `whole` of `grains`, to the nearest grain.
+pub spec fn is_share_of(taken: Int, grains: Int, part: Int, whole: Int) -> Bool {
+  -whole <= 2 * (taken * whole - grains * part) <= whole
+}
+
+// Takes out `part` in `whole` of each pigment, from paint that has no water to carry it.
+pub fn Mix.scrape_off(edit self, part: Size, whole: Size) -> Mix {
+  proved require @water == 0 and part <= whole and whole > 0
+  claim every stuff: Stuff {
+    is_share_of(result.amount_of(stuff), (old self).amount_of(stuff), part, whole)
+      and @amount_of(stuff) + result.amount_of(stuff) == (old self).amount_of(stuff)
+  }
+
+  taken = Mix {
+    rose: share(@rose, part, whole),
+    indigo: share(@indigo, part, whole),
+    teal: share(@teal, part, whole),
+  }
+
+  @rose -= taken.rose
+  @indigo -= taken.indigo
+  @teal -= taken.teal
+  taken
+}
+
 // This rounds to the nearest grain. Rounding down would leave faint paint stuck where it is.
 fn share(grains: Size, part: Size, whole: Size) -> Size {
-  proved require part < whole
+  proved require part <= whole and whole > 0
   claim result <= grains
   claim -whole <= 2 * (result * whole - grains * part) <= whole
 
   (2 * grains * part + whole) / (2 * whole)
+}
+
+// Shares out dried paint evenly, on top of what's in `mixes` at these places.
+pub fn spread(paint: Mix, places: [Size], edit mixes: [Mix]) {
+  proved require paint.water == 0 and places.size > 0
+  claim every stuff: Stuff {
+    mixes.sum(mix => mix.amount_of(stuff))
+      == (old mixes).sum(mix => mix.amount_of(stuff)) + paint.amount_of(stuff)
+  }
+
+  claim every k in 0..mixes.size {
+    mixes[k].water == (old mixes)[k].water and (places.has(k) or mixes[k] == (old mixes)[k])
+  }
+
+  var rest = paint
+  for turn, place in places { mixes[place].add(rest.scrape_off(1, places.size - turn)) }
 }
 
 pub fn total(mixes: [Mix]) -> Mix {
