@@ -7,8 +7,9 @@ pub const clean_percent = 5
 pub const scoring_stamps = 3
 
 // `stain` is the grains of pigment that the sponge began with, and `left` is what it held when it
-// met the paper. `stamps` is how many it has had, counting this one.
-pub data Verdict { stain: Size, left: Size, refills: Size, stamps: Size }
+// met the paper, of which `dried` was still dried. `stamps` is how many it has had, counting this
+// one.
+pub data Verdict { stain: Size, left: Size, dried: Size = 0, refills: Size, stamps: Size }
 
 pub fn Verdict.is_clean(self) -> Bool {
   claim result == (20 * @left <= @stain)
@@ -23,8 +24,22 @@ pub fn Verdict.tenths_of_a_percent(self) -> Int {
   claim if @stain > 0 { (result <= clean_percent * 10) == @is_clean() }
   claim if @stain > 0 { (result - 1) * @stain < @left * 1000 <= result * @stain }
 
-  (@left * 1000 + max(@stain, 1) - 1) / max(@stain, 1)
+  @tenths_in(@left)
 }
+
+fn Verdict.tenths_in(self, grains: Size) -> Int {
+  claim if @stain > 0 { (result - 1) * @stain < grains * 1000 <= result * @stain }
+
+  (grains * 1000 + max(@stain, 1) - 1) / max(@stain, 1)
+}
+
+fn Verdict.blames_dried_paint(self) -> Bool {
+  claim result == (20 * @left > @stain and 100 * @dried > @stain)
+
+  not @is_clean() and @dried * 100 > @stain
+}
+
+fn percentage(tenths: Int) -> Text { "{tenths / 10}.{tenths % 10}%" }
 
 pub fn Verdict.headline(self) -> Str {
   claim if result == "Masterful." { @is_clean() and @stamps <= 3 and @refills <= 1 }
@@ -38,11 +53,13 @@ pub fn Verdict.headline(self) -> Str {
 }
 
 pub fn Verdict.detail(self) -> Text {
-  tenths = @tenths_of_a_percent()
   refills = @refills.with_noun("refill", "refills")
-  found = "{tenths / 10}.{tenths % 10}% of the paint was left after {refills}."
+  found = "{percentage(@tenths_of_a_percent())} of the paint was left after {refills}."
   if @is_clean() and @is_late() {
     "{found} It took {@stamps} stamps, so it's no record."
+  } else if @blames_dried_paint() {
+    dried = percentage(@tenths_in(@dried))
+    "{found} Dried paint alone is {dried}, so knead where the print is darkest."
   } else {
     found
   }
@@ -75,4 +92,26 @@ test "a fourth stamp is judged like the others, but a clean one is no record" {
   dirty = Verdict { ..fourth, left: 6 }
   expect dirty.headline() == "Nearly there."
   expect dirty.detail() == "6.0% of the paint was left after 1 refill."
+}
+
+test "dried paint counts as paint left, and is named if it's over 1% of a sponge that isn't clean" {
+  (wet, dried, headline, left, named) = each(
+    (200_000, 900_000, "Nearly there.", "9.6%", some("7.9%")),
+    (500_000, 114_937, "Nearly there.", "5.4%", none),
+    (500_000, 114_938, "Nearly there.", "5.4%", some("1.1%")),
+    (274_685, 300_000, "Masterful.", "5.0%", none),
+    (274_685, 300_001, "Nearly there.", "5.1%", some("2.7%")),
+  )
+  verdict = Verdict { stain: 11_493_705, left: wet + dried, dried, refills: 1, stamps: 1 }
+  advice =
+    named.map(figure => " Dried paint alone is {figure}, so knead where the print is darkest.")
+  expect verdict.headline() == headline
+  expect verdict.detail() == "{left} of the paint was left after 1 refill.{advice else ""}"
+}
+
+test "a late stamp names dried paint too, but not at exactly 1%" {
+  late = Verdict { stain: 1000, left: 60, dried: 10, refills: 1, stamps: 4 }
+  expect late.detail() == "6.0% of the paint was left after 1 refill."
+  expect Verdict { ..late, dried: 11 }.detail()
+    == "{late.detail()} Dried paint alone is 1.1%, so knead where the print is darkest."
 }

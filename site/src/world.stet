@@ -71,6 +71,7 @@ pub type World {
         and verdict.stamps == (old self).stamps() + 1
         and verdict.stain == @stain
         and verdict.left == (old @ledger).paint_in_sponge()
+        and verdict.dried == (old @ledger).dried_in_sponge()
         and verdict.refills == @plumbing.refills)
   }
 
@@ -166,8 +167,8 @@ fn World.stir(edit self, from: Point, to: Point) {
 fn World.stamp(edit self) {
   claim @stamps() == old @stamps() + 1
 
-  left = @ledger.tally().sponge.pigment()
-  @verdict = Verdict { stain: @stain, left, refills: @plumbing.refills, stamps: @stamps() + 1 }
+  (left, dried) = (@ledger.tally().sponge.pigment(), @ledger.dried_grains())
+  @verdict = Verdict { stain: @stain, left, dried, refills: @plumbing.refills, stamps: @stamps() + 1 }
   @paper.begin_print(edit @ledger)
   @sponge.stamp(edit @ledger)
 }
