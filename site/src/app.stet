@@ -24,6 +24,11 @@ claim never uses Ledger.supply except [World.new, Plumbing.step, Droppers.step]
 claim never uses Ledger.blot except [World.stamp]
 claim never uses Ledger.blot except [Sponge.stamp]
 
+// Dried paint leaves a pore only by kneading or by a stamp.
+claim never uses Ledger.loosen except [Sponge.step]
+claim never uses Ledger.rub_off except [World.stamp]
+claim never uses Ledger.rub_off except [Sponge.stamp]
+
 // A print changes only by bleeding, until the next stamp.
 claim never uses Ledger.bleed except [Paper.step]
 claim never uses Ledger.change_sheet except [World.stamp]

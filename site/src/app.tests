@@ -352,7 +352,9 @@ test "the panel counts everything as it's squeezed, drained, refilled and stampe
   percent = refilled[0].1 * 100 / start[0].1
   said = tab.texts(css(".verdict"))[0]
   expect said.starts_with("Not clean yet. {percent}.")
-    and said.ends_with("% of the paint was left after 1 refill.")
+  expect said.ends_with(
+    "% of the paint was left after 1 refill. Dried paint alone is 15.7%, so knead where the print is darkest."
+  )
 
   tab.click("New sponge")
   tab.click("New sponge")

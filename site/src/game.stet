@@ -213,7 +213,7 @@ fn Game.demonstrate(edit self) {
 
   if @world.plumbing.is_unplugged() or @world.level > room.rack { @world.refill() }
   if not @was_helped { @unaided_stamps = @world.stamps() }
-  @routine = Routine(routine.demonstration())
+  @routine = Routine(routine.demonstration(@world.spots))
   (@is_watching, @is_untouched, @was_helped) = (true, false, true)
 }
 

@@ -25,15 +25,21 @@ test "the demonstration starts by itself, and a press takes over from it" {
 }
 
 test "the demonstration cleans the sponge in three refills, sets no record, and goes on to another" {
-  set_time_limit(3m)
-  var game = Game(1)
+  set_time_limit(5m)
+  seed = each(1..=3)
+  var game = Game(seed)
   game.obey(:toggle_watching)
+  while game.report().stamps == 0 { game.step(none) }
+  halfway = game.world.ledger.dried_grains()
+  while game.report().refills == 1 { game.step(none) }
+  expect game.world.ledger.dried_grains() < halfway / 5
+
   finish_routine(edit game)
   expect game.report().verdict is some(verdict) and verdict.is_clean() and verdict.refills == 3
   expect game.report().fewest_refills is none and game.report().was_stamp_helped
 
   run(edit game, 1)
-  expect game.report().is_watching and game.report().verdict is none and game.world.seed == 2
+  expect game.report().is_watching and game.report().verdict is none and game.world.seed == seed + 1
 }
 
 test "a player's clean stamp sets a record, which a dirty one and a new sponge leave alone" {
@@ -47,7 +53,9 @@ test "a player's clean stamp sets a record, which a dirty one and a new sponge l
   // This rinses for longer than the demonstration does, and so needs a refill less.
   rinse = routine.rinse() + routine.rinse()
   refill = routine.wring_and_refill()
-  game.routine = Routine(rinse + refill + rinse + refill + routine.rinse() + routine.stamp())
+  knead = routine.knead(game.world.spots)
+  game.routine =
+    Routine(knead + rinse + refill + rinse + refill + routine.rinse() + routine.stamp())
   finish_routine(edit game)
   expect game.report().fewest_refills == 2
   game.obey(:new_sponge)
@@ -179,7 +187,7 @@ test "stamping alone is never masterful, and sets no record" {
 
 fn rinse_in_two_refills(edit game: Game) {
   (rinse, change) = (routine.rinse() + routine.rinse(), routine.wring_and_refill())
-  game.routine = Routine(rinse + change + rinse + change + rinse)
+  game.routine = Routine(routine.knead(game.world.spots) + rinse + change + rinse + change + rinse)
   finish_routine(edit game)
 }
 

@@ -6,6 +6,7 @@ import ./hand { Pointer }
 import ./paper
 import ./plumbing { Plumbing }
 import ./room { Point, point, step_seconds }
+import ./spots { Spot }
 import ./tap
 
 // The hand takes this long to arrive before it presses.
@@ -87,6 +88,10 @@ pub fn rinse() -> List<Move> {
   [0.0, -17.0, 17.0, -8.0, 8.0, -18.0, 0.0, 18.0].map(along => Move.squeeze(along))
 }
 
+pub fn knead(spots: [Spot]) -> List<Move> {
+  spots.flat_map(spot => List.filled(10, Move.squeeze(spot.middle.x)))
+}
+
 // Dirty water that's wrung into the open drain doesn't spoil the next basin.
 pub fn wring_and_refill() -> List<Move> {
   [
@@ -117,11 +122,11 @@ pub fn drip(dropper: Dropper) -> List<Move> {
   [:click(point(dropper.x, droppers.top + 2.0)), :pause(0.2)]
 }
 
-// A whole game, with a look at the paper halfway through. It takes three refills, which a patient
-// player can beat.
-pub fn demonstration() -> List<Move> {
+// A whole game, with a look at the paper halfway through, which shows it where to knead. It takes
+// three refills, which a patient player can beat.
+pub fn demonstration(spots: [Spot]) -> List<Move> {
   first_basin = [Move.wait_for_tap] + rinse() + wring_in_the_air() + wring_and_refill()
-  second_basin = rinse() + stamp() + wring_and_refill()
+  second_basin = rinse() + stamp() + knead(spots) + wring_and_refill()
   third_basin = rinse() + wring_and_refill()
   first_basin + second_basin + third_basin + rinse() + stamp() + [Move.pause(7.0)]
 }

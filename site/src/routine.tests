@@ -11,10 +11,12 @@ fn percent_left(world: World) -> F64 {
   F64(tally.sponge.pigment()) * 100.0 / F64(tally.supplied.pigment())
 }
 
-test "a rinse leaves about half of the paint, and lets no air into a sponge that's under water" {
+test "a rinse leaves about half of the wet paint, and lets no air into a sponge that's under water" {
   var world = World(1)
   perform(edit world, rinse())
-  expect 35.0 < percent_left(world) < 55.0 and world.sponge.wetness() == 1.0
+  (tally, dried) = (world.ledger.tally(), world.ledger.dried_grains())
+  percent = F64(tally.sponge.pigment() - dried) * 100.0 / F64(tally.supplied.pigment() - dried)
+  expect 35.0 < percent < 55.0 and world.sponge.wetness() == 1.0
 }
 
 test "a corner that was clean takes paint back from its own dirty basin" {

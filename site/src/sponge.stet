@@ -5,7 +5,7 @@ import ./body { Body, Grip }
 import ./bubbles { Bubble }
 import ./foam { Channel, Foam, Mouth }
 import ./lattice { PoreId, are_neighbors, pore_count }
-import ./ledger { Ledger, differ_only_at }
+import ./ledger { Ledger, differ_only_at, million }
 import ./mix { Mix }
 import ./paper
 import ./room { Point, drop_volume, point }
@@ -25,6 +25,12 @@ const retention = 0.9
 // air can drive out. It's a little under the third that the whole sponge keeps, since the knots and
 // the lowest rows stay wetter than the rest.
 const clinging = 0.28
+
+// A pore has to be squeezed below this share of its resting room to be kneaded.
+const kneading_room = 0.7
+
+// With this, a full squeeze frees about a sixth of the dried paint that's under the fingers.
+const kneading_yield = 0.31
 
 // A stamp takes this many microliters from a full pore for each patch of paper that it covers.
 const stamp_depth = 8.0
@@ -78,10 +84,20 @@ pub fn Sponge.step(edit self, edit ledger: Ledger, edit water: Water, grip: Grip
     }
   }
 
+  // Dried paint comes loose only in a pore that's being kneaded.
+  claim every pore in 0..pore_count {
+    ledger.dried[pore] == (old ledger).dried[pore]
+      or ((old ledger).pores[pore].water > 0
+        and @chambers[pore].room < 0.7 * @foam.pores[pore].room
+        and @chambers[pore].room < (old @chambers)[pore].room)
+  }
+
   @body.step(grip, @wetness(), level)
   bubbles.rise(edit @bubbles, water, @body)
   for k, pore in @foam.pores {
+    had = @chambers[k].room
     @chambers[k].room = max(pore.room_when(@body.stretch_at(pore.at)), pore.room * clinging)
+    @knead(k, had, edit ledger)
     @chambers[k].stream *= 0.85
   }
 
@@ -138,6 +154,21 @@ fn Sponge.air_in_flow(self, pore: PoreId, mix: Mix, flow: F64) -> F64 {
 }
 
 fn whole(microliters: F64) -> Size { (microliters + 0.5).to_int_clamped(0, 100_000) }
+
+// ## Off the walls
+
+// What comes loose goes by how much farther the pore has closed since it `had` more room, so a slow
+// squeeze frees as much as a quick one.
+fn Sponge.knead(self, pore: PoreId, had: F64, edit ledger: Ledger) {
+  (room, resting) = (@chambers[pore].room, @foam.pores[pore].room)
+  if ledger.pores[pore].water > 0 and room < kneading_room * resting and room < had {
+    share = (crumpling(room / resting) - crumpling(had / resting)) * kneading_yield
+    ledger.loosen(pore, (share * F64(million)).to_int_clamped(0, million))
+  }
+}
+
+// It grows fastest at first, so a spot in the core, which closes least, isn't much harder to free.
+fn crumpling(share_of_room: F64) -> F64 { max(kneading_room - share_of_room, 0.0).sqrt() }
 
 // ## Between pores
 
@@ -313,16 +344,19 @@ spec fn Sponge.lies_on(self, pore: PoreId, patch: Size) -> Bool {
 }
 
 // Each pore of the cut face wets the patches that it lies on, and air takes that liquid's place.
+// If it holds any water, some of its dried paint rubs off on them too.
 pub fn Sponge.stamp(edit self, edit ledger: Ledger) {
   claim before Ledger.blot(_, pore, patch, _) { (old self).lies_on(pore, patch) }
+  claim before Ledger.rub_off(_, pore, under) {
+    every patch in under { (old self).lies_on(pore, patch) }
+  }
 
   for pore, shape in @foam.pores {
     had = ledger.pores[pore].water
     amount = whole(stamp_depth * F64(had) / shape.room)
-    for patch in paper.patches_under(@body.place(shape.at), shape.print_radius()) {
-      ledger.blot(pore, patch, amount)
-    }
-
+    under = paper.patches_under(@body.place(shape.at), shape.print_radius())
+    if had > 0 and not under.is_empty() { ledger.rub_off(pore, under) }
+    for patch in under { ledger.blot(pore, patch, amount) }
     @chambers[pore].air += F64(had - ledger.pores[pore].water)
   }
 }

@@ -289,3 +289,69 @@ test "a stamp puts one pore's paint on the paper under that pore, and nowhere el
     expect patch.rose == 0 or (at - paper.center - place).length() < 1.6
   }
 }
+
+// ## Dried paint
+
+// A sponge with clean water in every pore, and teal dried in every one too.
+fn crusted_bench(height: F64, level: F64) -> Bench {
+  var bench = Bench(height, level), water = Water()
+  clean = bench.ledger.pores.map(mix => Mix { water: mix.water })
+  var ledger =
+    Ledger(clean, paper.patch_count, dried: List.filled(pore_count, Mix { teal: 100_006 }))
+  water.fill_to(edit ledger, level, at => bench.sponge.body.contact(at))
+  Bench { ..bench, ledger, water }
+}
+
+test "dried paint comes loose only in a wet pore that's under 70% of its room and closing" {
+  set_time_limit(2m)
+  (height, level) = each((68.0, 50.0), (25.0, 87.0))
+  var bench = crusted_bench(height, level), kneaded = 0
+  for step in 0..600 {
+    (before, chambers) = (copy bench.ledger, copy bench.sponge.chambers)
+    along = F64(step / 200 - 1) * 15.0
+    squeeze = if step % 200 < 120 { min(F64(step % 200) / 40.0, 1.0) } else { 0.0 }
+    grip = Grip { along, goal: point(60.0 + along, height), squeeze }
+    bench.sponge.step(edit bench.ledger, edit bench.water, grip, level)
+    for k, pore in bench.sponge.foam.pores {
+      (had, has) = (chambers[k].room / pore.room, bench.sponge.chambers[k].room / pore.room)
+      freed = Int(before.dried[k].teal) - bench.ledger.dried[k].teal
+      if before.pores[k].water == 0 or has >= 0.7 or has >= had {
+        expect freed == 0
+      } else if has < 0.699 and has < had - 0.001 {
+        expect freed > 0
+        kneaded += 1
+      }
+    }
+
+    bench.water.step(edit bench.ledger, false, at => bench.sponge.body.contact(at))
+  }
+
+  expect kneaded > 1000
+}
+
+test "a light squeeze drives water through the sponge, and frees nothing" {
+  var bench = crusted_bench(68.0, 50.0)
+  full = bench.held()
+  bench.hold(0.0, 0.2, 60)
+  expect bench.held().water < full.water * 97 / 100
+  expect bench.ledger.dried_grains() == full.teal
+}
+
+test "neither kneading nor a stamp takes dried paint from a pore that has no water" {
+  var bench = crusted_bench(paper.center.y, 87.0)
+  bench.sponge = Sponge(bench.sponge.foam, paper.center)
+  (dry, wet) = (50, 51)
+  bench.ledger.seep(dry, dry - 1, 10_000)
+  bench.ledger.seep(wet, wet + 1, bench.ledger.pores[wet].water - 1)
+  bench.sponge.stamp(edit bench.ledger)
+  for k, paint in bench.ledger.dried {
+    expect paint.teal == if k == dry { 100_006 } else { 90_005 }
+  }
+
+  for pore in [dry, wet] {
+    had = replace(edit bench.sponge.chambers[pore].room, bench.sponge.foam.pores[pore].room / 2.0)
+    bench.sponge.knead(pore, had, edit bench.ledger)
+  }
+
+  expect bench.ledger.dried[dry].teal == 100_006 and bench.ledger.dried[wet].teal < 80_000
+}

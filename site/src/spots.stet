@@ -67,6 +67,8 @@ fn spot_around(heart: PoreId, wanted: Int, foam: Foam) -> Spot? {
 
 // The dried paint in each pore, with a different pigment in each spot.
 pub fn paint(spots: [Spot], edit rng: Rng) -> List<Mix> {
+  claim every mix in result { mix.water == 0 }
+
   var dried = List.filled(pore_count, Mix {})
   for k, paint in rng.sample(paints, spots.size) { mix.spread(paint, spots[k].pores, edit dried) }
   dried

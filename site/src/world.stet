@@ -10,6 +10,7 @@ import ./plumbing { Plumbing }
 import ./room { Point, point, step_seconds }
 import ./tap
 import ./sponge { Sponge }
+import ./spots { Spot }
 import ./stain
 import ./verdict { Verdict }
 import ./water { Water, is_in_step }
@@ -21,7 +22,7 @@ pub type Target = sponge | tap | plug | dropper | nothing
 data Press { target: Target, at: Point }
 
 // `level` is the water's surface, `verdict` is on the latest stamp, and `stain` is the grains of
-// pigment that the sponge began with.
+// pigment that the sponge began with, wet and dried. `spots` is where the dried ones were.
 pub type World {
   pub readonly seed: Int,
   pub readonly ledger: Ledger,
@@ -34,6 +35,7 @@ pub type World {
   pub readonly paper: Paper = Paper(),
   pub readonly verdict: Verdict? = none,
   pub readonly stain: Size,
+  pub readonly spots: List<Spot>,
   press: Press? = none,
   pub readonly level: F64 = room.fill_line,
 }
@@ -85,9 +87,11 @@ pub fn World.new(seed: Int) -> World {
   var rng = random.new(seed)
   foam = Foam(edit rng)
   sponge = Sponge(foam, point(room.width / 2.0, room.rack - body.half_height))
-  var ledger = Ledger(stain.fill(foam, edit rng), paper.patch_count), water = Water()
+  wet = stain.fill(foam, edit rng)
+  hidden = spots.choose(foam, edit rng)
+  var ledger = Ledger(wet, paper.patch_count, dried: spots.paint(hidden, edit rng)), water = Water()
   water.fill_to(edit ledger, room.fill_line, at => sponge.body.contact(at))
-  World { seed, stain: ledger.tally().sponge.pigment(), ledger, water, sponge }
+  World { seed, stain: ledger.tally().sponge.pigment(), spots: hidden, ledger, water, sponge }
 }
 
 pub fn World.step(edit self, pointer: Pointer?) {
@@ -168,7 +172,14 @@ fn World.stamp(edit self) {
   claim @stamps() == old @stamps() + 1
 
   (left, dried) = (@ledger.tally().sponge.pigment(), @ledger.dried_grains())
-  @verdict = Verdict { stain: @stain, left, dried, refills: @plumbing.refills, stamps: @stamps() + 1 }
+  @verdict = Verdict {
+    stain: @stain,
+    left,
+    dried,
+    refills: @plumbing.refills,
+    stamps: @stamps() + 1,
+  }
+
   @paper.begin_print(edit @ledger)
   @sponge.stamp(edit @ledger)
 }

@@ -227,6 +227,8 @@ test "each stamp gets a fresh sheet, on which it bleeds" {
 test "a sponge depends on its seed, and on nothing else" {
   expect World(4).ledger.pores == World(4).ledger.pores
   expect World(4).ledger.pores != World(5).ledger.pores
+  expect World(4).ledger.dried == World(4).ledger.dried
+  expect World(4).ledger.dried != World(5).ledger.dried
 }
 
 // ## The tap
@@ -384,4 +386,19 @@ test "a dropper doesn't drip while the sponge covers its tip, and does once the 
   for _ in 0..240 { world.step(none) }
   hold_at(edit world, point(79.5, 6.0), 1)
   expect world.ledger.supplied.indigo == before.indigo + 175_000
+}
+
+// ## Dried paint
+
+test "the first sponge has the water and wet paint that it always had, and 1,800,000 dried grains" {
+  world = World(1)
+  tally = world.ledger.tally()
+  expect (tally.sponge.water, tally.sponge.pigment()) == (186_000, 11_493_705)
+  expect tally.supplied.pigment() == 11_493_705 and world.stain == 11_493_705
+  expect world.ledger.dried_grains() == 1_800_000
+
+  // The cutaway is drawn from the foam and these mixtures alone.
+  var rng = random.new(1)
+  foam = Foam(edit rng)
+  expect world.sponge.foam.pores == foam.pores and world.ledger.pores == stain.fill(foam, edit rng)
 }
