@@ -1,6 +1,7 @@
 import ./panel
 import ./paper
 import ./room { Point, point }
+import ./spots { Spot }
 import ./tap
 
 fn run(edit game: Game, seconds: Int) {
@@ -83,7 +84,7 @@ test "the demonstration fills an empty basin before it begins" {
 fn do_rounds(edit game: Game, rounds: Int) -> Int {
   var least = sponge_water(game)
   for _ in 0..rounds {
-    for along in [-17.0, -8.0, 0.0, 8.0, 17.0] {
+    for along in squeeze_keys {
       game.obey(:squeeze(along))
       while not game.routine.is_done() {
         game.step(none)
@@ -239,6 +240,110 @@ test "a new sponge can set a record, after one that the demonstration helped wit
   rinse_in_two_refills(edit game)
   stamp(edit game)
   expect game.report().stamps == 1 and game.report().fewest_refills == 2
+}
+
+// ## Dried paint
+
+const squeeze_keys = [-17.0, -8.0, 0.0, 8.0, 17.0]
+
+fn key_for(spot: Spot) -> F64 {
+  squeeze_keys.min_by(along => (along - spot.middle.x).abs()) else panic("there are five keys")
+}
+
+fn squeeze(edit game: Game, along: F64, times: Int) {
+  for _ in 0..times {
+    game.obey(:squeeze(along))
+    finish_routine(edit game)
+  }
+}
+
+fn dried_in(spot: Spot, game: Game) -> Int {
+  spot.pores.sum(pore => game.world.ledger.dried[pore].pigment())
+}
+
+test "stirring, a dropper, the tap and a minute's soaking free no dried paint" {
+  set_time_limit(3m)
+  var game = Game(1)
+  for order in [Order.stir, :drip(:rose), :refill] { game.obey(order) }
+  run(edit game, 60)
+  expect game.report().refills == 1 and not game.world.hand.has_held
+  expect game.world.ledger.dried == World(1).ledger.dried
+  expect game.report().tally.supplied.pigment() == 11_668_705
+}
+
+test "a spot's key frees 8 to 20% of it at first and 80% in twenty, and none of the other spot" {
+  set_time_limit(10m)
+  var game = Game(each(1..=10))
+  which = each(0, 1)
+  (spot, other) = (copy game.world.spots[which], copy game.world.spots[1 - which])
+  squeeze(edit game, key_for(spot), 1)
+  expect 72_000 <= 900_000 - dried_in(spot, game) <= 180_000
+
+  squeeze(edit game, key_for(spot), 19)
+  expect dried_in(spot, game) <= 180_000 and dried_in(other, game) == 900_000
+}
+
+test "a wrung sponge can be kneaded too" {
+  set_time_limit(3m)
+  var game = Game(1)
+  game.obey(:toggle_plug)
+  _ = do_rounds(edit game, 4)
+  expect sponge_water(game) < 65_000
+  for spot in copy game.world.spots {
+    had = dried_in(spot, game)
+    squeeze(edit game, key_for(spot), 1)
+    expect had * 80 / 100 <= dried_in(spot, game) <= had * 92 / 100
+  }
+}
+
+test "holding still over a spot frees some in three seconds, and none in the next twenty" {
+  set_time_limit(3m)
+  var game = Game(1)
+  at = game.world.sponge.body.place(game.world.spots[each(0, 1)].middle)
+  hold_at(edit game, at, 3 * 60)
+  dried = game.world.ledger.dried_grains()
+  hold_at(edit game, at, 20 * 60)
+  expect game.world.ledger.dried_grains() == dried < 1_800_000
+}
+
+test "a first stamp names the dried paint, and takes a tenth of it" {
+  var game = Game(1)
+  crusted = game.world.ledger.dried.count(paint => paint.pigment() > 0)
+  stamp(edit game)
+  verdict = game.report().verdict else panic("there's no verdict")
+  expect verdict.headline() == "Not clean yet."
+  expect verdict.detail()
+    .ends_with("Dried paint alone is 15.7%, so knead where the print is darkest.")
+  expect (Int(game.world.ledger.dried_grains()) - 1_620_000).abs() * 2 <= crusted
+}
+
+test "pressing only the middle no longer cleans the sponge" {
+  set_time_limit(5m)
+  var game = Game(1)
+  for basin in 0..2 {
+    if basin > 0 { refill(edit game) }
+    squeeze(edit game, 0.0, 45)
+    game.obey(:toggle_plug)
+    squeeze(edit game, 0.0, 8)
+  }
+
+  stamp(edit game)
+  expect game.report().verdict is some(verdict)
+    and not verdict.is_clean()
+    and verdict.detail().contains("Dried paint alone is 15.7%")
+  expect game.report().refills == 1 and game.report().fewest_refills is none
+}
+
+test "a player who kneads both spots is masterful by the keys alone, in under five minutes" {
+  set_time_limit(10m)
+  var game = Game(each(1..=3))
+  for spot in copy game.world.spots { squeeze(edit game, key_for(spot), 10) }
+  rinse_and_wring(edit game)
+  refill(edit game)
+  rinse_and_wring(edit game)
+  stamp(edit game)
+  expect game.report().verdict?.headline() == "Masterful." and game.world.time < 300.0
+  expect game.report().fewest_refills == 1
 }
 
 // ## Orders that are given while the pointer is down

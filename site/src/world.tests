@@ -1,4 +1,5 @@
 import ./mix { Mix }
+import ./routine { Move }
 
 // Grabs the sponge, throws it to a place anywhere in or near the room, holds it there and lets go.
 fn manhandle(edit world: World, along: F64, to: Point, held_steps: Int) {
@@ -401,4 +402,76 @@ test "the first sponge has the water and wet paint that it always had, and 1,800
   var rng = random.new(1)
   foam = Foam(edit rng)
   expect world.sponge.foam.pores == foam.pores and world.ledger.pores == stain.fill(foam, edit rng)
+}
+
+// A sponge with clean water in every pore and both spots whole, in a basin of clean water.
+pub fn rinsed_world(seed: Int) -> World {
+  world = World(seed)
+  clean = world.ledger.pores.map(mix => Mix { water: mix.water })
+  var ledger = Ledger(clean, paper.patch_count, dried: world.ledger.dried), water = Water()
+  water.fill_to(edit ledger, room.fill_line, at => world.sponge.body.contact(at))
+  World { ..world, ledger, water }
+}
+
+test "a rinsed sponge prints a mark of its own pigment under each spot, and no paint elsewhere" {
+  var world = rinsed_world(each(1..=3))
+  dried = copy world.ledger.dried
+  routine.perform(edit world, routine.stamp())
+  expect world.ledger.patches.all(patch => patch.pigment() == 0)
+
+  var printed = 0
+  for spot in world.spots {
+    var mark = Mix {}
+    for k, patch in world.ledger.marks {
+      at = paper.top_left + (point(F64(k % paper.columns), F64(k / paper.columns)) + 0.5) * 0.5
+      places = spot.pores.map(pore => paper.center + world.sponge.foam.pores[pore].at)
+      if places.any(place => (place - at).length() < 1.6) { mark.add(patch) }
+    }
+
+    whole = mix.total(spot.pores.map(pore => dried[pore]))
+    for stuff in mix.Stuff.all {
+      expect (Int(mark.amount_of(stuff)) - whole.amount_of(stuff) / 10).abs() <= 4
+    }
+
+    printed += mark.pigment()
+  }
+
+  expect world.ledger.tally().paper.pigment() == printed
+}
+
+test "five squeezes of a rinsed sponge's spot bring a cloud of its color into the basin" {
+  set_time_limit(2m)
+  var world = rinsed_world(1)
+  spot = copy world.spots[each(0, 1)]
+  paint = copy world.ledger.dried[spot.pores[0]]
+  routine.perform(edit world, List.filled(5, Move.squeeze(spot.middle.x)))
+  cloud = world.ledger.tally().basin
+  expect cloud.pigment() > 175_000  // That's a dropper's drip.
+  for stuff in [mix.Stuff.rose, :indigo, :teal] {
+    expect (cloud.amount_of(stuff) > 0) == (paint.amount_of(stuff) > 0)
+  }
+}
+
+// What one full squeeze frees in each spot. It leaves out the basin, to be quick.
+fn freed_by(along: F64, world: World) -> List<Int> {
+  var sponge = copy world.sponge, water = Water()
+  var ledger = Ledger(world.ledger.pores, 0, dried: world.ledger.dried)
+  for step in 1..=10 {
+    goal = world.sponge.body.carry(point(along, 0.0))
+    sponge.step(edit ledger, edit water, body.Grip { along, goal, squeeze: F64(step) / 10.0 }, 87.0)
+  }
+
+  world.spots.map(spot => 900_000 - spot.pores.sum(pore => ledger.dried[pore].pigment()))
+}
+
+test "on many more sponges, each spot has a key that frees 8 to 20% of it and none of the other" {
+  set_time_limit(5m)
+  for seed in 11..=300 {
+    world = World(seed)
+    freed = [-17.0, -8.0, 0.0, 8.0, 17.0].map(along => freed_by(along, world))
+    for which in [0, 1] {
+      best = freed.max_by(grains => grains[which]) else panic("there are five keys")
+      expect 72_000 <= best[which] <= 180_000 and best[1 - which] == 0
+    }
+  }
 }
