@@ -294,6 +294,39 @@ test "a sponge that's wrung out looks damp in its own colors, and prints across 
   expect count_colors(tab, (50, 27), (56, 31), is_purple) > 5
 }
 
+fn is_dark(color: TestColor) -> Bool { color.r + color.g + color.b < 160 }
+
+test "the spots are announced and counted, and are seen on the paper but not in the sponge" {
+  set_time_limit(5m)
+  tab = open_room()
+  wait(300ms)
+  draw(tab)
+  expect tab.has_text(css("hgroup p"), "Two spots of dried paint are hidden in the sponge.")
+  expect tab.has_text(css("hgroup p"), "The paper shows them, and kneading frees them")
+  expect figures(tab)[0] == (186_000, 11_493_705) and figures(tab)[4].1 == 11_493_705
+
+  // These pores are at the rim of each spot, where there's next to no wet paint.
+  world = World(1)
+  for spot in world.spots {
+    pore = spot.pores.min_by(k => world.ledger.pores[k].pigment()) else panic("it has no pores")
+    at = world.sponge.body.place(world.sponge.foam.pores[pore].at)
+    color = color_in_room(tab, at.x, at.y)
+    expect color.r + color.g + color.b > 450
+  }
+
+  tab.press("s")
+  wait(9s)
+  draw(tab)
+  said = "Not clean yet. 100.0% of the paint was left after 0 refills."
+  expect tab.texts(css(".verdict"))
+    == ["{said} Dried paint alone is 15.7%, so knead where the print is darkest."]
+  expect is_balanced(figures(tab))
+  for k, pore in world.sponge.foam.pores {
+    at = paper.center + pore.at
+    expect is_dark(color_in_room(tab, at.x, at.y)) == (world.ledger.dried[k].pigment() > 0)
+  }
+}
+
 test "each dropper shows its paint, and a held one clouds the water under it" {
   set_time_limit(5m)
   tab = open_room()

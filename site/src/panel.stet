@@ -37,7 +37,9 @@ pub view Panel() {
         <b>"Drag"</b>
         " to carry it. "
         "Rinse it down to {clean_percent}% of its paint in as few refills as you can, "
-        "then stamp it on the paper."
+        "then stamp it on the paper. "
+        "Two spots of dried paint are hidden in the sponge. The paper shows them, and "
+        <b>"kneading"</b>" frees them: squeeze there again and again."
       </p>
     </hgroup>
     if session.report is some(report) {

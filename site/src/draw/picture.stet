@@ -30,7 +30,7 @@ pub fn draw(world: World, canvas: HTMLCanvasElement) {
   behind = frame.render_to_texture(frame.width, frame.height, transparent, (edit pass) => {
     pass.camera = camera
     pass.fill(pixel => backdrop.color_at(pixel.position_2d(), view))
-    sheet.draw(edit pass, view, world.paper, world.ledger.patches)
+    sheet.draw(edit pass, view, world.paper, world.ledger)
     cutaway.draw_shadow(edit pass, world.sponge.body, F32(world.hand.flatten()))
   })
 
