@@ -119,7 +119,15 @@ pub fn spread(paint: Mix, places: [Size], edit mixes: [Mix]) {
   }
 
   var rest = paint
-  for turn, place in places { mixes[place].add(rest.scrape_off(1, places.size - turn)) }
+  for turn, place in places {
+    invariant turn < places.size or rest == Mix {}
+    invariant every stuff: Stuff {
+      mixes.sum(mix => mix.amount_of(stuff)) + rest.amount_of(stuff)
+        == (old mixes).sum(mix => mix.amount_of(stuff)) + paint.amount_of(stuff)
+    }
+
+    mixes[place].add(rest.scrape_off(1, places.size - turn))
+  }
 }
 
 pub fn total(mixes: [Mix]) -> Mix {

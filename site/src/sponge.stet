@@ -87,20 +87,12 @@ pub fn Sponge.step(edit self, edit ledger: Ledger, edit water: Water, grip: Grip
   // Dried paint comes loose only in a pore that's being kneaded.
   claim every pore in 0..pore_count {
     ledger.dried[pore] == (old ledger).dried[pore]
-      or ((old ledger).pores[pore].water > 0
-        and @chambers[pore].room < 0.7 * @foam.pores[pore].room
-        and @chambers[pore].room < (old @chambers)[pore].room)
+      or is_kneaded(pore, (old ledger).pores, @foam, old @chambers, @chambers)
   }
 
   @body.step(grip, @wetness(), level)
   bubbles.rise(edit @bubbles, water, @body)
-  for k, pore in @foam.pores {
-    had = @chambers[k].room
-    @chambers[k].room = max(pore.room_when(@body.stretch_at(pore.at)), pore.room * clinging)
-    @knead(k, had, edit ledger)
-    @chambers[k].stream *= 0.85
-  }
-
+  @resize_pores(edit ledger)
   @is_wrung = not ledger.can_spare(drop_volume)
   var leaks = List.filled(pore_count, 0.0)
   for mouth in @foam.mouths {
@@ -156,6 +148,49 @@ fn Sponge.air_in_flow(self, pore: PoreId, mix: Mix, flow: F64) -> F64 {
 fn whole(microliters: F64) -> Size { (microliters + 0.5).to_int_clamped(0, 100_000) }
 
 // ## Off the walls
+
+// Whether a pore holds water, has under 70% of its resting room, and has less room than before.
+spec fn is_kneaded(
+  pore: Size,
+  mixes: [Mix],
+  foam: Foam,
+  before: [Chamber],
+  after: [Chamber],
+) -> Bool {
+  pore < min(min(mixes.size, foam.pores.size), min(before.size, after.size))
+    and mixes[pore].water > 0
+    and after[pore].room < 0.7 * foam.pores[pore].room
+    and after[pore].room < before[pore].room
+}
+
+// Gives each pore the room that the dents leave it.
+fn Sponge.resize_pores(edit self, edit ledger: Ledger) {
+  claim identical(self, Sponge { ..old self, chambers: @chambers })
+  claim every pore in 0..pore_count {
+    ledger.dried[pore] == (old ledger).dried[pore]
+      or is_kneaded(pore, (old ledger).pores, @foam, old @chambers, @chambers)
+  }
+
+  for k, pore in @foam.pores {
+    invariant every other in 0..pore_count {
+      ledger.pores[other].water == (old ledger).pores[other].water
+    }
+
+    invariant every later in k..@chambers.size {
+      identical(@chambers[later], (old @chambers)[later])
+    }
+
+    invariant every other in 0..pore_count {
+      ledger.dried[other] == (old ledger).dried[other]
+        or (other < k and is_kneaded(other, (old ledger).pores, @foam, old @chambers, @chambers))
+    }
+
+    had = @chambers[k].room
+    @chambers[k].room = max(pore.room_when(@body.stretch_at(pore.at)), pore.room * clinging)
+    @chambers[k].stream *= 0.85
+    @knead(k, had, edit ledger)
+  }
+}
 
 // What comes loose goes by how much farther the pore has closed since it `had` more room, so a slow
 // squeeze frees as much as a quick one.

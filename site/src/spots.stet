@@ -20,9 +20,13 @@ const most_pores = 9
 
 // `middle` is the average of its pores' places at rest.
 pub type Spot { pub readonly pores: List<Size>, pub readonly middle: Point }
+  claim 5 <= @pores.size <= 9
+  claim every pore in @pores { pore < pore_count and not is_on_skin(pore) }
 
 // Picks two spots for a sponge.
 pub fn choose(foam: Foam, edit rng: Rng) -> List<Spot> {
+  claim result.size == 2 and (result[0].middle.x - result[1].middle.x).abs() >= 24.0
+
   var spots = List<Spot>()
   for heart in 0..pore_count {
     if spot_around(heart, rng.between(fewest_pores, most_pores), foam) is some(spot) {
@@ -47,11 +51,15 @@ fn can_dry_in(pore: PoreId, foam: Foam) -> Bool {
 
 // Grows a clump of up to `wanted` pores, nearest first. It's none if there's no room for one here.
 fn spot_around(heart: PoreId, wanted: Int, foam: Foam) -> Spot? {
+  proved require fewest_pores <= wanted <= most_pores
+
   if not can_dry_in(heart, foam) { return none }
   distances = foam.pores.map(pore => (pore.at - foam.pores[heart].at).length())
   near = List.filled_by(pore_count, pore => pore).filter(pore => distances[pore] < radius)
   var pores: List<Size> = [heart]
   for pore in near.sorted_by(pore => distances[pore])[1..] {
+    invariant pores.size <= wanted
+
     if pores.size < wanted
         and can_dry_in(pore, foam)
         and pores.any(had => are_neighbors(had, pore)) {
