@@ -6,7 +6,7 @@ import ./bubbles { Bubble }
 import ./foam { Channel, Foam, Mouth }
 import ./lattice { PoreId, are_neighbors, pore_count }
 import ./ledger { Ledger, differ_only_at, million }
-import ./mix { Mix }
+import ./mix { Mix, Stuff, is_share_of }
 import ./paper
 import ./room { Point, drop_volume, point }
 import ./touch { touches }
@@ -378,6 +378,12 @@ spec fn Sponge.lies_on(self, pore: PoreId, patch: Size) -> Bool {
     and paper.is_under(patch, @body.place(@foam.pores[pore].at), @foam.pores[pore].print_radius())
 }
 
+spec fn has_lost_a_tenth(before: Mix, after: Mix) -> Bool {
+  every stuff: Stuff {
+    is_share_of(before.amount_of(stuff) - after.amount_of(stuff), before.amount_of(stuff), 1, 10)
+  }
+}
+
 // Each pore of the cut face wets the patches that it lies on, and air takes that liquid's place.
 // If it holds any water, some of its dried paint rubs off on them too.
 pub fn Sponge.stamp(edit self, edit ledger: Ledger) {
@@ -386,7 +392,22 @@ pub fn Sponge.stamp(edit self, edit ledger: Ledger) {
     every patch in under { (old self).lies_on(pore, patch) }
   }
 
+  // No pore loses more or less than one tenth, if it loses any, and a dry one loses none.
+  claim every k in 0..pore_count {
+    ledger.dried[k] == (old ledger).dried[k]
+      or ((old ledger).pores[k].water > 0
+        and has_lost_a_tenth((old ledger).dried[k], ledger.dried[k]))
+  }
+
   for pore, shape in @foam.pores {
+    invariant every k in pore..pore_count { ledger.pores[k] == (old ledger).pores[k] }
+    invariant every k in 0..pore_count {
+      ledger.dried[k] == (old ledger).dried[k]
+        or (k < pore
+          and (old ledger).pores[k].water > 0
+          and has_lost_a_tenth((old ledger).dried[k], ledger.dried[k]))
+    }
+
     had = ledger.pores[pore].water
     amount = whole(stamp_depth * F64(had) / shape.room)
     under = paper.patches_under(@body.place(shape.at), shape.print_radius())
