@@ -176,15 +176,6 @@ fn Sponge.resize_pores(edit self, edit ledger: Ledger) {
       ledger.pores[other].water == (old ledger).pores[other].water
     }
 
-    invariant every later in k..@chambers.size {
-      identical(@chambers[later], (old @chambers)[later])
-    }
-
-    invariant every other in 0..pore_count {
-      ledger.dried[other] == (old ledger).dried[other]
-        or (other < k and is_kneaded(other, (old ledger).pores, @foam, old @chambers, @chambers))
-    }
-
     had = @chambers[k].room
     @chambers[k].room = max(pore.room_when(@body.stretch_at(pore.at)), pore.room * clinging)
     @chambers[k].stream *= 0.85

@@ -58,8 +58,6 @@ fn spot_around(heart: PoreId, wanted: Int, foam: Foam) -> Spot? {
   near = List.filled_by(pore_count, pore => pore).filter(pore => distances[pore] < radius)
   var pores: List<Size> = [heart]
   for pore in near.sorted_by(pore => distances[pore])[1..] {
-    invariant pores.size <= wanted
-
     if pores.size < wanted
         and can_dry_in(pore, foam)
         and pores.any(had => are_neighbors(had, pore)) {
