@@ -16,9 +16,9 @@ refills as you can, and stamp it on the paper to see the parts that your fingers
 - Hold a **dropper** to add paint, and drag through the water to stir it.
 - Press **Watch**, or touch nothing for nine seconds, and the hand plays by itself.
 
-The panel shows where all the water and paint are. The demonstration takes three refills, which you
-can beat. A sponge that the demonstration has helped with doesn't count for your best, as the panel
-says when you take over.
+The panel shows where all the water and paint are. The demonstration kneads the spots after its
+halfway print, and takes three refills, which you can beat. A sponge that the demonstration has
+helped with doesn't count for your best, as the panel says when you take over.
 
 There's a key for each of those things, which the panel lists, and buttons for the main ones. Orders
 for the hand wait their turn, and once five moves are waiting, a repeat of one of them is dropped.
@@ -69,9 +69,9 @@ Water is counted in whole microliters, and each pigment in whole grains. All of 
   an order that does nothing because the pointer is down still withdraws the question.
 
 These are proved:
-- **Nothing is made or lost.** For water and for each pigment, what's in the sponge, the basin, the
-  drain and the paper always adds up to what was supplied. So do the totals that are given to the
-  panel.
+- **Nothing is made or lost.** For water and for each pigment, wet or dried, what's in the sponge,
+  the basin, the drain and the paper always adds up to what was supplied. So do the totals that are
+  given to the panel.
 - **Clean water comes only from a counted refill.** Once a sponge is set up, nothing is supplied
   unless the tap is running or a dropper is pressed. The tap gives only clean water, and a dropper's
   is always 250 grains to the microliter. The tap runs only in a refill, after the plug has been
@@ -90,8 +90,12 @@ These are proved:
   tested. Stamp doesn't ask, even for a third stamp.
 - **A pore gives up the mixture that it holds.** Every pour, from a pore, a drop or a patch of
   paper, moves the water that's asked for, or all that there is. It carries each pigment at the
-  giver's own strength, to the nearest grain, and changes only the giver and the taker. No pore or
-  drop holds pigment without water.
+  giver's own strength, to the nearest grain, and changes only the giver and the taker. No pour moves
+  dried paint, and no pore or drop holds wet pigment without water.
+- **Dried paint leaves a pore only by kneading or by a stamp,** and never grows. What's kneaded
+  loose goes into that pore's own water. A stamp takes a tenth or nothing from each pore, and
+  nothing from one that has no water, and puts it only on patches under that pore. The measuring of
+  a pore's room, how much kneading frees, and that a stamp misses no wet pore, are only tested.
 - **A wrung sponge is still damp.** No squeezing or dripping takes it below a third of the water
   that it began with. Only a stamp can take it lower, and then it loses no more to squeezing or
   dripping until it has drunk past a third again.
@@ -119,9 +123,10 @@ These are proved:
   under it, and a print bleeds only into a drier patch next door. The measuring of "at" and "under",
   and that each stamp gets a fresh sheet, are only tested.
 - **A verdict is about the stamp that it's for.** It's given the paint that the sponge began with,
-  the paint that it held as it met the paper, and the refills so far. It says "Clean!" or
-  "Masterful." exactly when no more than 5% is left, and its percentage is rounded up to the next
-  tenth. Putting that figure into words is only tested.
+  the paint that it held as it met the paper, wet and dried together, how much of that was dried,
+  and the refills so far. It says "Clean!" or "Masterful." exactly when no more than 5% is left, and
+  its percentage is rounded up to the next tenth. Putting that figure into words, and the sentence
+  about dried paint, are only tested.
 - **Your best changes only for a clean stamp that's among the first three of a sponge that you
   rinsed unaided.** Such a stamp always counts, and the best never gets worse. No later stamp is
   called "Masterful," and every stamp that takes anything from the sponge is counted. Only a new
@@ -135,6 +140,9 @@ panel and the world that's given to draw/.
 These are only tested:
 - How much flows. A squeeze drives liquid out, a release draws it back, and no pore is left holding
   much more than its room.
+- Where the dried paint is put, on 500 sponges, and that each spot has a key that frees 8 to 20% of
+  it and none of the other, on 300. Twenty squeezes are tried on the first ten. On the first three,
+  one refill is enough for a player who kneads, and the demonstration ends clean in three.
 - Patient wringing gets close to that third, and leaves every pore damp. A sponge that's wrung out
   still dents, passes air, drinks when it's sunk and prints across its face.
 - A pore draws air when no water touches it, and none when it's well under. Air isn't in the ledger.
@@ -148,10 +156,11 @@ These are only tested:
   is, an order waits its turn, and there's a key for whatever the pointer can work.
 - What's shown. The page's tests read the panel, and look in the picture for the water, the clouds,
   the foam, the pores (full, hollow and damp), the bubbles, the glove, the fittings, the glass, the
-  droppers and the print.
+  droppers and the print, where the spots are the darkest part.
 
 It's a toy and not a measurement. Gravity is weak, and the colors make faint paint easier to see.
-It has been drawn only on Chromium's software GPU.
+Dried paint prints darker than as much wet paint would, so that a knot isn't taken for a spot. It
+has been drawn only on Chromium's software GPU.
 
 ## The code
 It's in site/src, and all of it runs on the CPU except for draw/.
@@ -159,7 +168,8 @@ It's in site/src, and all of it runs on the CPU except for draw/.
 - **The rules** are mix, ledger, lattice and touch. The claims at the top of app say which code may
   move liquid outside the sponge.
 - **The water** is about 6,000 drops, in water, which a grid keeps from being squashed, in current.
-- **The sponge** has a shape in body, 242 pores in foam, and their flow in sponge.
+- **The sponge** has a shape in body, 242 pores in foam, and their flow and kneading in sponge. Its
+  wet paint starts in stain, and its dried paint in spots.
 - **tap** has the one shape of the brass that's drawn and pressed, and the space kept clear of it.
 - **world** puts those together with the hand, the plumbing, the droppers and the paper. **game**
   adds the buttons' orders and the demonstration, which works the pointer through **routine**.

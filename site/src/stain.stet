@@ -1,4 +1,4 @@
-// The paint that a sponge starts with. It's deep inside, so the outside looks nearly clean.
+// The wet paint that a sponge starts with. It's deep inside, so the outside looks nearly clean.
 import random { Rng }
 import ./body { half_height, half_width }
 import ./foam { Foam }
