@@ -14,20 +14,21 @@ refills as you can, and stamp it on the paper to see the parts that your fingers
 - Hold it over the **paper** to stamp it. Each stamp gets a fresh sheet and a verdict.
 - Press the **plug** to drain the basin, and the **tap** to drain and refill it.
 - Hold a **dropper** to add paint, and drag through the water to stir it.
+- Press **Try again** to start over on the same sponge, or **New sponge** for the next one.
 - Press **Watch**, or touch nothing for nine seconds, and the hand plays by itself.
 
 The panel shows where all the water and paint are. The demonstration kneads the spots after its
-halfway print, and takes three refills, which you can beat. A sponge that the demonstration has
-helped with doesn't count for your best, as the panel says when you take over.
+halfway print, and takes three refills, which you can beat. A try that the demonstration has helped
+with doesn't count for your best, as the panel says when you take over.
 
 There's a key for each of those things, which the panel lists, and buttons for the main ones. Orders
 for the hand wait their turn, and once five moves are waiting, a repeat of one of them is dropped.
 The plug and the tap act at once. A key that's held down repeats only if it's a squeeze. While you
 hold the pointer down the hand is yours, so Watch and the orders that need it do nothing.
 
-The paper is for finding out what's left, so only a sponge's first three stamps can set a record or
-be called "Masterful." Later ones still print and are judged. A stamp counts when it lands, and only
-a new sponge starts the count again.
+The paper is for finding out what's left, so only the first three stamps of a try can set a record
+or be called "Masterful." Later ones still print and are judged. A stamp counts when it lands, and
+only Try again or a new sponge starts the count again.
 
 Nothing gets in or out under a finger, so move along the sponge. Wring it into the open drain before
 a refill: patient wringing gets it down to a third of its starting water, but no lower, and that
@@ -60,13 +61,24 @@ Water is counted in whole microliters, and each pigment in whole grains. All of 
   cursor shows the same area.
 - **Two units count as touching,** and drops mingle within 1.4.
 - **The best and the sponge last only until a reload.**
-- **New sponge and Watch ask first if the sponge is at stake.** It's at stake once you've taken hold
-  of it or begun a refill, unless the demonstration has helped with it, it has had three stamps, or
-  its latest stamp was clean. The panel says what would be lost, and play goes on. The same order
-  again within four seconds is carried out. Any other order, a press in the room or the end of those
-  seconds withdraws the question, and a key that's held down doesn't answer it. They're real
-  seconds, even if the world is running slowly. A key takes hold only once the hand gets there, and
-  an order that does nothing because the pointer is down still withdraws the question.
+- **Try again puts the sponge and the room back as they began.** The foam, knots, water, wet paint
+  and dried spots are the same, the basin is plugged and full of clean water, and the drain and the
+  paper are empty. Refills and Stamps are 0, and the verdict and the waiting orders are gone. A
+  demonstration stops, and doesn't start again by itself. A press that's still down does nothing to
+  the new try.
+- **Every try of a sponge begins exactly alike,** so the same play gives the same verdict. The water
+  never quite rests, so that means the same play at the same steps, which are sixtieths of a second.
+- **Each try can set a record,** with three scoring stamps of its own, whatever happened in earlier
+  ones. Trying again never changes your best by itself, or which sponge comes next, and there's no
+  limit on tries.
+- **New sponge, Try again and Watch ask first if the sponge is at stake.** It's at stake once you've
+  taken hold of it or begun a refill in this try, unless the demonstration has helped with the try,
+  it has had three stamps, or its latest stamp was clean. The panel says what would be lost, and
+  play goes on. The same order again within four seconds is carried out. Any other order, a press in
+  the room or the end of those seconds withdraws the question, and a key that's held down doesn't
+  answer it. They're real seconds, even if the world is running slowly. A key takes hold only once
+  the hand gets there, and an order that does nothing because the pointer is down still withdraws
+  the question.
 
 These are proved:
 - **Nothing is made or lost.** For water and for each pigment, wet or dried, what's in the sponge,
