@@ -24,6 +24,7 @@ pub type Order =
   | toggle_plug
   | refill
   | new_sponge
+  | try_again
   | toggle_watching
 
 // What the hand does to carry it out, if it needs the hand.
@@ -35,16 +36,17 @@ fn Order.moves(self) -> List<Move> {
     :stir => routine.stir()
     :drip(dropper) => routine.drip(dropper)
     :stamp => routine.stamp()
-    :toggle_plug | :refill | :new_sponge | :toggle_watching => []
+    :toggle_plug | :refill | :new_sponge | :try_again | :toggle_watching => []
   }
 }
 
-// What an order would cost a player whose sponge is at stake: the sponge, or its chance of a
-// record.
-pub type Loss = sponge | record
+// What an order would cost a player whose sponge is at stake: the sponge, their work on it, or
+// its chance of a record.
+pub type Loss = sponge | work | record
 
 table Order.loss(self) -> Loss? {
   :new_sponge      => :sponge
+  :try_again       => :work
   :toggle_watching => :record
   else             => none
 }
@@ -52,8 +54,8 @@ table Order.loss(self) -> Loss? {
 // The panel has been asking about this loss for `seconds`.
 data Question { loss: Loss, seconds: F64 = 0.0 }
 
-// `was_helped` says that the demonstration has had a hand in this sponge, so it can't set a record.
-// `unaided_stamps` is how many stamps the sponge had had by then.
+// `was_helped` says that the demonstration has had a hand in this try, so it can't set a record.
+// `unaided_stamps` is how many stamps the try had had by then.
 pub type Game {
   pub readonly world: World,
   routine: Routine = Routine([]),
@@ -180,7 +182,8 @@ pub fn Game.obey(edit self, order: Order) {
     :squeeze(_) | :lift | :dunk | :stir | :drip(_) | :stamp => @queue(order.moves())
     :toggle_plug => @world.toggle_plug()
     :refill => @world.refill()
-    :new_sponge => @next_sponge()
+    :new_sponge => @begin_try(@world.seed + 1)
+    :try_again => @begin_try(@world.seed)
     :toggle_watching => if not was_watching { @demonstrate() }
   }
 }
@@ -200,9 +203,9 @@ fn Game.take_over(edit self) {
   (@is_watching, @is_untouched) = (false, false)
 }
 
-fn Game.next_sponge(edit self) {
-  (@world, @routine) = (World(@world.seed + 1), Routine([]))
-  (@is_watching, @was_helped) = (false, false)
+fn Game.begin_try(edit self, seed: Int) {
+  (@world, @routine) = (World(seed), Routine([]))
+  (@is_watching, @was_helped, @unaided_stamps) = (false, false, 0)
 }
 
 // It carries on with the sponge that's there, so that nobody's work is thrown away, but it needs
@@ -255,7 +258,7 @@ pub fn Game.step(edit self, pointer: Pointer?) {
 
   if @is_untouched and @world.time > patience_seconds { @demonstrate() }
   if @is_watching and @routine.is_done() {
-    @next_sponge()
+    @begin_try(@world.seed + 1)
     @demonstrate()
   }
 

@@ -1,5 +1,6 @@
 import ./panel
 import ./paper
+import ./plumbing { Stage }
 import ./room { Point, point }
 import ./spots { Spot }
 import ./tap
@@ -159,13 +160,17 @@ fn rinse_and_wring(edit game: Game) {
   _ = do_rounds(edit game, 3)
 }
 
-test "patient rinsing and wringing clean the sponge in one refill" {
-  set_time_limit(5m)
-  var game = Game(1)
+fn play_in_one_refill(edit game: Game) {
   rinse_and_wring(edit game)
   refill(edit game)
   rinse_and_wring(edit game)
   stamp(edit game)
+}
+
+test "patient rinsing and wringing clean the sponge in one refill" {
+  set_time_limit(5m)
+  var game = Game(1)
+  play_in_one_refill(edit game)
   expect game.report().verdict is some(verdict)
     and verdict.headline() == "Masterful."
     and verdict.refills == 1
@@ -338,10 +343,7 @@ test "a player who kneads both spots is masterful by the keys alone, in under fi
   set_time_limit(10m)
   var game = Game(each(1..=3))
   for spot in copy game.world.spots { squeeze(edit game, key_for(spot), 10) }
-  rinse_and_wring(edit game)
-  refill(edit game)
-  rinse_and_wring(edit game)
-  stamp(edit game)
+  play_in_one_refill(edit game)
   expect game.report().verdict?.headline() == "Masterful." and game.world.time < 300.0
   expect game.report().fewest_refills == 1
 }
@@ -356,7 +358,7 @@ test "a key doesn't turn a press that was dragged over the tap into a refill" {
   var game = Game(1)
   hold_at(edit game, point(100.0, 60.0), 2)
   hold_at(edit game, tap.spout, 2)
-  game.obey(each(Order.squeeze(0.0), :stamp, :toggle_watching, :new_sponge))
+  game.obey(each(Order.squeeze(0.0), :stamp, :toggle_watching, :new_sponge, :try_again))
   hold_at(edit game, tap.spout, 2)
   expect game.report().refills == 0
 
@@ -545,4 +547,147 @@ test "Watch doesn't even ask while the pointer is down" {
   game.step(none)
   game.obey(:toggle_watching)
   expect game.report().question == :record and has_lost_nothing(game)
+}
+
+// ## Trying again
+
+fn figures(game: Game) -> List<(Int, Int)> {
+  tally = game.report().tally
+  mixes = [tally.sponge, tally.basin, tally.drain, tally.paper, tally.supplied]
+  mixes.map(mix => (Int(mix.water), Int(mix.pigment())))
+}
+
+const opening_figures: List<(Int, Int)> = [
+  (186_000, 11_493_705), (573_100, 0), (0, 0), (0, 0), (759_100, 11_493_705),
+]
+
+test "trying again brings back the opening figures, and a minute later nothing has happened" {
+  set_time_limit(3m)
+  var game = Game(1)
+  for order in [Order.drip(:rose), :stir, :toggle_plug] {
+    game.obey(order)
+    finish_routine(edit game)
+  }
+
+  run(edit game, 10)
+  expect figures(game)[2].1 > 0 and figures(game)[4].1 == 11_668_705
+  game.obey(:try_again)
+  expect figures(game) == opening_figures and not game.report().is_unplugged
+
+  run(edit game, 60)
+  expect figures(game) == opening_figures and not game.report().was_helped
+}
+
+test "after three stamps, the first stamp of another try is the very first print again" {
+  set_time_limit(3m)
+  var game = Game(1)
+  stamp(edit game)
+  first = copy game
+  for _ in 0..2 { stamp(edit game) }
+  game.obey(:try_again)
+  expect game.report() == Game(1).report() and game.world.paper.age is none
+
+  stamp(edit game)
+  expect game.report() == first.report() and game.world.ledger == first.world.ledger
+}
+
+test "tries don't change which sponge comes next" {
+  set_time_limit(3m)
+  var game = Game(1)
+  for _ in 0..2 { game.obey(:new_sponge) }
+  expect figures(game)[0] == (179_791, 10_900_200)
+
+  for _ in 0..3 { stamp(edit game) }
+  for _ in 0..2 {
+    game.obey(:try_again)
+    expect figures(game)[0] == (179_791, 10_900_200)
+  }
+
+  game.obey(:new_sponge)
+  expect figures(game)[0] == (180_020, 11_127_064)
+}
+
+test "trying again keeps the best, and the same play ends with the same verdict and table" {
+  set_time_limit(10m)
+  var game = Game(1)
+  play_in_one_refill(edit game)
+  first = game.report()
+  expect first.verdict?.headline() == "Masterful." and first.fewest_refills == 1
+
+  game.obey(:try_again)
+  expect game.report().refills == 0 and game.report().fewest_refills == 1
+  play_in_one_refill(edit game)
+  expect game.report() == first
+}
+
+test "trying again stops the demonstration, and the new try can set a record" {
+  set_time_limit(10m)
+  var game = Game(1)
+  game.obey(:toggle_watching)
+  while game.report().stamps == 0 { game.step(none) }
+  game.obey(:try_again)
+  expect game.report() == Game(1).report() and figures(game) == opening_figures
+  expect game.routine.is_done() and game.world.hand.grip() is none
+
+  play_in_one_refill(edit game)
+  expect game.report().fewest_refills == 1 and not game.report().was_stamp_helped
+}
+
+test "trying again keeps the sponge that the demonstration has gone on to" {
+  set_time_limit(5m)
+  var game = Game(1)
+  while game.world.seed == 1 or game.world.hand.grip() is none { game.step(none) }
+  run(edit game, 1)
+  game.obey(:try_again)
+  expect figures(game)[0] == (181_319, 10_941_055)
+
+  run(edit game, 10)
+  expect not game.report().is_watching and not game.world.hand.has_held
+}
+
+test "trying again drops the waiting orders, and stops a refill whether it's emptying or filling" {
+  set_time_limit(2m)
+  (seconds, stage) = each((1, Stage.emptying), (7, :filling))
+  var game = Game(1)
+  game.obey(:refill)
+  run(edit game, seconds)
+  expect game.world.plumbing.stage == stage
+
+  for order in [Order.squeeze(0.0), :drip(:teal), :stamp, :try_again, :try_again] {
+    game.obey(order)
+  }
+
+  run(edit game, 5)
+  expect game.report() == Game(1).report() and not game.world.hand.has_held
+}
+
+test "a press that's held through Try again does nothing to the new try" {
+  var game = Game(1)
+  at = game.world.sponge.body.center
+  hold_at(edit game, at, 30)
+  for _ in 0..2 { game.obey(:try_again) }
+  hold_at(edit game, at, 60)
+  expect game.report() == Game(1).report() and not game.world.hand.has_held
+}
+
+test "Try again asks if the sponge is at stake, and can be answered for four seconds" {
+  (steps, is_in_time) = each((0, true), (239, true), (241, false))
+  var game = squeezed_game()
+  game.obey(:try_again)
+  expect game.report().question == :work and game.world.hand.has_held
+
+  for _ in 0..steps { game.step(none) }
+  game.obey(:try_again)
+  expect (figures(game) == opening_figures) == is_in_time
+  expect (game.report().question is none) == is_in_time
+}
+
+test "Try again doesn't answer another order's question, and they don't answer its" {
+  other = each(Order.new_sponge, :toggle_watching)
+  var game = squeezed_game()
+  for order in [other, :try_again, other] {
+    game.obey(order)
+    expect game.report().question == order.loss()
+    expect has_lost_nothing(game) and game.world.hand.has_held
+  }
 }

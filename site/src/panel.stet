@@ -97,6 +97,7 @@ view Buttons(report: Report) {
 fn warning(loss: Loss) -> Str {
   match loss {
     :sponge => "You'd lose this sponge and your work on it. Press New sponge or N again to go on."
+    :work => "You'd lose your work on this sponge. Press Try again or T again to go on."
     :record => "This sponge would lose its chance of a record. Press Watch or W again to go on."
   }
 }
