@@ -38,11 +38,12 @@ hgroup p { color: var(--muted-foreground); }
 hgroup b { color: #f4f1e6; }
 summary { color: var(--muted-foreground); }
 
-.buttons { display: grid; grid-template-columns: repeat(6, 1fr); gap: 0.4rem; }
-.buttons button { grid-column: span 2; padding-inline: 0.4rem; }
+.buttons { display: grid; grid-template-columns: repeat(3, 1fr); gap: 0.4rem; }
+.buttons button { padding-inline: 0.4rem; }
 .buttons button:not(.primary, .ghost), .buttons [aria-pressed="true"] { background: #164c55; }
 .buttons button:not(.primary):enabled:hover { background: #1f616b; }
-.buttons .ghost { grid-column: span 3; }
+.buttons .row { grid-column: 1 / -1; --gap: 0.2rem; }
+.buttons .ghost { flex: 1 0 auto; gap: 0.3rem; padding-inline: 0.25rem; font-size: 0.875rem; }
 .question { grid-column: 1 / -1; margin: 0; padding: 0.7rem 0.9rem; border-radius: var(--radius); color: #2a1205; background: #ffb59e; }
 
 .score { display: flex; flex-wrap: wrap; gap: 0.4rem 1.2rem; }

@@ -421,9 +421,9 @@ test "the panel counts the stamps that land, and says when further ones set no r
   expect tab.texts(css(".score dd")) == ["0", "0", "–"] and not tab.is_visible(notice)
 }
 
-const helped_notice = "The demonstration helped, so this sponge can't set a record. A new one can."
+const helped_notice = "The demonstration helped, so this try can't set a record. Another try can."
 
-test "taking over from the demonstration is told at once that only a new sponge can set a record" {
+test "taking over from the demonstration is told at once that this try can't set a record" {
   set_time_limit(5m)
   tab = open_room()
   wait(11s)
@@ -750,7 +750,8 @@ test "one N gives a new sponge on a fresh page, and during the demonstration" {
 
 test "the buttons ask too, and stay where they are for the second press" {
   set_time_limit(5m)
-  (button, question) = each(("New sponge", sponge_question), ("Watch", watch_question))
+  (button, question) =
+    each(("New sponge", sponge_question), ("Try again", work_question), ("Watch", watch_question))
   tab = open_squeezed()
   place = tab.bounding_box(button)
   tab.click(button)
@@ -760,7 +761,11 @@ test "the buttons ask too, and stay where they are for the second press" {
 
   tab.click(button)
   wait(200ms)
-  expect if button == "Watch" { is_watching(tab) } else { not has_first_sponge(tab) }
+  expect match button {
+    "Watch" => is_watching(tab)
+    "Try again" => figures(tab) == opening_figures
+    else => not has_first_sponge(tab)
+  }
 }
 
 test "a press in the room withdraws the question, even in the same frame as the next N" {
@@ -822,4 +827,125 @@ test "holding Enter down on a button doesn't answer, and pressing it again does"
   tab.press("enter")
   wait(200ms)
   expect not has_first_sponge(tab)
+}
+
+// ## Trying again
+
+const work_question = "You'd lose your work on this sponge. Press Try again or T again to go on."
+const no_verdict = "Nothing is stamped yet. The paper shows paint that the foam hides."
+
+const opening_figures: List<(Int, Int)> = [
+  (186_000, 11_493_705),
+  (573_100, 0),
+  (0, 0),
+  (0, 0),
+  (759_100, 11_493_705),
+]
+
+test "T is in the list of keys, and brings back the opening figures and the plug" {
+  set_time_limit(10m)
+  tab = open_room()
+  wait(100ms)
+  for key in ["7", "x", "p"] {
+    tab.press(key)
+    wait(if key == "x" { 4s } else { 500ms })
+  }
+
+  wait(10s)
+  expect tab.is_visible("Plug") and figures(tab)[4].1 == 11_668_705
+  tab.press("t")
+  wait(200ms)
+  expect figures(tab) == opening_figures and tab.is_visible("Unplug")
+
+  wait(1m)
+  expect figures(tab) == opening_figures and tab.texts(css(".verdict")) == [no_verdict]
+  tab.click(css("summary"))
+  expect tab.texts(css("details"))[0].contains("Try again T")
+}
+
+// Which of the first sponge's pores have left a dark mark on the paper.
+fn dark_pores(tab: BrowserTab) -> List<Bool> {
+  draw(tab)
+  World(1).sponge.foam.pores.map(pore => {
+    is_dark(color_in_room(tab, paper.center.x + pore.at.x, paper.center.y + pore.at.y))
+  })
+}
+
+test "Try again after three stamps gives blank paper, and then the same spots and verdict" {
+  set_time_limit(10m)
+  tab = open_room()
+  wait(100ms)
+  tab.press("s")
+  wait(9s)
+  first_print = dark_pores(tab)
+  for _ in 0..2 {
+    tab.press("s")
+    wait(9s)
+  }
+
+  expect first_print.has(true) and tab.count(css(".verdict small")) == 1
+  tab.click("Try again")
+  wait(200ms)
+  draw(tab)
+  expect tab.texts(css(".score dd")) == ["0", "0", "–"]
+  expect tab.texts(css(".verdict")) == [no_verdict]
+  expect count_colors(tab, (16, 22), (52, 22), is_white) == 19
+
+  tab.press("s")
+  wait(9s)
+  said = "Not clean yet. 100.0% of the paint was left after 0 refills."
+  expect tab.texts(css(".verdict"))
+    == ["{said} Dried paint alone is 15.7%, so knead where the print is darkest."]
+  expect tab.texts(css(".score dd")) == ["0", "1", "–"] and dark_pores(tab) == first_print
+}
+
+test "T stops the demonstration, and takes away the notice that it helped" {
+  set_time_limit(5m)
+  has_taken_over = each(false, true)
+  tab = open_room()
+  wait(11s)
+  if has_taken_over { tab.press("3") }
+  wait(200ms)
+  expect if has_taken_over { tab.is_visible(helped_notice) } else { is_watching(tab) }
+
+  tab.press("t")
+  wait(10s)
+  expect figures(tab) == opening_figures and tab.texts(css(".verdict")) == [no_verdict]
+}
+
+test "holding T down only asks about a sponge that's at stake, and pressing it again answers" {
+  set_time_limit(5m)
+  tab = open_squeezed()
+  tab.key_down("t")
+  for _ in 0..5 {
+    wait(100ms)
+    tab.key_repeat("t")
+  }
+
+  tab.key_up("t")
+  wait(200ms)
+  expect questions(tab) == [work_question] and figures(tab)[1].1 > 0
+
+  tab.press("t")
+  wait(200ms)
+  expect questions(tab).is_empty() and figures(tab) == opening_figures
+}
+
+test "all six buttons show their whole labels, and none overlaps another" {
+  set_time_limit(5m)
+  tab = open_room()
+  tab.resize(each(1280, 390), 800)
+  wait(200ms)
+  labels: List<Text> = ["Unplug", "Refill", "Stamp", "New sponge", "Try again", "Watch"]
+  expect tab.texts(css(".buttons button")) == labels
+  expect not tab.overflows_horizontally(css("aside"))
+  expect not tab.overflows_horizontally(css("html"))
+
+  boxes = labels.map(label => tab.bounding_box(label))
+  for k, box in boxes {
+    expect not tab.overflows_horizontally(labels[k]) and box.height == boxes[0].height
+    for earlier in boxes[..k] {
+      expect earlier.x + earlier.width <= box.x or earlier.y + earlier.height <= box.y
+    }
+  }
 }

@@ -25,6 +25,7 @@ pub const commands: List<Command<Order>> = [
   Command { id: :refill, label: "Refill", keys: "r" },
   Command { id: :stamp, label: "Stamp", keys: "s" },
   Command { id: :new_sponge, label: "New sponge", keys: "n" },
+  Command { id: :try_again, label: "Try again", keys: "t" },
   Command { id: :toggle_watching, label: "Watch", keys: "w" },
 ]
 
@@ -78,16 +79,25 @@ view Buttons(report: Report) {
     >
       <Icon name={icons.stamp}/>"Stamp"
     </button>
-    <button class="ghost" on.click={session.give(:new_sponge)}>
-      <Icon name={icons.rotate_ccw}/>"New sponge"
-    </button>
-    <button
-      class="ghost"
-      aria-pressed={report.is_watching}
-      on.click={session.give(:toggle_watching)}
-    >
-      <Icon name={icons.eye}/>"Watch"
-    </button>
+    <div class="row">
+      <button class="ghost" on.click={session.give(:new_sponge)}>
+        <Icon name={icons.rotate_ccw}/>"New sponge"
+      </button>
+      <button
+        class="ghost"
+        data-tip="Put this sponge and the room back as they began"
+        on.click={session.give(:try_again)}
+      >
+        <Icon name={icons.skip_back}/>"Try again"
+      </button>
+      <button
+        class="ghost"
+        aria-pressed={report.is_watching}
+        on.click={session.give(:toggle_watching)}
+      >
+        <Icon name={icons.eye}/>"Watch"
+      </button>
+    </div>
 
     // It's under the buttons, so that they stay where they are for the second press.
     if report.question is some(loss) { <p role="alert" class="question">{warning(loss)}</p> }
@@ -125,7 +135,7 @@ view Progress(report: Report) {
       "Nothing is stamped yet. The paper shows paint that the foam hides."
     }
     if report.was_helped and not report.is_watching {
-      <small>"The demonstration helped, so this sponge can't set a record. A new one can."</small>
+      <small>"The demonstration helped, so this try can't set a record. Another try can."</small>
     }
     if report.stamps >= scoring_stamps {
       <small>

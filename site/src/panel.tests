@@ -6,8 +6,8 @@ import ./world { Target, World }
 // Whether one of the keys, in a game that has got as far as `start`, soon brings something about.
 fn has_key(start: Game, is_done: fn(World) -> Bool) -> Bool {
   for command in commands {
-    // These would cost the player a stamp, the record or the sponge.
-    if command.id is :stamp | :toggle_watching | :new_sponge { continue }
+    // These would cost the player a stamp, the record, the sponge or their work on it.
+    if command.id is :stamp | :toggle_watching | :new_sponge | :try_again { continue }
     var game = copy start
     game.obey(command.id)
     for _ in 0..150 {
