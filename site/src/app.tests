@@ -931,6 +931,29 @@ test "holding T down only asks about a sponge that's at stake, and pressing it a
   expect questions(tab).is_empty() and figures(tab) == opening_figures
 }
 
+// It returns all that the panel shows at the end, while the sponge is still drinking. The page sees
+// keys only at its frames, so these waits are whole numbers of a test's frames, which take 16 ms.
+fn play_short_try(tab: BrowserTab) -> Text {
+  for key in ["2", "8", "4", "s"] {
+    wait(155 * 16ms)
+    tab.press(key)
+  }
+
+  wait(562 * 16ms)
+  tab.screen()
+}
+
+test "the same keys at the same moments end with the same panel, in every try" {
+  set_time_limit(10m)
+  tab = open_room()
+  first = play_short_try(tab)
+  expect tab.texts(css(".score dd")) == ["0", "1", "–"]
+  for _ in 0..2 {
+    for _ in 0..2 { tab.press("t") }
+    expect play_short_try(tab) == first
+  }
+}
+
 test "all six buttons show their whole labels, and none overlaps another" {
   set_time_limit(5m)
   tab = open_room()

@@ -54,10 +54,12 @@ table Order.loss(self) -> Loss? {
 // The panel has been asking about this loss for `seconds`.
 data Question { loss: Loss, seconds: F64 = 0.0 }
 
-// `was_helped` says that the demonstration has had a hand in this try, so it can't set a record.
-// `unaided_stamps` is how many stamps the try had had by then.
+// `tries` counts those that have been begun, on any sponge. `was_helped` says that the
+// demonstration has had a hand in this one, so it can't set a record. `unaided_stamps` is how many
+// stamps the try had had by then.
 pub type Game {
   pub readonly world: World,
+  pub readonly tries: Size = 1,
   routine: Routine = Routine([]),
   is_watching: Bool = false,
   is_untouched: Bool = true,
@@ -204,6 +206,7 @@ fn Game.take_over(edit self) {
 }
 
 fn Game.begin_try(edit self, seed: Int) {
+  @tries += 1
   (@world, @routine) = (World(seed), Routine([]))
   (@is_watching, @was_helped, @unaided_stamps) = (false, false, 0)
 }

@@ -11,6 +11,9 @@ import ./world { Target }
 // The numbers would be a blur if they changed on every frame.
 const report_interval_ms = 150.0
 
+// This keeps a frame that's a little early or late from having no step, or two.
+const head_start = step_seconds / 4.0
+
 pub var has_gpu: Bool? = none
 pub var report: Report? = none
 pub var hovered = Target.nothing
@@ -81,7 +84,7 @@ fn pass_on_orders(edit game: Game) {
 
 // The game keeps nothing on the GPU, so if that's lost it only pauses.
 pub fn play(canvas: HTMLCanvasElement) {
-  var game = Game(1), unspent = step_seconds / 4.0
+  var game = Game(1), unspent = head_start, timed_try = game.tries
   var last_frame = await Window.next_frame(), last_report = last_frame - report_interval_ms
   loop {
     now = await Window.next_frame()
@@ -93,6 +96,14 @@ pub fn play(canvas: HTMLCanvasElement) {
     unspent += played
     game.wait(gap - played)
     pass_on_orders(edit game)
+
+    // Each try's steps and reports fall among its frames as the first one's did, so that the same
+    // keys at the same moments end the same way.
+    if game.tries != timed_try {
+      (timed_try, unspent) = (game.tries, head_start + played)
+      last_report = now - report_interval_ms
+    }
+
     if @has_gpu != true { continue }
 
     while unspent >= step_seconds {
