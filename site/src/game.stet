@@ -69,7 +69,7 @@ pub type Game {
   fewest_refills: Size? = none,
   question: Question? = none,
 }
-  // The best changes only for a clean stamp that's among the first three of an unaided sponge, and
+  // The best changes only for a clean stamp that's among the first three of an unaided try, and
   // only for the better.
   claim every method {
     @fewest_refills == old @fewest_refills
@@ -81,26 +81,31 @@ pub type Game {
         and (old @fewest_refills is not some(best) or verdict.refills < best))
   }
 
-  // The demonstration's help is always noted, and is forgotten only with a new sponge.
+  // Sponges and tries only go forward, and a try has one sponge.
+  claim every method { @world.seed >= (old @world).seed and @tries >= old @tries }
+  claim every method {
+    if @tries == old @tries { @world.seed == (old @world).seed }
+  }
+
+  // The demonstration's help is always noted, and is forgotten only with a new try.
   claim if @is_watching { @was_helped }
   claim every method {
-    if old @was_helped and @world.seed == (old @world).seed { @was_helped }
+    if old @was_helped and @tries == old @tries { @was_helped }
   }
-  claim every method { @world.seed >= (old @world).seed }
 
   // The hand is the player's alone for as long as their press lasts.
   claim if @is_pointer_down {
     @routine.is_done() and not @is_watching and not @is_untouched
   }
 
-  // None of its moves are left over for a sponge that counts as unaided.
+  // None of its moves are left over for a try that counts as unaided.
   claim every method {
     if old @was_helped and not @was_helped { @routine.is_done() }
   }
 
-  // Only a new sponge starts the counts again.
+  // Only a new try starts the counts again.
   claim every method {
-    if @world.seed == (old @world).seed {
+    if @tries == old @tries {
       @world.stamps() >= (old @world).stamps()
         and @world.plumbing.refills >= (old @world).plumbing.refills
     }
@@ -108,15 +113,15 @@ pub type Game {
 
   // Help that comes after a stamp is never held against that stamp.
   claim every method {
-    if @world.seed == (old @world).seed and @world.stamps() == (old @world).stamps() {
+    if @tries == old @tries and @world.stamps() == (old @world).stamps() {
       @was_stamp_helped() == (old self).was_stamp_helped()
     }
   }
 
-  // One press never throws away a sponge that's at stake, or its chance of a record.
+  // One press never throws away a sponge that's at stake, the work on it or its chance of a record.
   claim every pub method {
     if (old self).is_at_stake() and old @question is none {
-      @world.seed == (old @world).seed and not @was_helped
+      @world.seed == (old @world).seed and @tries == old @tries and not @was_helped
     }
   }
 
@@ -154,8 +159,25 @@ pub fn Game.obey(edit self, order: Order) {
   claim not @is_untouched and @is_pointer_down == old @is_pointer_down
   claim if old @is_watching { @routine.moves_left() == order.moves().size }
 
-  // New sponge is carried out unless it has to ask. Asking changes nothing else, and any other
-  // order withdraws the question.
+  // No order changes the best.
+  claim @fewest_refills == old @fewest_refills
+
+  // Every try of a sponge begins as a fresh game of it would. All that's kept is the best, the
+  // count of tries, whether the pointer is down, and that the player has touched something.
+  spec begins_try = order is :new_sponge | :try_again and not is_unconfirmed
+  claim @tries == old @tries + (if begins_try { 1 } else { 0 })
+  claim if begins_try {
+    identical(self, Game {
+      ..Game(@world.seed),
+      fewest_refills: @fewest_refills,
+      tries: @tries,
+      is_pointer_down: @is_pointer_down,
+      is_untouched: false,
+    })
+  }
+
+  // Only New sponge changes the sponge, and it does unless it has to ask. Asking changes nothing
+  // else, and any other order withdraws the question.
   claim @world.seed
     == (old @world).seed + (if order is :new_sponge and not is_unconfirmed { 1 } else { 0 })
   claim if is_unconfirmed {
@@ -206,6 +228,8 @@ fn Game.take_over(edit self) {
 }
 
 fn Game.begin_try(edit self, seed: Int) {
+  proved require seed >= @world.seed
+
   @tries += 1
   (@world, @routine) = (World(seed), Routine([]))
   (@is_watching, @was_helped, @unaided_stamps) = (false, false, 0)
@@ -225,6 +249,8 @@ fn Game.demonstrate(edit self) {
 
 // Counts time against the question, whether or not the world moves on in it.
 pub fn Game.wait(edit self, seconds: F64) {
+  claim identical(self, Game { ..old self, question: @question })
+
   question = @question.take() else return
   age = question.seconds + seconds
   if age < answer_seconds { @question = Question { ..question, seconds: age } }
@@ -250,7 +276,11 @@ pub fn Game.step(edit self, pointer: Pointer?) {
       and not @is_untouched
       and @was_helped == old @was_helped
       and @world.seed == (old @world).seed
+      and @tries == old @tries
   }
+
+  // Only the demonstration begins a try without an order, and then on the next sponge.
+  claim @world.seed - (old @world).seed == @tries - old @tries
 
   // A press works the tap or the plug only as it goes down, whatever orders are given meanwhile.
   claim @is_pointer_down == (pointer?.is_pressed == true)

@@ -83,6 +83,7 @@ pub type World {
 pub fn World.new(seed: Int) -> World {
   claim result.seed == seed and result.stain == result.ledger.paint_in_sponge()
   claim result.verdict is none and result.plumbing.refills == 0 and not result.hand.has_held
+  claim result.plumbing.stage == :plugged and result.paper.age is none
 
   var rng = random.new(seed)
   foam = Foam(edit rng)
