@@ -67,7 +67,7 @@ Water is counted in whole microliters, and each pigment in whole grains. All of 
   demonstration stops, and doesn't start again by itself. A press that's still down does nothing to
   the new try.
 - **Every try of a sponge begins exactly alike,** so the same play gives the same verdict. The water
-  never quite rests, so that means the same play at the same steps, which are sixtieths of a second.
+  never quite rests, so that means the same play at the same moments, to a sixtieth of a second.
 - **Each try can set a record,** with three scoring stamps of its own, whatever happened in earlier
   ones. Trying again never changes your best by itself, or which sponge comes next, and there's no
   limit on tries.
@@ -95,11 +95,17 @@ These are proved:
 - **A press starts a refill only on the tap,** and the only orders that start one are Refill and a
   Watch that starts the demonstration. The measuring of the two units, and that the hand's moves for
   other orders never press the tap, are only tested.
-- **One press never throws away a sponge that's at stake, or hands it to the demonstration.** That
-  takes the same order twice, with no other order or new press between, and asking changes nothing
-  in the room or the waiting orders. The second order is carried out, as the first is with nothing
-  at stake. Deciding what's at stake, timing the four seconds and ignoring a held key are only
-  tested. Stamp doesn't ask, even for a third stamp.
+- **One press never throws away a sponge that's at stake, starts it over, or hands it to the
+  demonstration.** That takes the same order twice, with no other order or new press between, and
+  asking changes nothing in the room or the waiting orders. The second order is carried out, as the
+  first is with nothing at stake. Deciding what's at stake, that each order has its own question,
+  timing the four seconds and ignoring a held key are only tested. Stamp doesn't ask, even for a
+  third stamp.
+- **Try again gives exactly the sponge and the room that a fresh game of that sponge has,** as New
+  sponge does for the next one. The plug is in, the paper is blank, and there's no refill, stamp,
+  waiting order or help. Trying again changes neither your best nor which sponge is next. The
+  opening figures, and that the same play then ends with the same verdict and table, are only
+  tested.
 - **A pore gives up the mixture that it holds.** Every pour, from a pore, a drop or a patch of
   paper, moves the water that's asked for, or all that there is. It carries each pigment at the
   giver's own strength, to the nearest grain, and changes only the giver and the taker. No pour moves
@@ -139,10 +145,10 @@ These are proved:
   and the refills so far. It says "Clean!" or "Masterful." exactly when no more than 5% is left, and
   its percentage is rounded up to the next tenth. Putting that figure into words, and the sentence
   about dried paint, are only tested.
-- **Your best changes only for a clean stamp that's among the first three of a sponge that you
-  rinsed unaided.** Such a stamp always counts, and the best never gets worse. No later stamp is
-  called "Masterful," and every stamp that takes anything from the sponge is counted. Only a new
-  sponge starts the count of stamps or refills again.
+- **Your best changes only for a clean stamp that's among the first three of a try that you played
+  unaided.** Such a stamp always counts, and the best never gets worse. No later stamp is called
+  "Masterful," and every stamp that takes anything from the sponge is counted. Only Try again or a
+  new sponge starts the count of stamps or refills again.
 - **The demonstration stops when you take over,** by a press or by an order, and doesn't start by
   itself after that. That the page passes your presses and orders on is only tested.
 
@@ -168,7 +174,8 @@ These are only tested:
   is, an order waits its turn, and there's a key for whatever the pointer can work.
 - What's shown. The page's tests read the panel, and look in the picture for the water, the clouds,
   the foam, the pores (full, hollow and damp), the bubbles, the glove, the fittings, the glass, the
-  droppers and the print, where the spots are the darkest part.
+  droppers and the print, where the spots are the darkest part. The six buttons show their whole
+  labels, without overlapping, on pages 1,280 and 390 pixels wide.
 
 It's a toy and not a measurement. Gravity is weak, and the colors make faint paint easier to see.
 Dried paint prints darker than as much wet paint would, so that a knot isn't taken for a spot. It
@@ -184,7 +191,8 @@ It's in site/src, and all of it runs on the CPU except for draw/.
   wet paint starts in stain, and its dried paint in spots.
 - **tap** has the one shape of the brass that's drawn and pressed, and the space kept clear of it.
 - **world** puts those together with the hand, the plumbing, the droppers and the paper. **game**
-  adds the buttons' orders and the demonstration, which works the pointer through **routine**.
+  adds the buttons' orders, the tries and the demonstration, which works the pointer through
+  **routine**.
 - **The page** is app, panel and session. **draw/picture** draws the room, with no images.
 
 The panel uses Stet's look, icons, data table, tooltips and shortcuts. It has no dialog or toast,
