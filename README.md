@@ -80,80 +80,77 @@ Water is counted in whole microliters, and each pigment in whole grains. All of 
   the hand gets there, and an order that does nothing because the pointer is down still withdraws
   the question.
 
-These are proved:
+These are proved, apart from the gaps that each names and the three that follow the list:
 - **Nothing is made or lost.** For water and for each pigment, wet or dried, what's in the sponge,
   the basin, the drain and the paper always adds up to what was supplied. So do the totals that are
   given to the panel.
-- **Clean water comes only from a counted refill.** Once a sponge is set up, nothing is supplied
-  unless the tap is running or a dropper is pressed. The tap gives only clean water, and a dropper's
-  is always 250 grains to the microliter. The tap runs only in a refill, after the plug has been
-  out, and each refill is counted once. That the basin empties first, and how far it's filled, are
-  only tested.
+- **Clean water comes only from a counted refill.** Once a try has begun, only the tap and a pressed
+  dropper add anything. The tap gives clean water, and a dropper always gives 250 grains to the
+  microliter. The tap runs only in a refill, after the plug has been out, and each refill is counted
+  once. That the basin empties first, and how far it's filled, are only tested.
 - **Water from the tap or a dropper never starts inside the sponge.** That's checked for every drop,
-  and it's proved that there's no other way for them to add one. The measuring of "inside" is only
-  tested.
-- **A press starts a refill only on the tap,** and the only orders that start one are Refill and a
-  Watch that starts the demonstration. The measuring of the two units, and that the hand's moves for
-  other orders never press the tap, are only tested.
+  and it's proved that they can't add one without the check.
+- **A press starts a refill only if it's on the tap.** The only orders that start one are Refill,
+  and Watch as it starts the demonstration. That the hand never presses the tap while it carries out
+  another order is only tested.
+- **A press works the tap or the plug only as it goes down,** however long it's held and wherever
+  it's dragged. Until you let go, the hand makes no moves for an order or the demonstration. That a
+  new press does work them is only tested.
 - **One press never throws away a sponge that's at stake, starts it over, or hands it to the
-  demonstration.** That takes the same order twice, with no other order or new press between, and
-  asking changes nothing in the room or the waiting orders. The second order is carried out, as the
-  first is with nothing at stake. Deciding what's at stake, that each order has its own question,
-  timing the four seconds and ignoring a held key are only tested. Stamp doesn't ask, even for a
-  third stamp.
-- **Try again gives exactly the sponge and the room that a fresh game of that sponge has,** as New
-  sponge does for the next one. The plug is in, the paper is blank, and there's no refill, stamp,
-  waiting order or help. Trying again changes neither your best nor which sponge is next. The
-  opening figures, and that the same play then ends with the same verdict and table, are only
-  tested.
-- **A pore gives up the mixture that it holds.** Every pour, from a pore, a drop or a patch of
-  paper, moves the water that's asked for, or all that there is. It carries each pigment at the
-  giver's own strength, to the nearest grain, and changes only the giver and the taker. No pour moves
-  dried paint, and no pore or drop holds wet pigment without water.
+  demonstration.** The first press only asks, and leaves the room and the waiting orders alone. It
+  takes the same order again, with no other order or new press between. With nothing at stake, once
+  is enough. Deciding what's at stake, that each order has its own question, timing the four seconds
+  and ignoring a held key are only tested. Stamp never asks, even for a third stamp.
+- **Every try of a sponge that you start begins exactly alike,** whether by Try again or by New
+  sponge. The plug is in, the paper is blank, and there's no refill, stamp, waiting order or help.
+  Trying again changes neither your best nor which sponge is next. The opening figures, and that the
+  same play then ends with the same verdict and table, are only tested.
+- **A pore gives up the mixture that it holds,** and so does a drop or a patch of paper. Each pour
+  moves the water that's asked for, or all that there is, with each pigment at the giver's strength,
+  to the nearest grain. It changes only the giver and the taker, and never moves dried paint. No pore
+  or drop holds wet paint without water.
 - **Dried paint leaves a pore only by kneading or by a stamp,** and never grows. What's kneaded
-  loose goes into that pore's own water. A stamp takes a tenth or nothing from each pore, and
-  nothing from one that has no water, and puts it only on patches under that pore. The measuring of
-  a pore's room, how much kneading frees, and that a stamp misses no wet pore, are only tested.
+  loose goes into that pore's own water. A stamp takes a tenth or nothing from each pore, nothing
+  from one that has no water, and puts it only on the paper under that pore. How much kneading frees,
+  and that a stamp misses no wet pore, are only tested.
 - **A wrung sponge is still damp.** No squeezing or dripping takes it below a third of the water
   that it began with. Only a stamp can take it lower, and then it loses no more to squeezing or
   dripping until it has drunk past a third again.
-- **Inside the sponge, liquid passes only between neighbors,** and only the pores on its skin trade
-  with the basin, through a mouth that no finger covers. That neighbors lie side by side, and which
-  mouths a finger covers, are only tested.
-- **A pore draws loose water only from drops that touch it,** which means within two units of its
-  own mouth, wherever the sponge has been carried, tipped and dented to. A pore is 2.2 wide. It gets
-  all that it asks for unless the touching drops that it's offered run dry. That a mouth is on the
-  sponge's outline beside its pore, the measuring of those two units, and that every touching drop
-  is offered, are only tested.
-- **A drop's place goes with its own mixture.** Each drop has a serial, and the list of places and
-  the ledger's list always have the same serials in the same order. Only the water's own step moves
-  a drop. That it never jumps in that step, and that it comes out at its own pore's mouth, are only
+- **Inside the sponge, liquid passes only between neighboring pores.** Only those on its skin trade
+  with the basin, each through its own opening, or mouth, and never while a finger covers that.
+- **A pore drinks only from drops that touch its mouth,** however the sponge is carried, tipped or
+  dented. It gets all that it asks for, unless the touching drops that were found run dry. Finding
+  them all is only tested.
+- **A drop's water and paint are never mixed up with another drop's place,** and only the water's
+  own motion moves it. That it never jumps, and that it comes out at its own pore's mouth, are only
   tested.
-- **Drops mingle only when they're near,** which means within 1.4 units. That's checked on every
-  trade, and it's proved that there's no other way for them to mingle. The measuring is only tested.
+- **Drops mingle only within 1.4 units of each other.** That's checked on every trade, and it's
+  proved that they can't mingle without the check.
 - **A plugged basin loses nothing to the drain,** and an open one loses only the drops that have
-  fallen through the plughole. The plughole's place is only tested.
-- **A press works the tap or the plug only as it goes down,** however long it's held, wherever it's
-  dragged, and whatever orders are given meanwhile. Until it ends, no order or demonstration moves
-  the hand. That a new press does work them, and that the page passes on each press and release, are
-  only tested.
-- **A stamp lands only when the sponge is at the paper.** Each pore wets only the patches that are
-  under it, and a print bleeds only into a drier patch next door. The measuring of "at" and "under",
-  and that each stamp gets a fresh sheet, are only tested.
-- **A verdict is about the stamp that it's for.** It's given the paint that the sponge began with,
-  the paint that it held as it met the paper, wet and dried together, how much of that was dried,
-  and the refills so far. It says "Clean!" or "Masterful." exactly when no more than 5% is left, and
-  its percentage is rounded up to the next tenth. Putting that figure into words, and the sentence
-  about dried paint, are only tested.
-- **Your best changes only for a clean stamp that's among the first three of a try that you played
-  unaided.** Such a stamp always counts, and the best never gets worse. No later stamp is called
-  "Masterful," and every stamp that takes anything from the sponge is counted. Only Try again or a
-  new sponge starts the count of stamps or refills again.
+  fallen through the plughole.
+- **A stamp lands only when the sponge is at the paper.** Each pore wets only the paper under it,
+  and a print bleeds only into a drier patch next door. That each stamp gets a fresh sheet is only
+  tested. It isn't proved that holding the sponge there does stamp it, and REVIEWS.md has a case
+  where it doesn't.
+- **A verdict judges the sponge as it met the paper.** It goes by the paint that it held then, wet
+  and dried together, and the refills so far. It says "Clean!" or "Masterful." exactly when no more
+  than 5% of the starting paint is left, and rounds its percentage up to the next tenth. It never
+  says "Masterful." after more than one refill, or for a stamp after the third. The rest of its
+  wording is only tested.
+- **Your best is the fewest refills for a clean stamp among the first three of an unaided try.**
+  Such a stamp always counts, nothing else changes your best, and it never gets worse. Every stamp
+  that takes anything from the sponge is counted, and only a new try starts the count of stamps or
+  refills again.
 - **The demonstration stops when you take over,** by a press or by an order, and doesn't start by
-  itself after that. That the page passes your presses and orders on is only tested.
+  itself after that.
 
-The proofs say nothing about a step that panics, and they stop at the report that's given to the
-panel and the world that's given to draw/.
+Those proofs share three gaps:
+- **Measuring is only tested.** That includes what counts as inside the sponge, on the tap, touching,
+  near, at the paper, or under a pore or a finger. It also includes a pore's room, and where pores,
+  their mouths and the plughole lie.
+- **The page is only tested.** The proofs don't cover passing your presses and keys to the game, or
+  showing its figures, questions and picture.
+- **They say nothing about a step that panics.**
 
 These are only tested:
 - How much flows. A squeeze drives liquid out, a release draws it back, and no pore is left holding
