@@ -1,7 +1,7 @@
 import test_tabs { BrowserTab, TestColor, becomes_true, css, open_blank_tab, wait }
 import ./lattice
 import ./paper
-import ./room { Point }
+import ./room { Point, point }
 import ./world { World }
 
 with test_tabs
@@ -971,4 +971,38 @@ test "all six buttons show their whole labels, and none overlaps another" {
       expect earlier.x + earlier.width <= box.x or earlier.y + earlier.height <= box.y
     }
   }
+}
+
+// ## Stamping by hand
+
+const papers_middle = point(34.0, 21.5)
+
+// It takes two thirds of a second.
+fn drag(tab: BrowserTab, from: Point, to: Point) {
+  for frame in 1..=42 {
+    at = from.mix(to, F64(frame) / 42.0)
+    point_at(tab, at.x, at.y)
+    wait(16ms)
+  }
+}
+
+// On a fresh page, this presses in one place and drags to another, and doesn't let go.
+fn open_dragged(from: Point, to: Point) -> BrowserTab {
+  tab = open_room()
+  wait(100ms)
+  point_at(tab, from.x, from.y)
+  tab.pointer_down()
+  drag(tab, from, to)
+  tab
+}
+
+fn stamps(tab: BrowserTab) -> Text { tab.texts(css(".score dd"))[1] }
+
+fn grains_in_basin(tab: BrowserTab) -> Int { figures(tab)[1].1 }
+
+test "a sponge that's held on the paper is stamped, even if the pointer has left the canvas" {
+  set_time_limit(5m)
+  tab = open_dragged(point(78.0, 71.0), each(papers_middle, point(-20.0, -15.0)))
+  wait(5s)
+  expect stamps(tab) == "1" and grains_in_basin(tab) < 100_000
 }

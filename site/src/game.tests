@@ -691,3 +691,40 @@ test "Try again doesn't answer another order's question, and they don't answer i
     expect has_lost_nothing(game) and game.world.hand.has_held
   }
 }
+
+// ## Stamping by hand
+
+// It takes two thirds of a second.
+fn drag(edit game: Game, from: Point, to: Point) {
+  for step in 0..=40 { hold_at(edit game, from.mix(to, F64(step) / 40.0), 1) }
+}
+
+// A fresh game in which the sponge was taken at `x`, dragged, and has been held for five seconds.
+fn held_game(x: F64, to: Point) -> Game {
+  var game = Game(1)
+  drag(edit game, point(x, 71.0), to)
+  hold_at(edit game, to, 5 * 60)
+  game
+}
+
+fn grains_in_basin(game: Game) -> Int { game.report().tally.basin.pigment() }
+
+test "a sponge that's held on the paper is stamped and not wrung, wherever the pointer is" {
+  set_time_limit(2m)
+  (x, to) = each(
+    (78.0, point(34.0, 21.5)),
+    (70.0, point(34.0, 21.5)),
+    (40.0, point(14.0, 21.5)),
+    (60.0, point(24.0, 21.5)),
+    (60.0, point(14.0, 21.5)),
+    (60.0, point(34.0, 8.0)),
+  )
+  game = held_game(x, to)
+  expect game.report().stamps == 1 and grains_in_basin(game) < 100_000
+}
+
+test "a sponge that's held beside the paper or below it is wrung and not stamped" {
+  set_time_limit(2m)
+  game = held_game(60.0, each(point(50.0, 21.5), point(60.0, 34.0), point(34.0, 40.0)))
+  expect game.report().stamps == 0 and grains_in_basin(game) > 1_000_000
+}
