@@ -81,3 +81,73 @@ test "whatever came before, a press takes the sponge where it is, and a drag mov
     stay(edit hand, from.x, from.y, false, 1 + Int(gesture.released_steps))
   }
 }
+
+// ## Stamping
+
+// A hand and a sponge in an empty basin. `stamps` counts the landings, as the world does, and
+// `hardest` is the hardest that the sponge has been squeezed.
+data Bench {
+  wetness: F64 = 1.0,
+  hand: Hand = Hand(),
+  body: Body = sponge,
+  stamps: Int = 0,
+  hardest: F64 = 0.0,
+}
+
+fn Bench.step(edit self, pointer: Pointer?) {
+  was_flat = @hand.flatten() == 1.0
+  @hand.step(pointer, @body)
+  if @hand.flatten() == 1.0 and not was_flat { @stamps += 1 }
+  @hardest = max(@hardest, @hand.grip()?.squeeze else 0.0)
+  @body.step(@hand.grip(), @wetness, room.floor)
+}
+
+fn Bench.hold_at(edit self, at: Point, steps: Int) {
+  for _ in 0..steps { @step(Pointer { at, is_pressed: true }) }
+}
+
+// How far the sponge's middle is from the paper's, across or down, whichever is more.
+fn gap_to_paper(body: Body) -> F64 {
+  max((body.center.x - 34.0).abs(), (body.center.y - 21.5).abs())
+}
+
+// Takes hold of the sponge, moves the pointer and holds it still. What should come of that is found
+// by carrying a second sponge as far, with no hand, and seeing where its middle stops.
+fn expect_stamp_or_squeeze(taken_at: Point, drag: Point, wetness: F64) {
+  var bench = Bench { wetness }, carried = copy sponge
+  bench.hold_at(taken_at, 1)
+  grip = bench.hand.grip() else panic("it wasn't taken")
+  for _ in 0..300 {
+    carried.step(Grip { ..grip, goal: grip.goal + drag }, wetness, room.floor)
+  }
+
+  bench.hold_at(taken_at + drag, 300)
+  if gap_to_paper(carried) < 8.99 { expect bench.stamps == 1 and bench.hardest == 0.0 }
+  if gap_to_paper(carried) > 9.01 { expect bench.stamps == 0 and bench.hardest == 1.0 }
+}
+
+// A place on the sponge or within reach of it, which is measured from its middle.
+data Spot { across: i8, down: i8 }
+
+fn Spot.place(self) -> Point { sponge.center + point(F64(@across) / 4.5, F64(@down) / 9.0) }
+
+test "a sponge that's held still is stamped if its own middle is at the paper, or else squeezed" (
+  taken: Spot,
+  to: (i8, i8),
+  wetness: u8,
+) {
+  drag = paper.center + point(F64(to.0), F64(to.1)) / 2.0 - sponge.center
+  expect_stamp_or_squeeze(taken.place(), drag, F64(wetness) / 255.0)
+}
+
+test "that holds right up to nine units, even where the middle hangs below the hand" {
+  set_time_limit(2m)
+  (along, wetness) = (each(-24.0, -9.0, 0.0, 18.0), each(0.35, 1.0))
+  for k in 70..=95 {
+    edge = F64(k) / 10.0
+    for middle in [point(edge, -30.0), point(-30.0, edge), point(edge, edge)] {
+      drag = paper.center + middle - sponge.center
+      expect_stamp_or_squeeze(sponge.center + point(along, 0.0), drag, wetness)
+    }
+  }
+}
