@@ -52,6 +52,9 @@ Water is counted in whole microliters, and each pigment in whole grains. All of 
   besides the liquid. Dried paint never travels with a pour, so it doesn't bleed on the paper.
 - **Dried paint counts as paint in the sponge,** in the table, the 5% and the record. A verdict that
   isn't clean names it, if it was over 1% of the starting paint as the sponge met the paper.
+- **A sponge that's held still is stamped when its own middle is within nine units of the paper's,**
+  both across and down. It doesn't matter where you took hold, or how far past it the pointer has
+  gone. Elsewhere it's squeezed. Pulling away or letting go before the stamp lands cancels it.
 - **The sponge can't be carried into the tap.** It stops beside or below it, and can be held in the
   stream, which runs off it. The tap eases off meanwhile, so that refill takes about 22 seconds and
   not 11. A dropper whose tip the sponge covers doesn't drip.
@@ -130,8 +133,7 @@ These are proved, apart from the gaps that each names and the three that follow 
   fallen through the plughole.
 - **A stamp lands only when the sponge is at the paper.** Each pore wets only the paper under it,
   and a print bleeds only into a drier patch next door. That each stamp gets a fresh sheet is only
-  tested. It isn't proved that holding the sponge there does stamp it, and REVIEWS.md has a case
-  where it doesn't.
+  tested, and so is that holding the sponge there does stamp it.
 - **A verdict judges the sponge as it met the paper.** It goes by the paint that it held then, wet
   and dried together, and the refills so far. It says "Clean!" or "Masterful." exactly when no more
   than 5% of the starting paint is left, and rounds its percentage up to the next tenth. It never

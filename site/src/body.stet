@@ -21,13 +21,20 @@ pub const recovery = 0.035
 pub const finger_spread = 4.7
 pub const finger_radius = 5.0
 
+// A gap is left at each side for water to get past.
+const side_gap = 2.5
+
+// Its middle goes no farther left or up than this.
+const top_left_stop = point(room.left + half_width + side_gap, 14.0)
+
 // How the sponge is being held. `along` is where the thumb is on it, `goal` is where in the room
 // that spot should be, and `squeeze` runs from 0.0 to 1.0. So does `flatten`, which presses its cut
 // face against the wall.
 pub data Grip { along: F64, goal: Point, squeeze: F64 = 0.0, flatten: F64 = 0.0 }
 
 // `sag` is how far a part that's a whole length away from `held_at` hangs down. `fingertips` is how
-// much of the dents' depth is taken up by the fingers that made them.
+// much of the dents' depth is taken up by the fingers that made them. `wetness` is as of its last
+// step.
 pub type Body {
   pub readonly center: Point,
   pub readonly velocity: Point = Point.zero(),
@@ -37,6 +44,7 @@ pub type Body {
   sag: F64 = 0.0,
   sag_speed: F64 = 0.0,
   held_at: F64 = 0.0,
+  wetness: F64 = 1.0,
   top_dents: List<F64> = List.filled(stations, 0.0),
   bottom_dents: List<F64> = List.filled(stations, 0.0),
   fingertips: List<F64> = List.filled(stations, 0.0),
@@ -122,9 +130,19 @@ pub fn Body.share_below(self, level: F64) -> F64 {
 
 // ## Moving
 
+// Where its middle will come to rest, if this grip holds it up in the air and away from the tap.
+pub fn Body.destination(self, grip: Grip) -> Point {
+  angle = -tipping(grip.along, @wetness)
+  (grip.goal - point(angle.cos(), angle.sin()) * grip.along).max(top_left_stop)
+}
+
+// How far its own weight turns it, when it's held this far from its middle.
+fn tipping(along: F64, weight: F64) -> F64 { along * weight * 0.004 }
+
 // `wetness` is the share of its pores' room that holds water, and `level` is the water's surface.
 pub fn Body.step(edit self, grip: Grip?, wetness: F64, level: F64) {
   (before, sunk) = (@velocity, @share_below(level))
+  @wetness = wetness
 
   // The foam itself is a little denser than water, so it floats only while it holds some air.
   weight = 1.0 - sunk / (0.3 + 0.85 * wetness)
@@ -153,13 +171,13 @@ fn Body.drift(edit self, weight: F64, sunk: F64) {
 }
 
 fn Body.stay_in_basin(edit self, is_held: Bool) {
-  // A gap is left at each side for water to get past, and the thumb needs room underneath.
-  reach = point(half_width + 2.5, half_height + @facing.y.abs() * half_width)
+  // The thumb needs room underneath.
+  reach = point(half_width + side_gap, half_height + @facing.y.abs() * half_width)
   lowest = room.rack - reach.y - (if is_held { 2.0 } else { 0.0 })
 
   // Up by the tap, the gap on the right widens, for the stream to run off through.
   rightmost = room.right - reach.x - ((54.0 - @center.y) * 0.3).clamp(0.0, 4.0)
-  inside = point(@center.x.clamp(room.left + reach.x, rightmost), @center.y.clamp(14.0, lowest))
+  inside = @center.min(point(rightmost, lowest)).max(top_left_stop)
   if inside.x != @center.x { @velocity.x = 0.0 }
   if inside.y != @center.y { @velocity.y = 0.0 }
   @center = point(inside.x, max(inside.y, @center.y - 0.25))
@@ -185,7 +203,7 @@ fn Body.wobble(edit self, grip: Grip?, weight: F64, jolt: F64) {
   hanging = if grip is some(held) { weight * (1.0 - held.flatten) } else { 0.0 }
 
   // It also tips as it's lifted, which spills the water that's on top of it.
-  lean = @velocity.x * 0.0012 - @held_at * hanging * 0.004 - min(@velocity.y, 0.0) * 0.006
+  lean = @velocity.x * 0.0012 - tipping(@held_at, hanging) - min(@velocity.y, 0.0) * 0.006
   @spin += ((lean - @angle) * 50.0 - @spin * 8.0) * step_seconds
   @angle += @spin * step_seconds
   @facing = point(@angle.cos(), @angle.sin())

@@ -102,7 +102,7 @@ fn Hold.press(edit self, at: Point, body: Body) {
 
   // A squeeze that's well under way goes on even if the pointer moves, and so does a stamp.
   is_resting = @rested_seconds > pause_seconds
-  is_on_paper = paper.is_in_reach(@grip.goal - point(@grip.along, 0.0))
+  is_on_paper = paper.is_in_reach(body.destination(@grip))
   if is_on_paper and (is_resting or @grip.flatten > 0.25) {
     @flatten(body)
   } else {
@@ -118,9 +118,9 @@ fn Hold.squeeze(edit self) {
 
 pub fn is_lined_up(body: Body) -> Bool { (body.center - paper.center).length() < 2.5 }
 
-// The sponge is first lined up with the sheet, and any squeeze is eased off.
+// Once the sponge has got there, it's lined up with the sheet, and any squeeze is eased off.
 fn Hold.flatten(edit self, body: Body) {
-  @grip.goal = paper.center + point(@grip.along, 0.0)
+  if paper.is_in_reach(body.center) { @grip.goal = paper.center + point(@grip.along, 0.0) }
   @relax()
   if @grip.squeeze < 0.05 and is_lined_up(body) {
     @grip.flatten = min(@grip.flatten + step_seconds / stamp_seconds, 1.0)

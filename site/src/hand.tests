@@ -73,11 +73,9 @@ test "whatever came before, a press takes the sponge where it is, and a drag mov
     expect hand.grip() is some(grip)
       and (grip.goal - sponge.carry(point(grip.along, 0.0))).length() < 0.001
 
-    // The paper takes the sponge to its own middle.
     stay(edit hand, from.x + drag.x, from.y + drag.y, true, 1 + Int(gesture.held_steps))
     expect hand.grip() is some(grip)
-      and (paper.is_in_reach(sponge.center + drag)
-        or (grip.goal - sponge.carry(point(grip.along, 0.0)) - drag).length() < 0.001)
+      and (grip.goal - sponge.carry(point(grip.along, 0.0)) - drag).length() < 0.001
     stay(edit hand, from.x, from.y, false, 1 + Int(gesture.released_steps))
   }
 }

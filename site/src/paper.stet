@@ -22,8 +22,8 @@ pub type Paper { pub readonly age: F64? = none, ticks: Size = 0 }
 
 pub fn Paper.new() -> Paper { Paper {} }
 
-// Whether a sponge that's held here is meant for the paper.
-pub fn is_in_reach(at: Point) -> Bool { (at - center).abs().max_abs_component() < 9.0 }
+// Whether a sponge whose middle is held here is meant for the paper.
+pub fn is_in_reach(at: Point) -> Bool { (at - center).abs().max_abs_component() <= 9.0 }
 
 // A place in the room, as it's measured in patches from the middle of the first one.
 fn on_sheet(at: Point) -> Point { (at - top_left) / patch_size - 0.5 }

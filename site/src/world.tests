@@ -36,7 +36,9 @@ test "however roughly it's wrung, a sponge gets down to a third, and every pore 
   for _ in 0..40 {
     to = point(rng.float() * 160.0 - 20.0, rng.float() * 140.0 - 20.0)
     along = rng.float() * 40.0 - 20.0
-    if paper.is_in_reach(to - point(along, 0.0)) { continue }
+
+    // A stamp may take it lower. The glass and the top of the room stop it at the paper.
+    if paper.is_in_reach((to - point(along, 0.0)).max(paper.center)) { continue }
     manhandle(edit world, along, to, rng.between(10, 160))
     expect 3 * world.ledger.tally().sponge.water >= start
     for k, chamber in world.sponge.chambers {
