@@ -1006,3 +1006,17 @@ test "a sponge that's held on the paper is stamped, even with the pointer far pa
   wait(5s)
   expect stamps(tab) == "1" and grains_in_basin(tab) < 100_000
 }
+
+test "a tremble at the paper leaves the count at one stamp" {
+  set_time_limit(5m)
+  tab = open_dragged(point(60.0, 71.0), point(34.0, 30.0))
+  wait(4s)
+  for _ in 0..2 {
+    point_at(tab, 34.0, 30.5)
+    wait(50ms)
+    point_at(tab, 34.0, 30.0)
+    wait(1500ms)
+  }
+
+  expect stamps(tab) == "1" and tab.count(css(".verdict small")) == 0
+}

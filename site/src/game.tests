@@ -728,3 +728,29 @@ test "a sponge that's held beside the paper or below it is wrung and not stamped
   game = held_game(60.0, each(point(50.0, 21.5), point(60.0, 34.0), point(34.0, 40.0)))
   expect game.report().stamps == 0 and grains_in_basin(game) > 1_000_000
 }
+
+test "a tremble after the stamp has landed doesn't stamp again" {
+  set_time_limit(2m)
+  (x, at, tremble) = each(
+    (68.75, point(34.0, 21.5), point(33.5, 21.5)),
+    (60.0, point(34.0, 30.0), point(34.0, 30.5)),
+  )
+  var game = held_game(x, at)
+  for _ in 0..2 {
+    hold_at(edit game, tremble, 3)
+    hold_at(edit game, at, 90)
+  }
+
+  expect game.report().stamps == 1
+}
+
+test "one hold stamps again only after the sponge has been carried off the sheet" {
+  set_time_limit(2m)
+  var game = held_game(60.0, paper.center)
+  for (away, stamps) in [(point(46.0, 21.5), 1), (point(60.0, 68.0), 2)] {
+    drag(edit game, paper.center, away)
+    drag(edit game, away, paper.center)
+    hold_at(edit game, paper.center, 5 * 60)
+    expect game.report().stamps == stamps
+  }
+}
