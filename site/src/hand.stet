@@ -18,12 +18,14 @@ const stamp_seconds = 0.9
 pub data Pointer { at: Point, is_pressed: Bool }
 
 // `offset` goes from the pointer to the grip's goal, so that the sponge doesn't jump when it's
-// taken. The pointer has stayed close to `rested_at` for `rested_seconds`.
+// taken. The pointer has stayed close to `rested_at` for `rested_seconds`. `has_stamped` says that
+// a stamp has landed, and that the sponge hasn't been off the sheet since.
 data Hold {
   grip: Grip,
   offset: Point,
   rested_at: Point,
   rested_seconds: F64 = 0.0,
+  has_stamped: Bool = false,
   is_letting_go: Bool = false,
 }
 
@@ -43,12 +45,22 @@ pub type Hand {
     if old @has_held { @has_held }
   }
 
+  // A hold lasts only as long as its press.
+  claim if @hold is some(hold) { hold.is_letting_go or @was_pressed }
+
 pub fn Hand.new() -> Hand { Hand {} }
 
 pub fn Hand.grip(self) -> Grip? { @hold?.grip }
 
 // How hard the sponge is being pressed on the paper, from 0.0 to 1.0.
 pub fn Hand.flatten(self) -> F64 { @grip()?.flatten else 0.0 }
+
+spec fn Hand.has_landed(self, before: Hand) -> Bool { @flatten() == 1.0 and before.flatten() < 1.0 }
+
+// Whether the press that's down has made a stamp, and kept the sponge on the sheet since.
+pub spec fn Hand.has_stamped(self) -> Bool {
+  @hold is some(hold) and hold.has_stamped and not hold.is_letting_go
+}
 
 // Where on the sponge a pointer would pinch it, unless it's too far away.
 pub fn pinch_point(body: Body, at: Point) -> F64? {
@@ -59,7 +71,13 @@ pub fn pinch_point(body: Body, at: Point) -> F64? {
 
 pub fn Hand.step(edit self, pointer: Pointer?, body: Body) {
   // The sponge is pressed flat only where the paper is.
-  claim if @flatten() == 1.0 and (old self).flatten() < 1.0 { is_lined_up(body) }
+  claim if @has_landed(old self) { is_lined_up(body) and @has_stamped() }
+
+  // That happens only once, until it's let go or carried off the sheet.
+  claim if (old self).has_stamped() and pointer?.is_pressed == true and paper.is_behind(body) {
+    @has_stamped() and not @has_landed(old self)
+  }
+
   claim @has_held == old @has_held or pointer?.is_pressed == true
 
   is_pressed = pointer?.is_pressed == true
@@ -99,6 +117,7 @@ fn Hold.press(edit self, at: Point, body: Body) {
   @grip.goal = at + @offset
   if (at - @rested_at).length() > 1.0 { (@rested_at, @rested_seconds) = (at, 0.0) }
   @rested_seconds += step_seconds
+  if @has_stamped and not paper.is_behind(body) { @has_stamped = false }
 
   // A squeeze that's well under way goes on even if the pointer moves, and so does a stamp.
   is_resting = @rested_seconds > pause_seconds
@@ -124,6 +143,7 @@ fn Hold.flatten(edit self, body: Body) {
   @relax()
   if @grip.squeeze < 0.05 and is_lined_up(body) {
     @grip.flatten = min(@grip.flatten + step_seconds / stamp_seconds, 1.0)
+    if @grip.flatten == 1.0 { @has_stamped = true }
   }
 }
 

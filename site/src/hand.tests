@@ -149,3 +149,99 @@ test "that holds right up to nine units, even where the middle hangs below the h
     }
   }
 }
+
+// The pointer swings up to a unit and a half each way, about a place where the sponge's middle is
+// at the paper. `rate` is in radians for each step.
+fn expect_one_stamp(along: F64, middle: Point, swing: Point, rate: F64) {
+  var bench = Bench {}
+  bench.hold_at(sponge.center + point(along, 0.0), 1)
+  hang = point(0.0, along * along * 0.004)
+  at = paper.center + middle + point(along, 0.0) - hang
+  for k in 0..600 { bench.hold_at(at + swing * (F64(k) * rate).sin(), 1) }
+  expect bench.stamps == 1
+}
+
+test "a sponge that's held at the paper is stamped exactly once, however the hand trembles" (
+  along: i8,
+  middle: (i8, i8),
+  swing: (i8, i8),
+  rate: u8,
+) {
+  expect_one_stamp(
+    F64(along) / 7.0,
+    point(F64(middle.0), F64(middle.1)) / 14.5,
+    point(F64(swing.0), F64(swing.1)) / 122.0,
+    F64(rate) / 100.0,
+  )
+}
+
+test "that holds even if every swing takes it past the nine units" {
+  set_time_limit(2m)
+  along = each(-18.0, 0.0, 18.0)
+  for middle in [point(8.8, 0.0), point(0.0, 8.8), point(8.8, 8.8)] {
+    for swing in [point(0.5, 0.0), point(0.0, 0.5), point(0.0, 1.5), point(1.0, -1.0)] {
+      for rate in [0.05, 0.2, 0.6, 1.0, 2.5] { expect_one_stamp(along, middle, swing, rate) }
+    }
+  }
+}
+
+// Whether the sheet, which ends 63 across and 37.5 down, is behind the sponge's upper face. Its
+// rounded corners are left out.
+fn is_face_on_sheet(body: Body) -> Bool {
+  for x in -21..=21 {
+    at = body.place(point(F64(x), -half_height))
+    if at.x < 62.5 and at.y < 37.0 { return true }
+  }
+
+  false
+}
+
+test "wherever one hold takes the sponge, it leaves the sheet between any two stamps" (
+  taken: Spot,
+  stops: List<(i8, i8, u8)>,
+) {
+  var bench = Bench {}, earned = 1
+  bench.hold_at(taken.place(), 1)
+  at_paper = taken.place() + paper.center - sponge.center
+  for (across, down, steps) in stops {
+    away = at_paper + point(F64(across), F64(down)) / 3.0
+    for k in 0..240 + Int(steps) {
+      bench.hold_at(if k < 240 { at_paper } else { away }, 1)
+      if not is_face_on_sheet(bench.body) { earned = bench.stamps + 1 }
+      expect bench.stamps <= earned
+    }
+  }
+}
+
+test "a sponge stamps again if it was wholly off the sheet, and not if an edge or a corner stayed on" {
+  (middle, stamps) = each(
+    (point(34.0, 47.5), 1),
+    (point(34.0, 49.0), 2),
+    (point(82.0, 46.0), 1),
+    (point(82.0, 49.0), 2),
+  )
+  var bench = Bench {}
+  bench.hold_at(sponge.center, 1)
+  bench.hold_at(paper.center, 240)
+
+  // It's carried gently, so that it stays level.
+  for k in 0..600 { bench.hold_at(paper.center.mix(middle, F64(k) / 600.0), 1) }
+  for k in 0..600 { bench.hold_at(middle.mix(paper.center, F64(k) / 600.0), 1) }
+  bench.hold_at(paper.center, 240)
+  expect bench.stamps == stamps
+}
+
+test "pulling away by more than a tremble cancels a stamp, at any moment before it lands" {
+  (from, to) = each(
+    (point(0.0, 0.0), point(9.5, 0.0)),
+    (point(0.0, 0.0), point(0.0, 9.5)),
+    (point(8.5, 0.0), point(12.0, 0.0)),
+  )
+  for flatten in [0.01, 0.3, 0.97] {
+    var bench = Bench {}
+    bench.hold_at(sponge.center, 1)
+    while bench.hand.flatten() < flatten { bench.hold_at(paper.center + from, 1) }
+    bench.hold_at(paper.center + to, 240)
+    expect bench.stamps == 0 and bench.hardest == 1.0
+  }
+}

@@ -1,6 +1,7 @@
 // The sheet on the wall. It's divided into small patches, and the ledger says what each has soaked
 // up.
 import shading
+import ./body { Body }
 import ./ledger { Ledger }
 import ./room { Point, point, step_seconds }
 
@@ -24,6 +25,16 @@ pub fn Paper.new() -> Paper { Paper {} }
 
 // Whether a sponge whose middle is held here is meant for the paper.
 pub fn is_in_reach(at: Point) -> Bool { (at - center).abs().max_abs_component() <= 9.0 }
+
+// Whether any part of the sponge is in front of the sheet.
+pub fn is_behind(sponge: Body) -> Bool {
+  for patch in reverse 0..patch_count {
+    middle = top_left + (point(F64(patch % columns), F64(patch / columns)) + 0.5) * patch_size
+    if sponge.contact(middle) is not none { return true }
+  }
+
+  false
+}
 
 // A place in the room, as it's measured in patches from the middle of the first one.
 fn on_sheet(at: Point) -> Point { (at - top_left) / patch_size - 0.5 }

@@ -77,6 +77,9 @@ pub type World {
         and verdict.refills == @plumbing.refills)
   }
 
+  // Only a press on the sponge stamps it.
+  claim if @hand.has_stamped() { @press?.target == :sponge }
+
   // Nothing takes back a stamp.
   claim every method { (@verdict?.stamps else 0) >= ((old @verdict)?.stamps else 0) }
 
@@ -98,6 +101,12 @@ pub fn World.new(seed: Int) -> World {
 pub fn World.step(edit self, pointer: Pointer?) {
   // A stamp lands only when the sponge is at the paper.
   claim @stamps() == (old self).stamps() or hand.is_lined_up((old @sponge).body)
+
+  // Once one has landed, there's no other until the press ends or the sponge is off the sheet.
+  claim @stamps() == (old self).stamps() or @hand.has_stamped()
+  claim if (old @hand).has_stamped() and @is_pressed() and paper.is_behind((old @sponge).body) {
+    @stamps() == (old self).stamps() and @hand.has_stamped()
+  }
 
   // Only a new press works the tap or the plug, however long it's held.
   claim @is_pressed() == (pointer?.is_pressed == true)
