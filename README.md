@@ -55,6 +55,9 @@ Water is counted in whole microliters, and each pigment in whole grains. All of 
 - **A sponge that's held still is stamped when its own middle is within nine units of the paper's,**
   both across and down. It doesn't matter where you took hold, or how far past it the pointer has
   gone. Elsewhere it's squeezed. Pulling away or letting go before the stamp lands cancels it.
+- **Once a stamp has landed, there's no other** until you let go, or carry the sponge wholly off the
+  sheet and back. Until then, holding it at the paper doesn't squeeze it either.
+- **A tremble of up to three units** neither keeps a stamp from beginning nor pulls it away.
 - **The sponge can't be carried into the tap.** It stops beside or below it, and can be held in the
   stream, which runs off it. The tap eases off meanwhile, so that refill takes about 22 seconds and
   not 11. A dropper whose tip the sponge covers doesn't drip.
@@ -134,6 +137,8 @@ These are proved, apart from the gaps that each names and the three that follow 
 - **A stamp lands only when the sponge is at the paper.** Each pore wets only the paper under it,
   and a print bleeds only into a drier patch next door. That each stamp gets a fresh sheet is only
   tested, and so is that holding the sponge there does stamp it.
+- **One press stamps only once,** however it moves, until the sponge has been off the sheet. That a
+  trembling hand does get that one stamp is only tested.
 - **A verdict judges the sponge as it met the paper.** It goes by the paint that it held then, wet
   and dried together, and the refills so far. It says "Clean!" or "Masterful." exactly when no more
   than 5% of the starting paint is left, and rounds its percentage up to the next tenth. It never
@@ -148,8 +153,8 @@ These are proved, apart from the gaps that each names and the three that follow 
 
 Those proofs share three gaps:
 - **Measuring is only tested.** That includes what counts as inside the sponge, on the tap, touching,
-  near, at the paper, or under a pore or a finger. It also includes a pore's room, and where pores,
-  their mouths and the plughole lie.
+  near, at the paper, off the sheet, or under a pore or a finger. It also includes a pore's room, and
+  where pores, their mouths and the plughole lie.
 - **The page is only tested.** The proofs don't cover passing your presses and keys to the game, or
   showing its figures, questions and picture.
 - **They say nothing about a step that panics.**

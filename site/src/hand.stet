@@ -15,19 +15,34 @@ const pause_seconds = 0.14
 const squeeze_seconds = 0.75
 const stamp_seconds = 0.9
 
+// A pointer that goes no farther than this in this time is only trembling.
+const widest_tremble = 3.0
+const tremble_seconds = 0.5
+
 pub data Pointer { at: Point, is_pressed: Bool }
 
+// The pointer has stayed close to `at` for `seconds`.
+data Stay { at: Point, seconds: F64 = 0.0 }
+
+fn Stay.follow(edit self, at: Point, leeway: F64) {
+  if (at - @at).length() > leeway { (@at, @seconds) = (at, 0.0) }
+  @seconds += step_seconds
+}
+
 // `offset` goes from the pointer to the grip's goal, so that the sponge doesn't jump when it's
-// taken. The pointer has stayed close to `rested_at` for `rested_seconds`. `has_stamped` says that
-// a stamp has landed, and that the sponge hasn't been off the sheet since.
-data Hold {
+// taken. While the sponge is being stamped, `stamping_at` is where the pointer was as that began.
+// `has_stamped` says that a stamp has landed, and that the sponge hasn't been off the sheet since.
+type Hold {
   grip: Grip,
   offset: Point,
-  rested_at: Point,
-  rested_seconds: F64 = 0.0,
+  rest: Stay,
+  tremble: Stay,
+  stamping_at: Point? = none,
   has_stamped: Bool = false,
   is_letting_go: Bool = false,
 }
+  // A stamp that has landed is never begun again.
+  claim if @has_stamped and @stamping_at is not none { @grip.flatten == 1.0 }
 
 // `along` and `presence` are where the hand is seen to be. They follow the pointer smoothly.
 // `has_held` says that it has taken hold of the sponge at some time.
@@ -109,25 +124,38 @@ fn Hand.take_hold(edit self, at: Point, along: F64, body: Body) {
   }
 
   grip = Grip { along: spot, goal: body.carry(point(spot, 0.0)), squeeze }
-  @hold = Hold { grip, offset: grip.goal - at, rested_at: at }
-  @has_held = true
+  @hold = Hold { grip, offset: grip.goal - at, rest: Stay { at }, tremble: Stay { at } }
+  (@has_held, @was_pressed) = (true, true)
 }
 
 fn Hold.press(edit self, at: Point, body: Body) {
   @grip.goal = at + @offset
-  if (at - @rested_at).length() > 1.0 { (@rested_at, @rested_seconds) = (at, 0.0) }
-  @rested_seconds += step_seconds
+  @rest.follow(at, 1.0)
+  @tremble.follow(at, widest_tremble)
   if @has_stamped and not paper.is_behind(body) { @has_stamped = false }
+  is_resting = @rest.seconds > pause_seconds
+  is_trembling = not is_resting and @tremble.seconds > tremble_seconds
+
+  // The sponge lags behind the pointer, and gets nowhere by following a tremble.
+  middle = if is_trembling { body.center } else { body.destination(@grip) }
 
   // A squeeze that's well under way goes on even if the pointer moves, and so does a stamp.
-  is_resting = @rested_seconds > pause_seconds
-  is_on_paper = paper.is_in_reach(body.destination(@grip))
-  if is_on_paper and (is_resting or @grip.flatten > 0.25) {
-    @flatten(body)
-  } else {
-    @grip.flatten = 0.0
-    if is_resting or @grip.squeeze > 0.25 { @squeeze() }
+  is_for_paper = paper.is_in_reach(middle) and (is_resting or is_trembling or @grip.flatten > 0.25)
+
+  // It takes more than a tremble to pull a stamp away.
+  if @stamping_at is some(began) {
+    if not is_for_paper and (at - began).length() > widest_tremble { @stamping_at = none }
+  } else if is_for_paper and paper.is_in_reach(body.center) and not @has_stamped {
+    @stamping_at = at
   }
+
+  if @stamping_at is not none {
+    @flatten(body)
+    return
+  }
+
+  @grip.flatten = 0.0
+  if is_for_paper { @relax() } else if is_resting or @grip.squeeze > 0.25 { @squeeze() }
 }
 
 // It slows as the foam firms up.
@@ -137,9 +165,9 @@ fn Hold.squeeze(edit self) {
 
 pub fn is_lined_up(body: Body) -> Bool { (body.center - paper.center).length() < 2.5 }
 
-// Once the sponge has got there, it's lined up with the sheet, and any squeeze is eased off.
+// The sponge is first lined up with the sheet, and any squeeze is eased off.
 fn Hold.flatten(edit self, body: Body) {
-  if paper.is_in_reach(body.center) { @grip.goal = paper.center + point(@grip.along, 0.0) }
+  @grip.goal = paper.center + point(@grip.along, 0.0)
   @relax()
   if @grip.squeeze < 0.05 and is_lined_up(body) {
     @grip.flatten = min(@grip.flatten + step_seconds / stamp_seconds, 1.0)

@@ -26,11 +26,16 @@ pub fn Paper.new() -> Paper { Paper {} }
 // Whether a sponge whose middle is held here is meant for the paper.
 pub fn is_in_reach(at: Point) -> Bool { (at - center).abs().max_abs_component() <= 9.0 }
 
-// Whether any part of the sponge is in front of the sheet.
+// Whether any part of the sponge is in front of the sheet. If its middle isn't, it can only be lying
+// across the bottom edge or the right one.
 pub fn is_behind(sponge: Body) -> Bool {
-  for patch in reverse 0..patch_count {
-    middle = top_left + (point(F64(patch % columns), F64(patch / columns)) + 0.5) * patch_size
-    if sponge.contact(middle) is not none { return true }
+  corner = top_left + size
+  if sponge.center.x < corner.x and sponge.center.y < corner.y { return true }
+  for k in 0..=columns {
+    share = F64(k) / F64(columns)
+    for at in [corner - point(size.x * share, 0.0), corner - point(0.0, size.y * share)] {
+      if sponge.contact(at) is not none { return true }
+    }
   }
 
   false
