@@ -507,6 +507,27 @@ test "the pointer finds the plug where it's drawn, in a window of another shape"
   expect tab.is_visible("Plug")
 }
 
+test "the bench under the plug isn't the plug, to the cursor or to a click" {
+  set_time_limit(5m)
+  tab = open_room()
+  tab.resize(960, 860)
+  wait(100ms)
+
+  // The room fills the canvas's width, and two fifths of the spare height are under it.
+  canvas = tab.bounding_box(css("canvas"))
+  pixels = canvas.width / room.width
+  top = (canvas.height - room.height * pixels) * 0.6
+  for (x, y) in [(60.0, 122.0), (60.0, 110.0), (60.0, 96.0), (67.0, 92.0)] {
+    expect tab.is_visible("Unplug") and figures(tab)[2] == (0, 0)
+    tab.point_at(css("canvas"), x * pixels, top + y * pixels)
+    tab.pointer_down()
+    tab.pointer_up()
+    wait(500ms)
+    expect tab.is_visible("Plug") == (y < 93.0)
+    expect (tab.count(css("canvas.on-plug")) == 1) == (y < 93.0)
+  }
+}
+
 // Unlike the tiles, even the brass's darkest side is more red than green.
 fn is_warm(color: TestColor) -> Bool { color.r > color.g }
 

@@ -188,6 +188,23 @@ test "holding the tap is one refill, and holding the plug is one pull" {
   }
 }
 
+test "a click on the plug drains the basin, and one on the bench below it doesn't" {
+  set_time_limit(2m)
+  (at, is_on_plug) = each(
+    (point(60.0, 87.0), true),
+    (point(53.0, 84.0), true),
+    (point(67.0, 92.0), true),
+    (point(60.0, 96.0), false),
+    (point(60.0, 110.0), false),
+    (point(60.0, 122.0), false),
+  )
+  var world = World(1)
+  hold_at(edit world, at, 1)
+  for _ in 0..360 { world.step(none) }
+  expect world.plumbing.is_unplugged() == is_on_plug
+  expect (world.ledger.drain == Mix {}) == not is_on_plug
+}
+
 test "a press that begins in the water works nothing that it's dragged over" {
   var world = World(1)
   supplied = copy world.ledger.supplied
