@@ -49,6 +49,10 @@ claim never uses Water.remove except [Water.remove_spent]
 claim never uses Plumbing.refill except [World.step, World.refill]
 claim never uses World.refill except [Game.obey, Game.demonstrate]
 
+// Outside a refill, only a press on the plug, or its button or key, works it.
+claim never uses Plumbing.toggle_plug except [World.step, World.toggle_plug]
+claim never uses World.toggle_plug except [Game.obey]
+
 // The demonstration can't help without being noted.
 claim never uses routine.demonstration except [Game.demonstrate]
 

@@ -193,6 +193,11 @@ pub fn Game.obey(edit self, order: Order) {
   // The only orders that start a refill are Refill and a Watch that starts the demonstration.
   claim @world.plumbing.refills <= (old @world).plumbing.refills or order is :refill or @is_watching
 
+  // Apart from those, the only one that pulls the plug is the plug's own.
+  claim if @world.plumbing.is_unplugged() and not (old @world).plumbing.is_unplugged() {
+    order is :toggle_plug | :refill or @is_watching
+  }
+
   was_watching = @is_watching
   @take_over()
   asked = @question.take()?.loss

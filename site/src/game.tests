@@ -438,6 +438,18 @@ test "the hand's moves never press the tap, even with the sponge right up agains
   expect game.report().refills == 0
 }
 
+test "the hand's moves never pull the plug, even with the sponge lying right over it" {
+  set_time_limit(5m)
+  var game = Game(1)
+  for command in panel.commands.filter(command => not command.id.moves().is_empty()) {
+    game.obey(command.id)
+    while not game.routine.is_done() {
+      game.step(none)
+      expect not game.report().is_unplugged
+    }
+  }
+}
+
 // ## Asking first
 
 fn squeezed_game() -> Game {

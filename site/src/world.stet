@@ -119,6 +119,11 @@ pub fn World.step(edit self, pointer: Pointer?) {
   claim @plumbing.refills == (old @plumbing).refills
     or (pointer is some(seen) and tap.is_in_reach(seen.at, (old @plumbing).handle_turn))
 
+  // Outside a refill, the plug comes out only for a press on its own area.
+  claim if @plumbing.stage == :unplugged and (old @plumbing).stage != :unplugged {
+    pointer is some(seen) and seen.is_pressed and is_on_plug(seen.at)
+  }
+
   // Water from the tap or a dropper never starts inside the sponge.
   claim before Water.supply(_, _, at, _, _) { (old self).sponge.body.contact(at) is none }
 
@@ -142,7 +147,11 @@ pub fn World.is_pressed(self) -> Bool { @press is not none }
 // How many stamps have landed on the paper.
 pub fn World.stamps(self) -> Size { @verdict?.stamps else 0 }
 
+spec fn is_on_plug(at: Point) -> Bool { 52.5 < at.x < 67.5 and 83.0 < at.y <= 93.0 }
+
 pub fn World.target_at(self, at: Point) -> Target {
+  claim if result == :plug { is_on_plug(at) }
+
   if @sponge.body.contact(at) is not none { return :sponge }
   if tap.is_in_reach(at, @plumbing.handle_turn) { return :tap }
   if room.is_over_plughole(at) and at.y > room.rack + 1.0 { return :plug }

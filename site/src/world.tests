@@ -205,6 +205,16 @@ test "a click on the plug drains the basin, and one on the bench below it doesn'
   expect (world.ledger.drain == Mix {}) == not is_on_plug
 }
 
+test "the plug is all of its area, down to height 93, and nothing else in the tallest window" {
+  world = World(1)
+  for x in 90..=150 {
+    for y in 150..=600 {
+      at = point(F64(x), F64(y)) / 2.0
+      expect (world.target_at(at) == :plug) == (106 <= x <= 134 and 167 <= y <= 186)
+    }
+  }
+}
+
 test "a press that begins in the water works nothing that it's dragged over" {
   var world = World(1)
   supplied = copy world.ledger.supplied
