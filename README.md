@@ -65,6 +65,8 @@ Water is counted in whole microliters, and each pigment in whole grains. All of 
 - **Water never spills.** Above the rim, clear glass stops it at both sides.
 - **A press works the tap only on its brass,** pipe included, or within two units of that. The
   cursor shows the same area.
+- **A press works the plug only over the plughole,** from height 83 down to 93. The cursor shows
+  that area too.
 - **Two units count as touching,** and drops mingle within 1.4.
 - **The best and the sponge last only until a reload.**
 - **Try again puts the sponge and the room back as they began.** The foam, knots, water, wet paint
@@ -99,6 +101,8 @@ These are proved, apart from the gaps that each names and the three that follow 
 - **A press starts a refill only if it's on the tap.** The only orders that start one are Refill,
   and Watch as it starts the demonstration. That the hand never presses the tap while it carries out
   another order is only tested.
+- **Only a press on the plug's own area, its order or a refill pulls the plug.** That the hand never
+  presses it while it carries out another order is only tested.
 - **A press works the tap or the plug only as it goes down,** however long it's held and wherever
   it's dragged. Until you let go, the hand makes no moves for an order or the demonstration. That a
   new press does work them is only tested.

@@ -26,6 +26,9 @@ pub const fill_line = 50.0
 pub const plughole_x = 60.0
 pub const plughole_radius = 7.5
 
+// The pipe under the plug comes down to here.
+pub const pipe_end = 93.0
+
 // A wire rack keeps the sponge off the floor, which leaves room for a thumb and for water to drain.
 pub const rack = 82.0
 

@@ -154,7 +154,7 @@ pub fn World.target_at(self, at: Point) -> Target {
 
   if @sponge.body.contact(at) is not none { return :sponge }
   if tap.is_in_reach(at, @plumbing.handle_turn) { return :tap }
-  if room.is_over_plughole(at) and at.y > room.rack + 1.0 { return :plug }
+  if room.is_over_plughole(at) and room.rack + 1.0 < at.y <= room.pipe_end { return :plug }
   if droppers.dropper_at(at) is not none { return :dropper }
   if hand.pinch_point(@sponge.body, at) is none { :nothing } else { :sponge }
 }

@@ -87,7 +87,7 @@ fn Waste.color_at(self, at: Vec2, view: View) -> Rgba {
   pipe = box(
     at,
     vec2(room.plughole_x - room.plughole_radius, room.floor - 3),
-    vec2(room.plughole_x + room.plughole_radius, 93),
+    vec2(room.plughole_x + room.plughole_radius, room.pipe_end),
     0,
   )
   hollow = min(pipe, box(at, tank_top_left, tank_bottom_right, 2))
