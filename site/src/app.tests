@@ -1041,3 +1041,52 @@ test "a tremble at the paper leaves the count at one stamp" {
 
   expect stamps(tab) == "1" and tab.count(css(".verdict small")) == 0
 }
+
+// ## Seeing the question
+
+// Pointing at a place fails if something else is in front of it.
+fn expect_in_sight(tab: BrowserTab, question: Str, window: (Int, Int)) {
+  expect questions(tab) == [question] and not tab.overflows_horizontally(css(".question"))
+  box = tab.bounding_box(css(".question"))
+  expect 0.0 <= box.x and box.x + box.width <= F64(window.0)
+  expect 0.0 <= box.y and box.y + box.height <= F64(window.1)
+  for x in [4.0, box.width / 2.0, box.width - 4.0] {
+    for y in [4.0, box.height / 2.0, box.height - 4.0] { tab.point_at(css(".question"), x, y) }
+  }
+}
+
+test "each question is in sight from the bottom of the list of keys, and can be answered there" {
+  set_time_limit(5m)
+  window = each((1280, 720), (390, 800))
+  tab = open_squeezed()
+  tab.resize(window.0, window.1)
+  tab.click(css("summary"))
+  tab.scroll_by(css("aside"), 0.0, 5000.0)
+  wait(100ms)
+  expect tab.bounding_box("Try again").y < tab.bounding_box(css("aside")).y - 100.0
+
+  for (key, question) in [("n", sponge_question), ("w", watch_question), ("t", work_question)] {
+    tab.press(key)
+    wait(200ms)
+    expect_in_sight(tab, question, window)
+  }
+
+  tab.press("t")
+  wait(200ms)
+  expect questions(tab).is_empty() and figures(tab) == opening_figures
+}
+
+test "a question shows while the GPU is lost, and goes in time with nothing lost" {
+  set_time_limit(5m)
+  tab = open_squeezed()
+  tab.lose_gpu(missing_for: 6s)
+  wait(100ms)
+  tab.press("t")
+  wait(200ms)
+  expect_in_sight(tab, work_question, (480, 800))
+
+  wait(5s)
+  expect questions(tab).is_empty()
+  wait(4s)
+  expect has_first_sponge(tab) and grains_in_basin(tab) > 0
+}
