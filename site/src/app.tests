@@ -1,4 +1,6 @@
-import test_tabs { BrowserTab, TestColor, becomes_true, css, open_blank_tab, wait }
+import test_tabs {
+  BoundingBox, BrowserTab, TestColor, becomes_true, css, open_blank_tab, role, wait,
+}
 import ./lattice
 import ./paper
 import ./room { Point, point }
@@ -1044,12 +1046,17 @@ test "a tremble at the paper leaves the count at one stamp" {
 
 // ## Seeing the question
 
-// Pointing at a place fails if something else is in front of it.
+fn are_apart(a: BoundingBox, b: BoundingBox) -> Bool {
+  a.x + a.width <= b.x or b.x + b.width <= a.x or a.y + a.height <= b.y or b.y + b.height <= a.y
+}
+
+// Pointing at a place fails if something else is in front of it, unless that's a tooltip.
 fn expect_in_sight(tab: BrowserTab, question: Str, window: (Int, Int)) {
   expect questions(tab) == [question] and not tab.overflows_horizontally(css(".question"))
   box = tab.bounding_box(css(".question"))
   expect 0.0 <= box.x and box.x + box.width <= F64(window.0)
   expect 0.0 <= box.y and box.y + box.height <= F64(window.1)
+  expect tab.count(role(:tooltip)) == 0 or are_apart(tab.bounding_box(role(:tooltip)), box)
   for x in [4.0, box.width / 2.0, box.width - 4.0] {
     for y in [4.0, box.height / 2.0, box.height - 4.0] { tab.point_at(css(".question"), x, y) }
   }
@@ -1089,4 +1096,106 @@ test "a question shows while the GPU is lost, and goes in time with nothing lost
   expect questions(tab).is_empty()
   wait(4s)
   expect has_first_sponge(tab) and grains_in_basin(tab) > 0
+}
+
+// The sponge is at stake and the list of keys is open. The frames are few, to be quick.
+fn open_at_stake(window: (Int, Int)) -> BrowserTab {
+  tab = open_room()
+  tab.set_frame_rate(10)
+  wait(200ms)
+  click_at(tab, 60.0, 70.0)
+  tab.resize(window.0, window.1)
+  wait(200ms)
+  tab.click(css("summary"))
+  tab
+}
+
+const windows = [(1280, 720), (390, 800), (667, 300), (320, 480)]
+
+test "in any window, however it's scrolled, a key's question is in sight" {
+  set_time_limit(10m)
+  window = each(windows)
+  tab = open_at_stake(window)
+  tab.scroll_by(css("aside"), 0.0, -5000.0)
+  for distance in [0.0, 40.0, 80.0, 160.0, 160.0, 5000.0] {
+    tab.scroll_by(css("aside"), 0.0, distance)
+    for (key, question) in [("n", sponge_question), ("t", work_question)] {
+      tab.press(key)
+      wait(300ms)
+      expect_in_sight(tab, question, window)
+    }
+  }
+}
+
+test "wherever a button has been scrolled to, its question is in sight and leaves it uncovered" {
+  set_time_limit(10m)
+  window = each(windows)
+  tab = open_at_stake(window)
+  panel = tab.bounding_box(css("aside"))
+  for share in [0.0, 0.5, 1.0] {
+    for (button, question) in [("Try again", work_question), ("Watch", watch_question)] {
+      was = tab.bounding_box(button)
+      wanted = panel.y + 1.0 + (panel.height - was.height - 2.0) * share
+      tab.scroll_by(css("aside"), 0.0, was.y - wanted)
+      tab.hover(button)
+      place = tab.bounding_box(button)
+      tab.click(button)
+
+      // That's long enough for its tooltip.
+      wait(600ms)
+      expect tab.bounding_box(button) == place
+      expect are_apart(tab.bounding_box(css(".question")), place)
+      expect_in_sight(tab, question, window)
+    }
+  }
+}
+
+test "a tooltip never covers a question, and is back once that has gone" {
+  set_time_limit(5m)
+  tab = open_at_stake((1280, 720))
+  tab.press("t")
+  wait(300ms)
+  tab.hover("Try again")
+  wait(600ms)
+  expect_in_sight(tab, work_question, (1280, 720))
+
+  wait(4s)
+  tab.hover("Stamp")
+  wait(600ms)
+  expect tab.count(role(:tooltip)) == 1
+}
+
+type Gpu = lost | never_found
+type Touch = nothing | click | press | canceled
+
+test "with no GPU, whatever the pointer did first, an order asks at once and can be answered" {
+  set_time_limit(10m)
+  (gpu, touch) = (each(Gpu.all), each(Touch.all))
+  tab = open_blank_tab()
+  if gpu == :lost { tab.add_gpu() }
+  tab.resize(480, 800)
+  tab.visit("/")
+  if gpu == :lost {
+    tab.set_gpu_drawing(false)
+    wait(100ms)
+    tab.lose_gpu(missing_for: 1m)
+  }
+
+  wait(100ms)
+  tab.press("r")
+  if touch != :nothing { tab.finger_down(css("canvas"), 20.0 * scale, 60.0 * scale) }
+  if touch == :click { tab.finger_up() }
+  if touch == :canceled { tab.cancel_touch() }
+  for (key, question) in [("n", sponge_question), ("t", work_question)] {
+    tab.press(key)
+    wait(200ms)
+    expect_in_sight(tab, question, (480, 800))
+  }
+
+  // Once the try has begun again, nothing is at stake.
+  for _ in 0..2 {
+    tab.press("t")
+    wait(200ms)
+    expect questions(tab).is_empty()
+  }
 }
