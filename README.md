@@ -87,6 +87,9 @@ Water is counted in whole microliters, and each pigment in whole grains. All of 
   answer it. They're real seconds, even if the world is running slowly. A key takes hold only once
   the hand gets there, and an order that does nothing because the pointer is down still withdraws
   the question.
+- **A question is always in sight,** with or without the GPU. It floats by the buttons without moving
+  or covering them, or at the top of the panel if they're scrolled away. No tooltip shows meanwhile.
+- **While the GPU is lost the world is paused,** but orders and presses still count.
 
 These are proved, apart from the gaps that each names and the three that follow the list:
 - **Nothing is made or lost.** For water and for each pigment, wet or dried, what's in the sponge,
@@ -184,6 +187,8 @@ These are only tested:
   the foam, the pores (full, hollow and damp), the bubbles, the glove, the fittings, the glass, the
   droppers and the print, where the spots are the darkest part. The six buttons show their whole
   labels, without overlapping, on pages 1,280 and 390 pixels wide.
+- A question is whole and uncovered in four windows from 320 to 1,280 pixels wide, scrolled to several
+  places. It also shows with the GPU lost or never found, even after a press in the room.
 
 It's a toy and not a measurement. Gravity is weak, and the colors make faint paint easier to see.
 Dried paint prints darker than as much wet paint would, so that a knot isn't taken for a spot. It
@@ -203,6 +208,7 @@ It's in site/src, and all of it runs on the CPU except for draw/.
   **routine**.
 - **The page** is app, panel and session. **draw/picture** draws the room, with no images.
 
-The panel uses Stet's look, icons, data table, tooltips and shortcuts. It has no dialog or toast,
-since a verdict should stay beside the print without covering it. Nor do those suit the question: a
-dialog would stop play, and a toast would be far from the button that has to be pressed again.
+The panel uses Stet's look, icons, data table, tooltips and shortcuts, and its floating panel for the
+question. It has no dialog or toast, since a verdict should stay beside the print without covering
+it. Nor do those suit the question: a dialog would stop play, and a toast would be far from the
+button that has to be pressed again, or in a small window on top of it.

@@ -44,7 +44,8 @@ summary { color: var(--muted-foreground); }
 .buttons button:not(.primary):enabled:hover { background: #1f616b; }
 .buttons .row { grid-column: 1 / -1; --gap: 0.2rem; }
 .buttons .ghost { flex: 1 0 auto; gap: 0.3rem; padding-inline: 0.25rem; font-size: 0.875rem; }
-.question { grid-column: 1 / -1; margin: 0; padding: 0.7rem 0.9rem; border-radius: var(--radius); color: #2a1205; background: #ffb59e; }
+#asking { padding: 0; border: 0; }
+.question { max-width: 18.7rem; margin: 0; padding: 0.7rem 0.9rem; border-radius: var(--radius); color: #2a1205; background: #ffb59e; }
 
 .score { display: flex; flex-wrap: wrap; gap: 0.4rem 1.2rem; }
 .score div { display: flex; align-items: baseline; gap: 0.5rem; }

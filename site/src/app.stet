@@ -81,6 +81,8 @@ view Page() {
       if session.has_gpu == false { <p class="alert">"This page needs WebGPU."</p> }
     </div>
     <Panel/>
-    <tooltips.Tooltips/>
+
+    // A button's tooltip would cover the question.
+    if session.report?.question is none { <tooltips.Tooltips/> }
   </main>
 }

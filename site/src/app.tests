@@ -1104,9 +1104,10 @@ fn open_at_stake(window: (Int, Int)) -> BrowserTab {
   tab.set_frame_rate(10)
   wait(200ms)
   click_at(tab, 60.0, 70.0)
-  tab.resize(window.0, window.1)
-  wait(200ms)
   tab.click(css("summary"))
+  tab.resize(window.0, window.1)
+  tab.scroll_by(css("aside"), 0.0, -5000.0)
+  wait(200ms)
   tab
 }
 
@@ -1116,7 +1117,6 @@ test "in any window, however it's scrolled, a key's question is in sight" {
   set_time_limit(10m)
   window = each(windows)
   tab = open_at_stake(window)
-  tab.scroll_by(css("aside"), 0.0, -5000.0)
   for distance in [0.0, 40.0, 80.0, 160.0, 160.0, 5000.0] {
     tab.scroll_by(css("aside"), 0.0, distance)
     for (key, question) in [("n", sponge_question), ("t", work_question)] {

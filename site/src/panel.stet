@@ -1,7 +1,10 @@
 // The panel: the aim, the buttons, the verdict on the last stamp, and the count of everything.
+import browser
 import fields { Fields }
 import icons { Icon }
+import page
 import extra/data_table
+import widgets/floating
 import widgets/shortcuts { Command }
 import ./game { Loss, Order, Report }
 import ./ledger { Tally }
@@ -43,11 +46,12 @@ pub view Panel() {
         <b>"kneading"</b>" frees them: squeeze there again and again."
       </p>
     </hgroup>
-    if session.report is some(report) {
+    if session.has_had_gpu and session.report is some(report) {
       <Buttons report={report}/>
       <Progress report={report}/>
       <Count tally={report.tally}/>
     }
+    if session.report?.question is some(loss) { <Question loss={loss}/> }
     <details>
       <summary>"Keys"</summary>
       <shortcuts.Sheet commands={commands}/>
@@ -98,10 +102,35 @@ view Buttons(report: Report) {
         <Icon name={icons.eye}/>"Watch"
       </button>
     </div>
-
-    // It's under the buttons, so that they stay where they are for the second press.
-    if report.question is some(loss) { <p role="alert" class="question">{warning(loss)}</p> }
   </div>
+}
+
+// It floats, so that the buttons stay where they are for the second press.
+view Question(loss: Loss) {
+  var anchor = find_anchor()
+
+  task follow_scrolling {
+    loop {
+      _ = await Window.next_frame()
+      @anchor = find_anchor()
+    }
+  }
+
+  <floating.Panel id="asking" anchor={@anchor}>
+    <p role="alert" class="question">{warning(loss)}</p>
+  </floating.Panel>
+}
+
+// A floating box would follow the buttons out of the window, so it goes by them only while they
+// show.
+fn find_anchor() -> floating.Anchor {
+  panel = page.rect("aside") else return :point(0.0, 0.0)
+  if page.rect(".buttons") is some(buttons)
+      and panel.y - buttons.height < buttons.y < panel.y + panel.height {
+    return :element(".buttons")
+  }
+
+  :point(panel.x + 16.0, panel.y)
 }
 
 fn warning(loss: Loss) -> Str {

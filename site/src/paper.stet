@@ -26,8 +26,8 @@ pub fn Paper.new() -> Paper { Paper {} }
 // Whether a sponge whose middle is held here is meant for the paper.
 pub fn is_in_reach(at: Point) -> Bool { (at - center).abs().max_abs_component() <= 9.0 }
 
-// Whether any part of the sponge is in front of the sheet. If its middle isn't, it can only be lying
-// across the bottom edge or the right one.
+// Whether any part of the sponge is in front of the sheet. If its middle isn't, it can only be
+// lying across the bottom edge or the right one.
 pub fn is_behind(sponge: Body) -> Bool {
   corner = top_left + size
   if sponge.center.x < corner.x and sponge.center.y < corner.y { return true }

@@ -15,6 +15,7 @@ const report_interval_ms = 150.0
 const head_start = step_seconds / 4.0
 
 pub var has_gpu: Bool? = none
+pub var has_had_gpu = false
 pub var report: Report? = none
 pub var hovered = Target.nothing
 
@@ -66,6 +67,7 @@ task find_gpu {
   loop {
     @has_gpu = await gpu.start()
     if @has_gpu == true {
+      @has_had_gpu = true
       await gpu.lost()
       @has_gpu = none
     }
@@ -80,6 +82,11 @@ fn pass_on_orders(edit game: Game) {
     game.obey(order)
     _ = @unseen.pop_front()
   }
+}
+
+fn take_step(edit game: Game) {
+  game.step(if @unseen.pop_front() is some(:pointer(kept)) { kept } else { @pointer })
+  pass_on_orders(edit game)
 }
 
 // The game keeps nothing on the GPU, so if that's lost it only pauses.
@@ -104,17 +111,21 @@ pub fn play(canvas: HTMLCanvasElement) {
       last_report = now - report_interval_ms
     }
 
-    if @has_gpu != true { continue }
+    if @has_gpu == true {
+      while unspent >= step_seconds {
+        take_step(edit game)
+        unspent -= step_seconds
+      }
 
-    while unspent >= step_seconds {
-      game.step(if @unseen.pop_front() is some(:pointer(kept)) { kept } else { @pointer })
-      pass_on_orders(edit game)
-      unspent -= step_seconds
+      graphics.resize_to_display(canvas, most_pixels: 2_500_000)
+      picture.draw(game.world, canvas)
+      @hovered = if @pointer is some(seen) { game.world.target_at(seen.at) } else { :nothing }
+    } else {
+      // A press still gets its step. Otherwise the orders behind it would wait for the GPU, and
+      // then one could ask a question and the next answer it, unseen.
+      while not @unseen.is_empty() { take_step(edit game) }
     }
 
-    graphics.resize_to_display(canvas, most_pixels: 2_500_000)
-    picture.draw(game.world, canvas)
-    @hovered = if @pointer is some(seen) { game.world.target_at(seen.at) } else { :nothing }
     if now - last_report >= report_interval_ms { (@report, last_report) = (game.report(), now) }
   }
 }
