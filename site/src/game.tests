@@ -766,3 +766,12 @@ test "one hold stamps again only after the sponge has been carried off the sheet
     expect game.report().stamps == stamps
   }
 }
+
+test "a squeeze key squeezes a sponge that has just been let go at the paper" {
+  set_time_limit(2m)
+  var game = held_game(60.0, paper.center)
+  game.step(Pointer { at: paper.center, is_pressed: false })
+  game.obey(:squeeze(each(0.0, -17.0, 17.0)))
+  run(edit game, 5)
+  expect grains_in_basin(game) > 300_000 and game.report().stamps == 1
+}
