@@ -291,6 +291,11 @@ pub fn Game.step(edit self, pointer: Pointer?) {
   claim @is_pointer_down == (pointer?.is_pressed == true)
   claim if old @is_pointer_down { @world.plumbing.is_left_alone((old @world).plumbing) }
 
+  // A squeeze that was ordered never stamps the sponge.
+  claim if (old @routine).is_squeezing() and not @is_pointer_down {
+    @world.stamps() == (old @world).stamps()
+  }
+
   // A new press withdraws the question.
   claim if @is_pointer_down and not old @is_pointer_down { @question is none }
 

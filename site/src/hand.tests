@@ -1,3 +1,6 @@
+import ./plumbing { Plumbing }
+import ./routine { Routine }
+
 const sponge = Body(point(60.0, 60.0))
 
 fn stay(edit hand: Hand, x: F64, y: F64, is_pressed: Bool, steps: Int) {
@@ -244,4 +247,29 @@ test "pulling away by more than a tremble cancels a stamp, at any moment before 
     bench.hold_at(paper.center + to, 240)
     expect bench.stamps == 0 and bench.hardest == 1.0
   }
+}
+
+// The player leaves off anywhere, at any stage of a squeeze or a stamp.
+test "an order to squeeze does so wherever the sponge was left, and never presses it on the paper" (
+  to: (i8, i8),
+  held_steps: u8,
+  released_steps: u8,
+  key: u8,
+) {
+  var bench = Bench {}
+  bench.hold_at(sponge.center, 1)
+  bench.hold_at(paper.center + point(F64(to.0), F64(to.1)) / 2.0, Int(held_steps))
+  for _ in 0..=Int(released_steps) / 8 { bench.step(none) }
+
+  along = [-17.0, -8.0, 0.0, 8.0, 17.0][key % 5]
+  var moves = Routine([:squeeze(along)]), has_squeezed = false
+  while not moves.is_done() {
+    bench.step(moves.step(bench.body, Plumbing()))
+    expect bench.hand.flatten() == 0.0
+    if bench.hand.grip() is some(grip) and grip.squeeze == 1.0 {
+      has_squeezed = (grip.along - along).abs() < 3.5
+    }
+  }
+
+  expect has_squeezed
 }

@@ -40,6 +40,8 @@ pub fn Routine.will_make(self, move: Move) -> Bool { @moves.any(waiting => waiti
 
 pub fn Routine.is_done(self) -> Bool { @moves.size == 0 }
 
+pub spec fn Routine.is_squeezing(self) -> Bool { @moves.first() is some(:squeeze(_)) }
+
 // Where the pointer is for the next step.
 pub fn Routine.step(edit self, body: Body, pipes: Plumbing) -> Pointer? {
   move = try @moves.pop_front()
