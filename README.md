@@ -58,6 +58,7 @@ Water is counted in whole microliters, and each pigment in whole grains. All of 
 - **Once a stamp has landed, there's no other** until you let go, or carry the sponge wholly off the
   sheet and back. Until then, holding it at the paper doesn't squeeze it either.
 - **A tremble of up to three units** neither keeps a stamp from beginning nor pulls it away.
+- **The keys 1 to 5 squeeze wherever the sponge is,** and never stamp it.
 - **The sponge can't be carried into the tap.** It stops beside or below it, and can be held in the
   stream, which runs off it. The tap eases off meanwhile, so that refill takes about 22 seconds and
   not 11. A dropper whose tip the sponge covers doesn't drip.
@@ -146,6 +147,8 @@ These are proved, apart from the gaps that each names and the three that follow 
   tested, and so is that holding the sponge there does stamp it.
 - **One press stamps only once,** however it moves, until the sponge has been off the sheet. That a
   trembling hand does get that one stamp is only tested.
+- **No stamp lands while the hand is carrying out an order to squeeze.** That it does squeeze,
+  wherever the sponge is, is only tested.
 - **A verdict judges the sponge as it met the paper.** It goes by the paint that it held then, wet
   and dried together, and the refills so far. It says "Clean!" or "Masterful." exactly when no more
   than 5% of the starting paint is left, and rounds its percentage up to the next tenth. It never

@@ -1044,6 +1044,17 @@ test "a tremble at the paper leaves the count at one stamp" {
   expect stamps(tab) == "1" and tab.count(css(".verdict small")) == 0
 }
 
+test "the key 3 squeezes a sponge that was let go at the paper a frame before" {
+  set_time_limit(5m)
+  tab = open_dragged(point(60.0, 71.0), papers_middle)
+  wait(5s)
+  tab.pointer_up()
+  wait(16ms)
+  tab.press("3")
+  wait(5s)
+  expect stamps(tab) == "1" and grains_in_basin(tab) > 300_000
+}
+
 // ## Seeing the question
 
 fn are_apart(a: BoundingBox, b: BoundingBox) -> Bool {

@@ -19,7 +19,8 @@ const stamp_seconds = 0.9
 const widest_tremble = 3.0
 const tremble_seconds = 0.5
 
-pub data Pointer { at: Point, is_pressed: Bool }
+// One that can't stamp squeezes the sponge even at the paper.
+pub data Pointer { at: Point, is_pressed: Bool, can_stamp: Bool = true }
 
 // The pointer has stayed close to `at` for `seconds`.
 data Stay { at: Point, seconds: F64 = 0.0 }
@@ -86,7 +87,9 @@ pub fn pinch_point(body: Body, at: Point) -> F64? {
 
 pub fn Hand.step(edit self, pointer: Pointer?, body: Body) {
   // The sponge is pressed flat only where the paper is.
-  claim if @has_landed(old self) { is_lined_up(body) and @has_stamped() }
+  claim if @has_landed(old self) {
+    is_lined_up(body) and @has_stamped() and pointer?.can_stamp == true
+  }
 
   // That happens only once, until it's let go or carried off the sheet.
   claim if (old self).has_stamped() and pointer?.is_pressed == true and paper.is_behind(body) {
@@ -105,7 +108,7 @@ pub fn Hand.step(edit self, pointer: Pointer?, body: Body) {
   if edit @hold is some(hold) {
     if not is_pressed { hold.is_letting_go = true }
     if not hold.is_letting_go and pointer is some(seen) {
-      hold.press(seen.at, body)
+      hold.press(seen, body)
     } else {
       hold.relax()
     }
@@ -128,7 +131,8 @@ fn Hand.take_hold(edit self, at: Point, along: F64, body: Body) {
   (@has_held, @was_pressed) = (true, true)
 }
 
-fn Hold.press(edit self, at: Point, body: Body) {
+fn Hold.press(edit self, pointer: Pointer, body: Body) {
+  at = pointer.at
   @grip.goal = at + @offset
   @rest.follow(at, 1.0)
   @tremble.follow(at, widest_tremble)
@@ -140,11 +144,14 @@ fn Hold.press(edit self, at: Point, body: Body) {
   middle = if is_trembling { body.center } else { body.destination(@grip) }
 
   // A squeeze that's well under way goes on even if the pointer moves, and so does a stamp.
-  is_for_paper = paper.is_in_reach(middle) and (is_resting or is_trembling or @grip.flatten > 0.25)
+  is_for_paper = pointer.can_stamp
+    and paper.is_in_reach(middle)
+    and (is_resting or is_trembling or @grip.flatten > 0.25)
 
   // It takes more than a tremble to pull a stamp away.
   if @stamping_at is some(began) {
-    if not is_for_paper and (at - began).length() > widest_tremble { @stamping_at = none }
+    is_pulled_away = not is_for_paper and (at - began).length() > widest_tremble
+    if is_pulled_away or not pointer.can_stamp { @stamping_at = none }
   } else if is_for_paper and paper.is_in_reach(body.center) and not @has_stamped {
     @stamping_at = at
   }

@@ -1,5 +1,5 @@
 // Works the pointer as a person would, for the buttons and for the demonstration. It has no other
-// way to touch the world, so it can do nothing that a player can't.
+// way to touch the world, so all that it can do and a pointer can't is to squeeze at the paper.
 import ./body { Body }
 import ./droppers { Dropper }
 import ./hand { Pointer }
@@ -44,10 +44,13 @@ pub spec fn Routine.is_squeezing(self) -> Bool { @moves.first() is some(:squeeze
 
 // Where the pointer is for the next step.
 pub fn Routine.step(edit self, body: Body, pipes: Plumbing) -> Pointer? {
+  claim if (old self).is_squeezing() { result?.can_stamp == false }
+
   move = try @moves.pop_front()
   @seconds += step_seconds
   outcome: (Pointer?, Bool) = match move {
-    :squeeze(along) => (@press(body, along, none, 1.0), @seconds > 2.15)
+    :squeeze(along) =>
+      (Pointer { ..@press(body, along, none, 1.0), can_stamp: false }, @seconds > 2.15)
     :carry(to, along, held) =>
       (@press(body, along, to, held), @seconds > reaching_seconds + held + 0.1)
     :click(at) => (Pointer { at, is_pressed: @seconds > 0.05 }, @seconds > 0.1)
@@ -65,7 +68,7 @@ pub fn Routine.step(edit self, body: Body, pipes: Plumbing) -> Pointer? {
 }
 
 // Takes hold of the sponge, drags its middle to a place, stays for a while and lets go.
-fn Routine.press(edit self, body: Body, along: F64, to: Point?, held: F64) -> Pointer? {
+fn Routine.press(edit self, body: Body, along: F64, to: Point?, held: F64) -> Pointer {
   at = @dragged else body.carry(point(along, 0.0))
   if @seconds < reaching_seconds { return Pointer { at, is_pressed: false } }
   way = if to is some(goal) { goal + point(along, 0.0) - at } else { Point.zero() }

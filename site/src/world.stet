@@ -99,8 +99,9 @@ pub fn World.new(seed: Int) -> World {
 }
 
 pub fn World.step(edit self, pointer: Pointer?) {
-  // A stamp lands only when the sponge is at the paper.
+  // A stamp lands only when the sponge is at the paper, and under a pointer that can stamp.
   claim @stamps() == (old self).stamps() or hand.is_lined_up((old @sponge).body)
+  claim @stamps() == (old self).stamps() or pointer?.can_stamp == true
 
   // Once one has landed, there's no other until the press ends or the sponge is off the sheet.
   claim @stamps() == (old self).stamps() or @hand.has_stamped()
