@@ -15,16 +15,19 @@ refills as you can, and stamp it on the paper to see the parts that your fingers
 - Press the **plug** to drain the basin, and the **tap** to drain and refill it.
 - Hold a **dropper** to add paint, and drag through the water to stir it.
 - Press **Try again** to start over on the same sponge, or **New sponge** for the next one.
-- Press **Watch**, or touch nothing for nine seconds, and the hand plays by itself.
+- Press **Watch**, or touch nothing for nine seconds, and the hand plays by itself. Reading Keys or
+  pointing doesn't hold it off.
 
 The panel shows where all the water and paint are. The demonstration kneads the spots after its
 halfway print, and takes three refills, which you can beat. A try that the demonstration has helped
 with doesn't count for your best, as the panel says when you take over.
 
-There's a key for each of those things, which the panel lists, and buttons for the main ones. Orders
-for the hand wait their turn, and once five moves are waiting, a repeat of one of them is dropped.
-The plug and the tap act at once. A key that's held down repeats only if it's a squeeze. While you
-hold the pointer down the hand is yours, so Watch and the orders that need it do nothing.
+There's a key for each of those things, which the panel lists, and buttons for the main ones. The
+letter keys go by the letter, and not by its place on the keyboard. Orders for the hand wait their
+turn, and once five moves are waiting, a repeat of one of them is dropped. A move that's under way
+counts as waiting. The plug and the tap act at once. A key that's held down repeats only if it's a
+squeeze. A press in the room drops the waiting orders, and while you hold the pointer down the hand
+is yours, so Watch and the orders that need it do nothing.
 
 The paper is for finding out what's left, so only the first three stamps of a try can set a record
 or be called "Masterful." Later ones still print and are judged. A stamp counts when it lands, and
@@ -62,6 +65,7 @@ Water is counted in whole microliters, and each pigment in whole grains. All of 
 - **The sponge can't be carried into the tap.** It stops beside or below it, and can be held in the
   stream, which runs off it. The tap eases off meanwhile, so that refill takes about 22 seconds and
   not 11. A dropper whose tip the sponge covers doesn't drip.
+- **The droppers stop once the basin has 640,000 µL.**
 - **A drop never jumps.** It moves less than four units in a step.
 - **Water never spills.** Above the rim, clear glass stops it at both sides.
 - **A press works the tap only on its brass,** pipe included, or within two units of that. The
@@ -87,7 +91,7 @@ Water is counted in whole microliters, and each pigment in whole grains. All of 
   the room or the end of those seconds withdraws the question, and a key that's held down doesn't
   answer it. They're real seconds, even if the world is running slowly. A key takes hold only once
   the hand gets there, and an order that does nothing because the pointer is down still withdraws
-  the question.
+  the question. A double click is two presses. Stamp never asks, even for a third stamp.
 - **A question is always in sight,** with or without the GPU. It floats by the buttons without moving
   or covering them, or at the top of the panel if they're scrolled away. No tooltip shows meanwhile.
 - **While the GPU is lost the world is paused,** but orders and presses still count.
@@ -114,7 +118,7 @@ These are proved, apart from the gaps that each names and the three that follow 
   demonstration.** The first press only asks, and leaves the room and the waiting orders alone. It
   takes the same order again, with no other order or new press between. With nothing at stake, once
   is enough. Deciding what's at stake, that each order has its own question, timing the four seconds
-  and ignoring a held key are only tested. Stamp never asks, even for a third stamp.
+  and ignoring a held key are only tested.
 - **Every try of a sponge that you start begins exactly alike,** whether by Try again or by New
   sponge. The plug is in, the paper is blank, and there's no refill, stamp, waiting order or help.
   Trying again changes neither your best nor which sponge is next. The opening figures, and that the
