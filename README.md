@@ -60,7 +60,8 @@ Water is counted in whole microliters, and each pigment in whole grains. All of 
   gone. Elsewhere it's squeezed. Pulling away or letting go before the stamp lands cancels it.
 - **Once a stamp has landed, there's no other** until you let go, or carry the sponge wholly off the
   sheet and back. Until then, holding it at the paper doesn't squeeze it either.
-- **A tremble of up to three units** neither keeps a stamp from beginning nor pulls it away.
+- **A tremble doesn't keep a stamp from landing.** That's any shaking of the pointer that's no more
+  than three units from side to side, so it takes more than that to pull a stamp away.
 - **The keys 1 to 5 squeeze wherever the sponge is,** and never stamp it.
 - **The sponge can't be carried into the tap.** It stops beside or below it, and can be held in the
   stream, which runs off it. The tap eases off meanwhile, so that refill takes about 22 seconds and

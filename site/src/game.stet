@@ -2,6 +2,7 @@
 import ./droppers { Dropper }
 import ./hand { Pointer }
 import ./ledger { Tally }
+import ./paper
 import ./room { step_seconds }
 import ./routine { Move, Routine }
 import ./verdict { Verdict, scoring_stamps }
@@ -176,6 +177,9 @@ pub fn Game.obey(edit self, order: Order) {
     })
   }
 
+  // No other order makes the hand forget that it has stamped.
+  claim begins_try or identical(@world.hand, (old @world).hand)
+
   // Only New sponge changes the sponge, and it does unless it has to ask. Asking changes nothing
   // else, and any other order withdraws the question.
   claim @world.seed
@@ -290,6 +294,18 @@ pub fn Game.step(edit self, pointer: Pointer?) {
   // A press works the tap or the plug only as it goes down, whatever orders are given meanwhile.
   claim @is_pointer_down == (pointer?.is_pressed == true)
   claim if old @is_pointer_down { @world.plumbing.is_left_alone((old @world).plumbing) }
+
+  // One press stamps only once, until the sponge has been off the sheet.
+  claim if @is_pointer_down and @world.stamps() > (old @world).stamps() {
+    @world.hand.has_stamped()
+  }
+
+  claim if old @is_pointer_down
+      and @is_pointer_down
+      and (old @world).hand.has_stamped()
+      and paper.is_behind((old @world).sponge.body) {
+    @world.stamps() == (old @world).stamps() and @world.hand.has_stamped()
+  }
 
   // A squeeze that was ordered never stamps the sponge.
   claim if (old @routine).is_squeezing() and not @is_pointer_down {

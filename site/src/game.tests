@@ -1,5 +1,4 @@
 import ./panel
-import ./paper
 import ./plumbing { Stage }
 import ./room { Point, point }
 import ./spots { Spot }

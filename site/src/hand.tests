@@ -141,7 +141,7 @@ test "a sponge that's held still is stamped if its own middle is at the paper, o
   expect_stamp_or_squeeze(taken.place(), drag, F64(wetness) / 255.0)
 }
 
-test "that holds right up to nine units, even where the middle hangs below the hand" {
+test "the paper reaches just nine units, even for a middle that hangs below the hand" {
   set_time_limit(2m)
   (along, wetness) = (each(-24.0, -9.0, 0.0, 18.0), each(0.35, 1.0))
   for k in 70..=95 {
@@ -178,7 +178,7 @@ test "a sponge that's held at the paper is stamped exactly once, however the han
   )
 }
 
-test "that holds even if every swing takes it past the nine units" {
+test "a trembling hand stamps once, even if every swing goes past the nine units" {
   set_time_limit(2m)
   along = each(-18.0, 0.0, 18.0)
   for middle in [point(8.8, 0.0), point(0.0, 8.8), point(8.8, 8.8)] {
