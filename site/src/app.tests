@@ -1,6 +1,7 @@
 import test_tabs {
   BoundingBox, BrowserTab, TestColor, becomes_true, css, open_blank_tab, role, wait,
 }
+import ./fixtures { key_places, opening_figures }
 import ./lattice
 import ./paper
 import ./room { Point, point }
@@ -569,12 +570,13 @@ test "the panel's figures are the ledger's, and each number key squeezes its own
   mixes = [tally.sponge, tally.basin, tally.drain, tally.paper, tally.supplied]
   expect figures(tab) == mixes.map(mix => (Int(mix.water), mix.rose + mix.indigo + mix.teal))
 
-  for (key, x) in [("1", 43.0), ("2", 52.0), ("3", 60.0), ("4", 68.0), ("5", 77.0)] {
-    tab.press(key)
+  for k, along in key_places {
+    tab.press("{k + 1}")
     wait(1200ms)
     draw(tab)
 
     // The thumb is wide enough to cover both of these only if it's under that part.
+    x = 60.0 + along
     expect is_glove(color_in_room(tab, x - 6.0, 76.0))
       and is_glove(color_in_room(tab, x + 6.0, 76.0))
     wait(1s)
@@ -856,14 +858,6 @@ test "holding Enter down on a button doesn't answer, and pressing it again does"
 
 const work_question = "You'd lose your work on this sponge. Press Try again or T again to go on."
 const no_verdict = "Nothing is stamped yet. The paper shows paint that the foam hides."
-
-const opening_figures: List<(Int, Int)> = [
-  (186_000, 11_493_705),
-  (573_100, 0),
-  (0, 0),
-  (0, 0),
-  (759_100, 11_493_705),
-]
 
 test "T is in the list of keys, and brings back the opening figures and the plug" {
   set_time_limit(10m)

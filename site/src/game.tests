@@ -1,3 +1,4 @@
+import ./fixtures { key_places, opening_figures }
 import ./panel
 import ./plumbing { Stage }
 import ./room { Point, point }
@@ -84,7 +85,7 @@ test "the demonstration fills an empty basin before it begins" {
 fn do_rounds(edit game: Game, rounds: Int) -> Int {
   var least = sponge_water(game)
   for _ in 0..rounds {
-    for along in squeeze_keys {
+    for along in key_places {
       game.obey(:squeeze(along))
       while not game.routine.is_done() {
         game.step(none)
@@ -248,10 +249,8 @@ test "a new sponge can set a record, after one that the demonstration helped wit
 
 // ## Dried paint
 
-const squeeze_keys = [-17.0, -8.0, 0.0, 8.0, 17.0]
-
 fn key_for(spot: Spot) -> F64 {
-  squeeze_keys.min_by(along => (along - spot.middle.x).abs()) else panic("there are five keys")
+  key_places.min_by(along => (along - spot.middle.x).abs()) else panic("there are five keys")
 }
 
 fn squeeze(edit game: Game, along: F64, times: Int) {
@@ -397,7 +396,7 @@ test "Stamp lands straight after the sponge has been pushed down hard and let go
 
 test "a stamp that's ordered behind a round of squeezes is made after them" {
   var game = Game(1)
-  for along in [-17.0, -8.0, 0.0, 8.0, 17.0] { game.obey(:squeeze(along)) }
+  for along in key_places { game.obey(:squeeze(along)) }
   stamp(edit game)
   expect game.report().verdict is some(verdict) and verdict.tenths_of_a_percent() < 800
 }
@@ -567,10 +566,6 @@ fn figures(game: Game) -> List<(Int, Int)> {
   mixes = [tally.sponge, tally.basin, tally.drain, tally.paper, tally.supplied]
   mixes.map(mix => (Int(mix.water), Int(mix.pigment())))
 }
-
-const opening_figures: List<(Int, Int)> = [
-  (186_000, 11_493_705), (573_100, 0), (0, 0), (0, 0), (759_100, 11_493_705),
-]
 
 test "trying again brings back the opening figures, and a minute later nothing has happened" {
   set_time_limit(3m)
@@ -770,7 +765,7 @@ test "a squeeze key squeezes a sponge that has just been let go at the paper" {
   set_time_limit(2m)
   var game = held_game(60.0, paper.center)
   game.step(Pointer { at: paper.center, is_pressed: false })
-  game.obey(:squeeze(each(0.0, -17.0, 17.0)))
+  game.obey(:squeeze(key_places[each(0, 2, 4)]))
   run(edit game, 5)
   expect grains_in_basin(game) > 300_000 and game.report().stamps == 1
 }

@@ -1,3 +1,4 @@
+import ./fixtures { key_places }
 import ./plumbing { Plumbing }
 import ./routine { Routine }
 
@@ -261,7 +262,7 @@ test "an order to squeeze does so wherever the sponge was left, and never presse
   bench.hold_at(paper.center + point(F64(to.0), F64(to.1)) / 2.0, Int(held_steps))
   for _ in 0..=Int(released_steps) / 8 { bench.step(none) }
 
-  along = [-17.0, -8.0, 0.0, 8.0, 17.0][key % 5]
+  along = key_places[key % 5]
   var moves = Routine([:squeeze(along)]), has_squeezed = false
   while not moves.is_done() {
     bench.step(moves.step(bench.body, Plumbing()))

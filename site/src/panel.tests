@@ -1,5 +1,6 @@
 import ./body
 import ./droppers { Dropper }
+import ./fixtures { wringing_places }
 import ./game { Game }
 import ./world { Target, World }
 
@@ -46,7 +47,7 @@ test "a key can push a floating sponge under" {
   var game = Game(1)
   game.obey(:toggle_plug)
   for _ in 0..2 {
-    for along in [-17.0, 0.0, 17.0, -8.0, 8.0] { game.obey(:squeeze(along)) }
+    for along in wringing_places { game.obey(:squeeze(along)) }
     for _ in 0..660 { game.step(none) }
   }
 

@@ -1,3 +1,4 @@
+import ./fixtures { key_places, wringing_places }
 import ./mix { Mix }
 import ./routine { Move }
 
@@ -380,9 +381,7 @@ test "a refill ends in time, even if a wrung sponge drinks from the stream" {
   var world = World(1)
   world.toggle_plug()
   for _ in 0..3 {
-    for along in [-17.0, 0.0, 17.0, -8.0, 8.0] {
-      manhandle(edit world, along, point(60.0 + along, 69.0), 70)
-    }
+    for along in wringing_places { manhandle(edit world, along, point(60.0 + along, 69.0), 70) }
   }
 
   expect world.ledger.tally().sponge.water < 70_000
@@ -497,7 +496,7 @@ test "on many more sponges, each spot has a key that frees 8 to 20% of it and no
   set_time_limit(5m)
   for seed in 11..=300 {
     world = World(seed)
-    freed = [-17.0, -8.0, 0.0, 8.0, 17.0].map(along => freed_by(along, world))
+    freed = key_places.map(along => freed_by(along, world))
     for which in [0, 1] {
       best = freed.max_by(grains => grains[which]) else panic("there are five keys")
       expect 72_000 <= best[which] <= 180_000 and best[1 - which] == 0
