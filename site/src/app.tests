@@ -1,60 +1,33 @@
-import test_tabs {
-  BoundingBox, BrowserTab, TestColor, becomes_true, css, open_blank_tab, role, wait,
-}
+import test_tabs { BrowserTab, becomes_true, css, role, wait }
 import ./fixtures { key_places, opening_figures }
 import ./lattice
+import ./page_helpers {
+  Score, are_apart, click_at, color_in_room, comes_before, count_colors, do_rounds, draw_frames,
+  figures, grains_in_basin, helped_notice, is_balanced, is_brass, is_clean_water, is_dark, is_foam,
+  is_glass, is_glove, is_hollow, is_indigo, is_purple, is_rose, is_sea_green, is_teal, is_tile,
+  is_warm, is_watching, is_white, no_verdict, notices, open_room, point_at, press_and_drag, scale,
+  score, squeeze_once, status, unrinsed_verdict, usual_window,
+}
 import ./paper
 import ./room { Point, point }
 import ./world { World }
 
 with test_tabs
 
-// The canvas has the room's own shape, at this many pixels for each of its units.
-const scale = 4.0
-
-fn open_room() -> BrowserTab {
-  tab = open_blank_tab()
-  tab.add_gpu()
-  tab.resize(480, 800)
-  tab.visit("/")
-  tab.set_gpu_drawing(false)
-  tab
-}
-
-// Drawing is slow on a test's GPU, so it's only turned on for the frames that are looked at.
-fn draw(tab: BrowserTab) {
-  tab.set_gpu_drawing(true)
-  wait(40ms)
-  tab.set_gpu_drawing(false)
-}
-
-fn color_in_room(tab: BrowserTab, x: F64, y: F64) -> TestColor {
-  tab.color_at(css("canvas"), x * scale, y * scale)
-}
-
-fn is_tile(color: TestColor) -> Bool { color.r < 70 and color.g > color.r + 30 }
-fn is_white(color: TestColor) -> Bool { min(color.r, color.b) > 205 and color.r >= color.b }
-
-fn is_clean_water(color: TestColor) -> Bool {
-  color.r > 150 and color.g > color.r + 12 and color.b > color.r + 12
-}
-
 test "the basin stands against the wall, with clean water in it" {
   set_time_limit(5m)
   tab = open_room()
-  draw(tab)
+  draw_frames(tab)
   expect is_tile(color_in_room(tab, 2.0, 30.0))
   expect is_white(color_in_room(tab, 100.0, 47.0))
   expect is_clean_water(color_in_room(tab, 100.0, 70.0))
   expect color_in_room(tab, 100.0, 82.5).g < color_in_room(tab, 100.0, 80.0).g - 20  // The rack.
 }
 
-fn is_glass(color: TestColor) -> Bool { 75 < color.r < 200 and color.g > color.r + 15 }
-
 test "clear glass stands on both of the basin's sides, up to the top of the window" {
   set_time_limit(5m)
   tab = open_room()
-  draw(tab)
+  draw_frames(tab)
   for y in [1.0, 39.0] {
     expect is_glass(color_in_room(tab, 5.2, y)) and is_tile(color_in_room(tab, 2.5, y))
   }
@@ -64,57 +37,29 @@ test "clear glass stands on both of the basin's sides, up to the top of the wind
   }
 }
 
-// How many of the places on a fine grid over part of the room have a color that passes a test.
-fn count_colors(
-  tab: BrowserTab,
-  from: (Int, Int),
-  to: (Int, Int),
-  passes: fn(TestColor) -> Bool,
-) -> Int {
-  var count = 0
-  for y in from.1..=to.1 by 2 {
-    for x in from.0..=to.0 by 2 {
-      if passes(color_in_room(tab, F64(x), F64(y))) { count += 1 }
-    }
-  }
-
-  count
-}
-
-fn is_foam(color: TestColor) -> Bool { color.r > 200 and color.g > 140 and color.b < 120 }
-fn is_rose(color: TestColor) -> Bool { color.r > color.g + 60 and color.b > color.g + 15 }
-
 test "the sponge shows yellow foam, clean pores at its edge and paint in its heart" {
   set_time_limit(5m)
   tab = open_room()
   wait(1s)
-  draw(tab)
+  draw_frames(tab)
   expect count_colors(tab, (40, 61), (80, 63), is_foam) > 3
   expect count_colors(tab, (40, 62), (80, 62), is_clean_water) > 3
   expect count_colors(tab, (40, 61), (80, 61), is_rose) == 0
   expect count_colors(tab, (56, 66), (64, 76), is_rose) > 2
 }
 
-fn point_at(tab: BrowserTab, x: F64, y: F64) { tab.point_at(css("canvas"), x * scale, y * scale) }
-
-fn is_glove(color: TestColor) -> Bool {
-  color.r > 170 and color.r > color.g + 60 and color.g < 150 and color.g > color.b
-}
-
-fn is_indigo(color: TestColor) -> Bool { color.b > color.g + 40 and color.b > color.r + 40 }
-
 test "holding the pointer down brings fingers that flatten the sponge, and a cloud comes out" {
   set_time_limit(5m)
   tab = open_room()
   wait(1s)
-  draw(tab)
+  draw_frames(tab)
   expect count_colors(tab, (87, 60), (101, 84), is_indigo) == 0
   expect not is_glove(color_in_room(tab, 72.0, 44.0))
 
   point_at(tab, 75.0, 70.0)
   tab.pointer_down()
   wait(1200ms)
-  draw(tab)
+  draw_frames(tab)
   expect is_glove(color_in_room(tab, 72.0, 44.0))
 
   // A finger and the thumb are where there was foam.
@@ -122,31 +67,23 @@ test "holding the pointer down brings fingers that flatten the sponge, and a clo
   expect count_colors(tab, (87, 60), (101, 84), is_indigo) > 5
 }
 
-fn click_at(tab: BrowserTab, x: F64, y: F64) {
-  point_at(tab, x, y)
-  tab.pointer_down()
-  tab.pointer_up()
-}
-
-fn is_brass(color: TestColor) -> Bool { color.r > color.g + 15 and color.g > color.b + 40 }
-
 test "the plug pops up and drains the basin into the tank, and the tap fills it again" {
   set_time_limit(5m)
   tab = open_room()
-  draw(tab)
+  draw_frames(tab)
   expect is_brass(color_in_room(tab, 103.0, 22.0)) and is_brass(color_in_room(tab, 56.0, 86.5))
   expect not is_clean_water(color_in_room(tab, 35.0, 96.2))
 
   click_at(tab, 60.0, 86.0)
   wait(6s)
-  draw(tab)
+  draw_frames(tab)
   expect is_brass(color_in_room(tab, 56.0, 84.0))
   expect is_white(color_in_room(tab, 100.0, 70.0)) and is_tile(color_in_room(tab, 103.0, 32.0))
   expect is_clean_water(color_in_room(tab, 35.0, 96.2))
 
   click_at(tab, 103.0, 20.0)
   wait(2s)
-  draw(tab)
+  draw_frames(tab)
   expect is_clean_water(color_in_room(tab, 103.0, 32.0))
 }
 
@@ -161,15 +98,11 @@ test "a sponge that's held at the running tap is seen below it, with water runni
   wait(3s)
   tab.press("r")
   wait(9s)
-  draw(tab)
+  draw_frames(tab)
   expect is_brass(color_in_room(tab, 103.0, 22.0)) and not is_glove(color_in_room(tab, 103.0, 22.0))
   expect count_colors(tab, (96, 32), (106, 46), is_foam) > 3
   expect count_colors(tab, (113, 32), (113, 40), is_clean_water) > 2
   expect count_colors(tab, (112, 20), (112, 22), is_clean_water) == 0
-}
-
-fn is_teal(color: TestColor) -> Bool {
-  color.g > color.r + 70 and color.b > color.r + 70 and color.g > 150
 }
 
 // Where the first sponge's paint is strongest, compared with the same place on its other side.
@@ -190,7 +123,7 @@ test "a sponge that's held to the paper leaves a print with its paints in their 
   set_time_limit(5m)
   tab = open_room()
   wait(1s)
-  draw(tab)
+  draw_frames(tab)
   expect count_colors(tab, (16, 22), (52, 22), is_white) == 19
 
   point_at(tab, 60.0, 70.0)
@@ -200,7 +133,7 @@ test "a sponge that's held to the paper leaves a print with its paints in their 
   wait(4s)
   tab.pointer_up()
   wait(2s)
-  draw(tab)
+  draw_frames(tab)
   expect count_colors(tab, (17, 20), (23, 22), is_teal) > 2
   expect count_colors(tab, (31, 20), (37, 22), is_rose) > 2
   expect count_colors(tab, (45, 20), (51, 22), is_indigo) > 2
@@ -211,10 +144,6 @@ test "a sponge that's held to the paper leaves a print with its paints in their 
   here = color_in_room(tab, paper.center.x + at.x, paper.center.y + at.y)
   mirrored = color_in_room(tab, paper.center.x + at.x, paper.center.y - at.y)
   expect here.r + here.g + here.b < mirrored.r + mirrored.g + mirrored.b - 20
-}
-
-fn is_hollow(color: TestColor) -> Bool {
-  color.r < 190 and color.r > color.g + 25 and color.g > color.b + 30
 }
 
 // Bubbles stand out best where they rise in front of the glove.
@@ -240,14 +169,14 @@ fn count_hollows_at_right_end(tab: BrowserTab) -> Int {
 test "a sponge that's wrung in the empty basin shows hollow pores, and bubbles once it's sunk" {
   set_time_limit(15m)
   tab = open_room()
-  draw(tab)
+  draw_frames(tab)
   expect count_hollows_at_right_end(tab) == 0
 
   tab.press("p")
   wait(4s)
   for key in ["1", "3", "5"] { tab.press(key) }
   wait(8s)
-  draw(tab)
+  draw_frames(tab)
   expect count_hollows_at_right_end(tab) > 8
 
   // What was wrung out has colored the tank.
@@ -261,26 +190,16 @@ test "a sponge that's wrung in the empty basin shows hollow pores, and bubbles o
   wait(50ms)
   point_at(tab, 60.0, 85.0)
   wait(800ms)
-  draw(tab)
+  draw_frames(tab)
   expect count_bubbles_on_glove(tab) > 2
 }
-
-fn do_rounds(tab: BrowserTab, rounds: Int) {
-  for _ in 0..rounds {
-    for key in ["1", "2", "3", "4", "5"] { tab.press(key) }
-    wait(11s)
-  }
-}
-
-fn is_sea_green(color: TestColor) -> Bool { color.g > color.r + 10 and color.b > color.r + 10 }
-fn is_purple(color: TestColor) -> Bool { color.b > color.g + 15 and color.r > color.g + 15 }
 
 test "a sponge that's wrung out looks damp in its own colors, and prints across its face" {
   set_time_limit(20m)
   tab = open_room()
   tab.press("p")
   do_rounds(tab, 4)
-  draw(tab)
+  draw_frames(tab)
   expect 62_000 <= figures(tab)[0].0 < 65_000
 
   // These are its top rows, which are the driest.
@@ -289,21 +208,19 @@ test "a sponge that's wrung out looks damp in its own colors, and prints across 
 
   tab.press("s")
   wait(9s)
-  draw(tab)
-  expect tab.has_text(css(".verdict"), "Not clean yet.")
+  draw_frames(tab)
+  expect status(tab).contains("Not clean yet.")
 
   // These are the print's top left and bottom right corners, far from the knots.
   expect count_colors(tab, (12, 13), (18, 17), is_sea_green) > 5
   expect count_colors(tab, (50, 27), (56, 31), is_purple) > 5
 }
 
-fn is_dark(color: TestColor) -> Bool { color.r + color.g + color.b < 160 }
-
 test "the spots are announced and counted, and are seen on the paper but not in the sponge" {
   set_time_limit(5m)
   tab = open_room()
   wait(300ms)
-  draw(tab)
+  draw_frames(tab)
   expect tab.has_text(css("hgroup p"), "Two spots of dried paint are hidden in the sponge.")
   expect tab.has_text(css("hgroup p"), "The paper shows them, and kneading frees them")
   expect figures(tab)[0] == (186_000, 11_493_705) and figures(tab)[4].1 == 11_493_705
@@ -319,10 +236,8 @@ test "the spots are announced and counted, and are seen on the paper but not in 
 
   tab.press("s")
   wait(9s)
-  draw(tab)
-  said = "Not clean yet. 100.0% of the paint was left after 0 refills."
-  expect tab.texts(css(".verdict"))
-    == ["{said} Dried paint alone is 15.7%, so knead where the print is darkest."]
+  draw_frames(tab)
+  expect status(tab) == unrinsed_verdict
   expect is_balanced(figures(tab))
   for k, pore in world.sponge.foam.pores {
     at = paper.center + pore.at
@@ -333,25 +248,15 @@ test "the spots are announced and counted, and are seen on the paper but not in 
 test "each dropper shows its paint, and a held one clouds the water under it" {
   set_time_limit(5m)
   tab = open_room()
-  draw(tab)
+  draw_frames(tab)
   expect is_rose(color_in_room(tab, 71.0, 19.0)) and is_indigo(color_in_room(tab, 79.5, 19.0))
   expect is_teal(color_in_room(tab, 88.0, 19.0))
 
   point_at(tab, 71.0, 10.0)
   tab.pointer_down()
   wait(2s)
-  draw(tab)
+  draw_frames(tab)
   expect count_colors(tab, (67, 54), (75, 58), is_rose) > 2
-}
-
-// The water and the paint in the sponge, the basin, the drain and the paper, and then their supply.
-fn figures(tab: BrowserTab) -> List<(Int, Int)> {
-  numbers = tab.texts(css("tbody td")).filter_map(cell => cell.replace(",", "").to_int())
-  List.filled_by(5, row => (numbers[row * 2], numbers[row * 2 + 1]))
-}
-
-fn is_balanced(rows: [(Int, Int)]) -> Bool {
-  (rows[..4].sum(row => row.0), rows[..4].sum(row => row.1)) == rows[4]
 }
 
 test "the panel counts everything as it's squeezed, drained, refilled and stamped" {
@@ -361,15 +266,15 @@ test "the panel counts everything as it's squeezed, drained, refilled and stampe
   start = figures(tab)
   expect tab.texts(css("tbody td:first-child")) == ["Sponge", "Basin", "Drain", "Paper", "Supplied"]
   expect start[0].1 == start[4].1 > 0 and start[1].0 > start[0].0 and is_balanced(start)
-  expect tab.texts(css(".score dd")) == ["0", "0", "–"]
+  expect score(tab) == Score {}
 
   tab.press("3")
   wait(2500ms)
-  expect figures(tab)[1].1 > start[0].1 / 20 and figures(tab)[2] == (0, 0)
+  expect grains_in_basin(tab) > start[0].1 / 20 and figures(tab)[2] == (0, 0)
 
   tab.click("Refill")
   wait(300ms)
-  expect tab.is_disabled("Refill") and tab.texts(css(".score dd")) == ["1", "0", "–"]
+  expect tab.is_disabled("Refill") and score(tab) == Score { refills: 1 }
 
   // The plug is out while the basin empties, and back in while it fills.
   expect tab.is_disabled("Plug")
@@ -386,7 +291,7 @@ test "the panel counts everything as it's squeezed, drained, refilled and stampe
   wait(5s)
   expect figures(tab)[3].1 > 0 and is_balanced(figures(tab)) and figures(tab)[4].1 == start[4].1
   percent = refilled[0].1 * 100 / start[0].1
-  said = tab.texts(css(".verdict"))[0]
+  said = status(tab)
   expect said.starts_with("Not clean yet. {percent}.")
   expect said.ends_with(
     "% of the paint was left after 1 refill. Dried paint alone is 15.7%, so knead where the print is darkest."
@@ -395,7 +300,7 @@ test "the panel counts everything as it's squeezed, drained, refilled and stampe
   tab.click("New sponge")
   tab.click("New sponge")
   wait(300ms)
-  expect tab.has_text(css(".verdict"), "Nothing is stamped yet.") and figures(tab)[2] == (0, 0)
+  expect status(tab).contains("Nothing is stamped yet.") and figures(tab)[2] == (0, 0)
 }
 
 test "the panel counts the stamps that land, and says when further ones set no record" {
@@ -406,31 +311,29 @@ test "the panel counts the stamps that land, and says when further ones set no r
 
   tab.press("p")
   for stamps in 1..=3 {
-    expect tab.count(css(".verdict small")) == 0
+    expect notices(tab).is_empty()
     tab.press("s")
     wait(9s)
-    expect tab.texts(css(".score dd")) == ["0", "{stamps}", "–"]
+    expect score(tab) == Score { stamps }
   }
 
   notice = "This sponge has had its 3 stamps, so further ones set no record."
-  expect tab.texts(css(".verdict small")) == [notice]
+  expect notices(tab) == [notice]
 
   tab.press("r")
   wait(300ms)
-  expect tab.texts(css(".score dd")) == ["1", "3", "–"] and tab.is_visible(notice)
+  expect score(tab) == Score { refills: 1, stamps: 3 } and tab.is_visible(notice)
 
   tab.press("n")
   wait(300ms)
-  expect tab.texts(css(".score dd")) == ["0", "0", "–"] and not tab.is_visible(notice)
+  expect score(tab) == Score {} and not tab.is_visible(notice)
 }
-
-const helped_notice = "The demonstration helped, so this try can't set a record. Another try can."
 
 test "taking over from the demonstration is told at once that this try can't set a record" {
   set_time_limit(5m)
   tab = open_room()
   wait(11s)
-  expect tab.has_text(css(".verdict"), "You're watching") and not tab.is_visible(helped_notice)
+  expect is_watching(tab) and not tab.is_visible(helped_notice)
 
   tab.press("3")
   wait(200ms)
@@ -438,7 +341,7 @@ test "taking over from the demonstration is told at once that this try can't set
 
   tab.press("n")
   wait(200ms)
-  expect not tab.is_visible(helped_notice) and tab.texts(css(".score dd")) == ["0", "0", "–"]
+  expect not tab.is_visible(helped_notice) and score(tab) == Score {}
 }
 
 test "the panel shows a record, and doesn't take it back when the demonstration is watched" {
@@ -457,19 +360,19 @@ test "the panel shows a record, and doesn't take it back when the demonstration 
 
   tab.press("s")
   wait(6s)
-  said = tab.texts(css(".verdict"))[0]
+  said = status(tab)
   expect said.starts_with("Masterful.") and said.ends_with("after 1 refill.")
-  expect tab.texts(css(".score dd")) == ["1", "1", "1"]
+  expect score(tab) == Score { refills: 1, stamps: 1, best: 1 }
 
   tab.press("w")
   wait(300ms)
-  expect tab.texts(css(".verdict")) == [said]
+  expect status(tab) == said
 
   // A stamp that comes after its help is another matter.
   tab.press("s")
   wait(6s)
-  expect tab.has_text(css(".verdict"), "refills. The demonstration helped, so it's no record.")
-  expect tab.texts(css(".score dd")) == ["2", "2", "1"]
+  expect status(tab).contains("refills. The demonstration helped, so it's no record.")
+  expect score(tab) == Score { refills: 2, stamps: 2, best: 1 }
 }
 
 test "a finger on the canvas takes over from the demonstration, and a second finger is ignored" {
@@ -478,15 +381,14 @@ test "a finger on the canvas takes over from the demonstration, and a second fin
   wait(100ms)
   tab.click("Watch")
   wait(300ms)
-  expect tab.has_text(css(".verdict"), "You're watching")
+  expect is_watching(tab)
   tab.finger_down(css("canvas"), 60.0 * scale, 70.0 * scale)
   wait(100ms)
   tab.finger_down(css("canvas"), 103.0 * scale, 20.0 * scale, finger: 2)
   tab.finger_up(finger: 2)
   wait(1200ms)
-  draw(tab)
-  expect tab.has_text(css(".verdict"), "Nothing is stamped yet.")
-    and tab.texts(css(".score dd"))[0] == "0"
+  draw_frames(tab)
+  expect status(tab).contains("Nothing is stamped yet.") and score(tab).refills == 0
   expect is_glove(color_in_room(tab, 60.0, 76.0)) and tab.is_visible(helped_notice)
 }
 
@@ -494,7 +396,7 @@ test "the pointer finds the plug where it's drawn, in a window of another shape"
   set_time_limit(5m)
   tab = open_room()
   tab.resize(1100, 396)
-  draw(tab)
+  draw_frames(tab)
 
   // The room fills the canvas's height at the usual scale, and has a margin at each side.
   canvas = tab.bounding_box(css("canvas"))
@@ -531,9 +433,6 @@ test "the bench under the plug isn't the plug, to the cursor or to a click" {
   }
 }
 
-// Unlike the tiles, even the brass's darkest side is more red than green.
-fn is_warm(color: TestColor) -> Bool { color.r > color.g }
-
 fn shows_tap_cursor(tab: BrowserTab, at: Point) -> Bool {
   point_at(tab, at.x, at.y)
   wait(40ms)
@@ -544,7 +443,7 @@ test "the cursor shows the tap up to two units from its brass as it's drawn, pip
   set_time_limit(5m)
   tab = open_room()
   tab.resize(1100, 396)
-  draw(tab)
+  draw_frames(tab)
   margin = room.point((tab.bounding_box(css("canvas")).width / scale - room.width) / 2.0, 0.0)
 
   // Each of these goes from bare wall straight at the spout, the neck, the handle or the pipe.
@@ -573,7 +472,7 @@ test "the panel's figures are the ledger's, and each number key squeezes its own
   for k, along in key_places {
     tab.press("{k + 1}")
     wait(1200ms)
-    draw(tab)
+    draw_frames(tab)
 
     // The thumb is wide enough to cover both of these only if it's under that part.
     x = 60.0 + along
@@ -605,14 +504,13 @@ test "the game is still there after the GPU has been lost" {
   drained = figures(tab)[2].0
   tab.lose_gpu(missing_for: 1s)
   wait(3s)
-  draw(tab)
+  draw_frames(tab)
   expect tab.is_visible("Plug") and figures(tab)[2].0 > drained > 0
   expect is_brass(color_in_room(tab, 103.0, 22.0))
 }
 
 test "a browser with no WebGPU is told so" {
-  tab = open_blank_tab()
-  tab.visit("/")
+  tab = open_room(has_gpu: false)
   expect tab.is_visible("This page needs WebGPU.")
 }
 
@@ -626,7 +524,7 @@ test "a press on the tap is a refill, even if the sponge was let go in the same 
   tab.pointer_up()
   click_at(tab, 103.0, 20.0)
   wait(300ms)
-  expect tab.texts(css(".score dd")) == ["1", "0", "–"]
+  expect score(tab) == Score { refills: 1 }
 }
 
 test "every click on the plug counts once, however the clicks fall between the frames" {
@@ -660,7 +558,7 @@ test "holding S down uses one stamp" {
   tab.key_repeat("s")
   tab.key_up("s")
   wait(13s)
-  expect tab.texts(css(".score dd")) == ["0", "1", "–"]
+  expect score(tab) == Score { stamps: 1 }
 }
 
 // Whether a key that's held down does anything more, on a sponge that came after it went down.
@@ -701,20 +599,11 @@ fn questions(tab: BrowserTab) -> List<Text> { tab.texts(css(".question")) }
 // Each sponge begins with its own amount of paint.
 fn has_first_sponge(tab: BrowserTab) -> Bool { figures(tab)[4].1 == World(1).stain }
 
-fn is_watching(tab: BrowserTab) -> Bool { tab.has_text(css(".verdict"), "You're watching") }
-
-fn open_squeezed() -> BrowserTab {
-  tab = open_room()
-  wait(100ms)
-  tab.press("3")
-  wait(2500ms)
-  tab
-}
-
 test "Watch asks first, and starts if it's pressed again in two seconds but not in five" {
   set_time_limit(5m)
   (pause, is_in_time) = each((2s, true), (5s, false))
-  tab = open_squeezed()
+  tab = open_room()
+  squeeze_once(tab)
   tab.press("w")
   wait(200ms)
   expect questions(tab) == [watch_question] and not is_watching(tab)
@@ -737,18 +626,19 @@ test "an order between two presses of N keeps the sponge, and one more press rep
   }
 
   wait(400ms)
-  expect has_first_sponge(tab) and tab.texts(css(".score dd"))[0] == "1"
+  expect has_first_sponge(tab) and score(tab).refills == 1
   expect questions(tab) == [sponge_question] and figures(tab)[0].0 < 160_000
 
   tab.press("n")
   wait(200ms)
-  expect not has_first_sponge(tab) and tab.texts(css(".score dd"))[0] == "0"
+  expect not has_first_sponge(tab) and score(tab).refills == 0
   expect questions(tab).is_empty()
 }
 
 test "holding N down doesn't answer, and W then asks a question of its own" {
   set_time_limit(5m)
-  tab = open_squeezed()
+  tab = open_room()
+  squeeze_once(tab)
   tab.key_down("n")
   for _ in 0..20 {
     wait(100ms)
@@ -777,7 +667,8 @@ test "the buttons ask too, and stay where they are for the second press" {
   set_time_limit(5m)
   (button, question) =
     each(("New sponge", sponge_question), ("Try again", work_question), ("Watch", watch_question))
-  tab = open_squeezed()
+  tab = open_room()
+  squeeze_once(tab)
   place = tab.bounding_box(button)
   tab.click(button)
   wait(200ms)
@@ -795,7 +686,8 @@ test "the buttons ask too, and stay where they are for the second press" {
 
 test "a press in the room withdraws the question, even in the same frame as the next N" {
   set_time_limit(5m)
-  tab = open_squeezed()
+  tab = open_room()
+  squeeze_once(tab)
   tab.press("n")
   wait(200ms)
   click_at(tab, 20.0, 20.0)
@@ -819,7 +711,8 @@ type Stall = slow_machine | hidden_tab | lost_gpu
 test "the four seconds are the player's own, however the world is held up" {
   set_time_limit(5m)
   stall = each(Stall.all)
-  tab = open_squeezed()
+  tab = open_room()
+  squeeze_once(tab)
   tab.press("n")
   wait(200ms)
   match stall {
@@ -837,7 +730,8 @@ test "the four seconds are the player's own, however the world is held up" {
 
 test "holding Enter down on a button doesn't answer, and pressing it again does" {
   set_time_limit(5m)
-  tab = open_squeezed()
+  tab = open_room()
+  squeeze_once(tab)
   tab.focus("New sponge")
   tab.key_down("enter")
   for _ in 0..5 {
@@ -857,7 +751,6 @@ test "holding Enter down on a button doesn't answer, and pressing it again does"
 // ## Trying again
 
 const work_question = "You'd lose your work on this sponge. Press Try again or T again to go on."
-const no_verdict = "Nothing is stamped yet. The paper shows paint that the foam hides."
 
 test "T is in the list of keys, and brings back the opening figures and the plug" {
   set_time_limit(10m)
@@ -875,14 +768,14 @@ test "T is in the list of keys, and brings back the opening figures and the plug
   expect figures(tab) == opening_figures and tab.is_visible("Unplug")
 
   wait(1m)
-  expect figures(tab) == opening_figures and tab.texts(css(".verdict")) == [no_verdict]
+  expect figures(tab) == opening_figures and status(tab) == no_verdict
   tab.click(css("summary"))
   expect tab.texts(css("details"))[0].contains("Try again T")
 }
 
 // Which of the first sponge's pores have left a dark mark on the paper.
 fn dark_pores(tab: BrowserTab) -> List<Bool> {
-  draw(tab)
+  draw_frames(tab)
   World(1).sponge.foam.pores.map(pore => {
     is_dark(color_in_room(tab, paper.center.x + pore.at.x, paper.center.y + pore.at.y))
   })
@@ -900,20 +793,18 @@ test "Try again after three stamps gives blank paper, and then the same spots an
     wait(9s)
   }
 
-  expect first_print.has(true) and tab.count(css(".verdict small")) == 1
+  expect first_print.has(true) and notices(tab).size == 1
   tab.click("Try again")
   wait(200ms)
-  draw(tab)
-  expect tab.texts(css(".score dd")) == ["0", "0", "–"]
-  expect tab.texts(css(".verdict")) == [no_verdict]
+  draw_frames(tab)
+  expect score(tab) == Score {}
+  expect status(tab) == no_verdict
   expect count_colors(tab, (16, 22), (52, 22), is_white) == 19
 
   tab.press("s")
   wait(9s)
-  said = "Not clean yet. 100.0% of the paint was left after 0 refills."
-  expect tab.texts(css(".verdict"))
-    == ["{said} Dried paint alone is 15.7%, so knead where the print is darkest."]
-  expect tab.texts(css(".score dd")) == ["0", "1", "–"] and dark_pores(tab) == first_print
+  expect status(tab) == unrinsed_verdict
+  expect score(tab) == Score { stamps: 1 } and dark_pores(tab) == first_print
 }
 
 test "T stops the demonstration, and takes away the notice that it helped" {
@@ -927,12 +818,13 @@ test "T stops the demonstration, and takes away the notice that it helped" {
 
   tab.press("t")
   wait(10s)
-  expect figures(tab) == opening_figures and tab.texts(css(".verdict")) == [no_verdict]
+  expect figures(tab) == opening_figures and status(tab) == no_verdict
 }
 
 test "holding T down only asks about a sponge that's at stake, and pressing it again answers" {
   set_time_limit(5m)
-  tab = open_squeezed()
+  tab = open_room()
+  squeeze_once(tab)
   tab.key_down("t")
   for _ in 0..5 {
     wait(100ms)
@@ -941,7 +833,7 @@ test "holding T down only asks about a sponge that's at stake, and pressing it a
 
   tab.key_up("t")
   wait(200ms)
-  expect questions(tab) == [work_question] and figures(tab)[1].1 > 0
+  expect questions(tab) == [work_question] and grains_in_basin(tab) > 0
 
   tab.press("t")
   wait(200ms)
@@ -964,7 +856,7 @@ test "the same keys at the same moments end with the same panel, in every try" {
   set_time_limit(10m)
   tab = open_room()
   first = play_short_try(tab)
-  expect tab.texts(css(".score dd")) == ["0", "1", "–"]
+  expect score(tab) == Score { stamps: 1 }
   for _ in 0..2 {
     for _ in 0..2 { tab.press("t") }
     expect play_short_try(tab) == first
@@ -984,9 +876,7 @@ test "all six buttons show their whole labels, and none overlaps another" {
   boxes = labels.map(label => tab.bounding_box(label))
   for k, box in boxes {
     expect not tab.overflows_horizontally(labels[k]) and box.height == boxes[0].height
-    for earlier in boxes[..k] {
-      expect earlier.x + earlier.width <= box.x or earlier.y + earlier.height <= box.y
-    }
+    for earlier in boxes[..k] { expect comes_before(earlier, box) }
   }
 }
 
@@ -994,39 +884,18 @@ test "all six buttons show their whole labels, and none overlaps another" {
 
 const papers_middle = point(34.0, 21.5)
 
-// It takes two thirds of a second.
-fn drag(tab: BrowserTab, from: Point, to: Point) {
-  for frame in 1..=42 {
-    at = from.mix(to, F64(frame) / 42.0)
-    point_at(tab, at.x, at.y)
-    wait(16ms)
-  }
-}
-
-// On a fresh page, this presses in one place and drags to another, and doesn't let go.
-fn open_dragged(from: Point, to: Point) -> BrowserTab {
-  tab = open_room()
-  wait(100ms)
-  point_at(tab, from.x, from.y)
-  tab.pointer_down()
-  drag(tab, from, to)
-  tab
-}
-
-fn stamps(tab: BrowserTab) -> Text { tab.texts(css(".score dd"))[1] }
-
-fn grains_in_basin(tab: BrowserTab) -> Int { figures(tab)[1].1 }
-
 test "a sponge that's held on the paper is stamped, even with the pointer far past it" {
   set_time_limit(5m)
-  tab = open_dragged(point(78.0, 71.0), each(papers_middle, point(1.0, 1.0)))
+  tab = open_room()
+  press_and_drag(tab, point(78.0, 71.0), each(papers_middle, point(1.0, 1.0)))
   wait(5s)
-  expect stamps(tab) == "1" and grains_in_basin(tab) < 100_000
+  expect score(tab).stamps == 1 and grains_in_basin(tab) < 100_000
 }
 
 test "a tremble at the paper leaves the count at one stamp" {
   set_time_limit(5m)
-  tab = open_dragged(point(60.0, 71.0), point(34.0, 30.0))
+  tab = open_room()
+  press_and_drag(tab, point(60.0, 71.0), point(34.0, 30.0))
   wait(4s)
   for _ in 0..2 {
     point_at(tab, 34.0, 30.5)
@@ -1035,25 +904,22 @@ test "a tremble at the paper leaves the count at one stamp" {
     wait(1500ms)
   }
 
-  expect stamps(tab) == "1" and tab.count(css(".verdict small")) == 0
+  expect score(tab).stamps == 1 and notices(tab).is_empty()
 }
 
 test "the key 3 squeezes a sponge that was let go at the paper a frame before" {
   set_time_limit(5m)
-  tab = open_dragged(point(60.0, 71.0), papers_middle)
+  tab = open_room()
+  press_and_drag(tab, point(60.0, 71.0), papers_middle)
   wait(5s)
   tab.pointer_up()
   wait(16ms)
   tab.press("3")
   wait(5s)
-  expect stamps(tab) == "1" and grains_in_basin(tab) > 300_000
+  expect score(tab).stamps == 1 and grains_in_basin(tab) > 300_000
 }
 
 // ## Seeing the question
-
-fn are_apart(a: BoundingBox, b: BoundingBox) -> Bool {
-  a.x + a.width <= b.x or b.x + b.width <= a.x or a.y + a.height <= b.y or b.y + b.height <= a.y
-}
 
 // Pointing at a place fails if something else is in front of it, unless that's a tooltip.
 fn expect_in_sight(tab: BrowserTab, question: Str, window: (Int, Int)) {
@@ -1070,7 +936,8 @@ fn expect_in_sight(tab: BrowserTab, question: Str, window: (Int, Int)) {
 test "each question is in sight from the bottom of the list of keys, and can be answered there" {
   set_time_limit(5m)
   window = each((1280, 720), (390, 800))
-  tab = open_squeezed()
+  tab = open_room()
+  squeeze_once(tab)
   tab.resize(window.0, window.1)
   tab.click(css("summary"))
   tab.scroll_by(css("aside"), 0.0, 5000.0)
@@ -1090,12 +957,13 @@ test "each question is in sight from the bottom of the list of keys, and can be 
 
 test "a question shows while the GPU is lost, and goes in time with nothing lost" {
   set_time_limit(5m)
-  tab = open_squeezed()
+  tab = open_room()
+  squeeze_once(tab)
   tab.lose_gpu(missing_for: 6s)
   wait(100ms)
   tab.press("t")
   wait(200ms)
-  expect_in_sight(tab, work_question, (480, 800))
+  expect_in_sight(tab, work_question, usual_window)
 
   wait(5s)
   expect questions(tab).is_empty()
@@ -1103,9 +971,9 @@ test "a question shows while the GPU is lost, and goes in time with nothing lost
   expect has_first_sponge(tab) and grains_in_basin(tab) > 0
 }
 
-// The sponge is at stake and the list of keys is open. The frames are few, to be quick.
-fn open_at_stake(window: (Int, Int)) -> BrowserTab {
-  tab = open_room()
+// This puts the sponge at stake, and opens the list of keys so that the panel is long enough to
+// scroll. The frames are few, to be quick.
+fn prepare_to_ask(tab: BrowserTab, window: (Int, Int)) {
   tab.set_frame_rate(10)
   wait(200ms)
   click_at(tab, 60.0, 70.0)
@@ -1113,7 +981,6 @@ fn open_at_stake(window: (Int, Int)) -> BrowserTab {
   tab.resize(window.0, window.1)
   tab.scroll_by(css("aside"), 0.0, -5000.0)
   wait(200ms)
-  tab
 }
 
 const windows = [(1280, 720), (390, 800), (667, 300), (320, 480)]
@@ -1121,7 +988,8 @@ const windows = [(1280, 720), (390, 800), (667, 300), (320, 480)]
 test "in any window, however it's scrolled, a key's question is in sight" {
   set_time_limit(10m)
   window = each(windows)
-  tab = open_at_stake(window)
+  tab = open_room()
+  prepare_to_ask(tab, window)
   for distance in [0.0, 40.0, 80.0, 160.0, 160.0, 5000.0] {
     tab.scroll_by(css("aside"), 0.0, distance)
     for (key, question) in [("n", sponge_question), ("t", work_question)] {
@@ -1135,7 +1003,8 @@ test "in any window, however it's scrolled, a key's question is in sight" {
 test "wherever a button has been scrolled to, its question is in sight and leaves it uncovered" {
   set_time_limit(10m)
   window = each(windows)
-  tab = open_at_stake(window)
+  tab = open_room()
+  prepare_to_ask(tab, window)
   panel = tab.bounding_box(css("aside"))
   for share in [0.0, 0.5, 1.0] {
     for (button, question) in [("Try again", work_question), ("Watch", watch_question)] {
@@ -1157,7 +1026,8 @@ test "wherever a button has been scrolled to, its question is in sight and leave
 
 test "a tooltip never covers a question, and is back once that has gone" {
   set_time_limit(5m)
-  tab = open_at_stake((1280, 720))
+  tab = open_room()
+  prepare_to_ask(tab, (1280, 720))
   tab.press("t")
   wait(300ms)
   tab.hover("Try again")
@@ -1176,12 +1046,8 @@ type Touch = nothing | click | press | canceled
 test "with no GPU, whatever the pointer did first, an order asks at once and can be answered" {
   set_time_limit(10m)
   (gpu, touch) = (each(Gpu.all), each(Touch.all))
-  tab = open_blank_tab()
-  if gpu == :lost { tab.add_gpu() }
-  tab.resize(480, 800)
-  tab.visit("/")
+  tab = open_room(has_gpu: gpu == :lost)
   if gpu == :lost {
-    tab.set_gpu_drawing(false)
     wait(100ms)
     tab.lose_gpu(missing_for: 1m)
   }
@@ -1194,7 +1060,7 @@ test "with no GPU, whatever the pointer did first, an order asks at once and can
   for (key, question) in [("n", sponge_question), ("t", work_question)] {
     tab.press(key)
     wait(200ms)
-    expect_in_sight(tab, question, (480, 800))
+    expect_in_sight(tab, question, usual_window)
   }
 
   // Once the try has begun again, nothing is at stake.
