@@ -2,6 +2,7 @@
 // picture. Places are in the room's units.
 import test_tabs { BoundingBox, BrowserTab, TestColor, css, open_blank_tab, wait }
 import ./room { Point }
+import ./world { World }
 
 // ## Opening it
 
@@ -72,6 +73,15 @@ pub const unrinsed_verdict = "Not clean yet. 100.0% of the paint was left after 
 pub const helped_notice =
   "The demonstration helped, so this try can't set a record. Another try can."
 
+pub const sponge_question =
+  "You'd lose this sponge and your work on it. Press New sponge or N again to go on."
+
+pub const work_question =
+  "You'd lose your work on this sponge. Press Try again or T again to go on."
+
+pub const watch_question =
+  "This sponge would lose its chance of a record. Press Watch or W again to go on."
+
 pub data Score { refills: Int = 0, stamps: Int = 0, best: Int? = none }
 
 pub fn score(tab: BrowserTab) -> Score {
@@ -97,6 +107,8 @@ pub fn status(tab: BrowserTab) -> Text {
 
 pub fn notices(tab: BrowserTab) -> List<Text> { tab.texts(css(".verdict small")) }
 
+pub fn questions(tab: BrowserTab) -> List<Text> { tab.texts(css(".question")) }
+
 pub fn is_watching(tab: BrowserTab) -> Bool { status(tab).contains("You're watching") }
 
 // The water and the paint in the sponge, the basin, the drain and the paper, and then their supply.
@@ -106,6 +118,9 @@ pub fn figures(tab: BrowserTab) -> List<(Int, Int)> {
 }
 
 pub fn grains_in_basin(tab: BrowserTab) -> Int { figures(tab)[1].1 }
+
+// Each sponge begins with its own amount of paint.
+pub fn has_first_sponge(tab: BrowserTab) -> Bool { figures(tab)[4].1 == World(1).stain }
 
 pub fn is_balanced(rows: [(Int, Int)]) -> Bool {
   (rows[..4].sum(row => row.0), rows[..4].sum(row => row.1)) == rows[4]
