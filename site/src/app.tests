@@ -1,3 +1,5 @@
+// These play on the page, and read its panel. asking.tests has its questions, and
+// draw/picture.tests has its picture.
 import test_tabs { BrowserTab, becomes_true, css, wait }
 import ./fixtures { key_places, opening_figures }
 import ./page_helpers {
@@ -11,6 +13,31 @@ import ./room { Point, point }
 import ./world { World }
 
 with test_tabs
+
+const papers_middle = point(34.0, 21.5)
+
+// ## The panel
+
+test "the panel's figures are the ledger's, and each number key squeezes its own part" {
+  set_time_limit(10m)
+  tab = open_room()
+  wait(300ms)
+  tally = World(1).ledger.tally()
+  mixes = [tally.sponge, tally.basin, tally.drain, tally.paper, tally.supplied]
+  expect figures(tab) == mixes.map(mix => (Int(mix.water), mix.rose + mix.indigo + mix.teal))
+
+  for k, along in key_places {
+    tab.press("{k + 1}")
+    wait(1200ms)
+    draw_frames(tab)
+
+    // The thumb is wide enough to cover both of these only if it's under that part.
+    x = 60.0 + along
+    expect is_glove(color_in_room(tab, x - 6.0, 76.0))
+      and is_glove(color_in_room(tab, x + 6.0, 76.0))
+    wait(1s)
+  }
+}
 
 test "the panel counts everything as it's squeezed, drained, refilled and stamped" {
   set_time_limit(5m)
@@ -82,21 +109,6 @@ test "the panel counts the stamps that land, and says when further ones set no r
   expect score(tab) == Score {} and not tab.is_visible(notice)
 }
 
-test "taking over from the demonstration is told at once that this try can't set a record" {
-  set_time_limit(5m)
-  tab = open_room()
-  wait(11s)
-  expect is_watching(tab) and not tab.is_visible(helped_notice)
-
-  tab.press("3")
-  wait(200ms)
-  expect tab.is_visible(helped_notice)
-
-  tab.press("n")
-  wait(200ms)
-  expect not tab.is_visible(helped_notice) and score(tab) == Score {}
-}
-
 test "the panel shows a record, and doesn't take it back when the demonstration is watched" {
   set_time_limit(60m)
   tab = open_room()
@@ -128,22 +140,24 @@ test "the panel shows a record, and doesn't take it back when the demonstration 
   expect score(tab) == Score { refills: 2, stamps: 2, best: 1 }
 }
 
-test "a finger on the canvas takes over from the demonstration, and a second finger is ignored" {
+test "all six buttons show their whole labels, and none overlaps another" {
   set_time_limit(5m)
   tab = open_room()
-  wait(100ms)
-  tab.click("Watch")
-  wait(300ms)
-  expect is_watching(tab)
-  tab.finger_down(css("canvas"), 60.0 * scale, 70.0 * scale)
-  wait(100ms)
-  tab.finger_down(css("canvas"), 103.0 * scale, 20.0 * scale, finger: 2)
-  tab.finger_up(finger: 2)
-  wait(1200ms)
-  draw_frames(tab)
-  expect status(tab).contains("Nothing is stamped yet.") and score(tab).refills == 0
-  expect is_glove(color_in_room(tab, 60.0, 76.0)) and tab.is_visible(helped_notice)
+  tab.resize(each(1280, 390), 800)
+  wait(200ms)
+  labels: List<Text> = ["Unplug", "Refill", "Stamp", "New sponge", "Try again", "Watch"]
+  expect tab.texts(css(".buttons button")) == labels
+  expect not tab.overflows_horizontally(css("aside"))
+  expect not tab.overflows_horizontally(css("html"))
+
+  boxes = labels.map(label => tab.bounding_box(label))
+  for k, box in boxes {
+    expect not tab.overflows_horizontally(labels[k]) and box.height == boxes[0].height
+    for earlier in boxes[..k] { expect comes_before(earlier, box) }
+  }
 }
+
+// ## The pointer
 
 test "the pointer finds the plug where it's drawn, in a window of another shape" {
   set_time_limit(5m)
@@ -186,6 +200,28 @@ test "the bench under the plug isn't the plug, to the cursor or to a click" {
   }
 }
 
+test "every click on the plug counts once, however the clicks fall between the frames" {
+  set_time_limit(10m)
+  tab = open_room()
+  wait(100ms)
+  point_at(tab, 60.0, 86.5)
+  var is_unplugged = false
+
+  // Each bit of `waits` says whether a frame passes after one of the presses or the releases.
+  for clicks in 1..=2 {
+    for waits in 0..(1 << (2 * clicks - 1)) {
+      for turn in 0..2 * clicks {
+        if turn % 2 == 0 { tab.pointer_down() } else { tab.pointer_up() }
+        if (waits >> turn) % 2 == 1 { wait(17ms) }
+      }
+
+      wait(300ms)
+      if clicks == 1 { is_unplugged = not is_unplugged }
+      expect tab.is_visible(if is_unplugged { "Plug" } else { "Unplug" })
+    }
+  }
+}
+
 fn shows_tap_cursor(tab: BrowserTab, at: Point) -> Bool {
   point_at(tab, at.x, at.y)
   wait(40ms)
@@ -214,25 +250,17 @@ test "the cursor shows the tap up to two units from its brass as it's drawn, pip
   }
 }
 
-test "the panel's figures are the ledger's, and each number key squeezes its own part" {
-  set_time_limit(10m)
+test "a press on the tap is a refill, even if the sponge was let go in the same frame" {
+  set_time_limit(5m)
   tab = open_room()
+  wait(100ms)
+  point_at(tab, 60.0, 70.0)
+  tab.pointer_down()
+  wait(100ms)
+  tab.pointer_up()
+  click_at(tab, 103.0, 20.0)
   wait(300ms)
-  tally = World(1).ledger.tally()
-  mixes = [tally.sponge, tally.basin, tally.drain, tally.paper, tally.supplied]
-  expect figures(tab) == mixes.map(mix => (Int(mix.water), mix.rose + mix.indigo + mix.teal))
-
-  for k, along in key_places {
-    tab.press("{k + 1}")
-    wait(1200ms)
-    draw_frames(tab)
-
-    // The thumb is wide enough to cover both of these only if it's under that part.
-    x = 60.0 + along
-    expect is_glove(color_in_room(tab, x - 6.0, 76.0))
-      and is_glove(color_in_room(tab, x + 6.0, 76.0))
-    wait(1s)
-  }
+  expect score(tab) == Score { refills: 1 }
 }
 
 test "a touch that's canceled lets go of the sponge" {
@@ -248,59 +276,7 @@ test "a touch that's canceled lets go of the sponge" {
   expect figures(tab)[0].0 > full * 95 / 100
 }
 
-test "the game is still there after the GPU has been lost" {
-  set_time_limit(5m)
-  tab = open_room()
-  wait(100ms)
-  tab.click("Unplug")
-  wait(500ms)
-  drained = figures(tab)[2].0
-  tab.lose_gpu(missing_for: 1s)
-  wait(3s)
-  draw_frames(tab)
-  expect tab.is_visible("Plug") and figures(tab)[2].0 > drained > 0
-  expect is_brass(color_in_room(tab, 103.0, 22.0))
-}
-
-test "a browser with no WebGPU is told so" {
-  tab = open_room(has_gpu: false)
-  expect tab.is_visible("This page needs WebGPU.")
-}
-
-test "a press on the tap is a refill, even if the sponge was let go in the same frame" {
-  set_time_limit(5m)
-  tab = open_room()
-  wait(100ms)
-  point_at(tab, 60.0, 70.0)
-  tab.pointer_down()
-  wait(100ms)
-  tab.pointer_up()
-  click_at(tab, 103.0, 20.0)
-  wait(300ms)
-  expect score(tab) == Score { refills: 1 }
-}
-
-test "every click on the plug counts once, however the clicks fall between the frames" {
-  set_time_limit(10m)
-  tab = open_room()
-  wait(100ms)
-  point_at(tab, 60.0, 86.5)
-  var is_unplugged = false
-
-  // Each bit of `waits` says whether a frame passes after one of the presses or the releases.
-  for clicks in 1..=2 {
-    for waits in 0..(1 << (2 * clicks - 1)) {
-      for turn in 0..2 * clicks {
-        if turn % 2 == 0 { tab.pointer_down() } else { tab.pointer_up() }
-        if (waits >> turn) % 2 == 1 { wait(17ms) }
-      }
-
-      wait(300ms)
-      if clicks == 1 { is_unplugged = not is_unplugged }
-      expect tab.is_visible(if is_unplugged { "Plug" } else { "Unplug" })
-    }
-  }
-}
+// ## The keys
 
 test "holding S down uses one stamp" {
   set_time_limit(5m)
@@ -337,6 +313,77 @@ test "a key that's held down gives its order once, unless it's a squeeze" {
     expect "{command.keys} {does_repeat(tab, command.keys)}"
       == "{command.keys} {command.id is :squeeze(_)}"
   }
+}
+
+// ## Stamping by hand
+
+test "a sponge that's held on the paper is stamped, even with the pointer far past it" {
+  set_time_limit(5m)
+  tab = open_room()
+  press_and_drag(tab, point(78.0, 71.0), each(papers_middle, point(1.0, 1.0)))
+  wait(5s)
+  expect score(tab).stamps == 1 and grains_in_basin(tab) < 100_000
+}
+
+test "a tremble at the paper leaves the count at one stamp" {
+  set_time_limit(5m)
+  tab = open_room()
+  press_and_drag(tab, point(60.0, 71.0), point(34.0, 30.0))
+  wait(4s)
+  for _ in 0..2 {
+    point_at(tab, 34.0, 30.5)
+    wait(50ms)
+    point_at(tab, 34.0, 30.0)
+    wait(1500ms)
+  }
+
+  expect score(tab).stamps == 1 and notices(tab).is_empty()
+}
+
+test "the key 3 squeezes a sponge that was let go at the paper a frame before" {
+  set_time_limit(5m)
+  tab = open_room()
+  press_and_drag(tab, point(60.0, 71.0), papers_middle)
+  wait(5s)
+  tab.pointer_up()
+  wait(16ms)
+  tab.press("3")
+  wait(5s)
+  expect score(tab).stamps == 1 and grains_in_basin(tab) > 300_000
+}
+
+// ## The demonstration
+
+test "taking over from the demonstration is told at once that this try can't set a record" {
+  set_time_limit(5m)
+  tab = open_room()
+  wait(11s)
+  expect is_watching(tab) and not tab.is_visible(helped_notice)
+
+  tab.press("3")
+  wait(200ms)
+  expect tab.is_visible(helped_notice)
+
+  tab.press("n")
+  wait(200ms)
+  expect not tab.is_visible(helped_notice) and score(tab) == Score {}
+}
+
+test "a finger on the canvas takes over from the demonstration, and a second finger is ignored" {
+  set_time_limit(5m)
+  tab = open_room()
+  wait(100ms)
+  tab.click("Watch")
+  wait(300ms)
+  expect is_watching(tab)
+  tab.finger_down(css("canvas"), 60.0 * scale, 70.0 * scale)
+  wait(100ms)
+  tab.finger_down(css("canvas"), 103.0 * scale, 20.0 * scale, finger: 2)
+  tab.finger_up(finger: 2)
+  wait(1200ms)
+  draw_frames(tab)
+  expect status(tab).contains("Nothing is stamped yet.") and score(tab).refills == 0
+  expect is_glove(color_in_room(tab, 60.0, 76.0)) and tab.is_visible(helped_notice)
 }
 
 // ## Trying again
@@ -433,58 +480,23 @@ test "the same keys at the same moments end with the same panel, in every try" {
   }
 }
 
-test "all six buttons show their whole labels, and none overlaps another" {
-  set_time_limit(5m)
-  tab = open_room()
-  tab.resize(each(1280, 390), 800)
-  wait(200ms)
-  labels: List<Text> = ["Unplug", "Refill", "Stamp", "New sponge", "Try again", "Watch"]
-  expect tab.texts(css(".buttons button")) == labels
-  expect not tab.overflows_horizontally(css("aside"))
-  expect not tab.overflows_horizontally(css("html"))
+// ## With no GPU
 
-  boxes = labels.map(label => tab.bounding_box(label))
-  for k, box in boxes {
-    expect not tab.overflows_horizontally(labels[k]) and box.height == boxes[0].height
-    for earlier in boxes[..k] { expect comes_before(earlier, box) }
-  }
+test "a browser with no WebGPU is told so" {
+  tab = open_room(has_gpu: false)
+  expect tab.is_visible("This page needs WebGPU.")
 }
 
-// ## Stamping by hand
-
-const papers_middle = point(34.0, 21.5)
-
-test "a sponge that's held on the paper is stamped, even with the pointer far past it" {
+test "the game is still there after the GPU has been lost" {
   set_time_limit(5m)
   tab = open_room()
-  press_and_drag(tab, point(78.0, 71.0), each(papers_middle, point(1.0, 1.0)))
-  wait(5s)
-  expect score(tab).stamps == 1 and grains_in_basin(tab) < 100_000
-}
-
-test "a tremble at the paper leaves the count at one stamp" {
-  set_time_limit(5m)
-  tab = open_room()
-  press_and_drag(tab, point(60.0, 71.0), point(34.0, 30.0))
-  wait(4s)
-  for _ in 0..2 {
-    point_at(tab, 34.0, 30.5)
-    wait(50ms)
-    point_at(tab, 34.0, 30.0)
-    wait(1500ms)
-  }
-
-  expect score(tab).stamps == 1 and notices(tab).is_empty()
-}
-
-test "the key 3 squeezes a sponge that was let go at the paper a frame before" {
-  set_time_limit(5m)
-  tab = open_room()
-  press_and_drag(tab, point(60.0, 71.0), papers_middle)
-  wait(5s)
-  tab.pointer_up()
-  wait(16ms)
-  tab.press("3")
-  wait(5s)
-  expect score(tab).stamps == 1 and grains_in_basin(tab) > 300_000
+  wait(100ms)
+  tab.click("Unplug")
+  wait(500ms)
+  drained = figures(tab)[2].0
+  tab.lose_gpu(missing_for: 1s)
+  wait(3s)
+  draw_frames(tab)
+  expect tab.is_visible("Plug") and figures(tab)[2].0 > drained > 0
+  expect is_brass(color_in_room(tab, 103.0, 22.0))
 }
