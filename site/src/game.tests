@@ -5,6 +5,8 @@ import ./room { Point, point }
 import ./spots { Spot }
 import ./tap
 
+// ## Playing a game, and reading it
+
 fn run(edit game: Game, seconds: Int) {
   for _ in 0..seconds * 60 { game.step(none) }
 }
@@ -13,71 +15,25 @@ fn finish_routine(edit game: Game) {
   while not game.routine.is_done() { game.step(none) }
 }
 
-test "the demonstration starts by itself, and a press takes over from it" {
-  var game = Game(1)
-  for _ in 0..9 * 60 - 1 { game.step(none) }
-  expect not game.report().is_watching
-  run(edit game, 1)
-  expect game.report().is_watching and game.world.hand.grip() is not none
-
-  game.step(Pointer { at: room.point(103.0, 20.0), is_pressed: true })
-  expect game.report().refills == 1
-  run(edit game, 10)
-  expect not game.report().is_watching and game.world.hand.grip() is none
+fn hold_at(edit game: Game, at: Point, steps: Int) {
+  for _ in 0..steps { game.step(Pointer { at, is_pressed: true }) }
 }
 
-test "the demonstration cleans the sponge in three refills, sets no record, and goes on to another" {
-  set_time_limit(5m)
-  seed = each(1..=3)
-  var game = Game(seed)
-  game.obey(:toggle_watching)
-  while game.report().stamps == 0 { game.step(none) }
-  halfway = game.world.ledger.dried_grains()
-  while game.report().refills == 1 { game.step(none) }
-  expect game.world.ledger.dried_grains() < halfway / 5
-
-  finish_routine(edit game)
-  expect game.report().verdict is some(verdict) and verdict.is_clean() and verdict.refills == 3
-  expect game.report().fewest_refills is none and game.report().was_stamp_helped
-
-  run(edit game, 1)
-  expect game.report().is_watching and game.report().verdict is none and game.world.seed == seed + 1
+fn squeeze(edit game: Game, along: F64, times: Int) {
+  for _ in 0..times {
+    game.obey(:squeeze(along))
+    finish_routine(edit game)
+  }
 }
 
-test "a player's clean stamp sets a record, which a dirty one and a new sponge leave alone" {
-  set_time_limit(3m)
-  var game = Game(1)
+fn stamp(edit game: Game) {
   game.obey(:stamp)
   finish_routine(edit game)
-  expect game.report().verdict?.tenths_of_a_percent() == 1000
-  expect game.report().fewest_refills is none
-
-  // This rinses for longer than the demonstration does, and so needs a refill less.
-  rinse = routine.rinse() + routine.rinse()
-  refill = routine.wring_and_refill()
-  knead = routine.knead(game.world.spots)
-  game.routine =
-    Routine(knead + rinse + refill + rinse + refill + routine.rinse() + routine.stamp())
-  finish_routine(edit game)
-  expect game.report().fewest_refills == 2
-  game.obey(:new_sponge)
-  expect game.report().refills == 0 and game.report().fewest_refills == 2
 }
 
-test "a key that's held down queues only a few squeezes" {
-  var game = Game(1)
-  for _ in 0..100 { game.obey(:squeeze(0.0)) }
-  expect game.routine.moves_left() == 5
-}
-
-test "the demonstration fills an empty basin before it begins" {
-  var game = Game(1)
-  game.obey(:toggle_plug)
-  run(edit game, 6)
-  game.obey(:toggle_plug)
-  game.obey(:toggle_watching)
-  run(edit game, 7)
-  expect game.report().refills == 1 and game.report().tally.basin.water > 500_000
+fn refill(edit game: Game) {
+  game.obey(:refill)
+  while game.world.plumbing.is_refilling() { game.step(none) }
 }
 
 // Presses the keys 1 to 5 in turn, and leaves each squeeze to finish. This returns the least water
@@ -97,17 +53,37 @@ fn do_rounds(edit game: Game, rounds: Int) -> Int {
   least
 }
 
-fn sponge_water(game: Game) -> Int { game.world.ledger.pores.sum(mix => mix.water) }
+// Six rounds in the basin, and three more over the open drain.
+fn rinse_and_wring(edit game: Game) {
+  _ = do_rounds(edit game, 6)
+  game.obey(:toggle_plug)
+  _ = do_rounds(edit game, 3)
+}
 
-fn stamp(edit game: Game) {
-  game.obey(:stamp)
+fn play_in_one_refill(edit game: Game) {
+  rinse_and_wring(edit game)
+  refill(edit game)
+  rinse_and_wring(edit game)
+  stamp(edit game)
+}
+
+fn rinse_in_two_refills(edit game: Game) {
+  (rinse, change) = (routine.rinse() + routine.rinse(), routine.wring_and_refill())
+  game.routine = Routine(routine.knead(game.world.spots) + rinse + change + rinse + change + rinse)
   finish_routine(edit game)
 }
 
-fn refill(edit game: Game) {
-  game.obey(:refill)
-  while game.world.plumbing.is_refilling() { game.step(none) }
+fn sponge_water(game: Game) -> Int { game.world.ledger.pores.sum(mix => mix.water) }
+
+fn grains_in_basin(game: Game) -> Int { game.report().tally.basin.pigment() }
+
+fn figures(game: Game) -> List<(Int, Int)> {
+  tally = game.report().tally
+  mixes = [tally.sponge, tally.basin, tally.drain, tally.paper, tally.supplied]
+  mixes.map(mix => (Int(mix.water), Int(mix.pigment())))
 }
+
+// ## Rinsing and wringing
 
 // How many of the pores outside the knots have left paint on the paper, out of each hundred.
 fn percent_printed(world: World) -> Int {
@@ -153,20 +129,6 @@ test "one basin isn't enough, however well the sponge is wrung afterward" {
   expect game.report().fewest_refills is none
 }
 
-// Six rounds in the basin, and three more over the open drain.
-fn rinse_and_wring(edit game: Game) {
-  _ = do_rounds(edit game, 6)
-  game.obey(:toggle_plug)
-  _ = do_rounds(edit game, 3)
-}
-
-fn play_in_one_refill(edit game: Game) {
-  rinse_and_wring(edit game)
-  refill(edit game)
-  rinse_and_wring(edit game)
-  stamp(edit game)
-}
-
 test "patient rinsing and wringing clean the sponge in one refill" {
   set_time_limit(5m)
   var game = Game(1)
@@ -177,87 +139,10 @@ test "patient rinsing and wringing clean the sponge in one refill" {
   expect game.report().fewest_refills == 1
 }
 
-test "stamping alone is never masterful, and sets no record" {
-  set_time_limit(10m)
-  var game = Game(1)
-  for _ in 0..40 {
-    stamp(edit game)
-    expect game.report().verdict is some(verdict) and verdict.headline() != "Masterful."
-  }
-
-  expect game.report().stamps == 40 and game.report().fewest_refills is none
-  expect game.report().verdict is some(verdict)
-    and verdict.headline() == "Clean!"
-    and verdict.detail().ends_with("It took 40 stamps, so it's no record.")
-}
-
-fn rinse_in_two_refills(edit game: Game) {
-  (rinse, change) = (routine.rinse() + routine.rinse(), routine.wring_and_refill())
-  game.routine = Routine(routine.knead(game.world.spots) + rinse + change + rinse + change + rinse)
-  finish_routine(edit game)
-}
-
-test "a clean third stamp sets a record, and a clean fourth one doesn't" {
-  set_time_limit(5m)
-  (stamps_first, best) = each((2, some(2)), (3, none))
-  var game = Game(1)
-  for _ in 0..stamps_first { stamp(edit game) }
-  rinse_in_two_refills(edit game)
-  stamp(edit game)
-  expect game.report().verdict is some(verdict)
-    and verdict.headline() == "Clean!"
-    and verdict.refills == 2
-  expect game.report().fewest_refills == best
-  expect game.report().verdict?.detail().ends_with("no record.") == (best is none)
-}
-
-test "a stamp isn't counted if it's pulled away or let go just before it lands" {
-  away = each(
-    Pointer { at: room.point(80.0, 30.0), is_pressed: true },
-    Pointer { at: paper.center, is_pressed: false },
-  )
-  var game = Game(1)
-  game.step(Pointer { at: game.world.sponge.body.center, is_pressed: true })
-  while game.world.hand.flatten() < 0.95 {
-    game.step(Pointer { at: paper.center, is_pressed: true })
-  }
-
-  for _ in 0..120 { game.step(away) }
-  expect game.report().stamps == 0 and game.report().tally.paper.water == 0
-}
-
-test "a stamp that's held on the paper is counted once" {
-  var game = Game(1)
-  game.step(Pointer { at: game.world.sponge.body.center, is_pressed: true })
-  for _ in 0..600 { game.step(Pointer { at: paper.center, is_pressed: true }) }
-  expect game.report().stamps == 1
-}
-
-test "a new sponge can set a record, after one that the demonstration helped with" {
-  set_time_limit(5m)
-  var game = Game(1)
-  run(edit game, 11)
-  game.obey(:squeeze(0.0))
-  expect game.report().was_helped and not game.report().is_watching
-
-  game.obey(:new_sponge)
-  expect not game.report().was_helped and game.report().stamps == 0
-  rinse_in_two_refills(edit game)
-  stamp(edit game)
-  expect game.report().stamps == 1 and game.report().fewest_refills == 2
-}
-
 // ## Dried paint
 
 fn key_for(spot: Spot) -> F64 {
   key_places.min_by(along => (along - spot.middle.x).abs()) else panic("there are five keys")
-}
-
-fn squeeze(edit game: Game, along: F64, times: Int) {
-  for _ in 0..times {
-    game.obey(:squeeze(along))
-    finish_routine(edit game)
-  }
 }
 
 fn dried_in(spot: Spot, game: Game) -> Int {
@@ -346,23 +231,76 @@ test "a player who kneads both spots is masterful by the keys alone, in under fi
   expect game.report().fewest_refills == 1
 }
 
-// ## Orders that are given while the pointer is down
+// ## Stamping by hand
 
-fn hold_at(edit game: Game, at: Point, steps: Int) {
-  for _ in 0..steps { game.step(Pointer { at, is_pressed: true }) }
+// It takes two thirds of a second.
+fn drag(edit game: Game, from: Point, to: Point) {
+  for step in 0..=40 { hold_at(edit game, from.mix(to, F64(step) / 40.0), 1) }
 }
 
-test "a key doesn't turn a press that was dragged over the tap into a refill" {
+// A fresh game in which the sponge was taken at `x`, dragged, and has been held for five seconds.
+fn held_game(x: F64, to: Point) -> Game {
   var game = Game(1)
-  hold_at(edit game, point(100.0, 60.0), 2)
-  hold_at(edit game, tap.spout, 2)
-  game.obey(each(Order.squeeze(0.0), :stamp, :toggle_watching, :new_sponge, :try_again))
-  hold_at(edit game, tap.spout, 2)
-  expect game.report().refills == 0
+  drag(edit game, point(x, 71.0), to)
+  hold_at(edit game, to, 5 * 60)
+  game
+}
 
-  game.step(none)
-  hold_at(edit game, tap.spout, 1)
-  expect game.report().refills == 1
+test "a sponge that's held on the paper is stamped and not wrung, wherever the pointer is" {
+  set_time_limit(2m)
+  (x, to) = each(
+    (78.0, point(34.0, 21.5)),
+    (70.0, point(34.0, 21.5)),
+    (40.0, point(14.0, 21.5)),
+    (60.0, point(24.0, 21.5)),
+    (60.0, point(14.0, 21.5)),
+    (60.0, point(34.0, 8.0)),
+  )
+  game = held_game(x, to)
+  expect game.report().stamps == 1 and grains_in_basin(game) < 100_000
+}
+
+test "a sponge that's held beside the paper or below it is wrung and not stamped" {
+  set_time_limit(2m)
+  game = held_game(60.0, each(point(50.0, 21.5), point(60.0, 34.0), point(34.0, 40.0)))
+  expect game.report().stamps == 0 and grains_in_basin(game) > 1_000_000
+}
+
+test "a stamp isn't counted if it's pulled away or let go just before it lands" {
+  away = each(
+    Pointer { at: room.point(80.0, 30.0), is_pressed: true },
+    Pointer { at: paper.center, is_pressed: false },
+  )
+  var game = Game(1)
+  game.step(Pointer { at: game.world.sponge.body.center, is_pressed: true })
+  while game.world.hand.flatten() < 0.95 {
+    game.step(Pointer { at: paper.center, is_pressed: true })
+  }
+
+  for _ in 0..120 { game.step(away) }
+  expect game.report().stamps == 0 and game.report().tally.paper.water == 0
+}
+
+test "a stamp that's held on the paper is counted once" {
+  var game = Game(1)
+  game.step(Pointer { at: game.world.sponge.body.center, is_pressed: true })
+  for _ in 0..600 { game.step(Pointer { at: paper.center, is_pressed: true }) }
+  expect game.report().stamps == 1
+}
+
+test "a tremble after the stamp has landed doesn't stamp again" {
+  set_time_limit(2m)
+  (x, at, tremble) = each(
+    (68.75, point(34.0, 21.5), point(33.5, 21.5)),
+    (60.0, point(34.0, 30.0), point(34.0, 30.5)),
+  )
+  var game = held_game(x, at)
+  for _ in 0..2 {
+    hold_at(edit game, tremble, 3)
+    hold_at(edit game, at, 90)
+  }
+
+  expect game.report().stamps == 1
 }
 
 test "a key doesn't make a sponge that's held on the paper stamp again" {
@@ -374,24 +312,96 @@ test "a key doesn't make a sponge that's held on the paper stamp again" {
   expect game.report().stamps == 1
 }
 
-test "a demonstration that can't get the hand doesn't cost the sponge its record" {
+test "one hold stamps again only after the sponge has been carried off the sheet" {
+  set_time_limit(2m)
+  var game = held_game(60.0, paper.center)
+  for (away, stamps) in [(point(46.0, 21.5), 1), (point(60.0, 68.0), 2)] {
+    drag(edit game, paper.center, away)
+    drag(edit game, away, paper.center)
+    hold_at(edit game, paper.center, 5 * 60)
+    expect game.report().stamps == stamps
+  }
+}
+
+test "a squeeze key squeezes a sponge that has just been let go at the paper" {
+  set_time_limit(2m)
+  var game = held_game(60.0, paper.center)
+  game.step(Pointer { at: paper.center, is_pressed: false })
+  game.obey(:squeeze(key_places[each(0, 2, 4)]))
+  run(edit game, 5)
+  expect grains_in_basin(game) > 300_000 and game.report().stamps == 1
+}
+
+// ## Records
+
+test "a player's clean stamp sets a record, which a dirty one and a new sponge leave alone" {
+  set_time_limit(3m)
   var game = Game(1)
-  game.obey(:toggle_plug)
-  hold_at(edit game, point(60.0, 70.0), 2)
-  game.obey(:toggle_watching)
-  hold_at(edit game, point(60.0, 70.0), 2)
-  expect not game.report().was_helped and game.report().refills == 0
+  game.obey(:stamp)
+  finish_routine(edit game)
+  expect game.report().verdict?.tenths_of_a_percent() == 1000
+  expect game.report().fewest_refills is none
+
+  // This rinses for longer than the demonstration does, and so needs a refill less.
+  rinse = routine.rinse() + routine.rinse()
+  refill = routine.wring_and_refill()
+  knead = routine.knead(game.world.spots)
+  game.routine =
+    Routine(knead + rinse + refill + rinse + refill + routine.rinse() + routine.stamp())
+  finish_routine(edit game)
+  expect game.report().fewest_refills == 2
+  game.obey(:new_sponge)
+  expect game.report().refills == 0 and game.report().fewest_refills == 2
+}
+
+test "a clean third stamp sets a record, and a clean fourth one doesn't" {
+  set_time_limit(5m)
+  (stamps_first, best) = each((2, some(2)), (3, none))
+  var game = Game(1)
+  for _ in 0..stamps_first { stamp(edit game) }
+  rinse_in_two_refills(edit game)
+  stamp(edit game)
+  expect game.report().verdict is some(verdict)
+    and verdict.headline() == "Clean!"
+    and verdict.refills == 2
+  expect game.report().fewest_refills == best
+  expect game.report().verdict?.detail().ends_with("no record.") == (best is none)
+}
+
+test "stamping alone is never masterful, and sets no record" {
+  set_time_limit(10m)
+  var game = Game(1)
+  for _ in 0..40 {
+    stamp(edit game)
+    expect game.report().verdict is some(verdict) and verdict.headline() != "Masterful."
+  }
+
+  expect game.report().stamps == 40 and game.report().fewest_refills is none
+  expect game.report().verdict is some(verdict)
+    and verdict.headline() == "Clean!"
+    and verdict.detail().ends_with("It took 40 stamps, so it's no record.")
+}
+
+test "a new sponge can set a record, after one that the demonstration helped with" {
+  set_time_limit(5m)
+  var game = Game(1)
+  run(edit game, 11)
+  game.obey(:squeeze(0.0))
+  expect game.report().was_helped and not game.report().is_watching
+
+  game.obey(:new_sponge)
+  expect not game.report().was_helped and game.report().stamps == 0
+  rinse_in_two_refills(edit game)
+  stamp(edit game)
+  expect game.report().stamps == 1 and game.report().fewest_refills == 2
 }
 
 // ## Orders in a row
 
-test "Stamp lands straight after the sponge has been pushed down hard and let go" {
+test "a key that's held down queues only a few squeezes" {
   var game = Game(1)
-  hold_at(edit game, point(66.0, 70.0), 1)
-  hold_at(edit game, point(66.0, 90.0), 80)
-  game.step(none)
-  stamp(edit game)
-  expect game.report().stamps == 1
+  for _ in 0..100 { game.obey(:squeeze(0.0)) }
+  expect game.routine.moves_left() == 5
 }
 
 test "a stamp that's ordered behind a round of squeezes is made after them" {
@@ -423,6 +433,30 @@ test "each order for a drip gives one, even straight after another" {
   expect (basin.rose, basin.indigo, basin.teal) == (350_000, 0, 175_000)
 }
 
+test "Stamp lands straight after the sponge has been pushed down hard and let go" {
+  var game = Game(1)
+  hold_at(edit game, point(66.0, 70.0), 1)
+  hold_at(edit game, point(66.0, 90.0), 80)
+  game.step(none)
+  stamp(edit game)
+  expect game.report().stamps == 1
+}
+
+// ## The tap and the plug
+
+test "a key doesn't turn a press that was dragged over the tap into a refill" {
+  var game = Game(1)
+  hold_at(edit game, point(100.0, 60.0), 2)
+  hold_at(edit game, tap.spout, 2)
+  game.obey(each(Order.squeeze(0.0), :stamp, :toggle_watching, :new_sponge, :try_again))
+  hold_at(edit game, tap.spout, 2)
+  expect game.report().refills == 0
+
+  game.step(none)
+  hold_at(edit game, tap.spout, 1)
+  expect game.report().refills == 1
+}
+
 test "the hand's moves never press the tap, even with the sponge right up against it" {
   set_time_limit(5m)
   order = each(panel.commands.map(command => command.id).filter(id => not id.moves().is_empty()))
@@ -448,124 +482,59 @@ test "the hand's moves never pull the plug, even with the sponge lying right ove
   }
 }
 
-// ## Asking first
+// ## The demonstration
 
-fn squeezed_game() -> Game {
+test "the demonstration starts by itself, and a press takes over from it" {
   var game = Game(1)
-  game.obey(:squeeze(0.0))
-  finish_routine(edit game)
-  game
-}
-
-fn has_lost_nothing(game: Game) -> Bool { game.world.seed == 1 and not game.report().was_helped }
-
-test "a question can be answered for four seconds, and after that is only asked again" {
-  (order, loss) = each((Order.new_sponge, Loss.sponge), (:toggle_watching, :record))
-  (steps, is_in_time) = each((0, true), (239, true), (241, false))
-  var game = squeezed_game()
-  game.obey(order)
-  for _ in 0..steps { game.step(none) }
-  expect has_lost_nothing(game) and (game.report().question == loss) == is_in_time
-
-  game.obey(order)
-  expect has_lost_nothing(game) == not is_in_time and (game.report().question is none) == is_in_time
-}
-
-test "a sponge is at stake once it has been held or refilled, and not for anything else" {
-  set_time_limit(2m)
-  command = each(panel.commands.filter(command => command.id.loss() is none))
-  var game = Game(1)
-  game.obey(command.id)
+  for _ in 0..9 * 60 - 1 { game.step(none) }
+  expect not game.report().is_watching
   run(edit game, 1)
-  game.obey(:new_sponge)
-  expect has_lost_nothing(game) == (command.id is :squeeze(_) | :lift | :dunk | :stamp | :refill)
+  expect game.report().is_watching and game.world.hand.grip() is not none
+
+  game.step(Pointer { at: room.point(103.0, 20.0), is_pressed: true })
+  expect game.report().refills == 1
+  run(edit game, 10)
+  expect not game.report().is_watching and game.world.hand.grip() is none
 }
 
-test "one click on the sponge or the tap puts it at stake, and one elsewhere doesn't" {
-  (at, is_at_stake) = each(
-    (point(60.0, 70.0), true),
-    (tap.spout, true),
-    (point(60.0, 86.5), false),
-    (point(79.5, 6.0), false),
-    (point(12.0, 65.0), false),
-  )
+test "the demonstration fills an empty basin before it begins" {
   var game = Game(1)
-  hold_at(edit game, at, 1)
-  run(edit game, 1)
+  game.obey(:toggle_plug)
+  run(edit game, 6)
+  game.obey(:toggle_plug)
   game.obey(:toggle_watching)
-  expect has_lost_nothing(game) == is_at_stake
+  run(edit game, 7)
+  expect game.report().refills == 1 and game.report().tally.basin.water > 500_000
 }
 
-test "a sponge is at stake after two dirty stamps, and not after a third" {
-  set_time_limit(2m)
-  var game = Game(1)
-  for stamps in 1..=3 {
-    stamp(edit game)
-    game.obey(:new_sponge)
-    expect has_lost_nothing(game) == (stamps < 3)
-  }
-}
-
-test "a clean stamp ends the stake, until a dirty one follows it" {
+test "the demonstration cleans the sponge in three refills, sets no record, and goes on to another" {
   set_time_limit(5m)
-  var game = squeezed_game()
-  rinse_in_two_refills(edit game)
-  stamp(edit game)
-  expect game.report().verdict?.is_clean() == true and game.report().stamps == 1
-  var replaced = copy game
-  replaced.obey(:new_sponge)
-  expect replaced.world.seed == 2
+  seed = each(1..=3)
+  var game = Game(seed)
+  game.obey(:toggle_watching)
+  while game.report().stamps == 0 { game.step(none) }
+  halfway = game.world.ledger.dried_grains()
+  while game.report().refills == 1 { game.step(none) }
+  expect game.world.ledger.dried_grains() < halfway / 5
 
-  hold_at(edit game, point(71.0, 10.0), 600)
-  game.step(none)
-  _ = do_rounds(edit game, 2)
-  stamp(edit game)
-  expect game.report().verdict?.is_clean() == false and game.report().stamps == 2
-  game.obey(:new_sponge)
-  expect has_lost_nothing(game)
-}
-
-test "waiting orders go on under a question, and their presses don't withdraw it" {
-  var game = squeezed_game()
-  game.obey(:squeeze(8.0))
-  game.obey(:drip(:teal))
-  game.obey(:new_sponge)
-  supplied = game.report().tally.supplied.teal
   finish_routine(edit game)
-  expect game.report().tally.supplied.teal == supplied + 175_000
-  expect game.report().question == :sponge
+  expect game.report().verdict is some(verdict) and verdict.is_clean() and verdict.refills == 3
+  expect game.report().fewest_refills is none and game.report().was_stamp_helped
+
+  run(edit game, 1)
+  expect game.report().is_watching and game.report().verdict is none and game.world.seed == seed + 1
 }
 
-test "a new press withdraws a question, and one that was already down doesn't" {
+test "a demonstration that can't get the hand doesn't cost the sponge its record" {
   var game = Game(1)
-  hold_at(edit game, point(60.0, 70.0), 5)
-  game.obey(:new_sponge)
-  hold_at(edit game, point(60.0, 70.0), 5)
-  game.step(Pointer { at: point(20.0, 20.0), is_pressed: false })
-  expect game.report().question == :sponge
-
-  hold_at(edit game, point(20.0, 20.0), 1)
-  expect game.report().question is none
-}
-
-test "Watch doesn't even ask while the pointer is down" {
-  var game = Game(1)
-  hold_at(edit game, point(60.0, 70.0), 5)
+  game.obey(:toggle_plug)
+  hold_at(edit game, point(60.0, 70.0), 2)
   game.obey(:toggle_watching)
-  expect game.report().question is none
-
-  game.step(none)
-  game.obey(:toggle_watching)
-  expect game.report().question == :record and has_lost_nothing(game)
+  hold_at(edit game, point(60.0, 70.0), 2)
+  expect not game.report().was_helped and game.report().refills == 0
 }
 
 // ## Trying again
-
-fn figures(game: Game) -> List<(Int, Int)> {
-  tally = game.report().tally
-  mixes = [tally.sponge, tally.basin, tally.drain, tally.paper, tally.supplied]
-  mixes.map(mix => (Int(mix.water), Int(mix.pigment())))
-}
 
 test "trying again brings back the opening figures, and a minute later nothing has happened" {
   set_time_limit(3m)
@@ -676,6 +645,29 @@ test "a press that's held through Try again does nothing to the new try" {
   expect game.report() == Game(1).report() and not game.world.hand.has_held
 }
 
+// ## Asking first
+
+fn squeezed_game() -> Game {
+  var game = Game(1)
+  game.obey(:squeeze(0.0))
+  finish_routine(edit game)
+  game
+}
+
+fn has_lost_nothing(game: Game) -> Bool { game.world.seed == 1 and not game.report().was_helped }
+
+test "a question can be answered for four seconds, and after that is only asked again" {
+  (order, loss) = each((Order.new_sponge, Loss.sponge), (:toggle_watching, :record))
+  (steps, is_in_time) = each((0, true), (239, true), (241, false))
+  var game = squeezed_game()
+  game.obey(order)
+  for _ in 0..steps { game.step(none) }
+  expect has_lost_nothing(game) and (game.report().question == loss) == is_in_time
+
+  game.obey(order)
+  expect has_lost_nothing(game) == not is_in_time and (game.report().question is none) == is_in_time
+}
+
 test "Try again asks if the sponge is at stake, and can be answered for four seconds" {
   (steps, is_in_time) = each((0, true), (239, true), (241, false))
   var game = squeezed_game()
@@ -698,74 +690,90 @@ test "Try again doesn't answer another order's question, and they don't answer i
   }
 }
 
-// ## Stamping by hand
-
-// It takes two thirds of a second.
-fn drag(edit game: Game, from: Point, to: Point) {
-  for step in 0..=40 { hold_at(edit game, from.mix(to, F64(step) / 40.0), 1) }
-}
-
-// A fresh game in which the sponge was taken at `x`, dragged, and has been held for five seconds.
-fn held_game(x: F64, to: Point) -> Game {
+test "a sponge is at stake once it has been held or refilled, and not for anything else" {
+  set_time_limit(2m)
+  command = each(panel.commands.filter(command => command.id.loss() is none))
   var game = Game(1)
-  drag(edit game, point(x, 71.0), to)
-  hold_at(edit game, to, 5 * 60)
-  game
+  game.obey(command.id)
+  run(edit game, 1)
+  game.obey(:new_sponge)
+  expect has_lost_nothing(game) == (command.id is :squeeze(_) | :lift | :dunk | :stamp | :refill)
 }
 
-fn grains_in_basin(game: Game) -> Int { game.report().tally.basin.pigment() }
-
-test "a sponge that's held on the paper is stamped and not wrung, wherever the pointer is" {
-  set_time_limit(2m)
-  (x, to) = each(
-    (78.0, point(34.0, 21.5)),
-    (70.0, point(34.0, 21.5)),
-    (40.0, point(14.0, 21.5)),
-    (60.0, point(24.0, 21.5)),
-    (60.0, point(14.0, 21.5)),
-    (60.0, point(34.0, 8.0)),
+test "one click on the sponge or the tap puts it at stake, and one elsewhere doesn't" {
+  (at, is_at_stake) = each(
+    (point(60.0, 70.0), true),
+    (tap.spout, true),
+    (point(60.0, 86.5), false),
+    (point(79.5, 6.0), false),
+    (point(12.0, 65.0), false),
   )
-  game = held_game(x, to)
-  expect game.report().stamps == 1 and grains_in_basin(game) < 100_000
+  var game = Game(1)
+  hold_at(edit game, at, 1)
+  run(edit game, 1)
+  game.obey(:toggle_watching)
+  expect has_lost_nothing(game) == is_at_stake
 }
 
-test "a sponge that's held beside the paper or below it is wrung and not stamped" {
+test "a sponge is at stake after two dirty stamps, and not after a third" {
   set_time_limit(2m)
-  game = held_game(60.0, each(point(50.0, 21.5), point(60.0, 34.0), point(34.0, 40.0)))
-  expect game.report().stamps == 0 and grains_in_basin(game) > 1_000_000
-}
-
-test "a tremble after the stamp has landed doesn't stamp again" {
-  set_time_limit(2m)
-  (x, at, tremble) = each(
-    (68.75, point(34.0, 21.5), point(33.5, 21.5)),
-    (60.0, point(34.0, 30.0), point(34.0, 30.5)),
-  )
-  var game = held_game(x, at)
-  for _ in 0..2 {
-    hold_at(edit game, tremble, 3)
-    hold_at(edit game, at, 90)
-  }
-
-  expect game.report().stamps == 1
-}
-
-test "one hold stamps again only after the sponge has been carried off the sheet" {
-  set_time_limit(2m)
-  var game = held_game(60.0, paper.center)
-  for (away, stamps) in [(point(46.0, 21.5), 1), (point(60.0, 68.0), 2)] {
-    drag(edit game, paper.center, away)
-    drag(edit game, away, paper.center)
-    hold_at(edit game, paper.center, 5 * 60)
-    expect game.report().stamps == stamps
+  var game = Game(1)
+  for stamps in 1..=3 {
+    stamp(edit game)
+    game.obey(:new_sponge)
+    expect has_lost_nothing(game) == (stamps < 3)
   }
 }
 
-test "a squeeze key squeezes a sponge that has just been let go at the paper" {
-  set_time_limit(2m)
-  var game = held_game(60.0, paper.center)
-  game.step(Pointer { at: paper.center, is_pressed: false })
-  game.obey(:squeeze(key_places[each(0, 2, 4)]))
-  run(edit game, 5)
-  expect grains_in_basin(game) > 300_000 and game.report().stamps == 1
+test "a clean stamp ends the stake, until a dirty one follows it" {
+  set_time_limit(5m)
+  var game = squeezed_game()
+  rinse_in_two_refills(edit game)
+  stamp(edit game)
+  expect game.report().verdict?.is_clean() == true and game.report().stamps == 1
+  var replaced = copy game
+  replaced.obey(:new_sponge)
+  expect replaced.world.seed == 2
+
+  hold_at(edit game, point(71.0, 10.0), 600)
+  game.step(none)
+  _ = do_rounds(edit game, 2)
+  stamp(edit game)
+  expect game.report().verdict?.is_clean() == false and game.report().stamps == 2
+  game.obey(:new_sponge)
+  expect has_lost_nothing(game)
+}
+
+test "waiting orders go on under a question, and their presses don't withdraw it" {
+  var game = squeezed_game()
+  game.obey(:squeeze(8.0))
+  game.obey(:drip(:teal))
+  game.obey(:new_sponge)
+  supplied = game.report().tally.supplied.teal
+  finish_routine(edit game)
+  expect game.report().tally.supplied.teal == supplied + 175_000
+  expect game.report().question == :sponge
+}
+
+test "a new press withdraws a question, and one that was already down doesn't" {
+  var game = Game(1)
+  hold_at(edit game, point(60.0, 70.0), 5)
+  game.obey(:new_sponge)
+  hold_at(edit game, point(60.0, 70.0), 5)
+  game.step(Pointer { at: point(20.0, 20.0), is_pressed: false })
+  expect game.report().question == :sponge
+
+  hold_at(edit game, point(20.0, 20.0), 1)
+  expect game.report().question is none
+}
+
+test "Watch doesn't even ask while the pointer is down" {
+  var game = Game(1)
+  hold_at(edit game, point(60.0, 70.0), 5)
+  game.obey(:toggle_watching)
+  expect game.report().question is none
+
+  game.step(none)
+  game.obey(:toggle_watching)
+  expect game.report().question == :record and has_lost_nothing(game)
 }
