@@ -657,27 +657,24 @@ fn squeezed_game() -> Game {
 fn has_lost_nothing(game: Game) -> Bool { game.world.seed == 1 and not game.report().was_helped }
 
 test "a question can be answered for four seconds, and after that is only asked again" {
-  (order, loss) = each((Order.new_sponge, Loss.sponge), (:toggle_watching, :record))
+  (order, loss) =
+    each((Order.new_sponge, Loss.sponge), (:try_again, :work), (:toggle_watching, :record))
   (steps, is_in_time) = each((0, true), (239, true), (241, false))
   var game = squeezed_game()
   game.obey(order)
   for _ in 0..steps { game.step(none) }
-  expect has_lost_nothing(game) and (game.report().question == loss) == is_in_time
+  expect has_lost_nothing(game) and game.world.hand.has_held
+  expect (game.report().question == loss) == is_in_time
 
   game.obey(order)
-  expect has_lost_nothing(game) == not is_in_time and (game.report().question is none) == is_in_time
-}
+  is_lost = match loss {
+    :sponge => game.world.seed == 2
+    :work => figures(game) == opening_figures
+    :record => game.report().was_helped
+  }
 
-test "Try again asks if the sponge is at stake, and can be answered for four seconds" {
-  (steps, is_in_time) = each((0, true), (239, true), (241, false))
-  var game = squeezed_game()
-  game.obey(:try_again)
-  expect game.report().question == :work and game.world.hand.has_held
-
-  for _ in 0..steps { game.step(none) }
-  game.obey(:try_again)
-  expect (figures(game) == opening_figures) == is_in_time
-  expect (game.report().question is none) == is_in_time
+  expect is_lost == is_in_time and (game.report().question is none) == is_in_time
+  expect is_in_time or has_lost_nothing(game)
 }
 
 test "Try again doesn't answer another order's question, and they don't answer its" {
