@@ -205,7 +205,7 @@ test "a first stamp names the dried paint, and takes a tenth of it" {
   expect (Int(game.world.ledger.dried_grains()) - 1_620_000).abs() * 2 <= crusted
 }
 
-test "pressing only the middle no longer cleans the sponge" {
+test "pressing only the middle doesn't clean the sponge" {
   set_time_limit(5m)
   var game = Game(1)
   for basin in 0..2 {
@@ -525,7 +525,7 @@ test "the demonstration cleans the sponge in three refills, sets no record, and 
   expect game.report().is_watching and game.report().verdict is none and game.world.seed == seed + 1
 }
 
-test "a demonstration that can't get the hand doesn't cost the sponge its record" {
+test "a demonstration that can't get the hand doesn't cost the try its record" {
   var game = Game(1)
   game.obey(:toggle_plug)
   hold_at(edit game, point(60.0, 70.0), 2)

@@ -4,6 +4,8 @@ import ./routine { Routine }
 
 const sponge = Body(point(60.0, 60.0))
 
+// ## Carrying and squeezing
+
 fn stay(edit hand: Hand, x: F64, y: F64, is_pressed: Bool, steps: Int) {
   for _ in 0..steps { hand.step(Pointer { at: point(x, y), is_pressed }, sponge) }
 }
@@ -37,30 +39,6 @@ test "a press somewhere new starts a new squeeze" {
   stay(edit hand, 75.0, 60.0, false, 2)
   stay(edit hand, 75.0, 60.0, true, 1)
   expect hand.grip() == Grip { along: 15.0, goal: point(75.0, 60.0), squeeze: 0.0 }
-}
-
-test "holding still over the paper stamps the sponge, however it was picked up" {
-  (along, hesitation) = (each(-18.0, 10.0, 18.0), each(1, 60))
-  var hand = Hand(), held = Body(point(60.0, 60.0))
-  for k in 0..320 {
-    at = if k < hesitation { point(60.0, 60.0) } else { paper.center + point(4.0, 3.0) }
-    hand.step(Pointer { at: at + point(along, 0.0), is_pressed: true }, held)
-    held.step(hand.grip(), 1.0, 87.0)
-  }
-
-  expect hand.flatten() == 1.0 and hand.grip() is some(grip) and grip.squeeze < 0.01
-  expect (held.center - paper.center).length() < 0.2
-}
-
-test "a sponge is pressed on the paper only once it's lined up with the sheet" {
-  (gap, flatten) = each((2.4, 1.0), (2.6, 0.0))
-  held = Body(paper.center + point(0.6, 0.8) * gap)
-  var hand = Hand()
-  for _ in 0..120 {
-    hand.step(Pointer { at: held.center, is_pressed: true }, held)
-  }
-
-  expect hand.flatten() == flatten
 }
 
 // A press on the sponge, a drag to anywhere, and a pause after letting go.
@@ -108,6 +86,35 @@ fn Bench.hold_at(edit self, at: Point, steps: Int) {
   for _ in 0..steps { @step(Pointer { at, is_pressed: true }) }
 }
 
+// A place on the sponge or within reach of it, which is measured from its middle.
+data Handhold { across: i8, down: i8 }
+
+fn Handhold.place(self) -> Point { sponge.center + point(F64(@across) / 4.5, F64(@down) / 9.0) }
+
+test "holding still over the paper stamps the sponge, however it was picked up" {
+  (along, hesitation) = (each(-18.0, 10.0, 18.0), each(1, 60))
+  var hand = Hand(), held = Body(point(60.0, 60.0))
+  for k in 0..320 {
+    at = if k < hesitation { point(60.0, 60.0) } else { paper.center + point(4.0, 3.0) }
+    hand.step(Pointer { at: at + point(along, 0.0), is_pressed: true }, held)
+    held.step(hand.grip(), 1.0, 87.0)
+  }
+
+  expect hand.flatten() == 1.0 and hand.grip() is some(grip) and grip.squeeze < 0.01
+  expect (held.center - paper.center).length() < 0.2
+}
+
+test "a sponge is pressed on the paper only once it's lined up with the sheet" {
+  (gap, flatten) = each((2.4, 1.0), (2.6, 0.0))
+  held = Body(paper.center + point(0.6, 0.8) * gap)
+  var hand = Hand()
+  for _ in 0..120 {
+    hand.step(Pointer { at: held.center, is_pressed: true }, held)
+  }
+
+  expect hand.flatten() == flatten
+}
+
 // How far the sponge's middle is from the paper's, across or down, whichever is more.
 fn gap_to_paper(body: Body) -> F64 {
   max((body.center.x - 34.0).abs(), (body.center.y - 21.5).abs())
@@ -128,13 +135,8 @@ fn expect_stamp_or_squeeze(taken_at: Point, drag: Point, wetness: F64) {
   if gap_to_paper(carried) > 9.01 { expect bench.stamps == 0 and bench.hardest == 1.0 }
 }
 
-// A place on the sponge or within reach of it, which is measured from its middle.
-data Spot { across: i8, down: i8 }
-
-fn Spot.place(self) -> Point { sponge.center + point(F64(@across) / 4.5, F64(@down) / 9.0) }
-
 test "a sponge that's held still is stamped if its own middle is at the paper, or else squeezed" (
-  taken: Spot,
+  taken: Handhold,
   to: (i8, i8),
   wetness: u8,
 ) {
@@ -153,6 +155,48 @@ test "the paper reaches just nine units, even for a middle that hangs below the 
     }
   }
 }
+
+test "pulling away by more than a tremble cancels a stamp, at any moment before it lands" {
+  (from, to) = each(
+    (point(0.0, 0.0), point(9.5, 0.0)),
+    (point(0.0, 0.0), point(0.0, 9.5)),
+    (point(8.5, 0.0), point(12.0, 0.0)),
+  )
+  for flatten in [0.01, 0.3, 0.97] {
+    var bench = Bench {}
+    bench.hold_at(sponge.center, 1)
+    while bench.hand.flatten() < flatten { bench.hold_at(paper.center + from, 1) }
+    bench.hold_at(paper.center + to, 240)
+    expect bench.stamps == 0 and bench.hardest == 1.0
+  }
+}
+
+// The player leaves off anywhere, at any stage of a squeeze or a stamp.
+test "an order to squeeze does so wherever the sponge was left, and never presses it on the paper" (
+  to: (i8, i8),
+  held_steps: u8,
+  released_steps: u8,
+  key: u8,
+) {
+  var bench = Bench {}
+  bench.hold_at(sponge.center, 1)
+  bench.hold_at(paper.center + point(F64(to.0), F64(to.1)) / 2.0, Int(held_steps))
+  for _ in 0..=Int(released_steps) / 8 { bench.step(none) }
+
+  along = key_places[key % 5]
+  var moves = Routine([:squeeze(along)]), has_squeezed = false
+  while not moves.is_done() {
+    bench.step(moves.step(bench.body, Plumbing()))
+    expect bench.hand.flatten() == 0.0
+    if bench.hand.grip() is some(grip) and grip.squeeze == 1.0 {
+      has_squeezed = (grip.along - along).abs() < 3.5
+    }
+  }
+
+  expect has_squeezed
+}
+
+// ## One stamp for a hold
 
 // The pointer swings up to a unit and a half each way, about a place where the sponge's middle is
 // at the paper. `rate` is in radians for each step.
@@ -201,7 +245,7 @@ fn is_face_on_sheet(body: Body) -> Bool {
 }
 
 test "wherever one hold takes the sponge, it leaves the sheet between any two stamps" (
-  taken: Spot,
+  taken: Handhold,
   stops: List<(i8, i8, u8)>,
 ) {
   var bench = Bench {}, earned = 1
@@ -233,44 +277,4 @@ test "a sponge stamps again if it was wholly off the sheet, and not if an edge o
   for k in 0..600 { bench.hold_at(middle.mix(paper.center, F64(k) / 600.0), 1) }
   bench.hold_at(paper.center, 240)
   expect bench.stamps == stamps
-}
-
-test "pulling away by more than a tremble cancels a stamp, at any moment before it lands" {
-  (from, to) = each(
-    (point(0.0, 0.0), point(9.5, 0.0)),
-    (point(0.0, 0.0), point(0.0, 9.5)),
-    (point(8.5, 0.0), point(12.0, 0.0)),
-  )
-  for flatten in [0.01, 0.3, 0.97] {
-    var bench = Bench {}
-    bench.hold_at(sponge.center, 1)
-    while bench.hand.flatten() < flatten { bench.hold_at(paper.center + from, 1) }
-    bench.hold_at(paper.center + to, 240)
-    expect bench.stamps == 0 and bench.hardest == 1.0
-  }
-}
-
-// The player leaves off anywhere, at any stage of a squeeze or a stamp.
-test "an order to squeeze does so wherever the sponge was left, and never presses it on the paper" (
-  to: (i8, i8),
-  held_steps: u8,
-  released_steps: u8,
-  key: u8,
-) {
-  var bench = Bench {}
-  bench.hold_at(sponge.center, 1)
-  bench.hold_at(paper.center + point(F64(to.0), F64(to.1)) / 2.0, Int(held_steps))
-  for _ in 0..=Int(released_steps) / 8 { bench.step(none) }
-
-  along = key_places[key % 5]
-  var moves = Routine([:squeeze(along)]), has_squeezed = false
-  while not moves.is_done() {
-    bench.step(moves.step(bench.body, Plumbing()))
-    expect bench.hand.flatten() == 0.0
-    if bench.hand.grip() is some(grip) and grip.squeeze == 1.0 {
-      has_squeezed = (grip.along - along).abs() < 3.5
-    }
-  }
-
-  expect has_squeezed
 }

@@ -2,6 +2,10 @@ import ./fixtures { key_places, wringing_places }
 import ./mix { Mix }
 import ./routine { Move }
 
+fn hold_at(edit world: World, at: Point, steps: Int) {
+  for _ in 0..steps { world.step(Pointer { at, is_pressed: true }) }
+}
+
 // Grabs the sponge, throws it to a place anywhere in or near the room, holds it there and lets go.
 fn manhandle(edit world: World, along: F64, to: Point, held_steps: Int) {
   world.step(Pointer { at: world.sponge.body.carry(point(along, 0.0)), is_pressed: true })
@@ -113,10 +117,6 @@ test "a refill sends no wave over either rim" {
   }
 
   expect not world.plumbing.is_refilling()
-}
-
-fn hold_at(edit world: World, at: Point, steps: Int) {
-  for _ in 0..steps { world.step(Pointer { at, is_pressed: true }) }
 }
 
 test "no drop jumps or gets inside the sponge, while it's squeezed, lifted, drained and refilled" {
@@ -419,7 +419,7 @@ test "a dropper doesn't drip while the sponge covers its tip, and does once the 
 
 // ## Dried paint
 
-test "the first sponge has the water and wet paint that it always had, and 1,800,000 dried grains" {
+test "the first sponge begins with 186,000 µL and 11,493,705 grains, of which 1,800,000 are dried" {
   world = World(1)
   tally = world.ledger.tally()
   expect (tally.sponge.water, tally.sponge.pigment()) == (186_000, 11_493_705)
