@@ -3,7 +3,7 @@
 import test_tabs { BrowserTab, becomes_true, css, wait }
 import ./fixtures { key_places, opening_figures }
 import ./page_helpers {
-  Score, click_at, color_in_room, comes_before, count_colors, do_rounds, draw_frames, figures,
+  Score, click_at, color_in_room, comes_before, count_colors, do_rounds, drag, draw_frames, figures,
   grains_in_basin, helped_notice, is_balanced, is_brass, is_dark, is_glove, is_warm, is_watching,
   is_white, no_verdict, notices, open_room, point_at, press_and_drag, scale, score, sponge_question,
   status, unrinsed_verdict,
@@ -315,6 +315,45 @@ test "a key that's held down gives its order once, unless it's a squeeze" {
   }
 }
 
+test "Ctrl+P gives no order, and P alone pulls the plug" {
+  set_time_limit(5m)
+  tab = open_room()
+  wait(100ms)
+  tab.press("ctrl+p")
+  wait(500ms)
+  expect tab.is_visible("Unplug") and figures(tab)[2] == (0, 0)
+
+  tab.press("p")
+  wait(500ms)
+  expect tab.is_visible("Plug") and figures(tab)[2].0 > 0
+}
+
+// ## Orders in a row
+
+test "a click on the plug drops the waiting orders, and the key P doesn't" {
+  set_time_limit(10m)
+  (is_clicked, stamps) = each((true, 0), (false, 1))
+  tab = open_room()
+  wait(100ms)
+  for key in ["1", "2", "3", "s"] { tab.press(key) }
+  wait(500ms)
+  if is_clicked { click_at(tab, 60.0, 87.0) } else { tab.press("p") }
+  wait(20s)
+  expect tab.is_visible("Plug") and score(tab) == Score { stamps }
+}
+
+test "three quick presses of S make two stamps, since the third is dropped as a repeat" {
+  set_time_limit(10m)
+  tab = open_room()
+  for _ in 0..3 {
+    wait(100ms)
+    tab.press("s")
+  }
+
+  wait(30s)
+  expect score(tab) == Score { stamps: 2 }
+}
+
 // ## Stamping by hand
 
 test "a sponge that's held on the paper is stamped, even with the pointer far past it" {
@@ -340,6 +379,17 @@ test "a tremble at the paper leaves the count at one stamp" {
   expect score(tab).stamps == 1 and notices(tab).is_empty()
 }
 
+test "a sponge that has stamped, and stays on the sheet, is neither stamped again nor squeezed" {
+  set_time_limit(10m)
+  tab = open_room()
+  press_and_drag(tab, point(60.0, 71.0), papers_middle)
+  wait(5s)
+  drag(tab, papers_middle, point(46.0, 21.5))
+  drag(tab, point(46.0, 21.5), papers_middle)
+  wait(5s)
+  expect score(tab).stamps == 1 and grains_in_basin(tab) < 100_000
+}
+
 test "the key 3 squeezes a sponge that was let go at the paper a frame before" {
   set_time_limit(5m)
   tab = open_room()
@@ -352,7 +402,37 @@ test "the key 3 squeezes a sponge that was let go at the paper a frame before" {
   expect score(tab).stamps == 1 and grains_in_basin(tab) > 300_000
 }
 
+test "Lift and Dunk wring a sponge that was let go before its stamp landed, and Stamp stamps it" {
+  set_time_limit(10m)
+  key = each("l", "d", "s")
+  tab = open_room()
+  press_and_drag(tab, point(60.0, 71.0), papers_middle)
+  wait(1s)
+  tab.pointer_up()
+  wait(16ms)
+  tab.press(key)
+  wait(12s)
+  if key == "s" {
+    expect score(tab).stamps == 1 and grains_in_basin(tab) < 100_000
+  } else {
+    expect score(tab).stamps == 0 and grains_in_basin(tab) > 500_000
+  }
+}
+
 // ## The demonstration
+
+test "opening Keys and pointing at the sponge don't hold off the demonstration" {
+  set_time_limit(5m)
+  tab = open_room()
+  wait(100ms)
+  tab.click(css("summary"))
+  point_at(tab, 60.0, 71.0)
+  wait(200ms)
+  expect tab.count(css("canvas.on-sponge")) == 1 and not is_watching(tab)
+
+  wait(9800ms)
+  expect status(tab) == "You're watching a demonstration. Press anywhere in the room to take over."
+}
 
 test "taking over from the demonstration is told at once that this try can't set a record" {
   set_time_limit(5m)
@@ -482,9 +562,12 @@ test "the same keys at the same moments end with the same panel, in every try" {
 
 // ## With no GPU
 
-test "a browser with no WebGPU is told so" {
+test "a browser with no WebGPU is told so, and is shown no buttons" {
   tab = open_room(has_gpu: false)
   expect tab.is_visible("This page needs WebGPU.")
+
+  wait(3s)
+  expect tab.is_visible("This page needs WebGPU.") and not tab.is_visible("Stamp")
 }
 
 test "the game is still there after the GPU has been lost" {
@@ -499,4 +582,28 @@ test "the game is still there after the GPU has been lost" {
   draw_frames(tab)
   expect tab.is_visible("Plug") and figures(tab)[2].0 > drained > 0
   expect is_brass(color_in_room(tab, 103.0, 22.0))
+}
+
+test "an order is carried out while the GPU is lost, but the water waits until it's back" {
+  set_time_limit(10m)
+  tab = open_room()
+  wait(100ms)
+  tab.lose_gpu(missing_for: 5s)
+  tab.press("p")
+  wait(3s)
+  expect tab.texts(css(".buttons button"))[0] == "Plug" and figures(tab)[2] == (0, 0)
+
+  wait(10s)
+  expect figures(tab)[2].0 > 500_000
+}
+
+test "a lost GPU is said to be missing only once it has been looked for again, and the buttons stay" {
+  set_time_limit(5m)
+  tab = open_room()
+  wait(100ms)
+  tab.lose_gpu(missing_for: 3s)
+  for (time, is_missing) in [(1s, false), (2s, true), (1500ms, false)] {
+    wait(time)
+    expect tab.is_visible("This page needs WebGPU.") == is_missing and tab.is_visible("Stamp")
+  }
 }

@@ -33,6 +33,18 @@ test "the buttons ask too, and stay where they are for the second press" {
   }
 }
 
+test "a double click is two presses, so it asks and answers at once" {
+  set_time_limit(5m)
+  (button, sponge) = each(("New sponge", (181_319, 10_941_055)), ("Try again", opening_figures[0]))
+  tab = open_room()
+  wait(100ms)
+  tab.press("3")
+  wait(3s)
+  tab.double_click(button)
+  wait(200ms)
+  expect figures(tab)[0] == sponge and questions(tab).is_empty()
+}
+
 test "Watch asks first, and starts if it's pressed again in two seconds but not in five" {
   set_time_limit(5m)
   (pause, is_in_time) = each((2s, true), (5s, false))
