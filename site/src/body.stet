@@ -28,9 +28,9 @@ const side_gap = 2.5
 const top_left_stop = point(room.left + half_width + side_gap, 14.0)
 
 // How the sponge is being held. `along` is where the thumb is on it, `goal` is where in the room
-// that spot should be, and `squeeze` runs from 0.0 to 1.0. So does `flatten`, which presses its cut
-// face against the wall.
-pub data Grip { along: F64, goal: Point, squeeze: F64 = 0.0, flatten: F64 = 0.0 }
+// that spot should be, and `squeeze` runs from 0.0 to 1.0. So does `flatness`, which is how
+// hard its cut face is pressed against the wall.
+pub data Grip { along: F64, goal: Point, squeeze: F64 = 0.0, flatness: F64 = 0.0 }
 
 // `sag` is how far a part that's a whole length away from `held_at` hangs down. `fingertips` is how
 // much of the dents' depth is taken up by the fingers that made them. `wetness` is as of its last
@@ -200,7 +200,7 @@ fn Body.stay_out_of_tap(edit self) {
 // A wet sponge that's held by one end tips and droops, and a jolt sets it swinging.
 fn Body.wobble(edit self, grip: Grip?, weight: F64, jolt: F64) {
   @held_at += ((grip?.along else 0.0) - @held_at) * 0.15
-  hanging = if grip is some(held) { weight * (1.0 - held.flatten) } else { 0.0 }
+  hanging = if grip is some(held) { weight * (1.0 - held.flatness) } else { 0.0 }
 
   // It also tips as it's lifted, which spills the water that's on top of it.
   lean = @velocity.x * 0.0012 - tipping(@held_at, hanging) - min(@velocity.y, 0.0) * 0.006

@@ -303,7 +303,7 @@ pub fn Game.step(edit self, pointer: Pointer?) {
   claim if old @is_pointer_down
       and @is_pointer_down
       and (old @world).hand.has_stamped()
-      and paper.is_behind((old @world).sponge.body) {
+      and paper.overlaps_sheet((old @world).sponge.body) {
     @world.stamps() == (old @world).stamps() and @world.hand.has_stamped()
   }
 

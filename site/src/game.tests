@@ -273,7 +273,7 @@ test "a stamp isn't counted if it's pulled away or let go just before it lands" 
   )
   var game = Game(1)
   game.step(Pointer { at: game.world.sponge.body.center, is_pressed: true })
-  while game.world.hand.flatten() < 0.95 {
+  while game.world.hand.flatness() < 0.95 {
     game.step(Pointer { at: paper.center, is_pressed: true })
   }
 

@@ -43,7 +43,7 @@ type Hold {
   is_letting_go: Bool = false,
 }
   // A stamp that has landed is never begun again.
-  claim if @has_stamped and @stamping_at is not none { @grip.flatten == 1.0 }
+  claim if @has_stamped and @stamping_at is not none { @grip.flatness == 1.0 }
 
 // `along` and `presence` are where the hand is seen to be. They follow the pointer smoothly.
 // `has_held` says that it has taken hold of the sponge at some time.
@@ -69,9 +69,11 @@ pub fn Hand.new() -> Hand { Hand {} }
 pub fn Hand.grip(self) -> Grip? { @hold?.grip }
 
 // How hard the sponge is being pressed on the paper, from 0.0 to 1.0.
-pub fn Hand.flatten(self) -> F64 { @grip()?.flatten else 0.0 }
+pub fn Hand.flatness(self) -> F64 { @grip()?.flatness else 0.0 }
 
-spec fn Hand.has_landed(self, before: Hand) -> Bool { @flatten() == 1.0 and before.flatten() < 1.0 }
+spec fn Hand.has_landed(self, before: Hand) -> Bool {
+  @flatness() == 1.0 and before.flatness() < 1.0
+}
 
 // Whether the press that's down has made a stamp, and kept the sponge on the sheet since.
 pub spec fn Hand.has_stamped(self) -> Bool {
@@ -88,11 +90,11 @@ pub fn pinch_point(body: Body, at: Point) -> F64? {
 pub fn Hand.step(edit self, pointer: Pointer?, body: Body) {
   // The sponge is pressed flat only where the paper is.
   claim if @has_landed(old self) {
-    is_lined_up(body) and @has_stamped() and pointer?.can_stamp == true
+    paper.is_centered_on_sheet(body) and @has_stamped() and pointer?.can_stamp == true
   }
 
   // That happens only once, until it's let go or carried off the sheet.
-  claim if (old self).has_stamped() and pointer?.is_pressed == true and paper.is_behind(body) {
+  claim if (old self).has_stamped() and pointer?.is_pressed == true and paper.overlaps_sheet(body) {
     @has_stamped() and not @has_landed(old self)
   }
 
@@ -136,7 +138,7 @@ fn Hold.press(edit self, pointer: Pointer, body: Body) {
   @grip.goal = at + @offset
   @rest.follow(at, 1.0)
   @tremble.follow(at, widest_tremble)
-  if @has_stamped and not paper.is_behind(body) { @has_stamped = false }
+  if @has_stamped and not paper.overlaps_sheet(body) { @has_stamped = false }
   is_resting = @rest.seconds > pause_seconds
   is_trembling = not is_resting and @tremble.seconds > tremble_seconds
 
@@ -145,23 +147,23 @@ fn Hold.press(edit self, pointer: Pointer, body: Body) {
 
   // A squeeze that's well under way goes on even if the pointer moves, and so does a stamp.
   is_for_paper = pointer.can_stamp
-    and paper.is_in_reach(middle)
-    and (is_resting or is_trembling or @grip.flatten > 0.25)
+    and paper.is_near_enough_to_stamp(middle)
+    and (is_resting or is_trembling or @grip.flatness > 0.25)
 
   // It takes more than a tremble to pull a stamp away.
   if @stamping_at is some(began) {
     is_pulled_away = not is_for_paper and (at - began).length() > widest_tremble
     if is_pulled_away or not pointer.can_stamp { @stamping_at = none }
-  } else if is_for_paper and paper.is_in_reach(body.center) and not @has_stamped {
+  } else if is_for_paper and paper.is_near_enough_to_stamp(body.center) and not @has_stamped {
     @stamping_at = at
   }
 
   if @stamping_at is not none {
-    @flatten(body)
+    @press_on_paper(body)
     return
   }
 
-  @grip.flatten = 0.0
+  @grip.flatness = 0.0
   if is_for_paper { @relax() } else if is_resting or @grip.squeeze > 0.25 { @squeeze() }
 }
 
@@ -170,15 +172,13 @@ fn Hold.squeeze(edit self) {
   @grip.squeeze = min(@grip.squeeze + (1.6 - @grip.squeeze) * step_seconds / squeeze_seconds, 1.0)
 }
 
-pub fn is_lined_up(body: Body) -> Bool { (body.center - paper.center).length() < 2.5 }
-
-// The sponge is first lined up with the sheet, and any squeeze is eased off.
-fn Hold.flatten(edit self, body: Body) {
+// The sponge is first centered on the sheet, and any squeeze is eased off.
+fn Hold.press_on_paper(edit self, body: Body) {
   @grip.goal = paper.center + point(@grip.along, 0.0)
   @relax()
-  if @grip.squeeze < 0.05 and is_lined_up(body) {
-    @grip.flatten = min(@grip.flatten + step_seconds / stamp_seconds, 1.0)
-    if @grip.flatten == 1.0 { @has_stamped = true }
+  if @grip.squeeze < 0.05 and paper.is_centered_on_sheet(body) {
+    @grip.flatness = min(@grip.flatness + step_seconds / stamp_seconds, 1.0)
+    if @grip.flatness == 1.0 { @has_stamped = true }
   }
 }
 

@@ -75,9 +75,9 @@ data Bench {
 }
 
 fn Bench.step(edit self, pointer: Pointer?) {
-  was_flat = @hand.flatten() == 1.0
+  was_flat = @hand.flatness() == 1.0
   @hand.step(pointer, @body)
-  if @hand.flatten() == 1.0 and not was_flat { @stamps += 1 }
+  if @hand.flatness() == 1.0 and not was_flat { @stamps += 1 }
   @hardest = max(@hardest, @hand.grip()?.squeeze else 0.0)
   @body.step(@hand.grip(), @wetness, room.floor)
 }
@@ -100,19 +100,19 @@ test "holding still over the paper stamps the sponge, however it was picked up" 
     held.step(hand.grip(), 1.0, 87.0)
   }
 
-  expect hand.flatten() == 1.0 and hand.grip() is some(grip) and grip.squeeze < 0.01
+  expect hand.flatness() == 1.0 and hand.grip() is some(grip) and grip.squeeze < 0.01
   expect (held.center - paper.center).length() < 0.2
 }
 
-test "a sponge is pressed on the paper only once it's lined up with the sheet" {
-  (gap, flatten) = each((2.4, 1.0), (2.6, 0.0))
+test "a sponge is pressed on the paper only once it's centered on the sheet" {
+  (gap, flatness) = each((2.4, 1.0), (2.6, 0.0))
   held = Body(paper.center + point(0.6, 0.8) * gap)
   var hand = Hand()
   for _ in 0..120 {
     hand.step(Pointer { at: held.center, is_pressed: true }, held)
   }
 
-  expect hand.flatten() == flatten
+  expect hand.flatness() == flatness
 }
 
 // How far the sponge's middle is from the paper's, across or down, whichever is more.
@@ -162,10 +162,10 @@ test "pulling away by more than a tremble cancels a stamp, at any moment before 
     (point(0.0, 0.0), point(0.0, 9.5)),
     (point(8.5, 0.0), point(12.0, 0.0)),
   )
-  for flatten in [0.01, 0.3, 0.97] {
+  for flatness in [0.01, 0.3, 0.97] {
     var bench = Bench {}
     bench.hold_at(sponge.center, 1)
-    while bench.hand.flatten() < flatten { bench.hold_at(paper.center + from, 1) }
+    while bench.hand.flatness() < flatness { bench.hold_at(paper.center + from, 1) }
     bench.hold_at(paper.center + to, 240)
     expect bench.stamps == 0 and bench.hardest == 1.0
   }
@@ -187,7 +187,7 @@ test "an order to squeeze does so wherever the sponge was left, and never presse
   var moves = Routine([:squeeze(along)]), has_squeezed = false
   while not moves.is_done() {
     bench.step(moves.step(bench.body, Plumbing()))
-    expect bench.hand.flatten() == 0.0
+    expect bench.hand.flatness() == 0.0
     if bench.hand.grip() is some(grip) and grip.squeeze == 1.0 {
       has_squeezed = (grip.along - along).abs() < 3.5
     }

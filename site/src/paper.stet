@@ -23,12 +23,17 @@ pub type Paper { pub readonly age: F64? = none, ticks: Size = 0 }
 
 pub fn Paper.new() -> Paper { Paper {} }
 
-// Whether a sponge whose middle is held here is meant for the paper.
-pub fn is_in_reach(at: Point) -> Bool { (at - center).abs().max_abs_component() <= 9.0 }
+// Whether a sponge whose middle is here is meant for the paper, so that a stamp can begin.
+pub fn is_near_enough_to_stamp(middle: Point) -> Bool {
+  (middle - center).abs().max_abs_component() <= 9.0
+}
+
+// Whether the sponge is close enough to the sheet's middle to be pressed flat on it.
+pub fn is_centered_on_sheet(sponge: Body) -> Bool { (sponge.center - center).length() < 2.5 }
 
 // Whether any part of the sponge is in front of the sheet. If its middle isn't, it can only be
 // lying across the bottom edge or the right one.
-pub fn is_behind(sponge: Body) -> Bool {
+pub fn overlaps_sheet(sponge: Body) -> Bool {
   corner = top_left + size
   if sponge.center.x < corner.x and sponge.center.y < corner.y { return true }
   for k in 0..=columns {

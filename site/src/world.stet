@@ -100,12 +100,14 @@ pub fn World.new(seed: Int) -> World {
 
 pub fn World.step(edit self, pointer: Pointer?) {
   // A stamp lands only when the sponge is at the paper, and under a pointer that can stamp.
-  claim @stamps() == (old self).stamps() or hand.is_lined_up((old @sponge).body)
+  claim @stamps() == (old self).stamps() or paper.is_centered_on_sheet((old @sponge).body)
   claim @stamps() == (old self).stamps() or pointer?.can_stamp == true
 
   // Once one has landed, there's no other until the press ends or the sponge is off the sheet.
   claim @stamps() == (old self).stamps() or @hand.has_stamped()
-  claim if (old @hand).has_stamped() and @is_pressed() and paper.is_behind((old @sponge).body) {
+  claim if (old @hand).has_stamped()
+      and @is_pressed()
+      and paper.overlaps_sheet((old @sponge).body) {
     @stamps() == (old self).stamps() and @hand.has_stamped()
   }
 
@@ -129,9 +131,9 @@ pub fn World.step(edit self, pointer: Pointer?) {
   claim before Water.supply(_, _, at, _, _) { (old self).sponge.body.contact(at) is none }
 
   @time += step_seconds
-  was_flattened = @hand.flatten()
+  flatness_before = @hand.flatness()
   @follow(pointer)
-  if was_flattened < 1.0 and @hand.flatten() == 1.0 { @stamp() }
+  if flatness_before < 1.0 and @hand.flatness() == 1.0 { @stamp() }
   @paper.step(edit @ledger)
   @plumbing.step(@sponge.body, edit @ledger, edit @water)
   @water.step(edit @ledger, @plumbing.is_unplugged(), at => @sponge.body.contact(at))

@@ -43,7 +43,7 @@ test "however roughly it's wrung, a sponge gets down to a third, and every pore 
     along = rng.float() * 40.0 - 20.0
 
     // A stamp may take it lower. The glass and the top of the room stop it at the paper.
-    if paper.is_in_reach((to - point(along, 0.0)).max(paper.center)) { continue }
+    if paper.is_near_enough_to_stamp((to - point(along, 0.0)).max(paper.center)) { continue }
     manhandle(edit world, along, to, rng.between(10, 160))
     expect 3 * world.ledger.tally().sponge.water >= start
     for k, chamber in world.sponge.chambers {

@@ -66,11 +66,11 @@ inline fn draw_mesh(
 fn outline(rest: Vec2) -> F32 { box(rest, -half_size, half_size, body.corner_radius) }
 
 // The shadow closes in as the sponge is flattened against the wall.
-pub fn draw_shadow(edit pass: RenderPass, body: Body, flatten: F32) {
+pub fn draw_shadow(edit pass: RenderPass, body: Body, flatness: F32) {
   draw_mesh(
     edit pass,
     mesh(body, 3.0),
-    shadow_offset * (1.3 - flatten * 1.2),
+    shadow_offset * (1.3 - flatness * 1.2),
     rest => rgb(0, 0.02, 0.04).with_alpha(smoothstep(3, -2.5, outline(rest)) * 0.4),
   )
 }

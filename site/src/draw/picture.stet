@@ -31,7 +31,7 @@ pub fn draw(world: World, canvas: HTMLCanvasElement) {
     pass.camera = camera
     pass.fill(pixel => backdrop.color_at(pixel.position_2d(), view))
     sheet.draw(edit pass, view, world.paper, world.ledger)
-    cutaway.draw_shadow(edit pass, world.sponge.body, F32(world.hand.flatten()))
+    cutaway.draw_shadow(edit pass, world.sponge.body, F32(world.hand.flatness()))
   })
 
   frame.render_to_screen(black, (edit pass) => {
