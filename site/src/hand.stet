@@ -3,6 +3,7 @@
 import ./body { Body, Grip, half_height, half_width }
 import ./paper
 import ./room { Point, point, step_seconds }
+import ./stillness { Stillness, widest_tremble }
 
 // How near to the sponge a press has to be.
 const slack = 4.0
@@ -10,25 +11,11 @@ const slack = 4.0
 // How near to an end of the sponge the thumb can go.
 const farthest_along = half_width - 6.0
 
-// A press that stays put for this long is a squeeze.
-const pause_seconds = 0.14
 const squeeze_seconds = 0.75
 const stamp_seconds = 0.9
 
-// A pointer that goes no farther than this in this time is only trembling.
-const widest_tremble = 3.0
-const tremble_seconds = 0.5
-
 // One that can't stamp squeezes the sponge even at the paper.
 pub data Pointer { at: Point, is_pressed: Bool, can_stamp: Bool = true }
-
-// The pointer has stayed close to `at` for `seconds`.
-data Stay { at: Point, seconds: F64 = 0.0 }
-
-fn Stay.follow(edit self, at: Point, leeway: F64) {
-  if (at - @at).length() > leeway { (@at, @seconds) = (at, 0.0) }
-  @seconds += step_seconds
-}
 
 // `offset` goes from the pointer to the grip's goal, so that the sponge doesn't jump when it's
 // taken. While the sponge is being stamped, `stamping_at` is where the pointer was as that began.
@@ -36,8 +23,7 @@ fn Stay.follow(edit self, at: Point, leeway: F64) {
 type Hold {
   grip: Grip,
   offset: Point,
-  rest: Stay,
-  tremble: Stay,
+  stillness: Stillness,
   stamping_at: Point? = none,
   has_stamped: Bool = false,
   is_letting_go: Bool = false,
@@ -129,26 +115,24 @@ fn Hand.take_hold(edit self, at: Point, along: F64, body: Body) {
   }
 
   grip = Grip { along: spot, goal: body.carry(point(spot, 0.0)), squeeze }
-  @hold = Hold { grip, offset: grip.goal - at, rest: Stay { at }, tremble: Stay { at } }
+  @hold = Hold { grip, offset: grip.goal - at, stillness: Stillness(at) }
   (@has_held, @was_pressed) = (true, true)
 }
 
 fn Hold.press(edit self, pointer: Pointer, body: Body) {
   at = pointer.at
   @grip.goal = at + @offset
-  @rest.follow(at, 1.0)
-  @tremble.follow(at, widest_tremble)
+  @stillness.step(at)
   if @has_stamped and not paper.overlaps_sheet(body) { @has_stamped = false }
-  is_resting = @rest.seconds > pause_seconds
-  is_trembling = not is_resting and @tremble.seconds > tremble_seconds
+  motion = @stillness.motion()
 
   // The sponge lags behind the pointer, and gets nowhere by following a tremble.
-  middle = if is_trembling { body.center } else { body.destination(@grip) }
+  middle = if motion == :trembling { body.center } else { body.destination(@grip) }
 
   // A squeeze that's well under way goes on even if the pointer moves, and so does a stamp.
   is_for_paper = pointer.can_stamp
     and paper.is_near_enough_to_stamp(middle)
-    and (is_resting or is_trembling or @grip.flatness > 0.25)
+    and (motion != :moving or @grip.flatness > 0.25)
 
   // It takes more than a tremble to pull a stamp away.
   if @stamping_at is some(began) {
@@ -164,7 +148,7 @@ fn Hold.press(edit self, pointer: Pointer, body: Body) {
   }
 
   @grip.flatness = 0.0
-  if is_for_paper { @relax() } else if is_resting or @grip.squeeze > 0.25 { @squeeze() }
+  if is_for_paper { @relax() } else if motion == :resting or @grip.squeeze > 0.25 { @squeeze() }
 }
 
 // It slows as the foam firms up.
