@@ -55,9 +55,11 @@ table Order.loss(self) -> Loss? {
 // The panel has been asking about this loss for `seconds`.
 data Question { loss: Loss, seconds: F64 = 0.0 }
 
-// `tries` counts those that have been begun, on any sponge. `was_helped` says that the
-// demonstration has had a hand in this one, so it can't set a record. `unaided_stamps` is how many
-// stamps the try had had by then.
+// The demonstration has had a hand in a try, which had had this many stamps by then.
+data Help { after_stamps: Size }
+
+// `tries` counts those that have been begun, on any sponge. One that has had `help` can't set a
+// record.
 pub type Game {
   pub readonly world: World,
   pub readonly tries: Size = 1,
@@ -65,8 +67,7 @@ pub type Game {
   is_watching: Bool = false,
   is_untouched: Bool = true,
   is_pointer_down: Bool = false,
-  was_helped: Bool = false,
-  unaided_stamps: Size = 0,
+  help: Help? = none,
   fewest_refills: Size? = none,
   question: Question? = none,
 }
@@ -77,7 +78,7 @@ pub type Game {
       or (@world.verdict is some(verdict)
         and verdict.is_clean()
         and verdict.stamps <= 3
-        and not @was_helped
+        and @help is none
         and @fewest_refills == verdict.refills
         and (old @fewest_refills is not some(best) or verdict.refills < best))
   }
@@ -89,9 +90,9 @@ pub type Game {
   }
 
   // The demonstration's help is always noted, and is forgotten only with a new try.
-  claim if @is_watching { @was_helped }
+  claim if @is_watching { @help is not none }
   claim every method {
-    if old @was_helped and @tries == old @tries { @was_helped }
+    if old @help is not none and @tries == old @tries { @help is not none }
   }
 
   // The hand is the player's alone for as long as their press lasts.
@@ -101,7 +102,7 @@ pub type Game {
 
   // None of its moves are left over for a try that counts as unaided.
   claim every method {
-    if old @was_helped and not @was_helped { @routine.is_done() }
+    if old @help is not none and @help is none { @routine.is_done() }
   }
 
   // Only a new try starts the counts again.
@@ -122,7 +123,7 @@ pub type Game {
   // One press never throws away a sponge that's at stake, the work on it or its chance of a record.
   claim every pub method {
     if (old self).is_at_stake() and old @question is none {
-      @world.seed == (old @world).seed and @tries == old @tries and not @was_helped
+      @world.seed == (old @world).seed and @tries == old @tries and @help is none
     }
   }
 
@@ -142,7 +143,7 @@ pub fn Game.new(seed: Int) -> Game { Game { world: World(seed) } }
 // Whether the player has put work into a sponge that could still set a record.
 fn Game.is_at_stake(self) -> Bool {
   (@world.hand.has_held or @world.plumbing.refills > 0)
-    and not @was_helped
+    and @help is none
     and @world.stamps() < scoring_stamps
     and @world.verdict?.is_clean() != true
 }
@@ -241,7 +242,7 @@ fn Game.begin_try(edit self, seed: Int) {
 
   @tries += 1
   (@world, @routine) = (World(seed), Routine([]))
-  (@is_watching, @was_helped, @unaided_stamps) = (false, false, 0)
+  (@is_watching, @help) = (false, none)
 }
 
 // It carries on with the sponge that's there, so that nobody's work is thrown away, but it needs
@@ -251,9 +252,9 @@ fn Game.demonstrate(edit self) {
   claim @is_watching
 
   if @world.plumbing.is_unplugged() or @world.level > room.rack { @world.refill() }
-  if not @was_helped { @unaided_stamps = @world.stamps() }
+  if @help is none { @help = Help { after_stamps: @world.stamps() } }
   @routine = Routine(routine.demonstration(@world.spots))
-  (@is_watching, @is_untouched, @was_helped) = (true, false, true)
+  (@is_watching, @is_untouched) = (true, false)
 }
 
 // Counts time against the question, whether or not the world moves on in it.
@@ -267,10 +268,7 @@ pub fn Game.wait(edit self, seconds: F64) {
 
 pub fn Game.step(edit self, pointer: Pointer?) {
   // A stamp that has earned a record gets it.
-  claim if @world.verdict is some(seen)
-      and seen.is_clean()
-      and seen.stamps <= 3
-      and not @was_helped {
+  claim if @world.verdict is some(seen) and seen.is_clean() and seen.stamps <= 3 and @help is none {
     @fewest_refills is some(best) and best <= seen.refills
   }
 
@@ -283,7 +281,7 @@ pub fn Game.step(edit self, pointer: Pointer?) {
   claim if not old @is_untouched and not old @is_watching {
     not @is_watching
       and not @is_untouched
-      and @was_helped == old @was_helped
+      and @help == old @help
       and @world.seed == (old @world).seed
       and @tries == old @tries
   }
@@ -340,13 +338,15 @@ pub fn Game.step(edit self, pointer: Pointer?) {
   if @world.verdict is some(verdict)
       and verdict.is_clean()
       and not verdict.is_late()
-      and not @was_helped {
+      and @help is none {
     @fewest_refills = min(@fewest_refills else verdict.refills, verdict.refills)
   }
 }
 
-// Whether the demonstration had a hand in the sponge before its latest stamp.
-fn Game.was_stamp_helped(self) -> Bool { @was_helped and @world.stamps() > @unaided_stamps }
+// Whether the demonstration had a hand in the try before its latest stamp.
+fn Game.was_stamp_helped(self) -> Bool {
+  @help is some(help) and @world.stamps() > help.after_stamps
+}
 
 // All that the panel shows.
 pub data Report {
@@ -366,7 +366,7 @@ pub data Report {
 pub fn Game.report(self) -> Report {
   claim result.tally == @world.ledger.tally() and result.verdict == @world.verdict
   claim result.refills == @world.plumbing.refills and result.stamps == @world.stamps()
-  claim result.fewest_refills == @fewest_refills and result.was_helped == @was_helped
+  claim result.fewest_refills == @fewest_refills and result.was_helped == (@help is not none)
   claim result.question == @question?.loss
 
   Report {
@@ -378,7 +378,7 @@ pub fn Game.report(self) -> Report {
     is_unplugged: @world.plumbing.is_unplugged(),
     is_refilling: @world.plumbing.is_refilling(),
     is_watching: @is_watching,
-    was_helped: @was_helped,
+    was_helped: @help is not none,
     was_stamp_helped: @was_stamp_helped(),
     question: @question?.loss,
   }
