@@ -14,6 +14,9 @@ const patience_seconds = 9.0
 // A question is withdrawn if it hasn't been answered in this time.
 const answer_seconds = 4.0
 
+// Once this many moves are waiting, an order that only repeats some of them is dropped.
+const long_wait_moves = 5
+
 // What a button or a key asks for.
 pub type Order =
   | squeeze(along: F64)
@@ -229,7 +232,7 @@ fn Game.queue(edit self, moves: [Move]) {
 
   // A key that's held down repeats, and would otherwise keep the hand busy for minutes.
   is_repeat = moves.all(move => @routine.will_make(move))
-  if @routine.moves_left() < 5 or not is_repeat { @routine.add(moves) }
+  if @routine.moves_left() < long_wait_moves or not is_repeat { @routine.add(moves) }
 }
 
 fn Game.take_over(edit self) {
@@ -313,32 +316,57 @@ pub fn Game.step(edit self, pointer: Pointer?) {
   // A new press withdraws the question.
   claim if @is_pointer_down and not old @is_pointer_down { @question is none }
 
+  // The demonstration comes first, so that a press in the same step takes over from it.
+  @cue_demonstration()
+  heeded = @heed(pointer)
+  @wait(step_seconds)
+
+  // The routine has the hand for as long as it has moves left, and a press leaves it none.
+  @world.step(
+    if @routine.is_done() { heeded } else { @routine.step(@world.sponge.body, @world.plumbing) }
+  )
+  @keep_record()
+}
+
+// It starts by itself if nothing has been touched, and goes on to another sponge when it's done.
+fn Game.cue_demonstration(edit self) {
   if @is_untouched and @world.time > patience_seconds { @demonstrate() }
   if @is_watching and @routine.is_done() {
     @begin_try(@world.seed + 1)
     @demonstrate()
   }
+}
 
-  is_pressed = pointer?.is_pressed == true
-  if is_pressed and not @routine.is_done() {
-    // The routine lets go first, so that the person's press is a new one.
+// Follows the player's pointer as it goes down and up, and returns what the world may see of it.
+fn Game.heed(edit self, pointer: Pointer?) -> Pointer? {
+  if pointer?.is_pressed != true {
+    @is_pointer_down = false
+  } else if not @is_pointer_down {
+    @begin_press()
+  } else if not @world.is_pressed() {
+    // This world never saw the press begin, so it's left over from the last try, and does nothing.
+    return none
+  }
+
+  pointer
+}
+
+// A new press takes the hand from the demonstration or the waiting orders, and withdraws the
+// question.
+fn Game.begin_press(edit self) {
+  if not @routine.is_done() {
+    // The routine lets go first, so that the world takes the player's press as a new one.
     @routine = Routine([])
     @world.step(none)
   }
 
-  // A press that's left over from the last sponge does nothing to this one.
-  heeded = if is_pressed and @is_pointer_down and not @world.is_pressed() { none } else { pointer }
-  if is_pressed { @take_over() }
-  if is_pressed and not @is_pointer_down { @question = none }
-  @wait(step_seconds)
-  @is_pointer_down = is_pressed
-  @world.step(
-    if @routine.is_done() { heeded } else { @routine.step(@world.sponge.body, @world.plumbing) }
-  )
-  if @world.verdict is some(verdict)
-      and verdict.is_clean()
-      and not verdict.is_late()
-      and @help is none {
+  @take_over()
+  (@is_pointer_down, @question) = (true, none)
+}
+
+fn Game.keep_record(edit self) {
+  verdict = @world.verdict else return
+  if verdict.is_clean() and not verdict.is_late() and @help is none {
     @fewest_refills = min(@fewest_refills else verdict.refills, verdict.refills)
   }
 }
