@@ -78,7 +78,7 @@ view Page() {
         on.pointercancel={session.leave(event)}
         on.pointerleave={session.leave(event)}
       ></canvas>
-      if session.has_gpu == false { <p class="alert">"This page needs WebGPU."</p> }
+      if session.gpu_state.is_missing { <p class="alert">"This page needs WebGPU."</p> }
     </div>
     <Panel/>
 

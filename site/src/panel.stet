@@ -46,7 +46,7 @@ pub view Panel() {
         <b>"kneading"</b>" frees them: squeeze there again and again."
       </p>
     </hgroup>
-    if session.has_had_gpu and session.report is some(report) {
+    if session.gpu_state.was_found and session.report is some(report) {
       <Buttons report={report}/>
       <Progress report={report}/>
       <Count tally={report.tally}/>

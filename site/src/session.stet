@@ -14,8 +14,17 @@ const report_interval_ms = 150.0
 // This keeps a frame that's a little early or late from having no step, or two.
 const head_start = step_seconds / 4.0
 
-pub var has_gpu: Bool? = none
-pub var has_had_gpu = false
+// A GPU `is_missing` only once the browser has said that it has none, and not while the page is
+// still asking for one, or is about to ask again.
+pub table GpuState | is_missing: Bool | was_found: Bool {
+  starting         | false            | false
+  never_found      | true             | false
+  ready            | false            | true
+  just_lost        | false            | true
+  still_lost       | true             | true
+}
+
+pub var gpu_state = GpuState.starting
 pub var report: Report? = none
 pub var hovered = Target.nothing
 
@@ -65,11 +74,12 @@ fn is_other_finger(event: PointerEvent) -> Bool { @pressing_id is some(id) and i
 // A browser may take its GPU away, as after a long sleep, and then have none for a while.
 task find_gpu {
   loop {
-    @has_gpu = await gpu.start()
-    if @has_gpu == true {
-      @has_had_gpu = true
+    if await gpu.start() {
+      @gpu_state = :ready
       await gpu.lost()
-      @has_gpu = none
+      @gpu_state = :just_lost
+    } else {
+      @gpu_state = if @gpu_state.was_found { :still_lost } else { :never_found }
     }
 
     await sleep(2s)
@@ -99,7 +109,7 @@ pub fn play(canvas: HTMLCanvasElement) {
 
     // Steps are all the same length. A slow machine slows the world, and doesn't try to catch up,
     // but the time that it skips still counts against a question.
-    played = if @has_gpu == true { min(gap, 2.25 * step_seconds - unspent) } else { 0.0 }
+    played = if @gpu_state == :ready { min(gap, 2.25 * step_seconds - unspent) } else { 0.0 }
     unspent += played
     game.wait(gap - played)
     pass_on_orders(edit game)
@@ -111,7 +121,7 @@ pub fn play(canvas: HTMLCanvasElement) {
       last_report = now - report_interval_ms
     }
 
-    if @has_gpu == true {
+    if @gpu_state == :ready {
       while unspent >= step_seconds {
         take_step(edit game)
         unspent -= step_seconds
