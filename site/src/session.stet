@@ -5,14 +5,9 @@ import graphics
 import ./draw/picture
 import ./game { Game, Order, Report }
 import ./hand { Pointer }
-import ./room { point, step_seconds }
-import ./world { Target }
-
-// The numbers would be a blur if they changed on every frame.
-const report_interval_ms = 150.0
-
-// This keeps a frame that's a little early or late from having no step, or two.
-const head_start = step_seconds / 4.0
+import ./pace { Pace }
+import ./room { point }
+import ./world { Target, World }
 
 // A GPU `is_missing` only once the browser has said that it has none, and not while the page is
 // still asking for one, or is about to ask again.
@@ -86,6 +81,50 @@ task find_gpu {
   }
 }
 
+pub fn play(canvas: HTMLCanvasElement) {
+  var game = Game(1)
+  var pace = Pace(await Window.next_frame(), game.tries)
+  loop {
+    now = await Window.next_frame()
+    if @gpu_state == :ready {
+      run_frame(edit game, edit pace, now)
+      show(game.world, canvas)
+    } else {
+      pause_frame(edit game, edit pace, now)
+    }
+
+    if pace.spend_report() { @report = game.report() }
+  }
+}
+
+fn run_frame(edit game: Game, edit pace: Pace, now: F64) {
+  pace.run_until(now)
+  prepare_to_step(edit game, edit pace)
+  while pace.spend_step() { take_step(edit game) }
+}
+
+// The game keeps nothing on the GPU, so without one it only pauses. A press still gets its step.
+// Otherwise the orders behind it would wait for the GPU, and then one could ask a question and the
+// next answer it, unseen.
+fn pause_frame(edit game: Game, edit pace: Pace, now: F64) {
+  pace.pause_until(now)
+  prepare_to_step(edit game, edit pace)
+  while not @unseen.is_empty() { take_step(edit game) }
+}
+
+// The time that the world skips still counts against a question, before an order can answer it. An
+// order may begin a try, so the pace hears of that last.
+fn prepare_to_step(edit game: Game, edit pace: Pace) {
+  game.wait(pace.skipped)
+  pass_on_orders(edit game)
+  pace.follow_tries(game.tries)
+}
+
+fn take_step(edit game: Game) {
+  game.step(if @unseen.pop_front() is some(:pointer(kept)) { kept } else { @pointer })
+  pass_on_orders(edit game)
+}
+
 // It stops at the first press or release, which needs a step.
 fn pass_on_orders(edit game: Game) {
   while @unseen.first() is some(:order(order)) {
@@ -94,48 +133,8 @@ fn pass_on_orders(edit game: Game) {
   }
 }
 
-fn take_step(edit game: Game) {
-  game.step(if @unseen.pop_front() is some(:pointer(kept)) { kept } else { @pointer })
-  pass_on_orders(edit game)
-}
-
-// The game keeps nothing on the GPU, so if that's lost it only pauses.
-pub fn play(canvas: HTMLCanvasElement) {
-  var game = Game(1), unspent = head_start, timed_try = game.tries
-  var last_frame = await Window.next_frame(), last_report = last_frame - report_interval_ms
-  loop {
-    now = await Window.next_frame()
-    gap = (now - replace(edit last_frame, now)) / 1000.0
-
-    // Steps are all the same length. A slow machine slows the world, and doesn't try to catch up,
-    // but the time that it skips still counts against a question.
-    played = if @gpu_state == :ready { min(gap, 2.25 * step_seconds - unspent) } else { 0.0 }
-    unspent += played
-    game.wait(gap - played)
-    pass_on_orders(edit game)
-
-    // Each try's steps and reports fall among its frames as the first one's did, so that the same
-    // keys at the same moments end the same way.
-    if game.tries != timed_try {
-      (timed_try, unspent) = (game.tries, head_start + played)
-      last_report = now - report_interval_ms
-    }
-
-    if @gpu_state == :ready {
-      while unspent >= step_seconds {
-        take_step(edit game)
-        unspent -= step_seconds
-      }
-
-      graphics.resize_to_display(canvas, most_pixels: 2_500_000)
-      picture.draw(game.world, canvas)
-      @hovered = if @pointer is some(seen) { game.world.target_at(seen.at) } else { :nothing }
-    } else {
-      // A press still gets its step. Otherwise the orders behind it would wait for the GPU, and
-      // then one could ask a question and the next answer it, unseen.
-      while not @unseen.is_empty() { take_step(edit game) }
-    }
-
-    if now - last_report >= report_interval_ms { (@report, last_report) = (game.report(), now) }
-  }
+fn show(world: World, canvas: HTMLCanvasElement) {
+  graphics.resize_to_display(canvas, most_pixels: 2_500_000)
+  picture.draw(world, canvas)
+  @hovered = if @pointer is some(seen) { world.target_at(seen.at) } else { :nothing }
 }
