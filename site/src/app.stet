@@ -21,10 +21,14 @@ import ./world { World }
 claim never uses Ledger.supply except [World.new, Plumbing.step, Droppers.step]
 
 // Blotting is the one way to take the sponge below a third of its water, and only a stamp does it.
+// It takes two claims to say that it's done within both of these, since one that listed both would
+// allow either. World.stamp counts the stamp and judges it, and Sponge.stamp keeps each pore to the
+// paper that's under it.
 claim never uses Ledger.blot except [World.stamp]
 claim never uses Ledger.blot except [Sponge.stamp]
 
-// Dried paint leaves a pore only by kneading or by a stamp.
+// Dried paint leaves a pore only by kneading or by a stamp. Rubbing it off takes two claims, for
+// the same reason as blotting does.
 claim never uses Ledger.loosen except [Sponge.step]
 claim never uses Ledger.rub_off except [World.stamp]
 claim never uses Ledger.rub_off except [Sponge.stamp]

@@ -10,7 +10,7 @@ const nothing_dried: List<Mix> = List.filled(pore_count, Mix {})
 
 // `drops` is the loose water, in the basin or falling into it. `patches` is the sheet of paper on
 // the wall, and `old_sheets` is all that earlier sheets took. `supplied` is what the sponge began
-// with, and all that has come from the tap and the paint bottles since. `starting_water` is the
+// with, and all that has come from the tap and the droppers since. `starting_water` is the
 // microliters that the sponge began with. `serials` has a number for each drop, which stays with
 // it wherever it moves in the list. `dried` is the paint on each pore's walls, and `marks` is what
 // a stamp has left of that on each patch. They're kept apart from the mixtures, so no pour moves

@@ -1,5 +1,7 @@
-// What flows through the sponge. A pore is always full, of liquid and air together. When its room
-// shrinks it has to pass some on, and when its room grows it has to draw some in.
+// What happens in the sponge's pores: kneading frees their dried paint, liquid flows between them
+// and through the skin, and a stamp prints them on the paper. A pore is always full, of liquid and
+// air together. When its room shrinks it has to pass some on, and when its room grows it has to
+// draw some in.
 import random { Rng }
 import ./body { Body, Grip }
 import ./bubbles { Bubble }

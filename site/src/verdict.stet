@@ -3,12 +3,12 @@
 // A sponge is clean once it holds no more than this percentage of the paint that it began with.
 pub const clean_percent = 5
 
-// Only this many of a sponge's stamps can set a record, since each one takes some of its paint.
+// Only this many of a try's stamps can set a record, since each takes some of the sponge's paint.
 pub const scoring_stamps = 3
 
 // `stain` is the grains of pigment that the sponge began with, and `left` is what it held when it
-// met the paper, of which `dried` was still dried. `stamps` is how many it has had, counting this
-// one.
+// met the paper, of which `dried` was still dried. `stamps` is how many the try has had,
+// counting this one.
 pub data Verdict { stain: Size, left: Size, dried: Size = 0, refills: Size, stamps: Size }
 
 pub fn Verdict.is_clean(self) -> Bool {
