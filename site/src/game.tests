@@ -139,6 +139,34 @@ test "patient rinsing and wringing clean the sponge in one refill" {
   expect game.report().fewest_refills == 1
 }
 
+// The player looks for the next key for `hesitation` steps.
+fn press_key(edit game: Game, key: Str, hesitation: Int) {
+  command = panel.commands.first_where(command => command.keys == key) else panic("no such key")
+  for _ in 0..hesitation { game.step(none) }
+  game.obey(command.id)
+}
+
+test "the game that README.md gives ends clean, at any pace, and even after the demonstration began" {
+  set_time_limit(10m)
+  (seed, reading_seconds, hesitation) = each((1, 2, 8), (1, 40, 30), (2, 20, 90))
+  var game = Game(seed)
+  run(edit game, reading_seconds)
+  press_key(edit game, "t", hesitation)
+  for last_key in ["r", "r", "s"] {
+    for round in 1..=5 {
+      if round == 5 { press_key(edit game, "p", hesitation) }
+      for key in ["1", "2", "3", "4", "5"] { press_key(edit game, key, hesitation) }
+      finish_routine(edit game)
+    }
+
+    press_key(edit game, last_key, hesitation)
+    while game.report().is_refilling { game.step(none) }
+  }
+
+  finish_routine(edit game)
+  expect game.report().verdict?.headline() == "Clean!" and game.report().fewest_refills == 2
+}
+
 // ## Dried paint
 
 fn key_for(spot: Spot) -> F64 {
