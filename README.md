@@ -201,7 +201,7 @@ has been drawn only on Chromium's software GPU.
 
 ## The code
 The code is in site/src, and all of it runs on the CPU except for draw/. `stet prove` proves its
-claims. `stet test` runs its tests, some of them in Chromium, and takes about twenty minutes.
+claims. `stet test` runs its tests, some of them in Chromium, and can take half an hour.
 
 - **The rules** are in mix, ledger, lattice and touch. Only the one `Ledger`'s own methods can move
   water or paint, and the claims at the top of app say who may call them.
